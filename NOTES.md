@@ -1,0 +1,18 @@
+# Notes
+
+## Open questions about the spec
+- **What is a pair?** It's taken to be one touch and one position sample. A player who is sampled 200 times near a touch is in 200 pairs with it, and picking one of them is left to the caller.
+- **Whose time orders the pairs?** It's taken to be the touch's, and then the sample's. Events with equal times keep the order in which they were given.
+- **What is room?** It's taken to be a fixed number of batches that a neighbor has been sent and hasn't acknowledged. The samples that a worker has accepted have no limit of their own, since a limit would have to drop one that could still match.
+
+## Rules that must always hold
+1. Every touch is paired with every sample that's within the time and distance limits, exactly once, however many workers there are.
+2. Nothing is paired that's outside either limit.
+3. Pairs come out in time order.
+4. A record expires only when no future arrival could match it.
+5. A worker passes records on only when its neighbor has room.
+6. The chain never gets stuck: a touch is reported once the samples have passed its time limit, with no need for more input.
+
+## Other rules
+- Both limits are inclusive, and the time limit applies before and after the touch.
+- Distance is the straight line on the pitch, with no height.
