@@ -1,0 +1,46 @@
+// The join as the spec words it, and inputs to compare it on. It shares only types with the code.
+
+import random
+import ./batches { Pairing }
+import ./rules { Event, Limits }
+
+// Tries every touch against every sample.
+pub fn plain_join(touches: [Event], samples: [Event], limits: Limits) -> List<Pairing> {
+  touches.map(touch => Pairing { touch, samples: samples.filter(s => is_pair(touch, s, limits)) })
+}
+
+fn is_pair(touch: Event, sample: Event, limits: Limits) -> Bool {
+  delay = i128(sample.time) - i128(touch.time)
+  dx = i128(sample.x) - i128(touch.x)
+  dy = i128(sample.y) - i128(touch.y)
+  radius = i128(limits.distance)
+  -i128(limits.time) <= delay <= i128(limits.time) and dx * dx + dy * dy <= radius * radius
+}
+
+pub data Game { touches: List<Event>, samples: List<Event>, limits: Limits }
+
+pub fn Game.pairings(self) -> List<Pairing> { plain_join(@touches, @samples, @limits) }
+
+// Returns a game on a tiny pitch, so that many events are right at a limit.
+pub fn crowded_game(edit rng: random.Rng, max_events: Size) -> Game {
+  Game {
+    touches: crowded_stream(edit rng, max_events),
+    samples: crowded_stream(edit rng, max_events),
+    limits: Limits { time: [0, 1, 5, 12, 40, 1000][rng.below(6)], distance: u32(rng.below(8)) },
+  }
+}
+
+// The events come in bursts and ties, with some long silences. Each has an id of its own.
+fn crowded_stream(edit rng: random.Rng, max_events: Size) -> List<Event> {
+  max_step = rng.between(1, 4)
+  var events = List<Event>(), time = rng.between(-20, 20)
+  for id in 0..rng.between(0, max_events) {
+    time += if rng.chance(0.03) { rng.below(60) } else { rng.between(0, max_step) }
+    events.push(Event { time, id, x: i32(rng.between(-4, 4)), y: i32(rng.between(-4, 4)) })
+  }
+
+  events
+}
+
+// Returns any events as a stream.
+pub fn in_time_order(events: [Event]) -> List<Event> { events.sorted_by(event => event.time) }
