@@ -13,6 +13,8 @@ pub data Pairing { touch: Event, samples: List<Event> = [] }
 // frontier behind them, so a batch with no touches still brings news.
 pub data TouchBatch { pairings: List<Pairing>, until: Frontier }
 
+pub fn TouchBatch.last_time(self) -> Int? { @pairings.last()?.touch.time }
+
 // Samples in time order. `until` is their stream's frontier behind them.
 pub type SampleBatch { columns: Columns, pub readonly until: Frontier }
 

@@ -1,0 +1,48 @@
+// What the chain's stations say to each other, and how they keep from overfilling a neighbor.
+//
+//                    touches                          touches
+//     feeder (0) --> worker 1 <--> ... <--> worker n --> reporter (n + 1)
+//        |                                     ^
+//        +-------------- samples --------------+
+
+must only panic explicitly
+
+import ./batches { SampleBatch, TouchBatch }
+
+// Messages from one station to another arrive in the order they were sent.
+// - `touches_done` goes left, and says that the oldest batch of touches has moved on.
+// - `samples_taken` goes right, and says that the oldest batch of samples has been accepted.
+pub type Message = touches(TouchBatch) | touches_done | samples(Frozen<SampleBatch>) | samples_taken
+
+// Returns the station that a message from `sender` is for.
+pub fn Message.destination(self, sender: Size, workers: Size) -> Int {
+  match self {
+    :touches(_) => sender + 1
+    :touches_done => sender - 1
+    :samples(_) => if sender == 0 { workers } else { sender - 1 }
+    :samples_taken => if sender == workers { 0 } else { sender + 1 }
+  }
+}
+
+// The sending end of one stream's way to a neighbor, which has `room` for that many batches.
+pub type Link { pub readonly room: Size, pub readonly unacknowledged: Size = 0 }
+  claim @unacknowledged <= @room
+
+pub fn Link.new(room: Size) -> Link { Link { room } }
+
+pub fn Link.has_room(self) -> Bool { @unacknowledged < @room }
+
+pub fn Link.send(edit self, take batch: Message, edit outbox: List<Message>) {
+  proved require @unacknowledged < @room
+  claim @unacknowledged == old @unacknowledged + 1 and @room == old @room
+
+  @unacknowledged += 1
+  outbox.push(batch)
+}
+
+pub fn Link.acknowledge(edit self) {
+  claim @unacknowledged == old @unacknowledged - 1 and @room == old @room
+
+  if @unacknowledged == 0 { panic("a neighbor acknowledged a batch that it wasn't sent") }
+  @unacknowledged -= 1
+}
