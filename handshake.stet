@@ -1,8 +1,123 @@
-// Pairs ball touches with the player samples that are close to them in time and position.
+// Pairs ball touches with the player samples that are close to them in time and position. The two
+// streams pass each other along a chain of threads, which worker.stet describes.
 
 pub module
 
+import cores
+import tasks
+import ./batches
+import ./feeder { Feeder }
+import ./links { Message }
+import ./mail { Address, Mail }
 import ./rules
+import ./worker { Worker }
 
 pub type Event = rules.Event
 pub type Limits = rules.Limits
+pub type Pairing = batches.Pairing
+pub type Chunk = feeder.Chunk
+pub type Options = feeder.Options
+pub type WorkerCount = feeder.WorkerCount
+pub type Stream = feeder.Stream
+pub type OutOfOrder = feeder.OutOfOrder
+
+// Joins two streams of any length, and returns the total that `add` has built from `initial`.
+//
+// On one thread, `open` makes a source, and `next` takes chunks from it until it returns none. On
+// another, `add` gets each touch's pairing, in order, even if it has no samples. A touch comes out
+// once the samples have passed its time limit, so `next` may wait for a live feed.
+//
+// It stops at the first failure, cancel or event that's out of order. `add` has then had some first
+// part of the pairings, and each of those is whole. Like `cores.each`, this can only be called from
+// main's own task.
+pub fn fold<Source: Owned, Total: Copy + Owned, E: Copy>(
+  limits: Limits,
+  open: concurrent fn() -> Source fails E,
+  next: concurrent fn(edit Source) -> Chunk? fails E,
+  initial: Total,
+  add: concurrent fn(edit Total, take Pairing) fails E,
+  options: Options = Options {},
+) -> Total fails E | OutOfOrder | tasks.CancelReason uses tasks {
+  addresses = mail.addresses(options.workers)
+  with Mail = addresses.map(Address.new_mailbox), Outcome = Slot<Total> {} {
+    cores.each(addresses.size, station => {
+      address = addresses[station]
+      if station == 0 {
+        var source = open()
+        feed(Feeder.new(limits, options), address, () => next(edit source))
+      } else if station <= options.workers {
+        work(Worker.new(limits, station, options.workers, options.room), address)
+      } else {
+        var total = copy initial
+        report(address, pairing => add(edit total, pairing))
+        Outcome<Total>.put(total)
+      }
+    })
+
+    Outcome<Total>.take_out() else panic("the reporter leaves a total unless it fails")
+  }
+}
+
+fn feed<E>(take new_feeder: Feeder, address: Address, next: fn() -> Chunk? fails E)
+    fails E | OutOfOrder | tasks.CancelReason {
+  var feeder = new_feeder, outbox = List<Message>()
+  loop {
+    chunk = next()
+
+    // A source that was interrupted may have returned none without having ended.
+    fail_if_canceled()
+    if chunk is some(events) { feeder.add(events) } else { feeder.end() }
+
+    var messages = address.poll()
+    loop {
+      for message in messages { feeder.receive(message) }
+      feeder.step(edit outbox)
+      _ = address.send_all(edit outbox)
+      if not feeder.is_behind() { break }
+      messages = address.wait()
+    }
+
+    if chunk is none { return }
+  }
+}
+
+fn work(take new_worker: Worker, address: Address) fails tasks.CancelReason {
+  var worker = new_worker, outbox = List<Message>(), is_idle = true
+  while not worker.is_finished() {
+    messages = if is_idle { address.wait() } else { address.poll() }
+    for message in take messages { worker.receive(message) }
+    worker.step(edit outbox)
+    is_idle = not address.send_all(edit outbox)
+  }
+}
+
+fn report<E>(address: Address, add: fn(take Pairing) fails E) fails E | tasks.CancelReason {
+  loop {
+    for message in take address.wait() {
+      :touches(batch) = take message else panic("only touches reach the reporter")
+      for pairing in take batch.pairings { add(pairing) }
+
+      // An `add` that was interrupted may have done only part of its work.
+      fail_if_canceled()
+      if batch.until == rules.end_of_time { return }
+      address.send(:touches_done)
+    }
+  }
+}
+
+fn fail_if_canceled() fails tasks.CancelReason {
+  if tasks.cancel_reason() is some(reason) { fail reason }
+}
+
+// Brings the total back from the reporter's thread.
+port Outcome<Total: Owned> {
+  put(take total: Total)
+  take_out() -> Total?
+}
+
+locked type Slot<Total: Owned> { total: Total? = none }
+
+Slot<Total> is Outcome<Total> {
+  fn put(edit self, take total: Total) { @total = total }
+  fn take_out(edit self) -> Total? { @total.take() }
+}

@@ -1,0 +1,150 @@
+import random
+import sim
+import ./model
+
+const limits = Limits { time: 10, distance: 0 }
+
+data Unplugged {}
+
+fn at(time: Int) -> Event { Event { time, id: 0, x: 0, y: 0 } }
+
+// A touch and a sample every 100 ticks, so that each touch has one pair.
+fn beat(number: Int) -> Chunk {
+  Chunk { touches: [at(number * 100)], samples: [at(number * 100)] }
+}
+
+fn next_beat(edit number: Int) -> Chunk {
+  number += 1
+  beat(number)
+}
+
+fn joined(chunks: [Chunk], within: Limits, options: Options) -> List<Pairing> {
+  fold(
+    within,
+    open: () => Deque.of(chunks),
+    next: (edit rest) => rest.pop_front(),
+    initial: List<Pairing>(),
+    add: (edit all, take pairing) => all.push(pairing),
+    options,
+  )
+}
+
+test "threads that run in any order report the plain join's pairs" (seed: u32) {
+  var rng = random.new(seed)
+  game = model.crowded_game(edit rng, 12)
+  options = Options {
+    workers: rng.between(1, 4),
+    room: rng.between(1, 2),
+    touch_batch: rng.between(1, 3),
+    sample_batch: rng.between(1, 3),
+  }
+
+  chunks = [Chunk { touches: game.touches }, Chunk { samples: game.samples }]
+  expect simulate(only: [], () => joined(chunks, game.limits, options)) == game.pairings()
+}
+
+test "streams with no events give no pairings" {
+  expect joined([], limits, Options {}).is_empty()
+  expect joined([Chunk { samples: [at(1)] }], limits, Options {}).is_empty()
+  expect joined([Chunk { touches: [at(1)] }], limits, Options {}) == [Pairing { touch: at(1) }]
+}
+
+test "a live feed's touch is reported while the source waits for more" {
+  sim.set_max_delay(0ms)
+  start = Clock.monotonic()
+  seconds = fold(
+    limits,
+    open: () => 0,
+    next: (edit number) => {
+      _ = tasks.sleep(1s)
+      if number < 3 { next_beat(edit number) } else { none }
+    },
+    initial: List<Int>(),
+    add: (edit all, _) => all.push((Clock.monotonic() - start).seconds()),
+  )
+
+  // Each beat's sample shows that the beat before it is over.
+  expect seconds == [2, 3, 4]
+}
+
+locked port Drawn = Counter { add_one, count }
+
+type Counter { total: Int = 0 }
+
+fn Counter.add_one(edit self) { @total += 1 }
+
+fn Counter.count(self) -> Int { @total }
+
+test "a slow reader holds the source back" {
+  with Drawn = Counter {} {
+    _ = fold(
+      limits,
+      open: () => 0,
+      next: (edit number) => {
+        Drawn.add_one()
+        if number < 50 { next_beat(edit number) } else { none }
+      },
+      initial: 0,
+      add: (edit read, _) => {
+        _ = tasks.sleep(1m)
+
+        // Each of the three links has one touch, and the feeder has one that's ready and the next.
+        expect Drawn.count() - read <= 5
+        read += 1
+      },
+      options: Options { workers: 2, room: 1, touch_batch: 1 },
+    )
+  }
+}
+
+test "an event that's out of order stops the join" {
+  expect simulate(
+    only: [],
+    () => joined([beat(1), beat(3), beat(2)], limits, Options {}),
+  ) fails OutOfOrder { stream: :touches, index: 2, time: 200, earliest: 300 }
+}
+
+test "a failure of the source stops every thread" {
+  expect simulate(
+    only: [],
+    () => fold(
+      limits,
+      open: () => 0,
+      next: (edit number) => if number < 3 { next_beat(edit number) } else { fail Unplugged {} },
+      initial: 0,
+      add: (edit count, _) => { count += 1 },
+    ),
+  ) fails Unplugged {}
+}
+
+test "a failure of the reader stops a source that has no end" {
+  expect simulate(
+    only: [],
+    () => fold(
+      limits,
+      open: () => 0,
+      next: (edit number) => next_beat(edit number),
+      initial: 0,
+      add: (edit count, _) => if count < 3 { count += 1 } else { fail Unplugged {} },
+      options: Options { room: 1, touch_batch: 1 },
+    ),
+  ) fails Unplugged {}
+}
+
+test "a deadline isn't taken for the end of the streams" {
+  outcome = tasks.limit_waits(2500ms, () => {
+    count = fold(
+      limits,
+      open: () => 0,
+      next: (edit number) => if tasks.sleep(1s) is :woke { next_beat(edit number) } else { none },
+      initial: 0,
+      add: (edit count, _) => { count += 1 },
+    ) catch tasks.CancelReason(reason) {
+      return Text(reason.name)
+    }
+
+    "{count} pairings"
+  })
+
+  expect outcome == "timed_out"
+}
