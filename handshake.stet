@@ -21,6 +21,52 @@ pub type WorkerCount = feeder.WorkerCount
 pub type Stream = feeder.Stream
 pub type OutOfOrder = feeder.OutOfOrder
 
+// How many events of a list `join` gives the feeder at a time.
+const chunk_size = 4096
+
+// Returns a pairing for each touch, in order. Both lists have to be in time order. It's `fold` for
+// events that are already in memory.
+pub fn join(
+  touches: [Event],
+  samples: [Event],
+  limits: Limits,
+  options: Options = Options {},
+) -> List<Pairing> fails OutOfOrder | tasks.CancelReason uses tasks {
+  fold(
+    limits,
+    open: () => Cursor {},
+    next: (edit cursor) => cursor.next_chunk(touches, samples),
+    initial: List<Pairing>(),
+    add: (edit pairings, take pairing) => pairings.push(pairing),
+    options,
+  )
+}
+
+// How many events of each list have been read.
+type Cursor { touches: Size = 0, samples: Size = 0 }
+
+// Reads from the list that's further behind, so that the other's events don't pile up.
+fn Cursor.next_chunk(edit self, touches: [Event], samples: [Event]) -> Chunk? {
+  (touches_left, samples_left) = (touches[@touches..], samples[@samples..])
+  if touches_left.is_empty() and samples_left.is_empty() { return none }
+
+  var chunk = Chunk {}
+  if not touches_left.is_empty() and next_time(touches_left) <= next_time(samples_left) {
+    chunk.touches = touches_left.first_items(chunk_size)
+  } else {
+    chunk.samples = samples_left.first_items(chunk_size)
+  }
+
+  @touches += chunk.touches.size
+  @samples += chunk.samples.size
+  chunk.no_touch_before = next_time(touches[@touches..])
+  chunk.no_sample_before = next_time(samples[@samples..])
+  chunk
+}
+
+// No event of a sorted list is before this time.
+fn next_time(events: [Event]) -> Int { events.first()?.time else Int.max_value() }
+
 // Joins two streams of any length, and returns the total that `add` has built from `initial`.
 //
 // On one thread, `open` makes a source, and `next` takes chunks from it until it returns none. On

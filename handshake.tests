@@ -148,3 +148,33 @@ test "a deadline isn't taken for the end of the streams" {
 
   expect outcome == "timed_out"
 }
+
+test "two lists give the plain join's pairs" (game: model.Game) {
+  (touches, samples) = (model.in_time_order(game.touches), model.in_time_order(game.samples))
+  expect join(touches, samples, game.limits) == model.plain_join(touches, samples, game.limits)
+}
+
+test "lists that are longer than a chunk lose nothing where they're cut" {
+  long = List.filled_by(2 * chunk_size + 1, time => at(time))
+  short = [-11, chunk_size, 2 * chunk_size + 10].map(time => at(time))
+  expect join(long, short, limits) == model.plain_join(long, short, limits)
+  expect join(short, long, limits) == model.plain_join(short, long, limits)
+}
+
+test "a list is refused if it goes back in time, even between two chunks" {
+  index = each(1, chunk_size)
+  var samples = List.filled(chunk_size + 1, at(5))
+  samples[index] = at(4)
+  expect join([], samples, limits) fails OutOfOrder {
+    stream: :samples,
+    index,
+    time: 4,
+    earliest: 5,
+  }
+}
+
+test "the longest chain gives the same pairs" {
+  events = List.filled_by(30, time => at(time))
+  found = join(events, events, limits, Options { workers: 254 })
+  expect found == model.plain_join(events, events, limits)
+}
