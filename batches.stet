@@ -4,55 +4,75 @@ import masks
 import ./rules { Event, Frontier, Limits }
 
 // The number of positions that one vector test covers.
-const block = 32
+const block = 64
 
 // A touch, and the samples that are within both limits of it, in the order they were given.
 pub data Pairing { touch: Event, samples: List<Event> = [] }
 
-// Touches in time order, which collect their samples as they travel. `until` is their stream's
-// frontier behind them, so a batch with no touches still brings news.
-pub data TouchBatch { pairings: List<Pairing>, until: Frontier }
+// Touches in time order, which collect each worker's findings as they travel. `until` is their
+// stream's frontier behind them, so a batch with no touches still brings news.
+pub type TouchBatch {
+  pub readonly touches: List<Event>,
+  pub readonly until: Frontier,
+  findings: List<Findings> = [],
+}
 
-pub fn TouchBatch.last_time(self) -> Int? { @pairings.last()?.touch.time }
+pub fn TouchBatch.new(take touches: List<Event>, until: Frontier) -> TouchBatch {
+  TouchBatch { touches, until }
+}
+
+// What one worker found for a batch. Neighboring touches match nearly the same samples, so each of
+// those is stored once, and a pair takes a bit. Touch i has `hits[bounds[i]..bounds[i + 1]]`.
+type Findings { candidates: List<Event>, hits: List<Hits>, bounds: List<Size> }
+
+// Bit k of `mask` stands for the candidate at `start + k`.
+data Hits { start: Size, mask: u64 }
 
 // Samples in time order. `until` is their stream's frontier behind them.
 pub type SampleBatch { columns: Columns, pub readonly until: Frontier }
 
 pub fn SampleBatch.new(samples: [Event], until: Frontier) -> SampleBatch {
-  var columns = Columns { events: samples }
-  columns.index()
-  SampleBatch { columns, until }
+  SampleBatch { columns: Columns.new(samples), until }
 }
 
 // Events, with their coordinates repeated in columns that vectors can load. The columns are a block
 // longer than `events`, so that a scan needs no scalar tail.
-type Columns { events: List<Event> = [], xs: List<i32> = [], ys: List<i32> = [] }
+type Columns { events: List<Event>, xs: List<i32>, ys: List<i32> }
 
-// Fills in the columns from `events`.
-fn Columns.index(edit self) {
-  count = @events.size
-  @xs.grow_to(count + block, 0)
-  @ys.grow_to(count + block, 0)
-  edit xs = @xs[..count]
-  edit ys = @ys[..count]
-  for at, event in @events {
+simd fn Columns.new(take events: List<Event>) -> Columns {
+  var xs = List<i32>.filled(events.size + block, 0), ys = List<i32>.filled(events.size + block, 0)
+  for at, event in events {
     xs[at] = event.x
     ys[at] = event.y
   }
+
+  Columns { events, xs, ys }
 }
 
-// Calls `visit` with each of `events[start..end]` that's inside `area`, in order.
-inline fn Columns.each_inside(self, start: Size, end: Size, area: Area, visit: fn(Event)) {
-  for at in start..end by block {
-    xs = @xs[at..at + block]
-    ys = @ys[at..at + block]
-    var inside = u64(masks.bitmask_x32(k => area.x.has(xs[k]) & area.y.has(ys[k])))
-    if end - at < block { inside &= (u64(1) << (end - at)) - 1 }
+// Returns a bit for each event in the block from `start` that's before `end` and passes `test`.
+inline fn Columns.mask(self, start: Size, end: Size, test: fn(i32, i32) -> Bool) -> u64 {
+  require start < end
 
-    while inside != 0 {
-      visit(@events[at + masks.first_set_bit(inside)])
-      inside = masks.clear_first_set_bit(inside)
-    }
+  xs = @xs[start..start + block]
+  ys = @ys[start..start + block]
+  passed = masks.bitmask_x64(k => test(xs[k], ys[k]))
+  if end - start < block { passed & ((u64(1) << (end - start)) - 1) } else { passed }
+}
+
+// Appends each of `events` whose bit is set in `mask`.
+inline fn append_marked(edit list: List<Event>, events: [Event], mask: u64) {
+  if mask == 0 { return }
+
+  // Often a whole run matches, and it can be copied at once.
+  if (mask & (mask +% 1)) == 0 {
+    list.extend(events[..mask.count_ones()])
+    return
+  }
+
+  var left = mask
+  while left != 0 {
+    list.push(events[masks.first_set_bit(left)])
+    left = masks.clear_first_set_bit(left)
   }
 }
 
@@ -78,71 +98,105 @@ inline fn Interval.around(low: i32, high: i32, distance: u32) -> Interval {
 inline fn Interval.has(self, value: i32) -> Bool { u32.wrap(value -% @low) <= @width }
 
 // Returns a rectangle that has every position within `distance` of one of the touches.
-inline fn Area.around(pairings: [Pairing], distance: u32) -> Area {
-  require pairings.size > 0
+inline fn Area.around(touches: [Event], distance: u32) -> Area {
+  require touches.size > 0
 
-  first = pairings[0].touch
-  var left = first.x, right = first.x, bottom = first.y, top = first.y
-  for pairing in pairings {
-    (left, right) = (min(left, pairing.touch.x), max(right, pairing.touch.x))
-    (bottom, top) = (min(bottom, pairing.touch.y), max(top, pairing.touch.y))
+  var left = touches[0].x, right = left, bottom = touches[0].y, top = bottom
+  for touch in touches {
+    (left, right) = (min(left, touch.x), max(right, touch.x))
+    (bottom, top) = (min(bottom, touch.y), max(top, touch.y))
   }
 
   Area { x: Interval.around(left, right, distance), y: Interval.around(bottom, top, distance) }
 }
 
-// Compares batches. It keeps its scratch space from one call to the next.
-pub type Matcher { limits: Limits, candidates: Columns = Columns {} }
+inline fn Area.has(self, x: i32, y: i32) -> Bool { @x.has(x) & @y.has(y) }
 
-pub fn Matcher.new(limits: Limits) -> Matcher { Matcher { limits } }
-
-// Adds to each pairing the samples that are within both limits of its touch. The batches have to be
-// in time order.
+// Finds the samples that are within both limits of each touch. The samples have to be in time
+// order, and later than any that this batch has been compared with.
 //
 // The ball moves little during a batch, while the players cover the pitch. So one pass picks the
 // samples that are near any of the touches, and each touch then scans only those.
-pub fn Matcher.compare(edit self, edit pairings: [Pairing], batches: Deque<Frozen<SampleBatch>>) {
-  if pairings.is_empty() { return }
+pub fn TouchBatch.compare(edit self, samples: Deque<Frozen<SampleBatch>>, limits: Limits) {
+  if @touches.is_empty() { return }
 
-  area = Area.around(pairings, @limits.distance)
-  earliest = i128(pairings[0].touch.time) - @limits.time
-  latest = i128(pairings[pairings.size - 1].touch.time) + @limits.time
+  findings = find_pairs(@touches, Columns.new(candidates_for(@touches, samples, limits)), limits)
+  if not findings.hits.is_empty() { @findings.push(findings) }
+}
 
-  @candidates.events.clear()
+simd fn candidates_for(
+  touches: [Event],
+  batches: Deque<Frozen<SampleBatch>>,
+  limits: Limits,
+) -> List<Event> {
+  require touches.size > 0
+
+  area = Area.around(touches, limits.distance)
+  earliest = i128(touches[0].time) - limits.time
+  latest = i128(touches[touches.size - 1].time) + limits.time
+
+  var candidates = List<Event>()
   for batch in batches {
     events = batch.columns.events
-    start = events.partition_point(sample => sample.time < earliest)
-    end = events.partition_point(sample => sample.time <= latest)
-    select(batch.columns, start, end, area, edit @candidates.events)
+    first = count_before(events, earliest)
+    end = count_before(events, latest + 1)
+    for start in first..end by block {
+      inside = batch.columns.mask(start, end, (x, y) => area.has(x, y))
+      append_marked(edit candidates, events[start..], inside)
+    }
   }
 
-  @candidates.index()
-  pair_up(edit pairings, @candidates, @limits)
+  candidates
 }
 
-simd fn select(samples: Columns, start: Size, end: Size, area: Area, edit selected: List<Event>) {
-  samples.each_inside(start, end, area, sample => selected.push(sample))
+// Most batches are wholly on one side of `time`, and a search of them would only miss the cache.
+inline fn count_before(events: [Event], time: i128) -> Size {
+  if events.is_empty() or events[0].time >= time { return 0 }
+  if events[events.size - 1].time < time { return events.size }
+  events.partition_point(event => event.time < time)
 }
 
-simd fn pair_up(edit pairings: [Pairing], candidates: Columns, limits: Limits) {
+simd fn find_pairs(touches: [Event], take candidates: Columns, limits: Limits) -> Findings {
   events = candidates.events
+  var hits = List<Hits>(), bounds: List<Size> = [0]
+  bounds.reserve(touches.size)
 
   // Both lists are in time order, so the candidates within a touch's time limit only slide forward.
-  var start: Size = 0, end: Size = 0
-  for edit pairing in pairings {
-    touch = pairing.touch
+  var first: Size = 0, end: Size = 0
+  for touch in touches {
     earliest = i128(touch.time) - limits.time
     latest = i128(touch.time) + limits.time
-    while start < events.size and events[start].time < earliest { start += 1 }
+    while first < events.size and events[first].time < earliest { first += 1 }
     while end < events.size and events[end].time <= latest { end += 1 }
 
-    square = Area {
-      x: Interval.around(touch.x, touch.x, limits.distance),
-      y: Interval.around(touch.y, touch.y, limits.distance),
+    square = Area.around([touch], limits.distance)
+    for start in first..end by block {
+      // The circle's test takes lanes of 64 bits, so the square's is several times cheaper.
+      if candidates.mask(start, end, (x, y) => square.has(x, y)) == 0 { continue }
+
+      mask = candidates.mask(start, end, (x, y) => limits.is_near(touch, x, y))
+      if mask != 0 { hits.push(Hits { start, mask }) }
     }
 
-    candidates.each_inside(start, end, square, sample => {
-      if limits.is_near(touch, sample) { pairing.samples.push(sample) }
-    })
+    bounds.push(hits.size)
+  }
+
+  Findings { candidates: take candidates.events, hits, bounds }
+}
+
+// Calls `visit` with each touch's pairing, in order. They're built in one list that stays in the
+// cache. A touch met older samples further left, so the findings are already in time order.
+pub fn TouchBatch.each_pairing<E>(self, visit: fn(Pairing) fails E) fails E {
+  var pairing = Pairing { touch: @touches.first() else return }
+  for index, touch in @touches {
+    pairing.touch = touch
+    pairing.samples.clear()
+    for found in @findings {
+      for hits in found.hits[found.bounds[index]..found.bounds[index + 1]] {
+        append_marked(edit pairing.samples, found.candidates[hits.start..], hits.mask)
+      }
+    }
+
+    visit(pairing)
   }
 }

@@ -50,7 +50,7 @@ fn Chain.step(edit self, station: Size) -> Bool {
 fn Chain.post(edit self, sender: Size, message: Message) {
   destination = message.destination(sender, @options.workers)
   if message is :touches(batch) {
-    @pairs_passed[sender] += batch.pairings.sum(pairing => pairing.samples.size)
+    @pairs_passed[sender] += model.pairings_of(batch).sum(pairing => pairing.samples.size)
   }
 
   // The feeder sends both streams to a lone worker, and each has its own room.
@@ -78,7 +78,7 @@ fn Chain.deliver(edit self, sender: Int, destination: Int) {
   } else if destination <= @options.workers {
     @workers[destination - 1].receive(message)
   } else if message is :touches(batch) {
-    @reported.extend(batch.pairings)
+    @reported.extend(model.pairings_of(batch))
     @post(destination, :touches_done)
   }
 }

@@ -1,6 +1,6 @@
 // Checks the two streams, cuts them into batches, and sends those into the ends of the chain.
 
-import ./batches { Pairing, SampleBatch, TouchBatch }
+import ./batches { SampleBatch, TouchBatch }
 import ./links { Link, Message }
 import ./rules { Event, Frontier, Limits, end_of_time, start_of_time }
 
@@ -128,9 +128,9 @@ pub fn Feeder.step(edit self, edit outbox: List<Message>) {
   }
 
   while @to_first_worker.has_room() and @has_news_of_touches() {
-    pairings = @take_touches()
+    touches = @take_touches()
     @touches_sent = @unsent_touches()
-    @to_first_worker.send(:touches(TouchBatch { pairings, until: @touches_sent }), edit outbox)
+    @to_first_worker.send(:touches(TouchBatch.new(touches, @touches_sent)), edit outbox)
   }
 }
 
@@ -158,11 +158,11 @@ fn Feeder.is_ready(self, index: Size) -> Bool {
   @touches.get(index) is some(touch) and @limits.is_expired(touch.time, @samples_sent)
 }
 
-fn Feeder.take_touches(edit self) -> List<Pairing> {
-  var pairings = List<Pairing>()
-  while pairings.size < @options.touch_batch and @is_ready(0) {
-    pairings.push(Pairing { touch: @touches.pop_front() else panic("a touch is ready") })
+fn Feeder.take_touches(edit self) -> List<Event> {
+  var touches = List<Event>()
+  while touches.size < @options.touch_batch and @is_ready(0) {
+    touches.push(@touches.pop_front() else panic("a touch is ready"))
   }
 
-  pairings
+  touches
 }

@@ -8,7 +8,7 @@ fn Feeder.sends(edit self) -> List<Text> {
   var outbox = List<Message>()
   @step(edit outbox)
   outbox.map(message => match message {
-    :touches(batch) => "touches {batch.pairings.map(each => each.touch.time)} until {batch.until}"
+    :touches(batch) => "touches {batch.touches.map(touch => touch.time)} until {batch.until}"
     :samples(batch) => "samples until {batch.until}"
     :touches_done | :samples_taken => panic("a feeder has nothing to acknowledge")
   })

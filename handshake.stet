@@ -37,7 +37,7 @@ pub fn join(
     open: () => Cursor {},
     next: (edit cursor) => cursor.next_chunk(touches, samples),
     initial: List<Pairing>(),
-    add: (edit pairings, take pairing) => pairings.push(pairing),
+    add: (edit pairings, pairing) => pairings.push(pairing),
     options,
   )
 }
@@ -81,7 +81,7 @@ pub fn fold<Source: Owned, Total: Copy + Owned, E: Copy>(
   open: concurrent fn() -> Source fails E,
   next: concurrent fn(edit Source) -> Chunk? fails E,
   initial: Total,
-  add: concurrent fn(edit Total, take Pairing) fails E,
+  add: concurrent fn(edit Total, Pairing) fails E,
   options: Options = Options {},
 ) -> Total fails E | OutOfOrder | tasks.CancelReason uses tasks {
   addresses = mail.addresses(options.workers)
@@ -137,11 +137,11 @@ fn work(take new_worker: Worker, address: Address) fails tasks.CancelReason {
   }
 }
 
-fn report<E>(address: Address, add: fn(take Pairing) fails E) fails E | tasks.CancelReason {
+fn report<E>(address: Address, add: fn(Pairing) fails E) fails E | tasks.CancelReason {
   loop {
     for message in take address.wait() {
       :touches(batch) = take message else panic("only touches reach the reporter")
-      for pairing in take batch.pairings { add(pairing) }
+      batch.each_pairing(add)
 
       // An `add` that was interrupted may have done only part of its work.
       fail_if_canceled()

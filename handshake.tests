@@ -24,7 +24,7 @@ fn joined(chunks: [Chunk], within: Limits, options: Options) -> List<Pairing> {
     open: () => Deque.of(chunks),
     next: (edit rest) => rest.pop_front(),
     initial: List<Pairing>(),
-    add: (edit all, take pairing) => all.push(pairing),
+    add: (edit all, pairing) => all.push(pairing),
     options,
   )
 }

@@ -1,7 +1,7 @@
 // The join as the spec words it, and inputs to compare it on. It shares only types with the code.
 
 import random
-import ./batches { Pairing }
+import ./batches { Pairing, TouchBatch }
 import ./rules { Event, Limits }
 
 // Tries every touch against every sample.
@@ -44,3 +44,10 @@ fn crowded_stream(edit rng: random.Rng, max_events: Size) -> List<Event> {
 
 // Returns any events as a stream.
 pub fn in_time_order(events: [Event]) -> List<Event> { events.sorted_by(event => event.time) }
+
+// Returns what has been found for a batch so far.
+pub fn pairings_of(batch: TouchBatch) -> List<Pairing> {
+  var pairings = List<Pairing>()
+  batch.each_pairing(pairing => pairings.push(pairing))
+  pairings
+}

@@ -34,16 +34,23 @@ internal fn Limits.is_expired(self, time: Frontier, other_stream: Frontier) -> B
   time + i128(@time) < other_stream
 }
 
-// Whether two events are within the distance limit of each other.
-internal inline fn Limits.is_near(self, a: Event, b: Event) -> Bool {
-  claim result == ((a.x - b.x) * (a.x - b.x) + (a.y - b.y) * (a.y - b.y) <= @distance * @distance)
+// Whether a position is within the distance limit of an event. It has no branch, so that it can run
+// in vector lanes.
+internal inline fn Limits.is_near(self, event: Event, x: i32, y: i32) -> Bool {
+  claim result
+    == ((x - event.x) * (x - event.x) + (y - event.y) * (y - event.y) <= @distance * @distance)
 
-  dx = gap(a.x, b.x)
-  dy = gap(a.y, b.y)
+  across = squared_gap(x, event.x)
+  along = squared_gap(y, event.y)
   limit = u64(@distance) * u64(@distance)
 
-  // The sum of the two squares might not fit in 64 bits.
-  dx * dx <= limit and dy * dy <= limit - dx * dx
+  // The sum of the two might not fit in 64 bits. If the difference wraps, the first test is false.
+  (across <= limit) & (along <= limit -% across)
 }
 
-inline fn gap(a: i32, b: i32) -> u64 { u64((Int(a) - Int(b)).abs()) }
+inline fn squared_gap(a: i32, b: i32) -> u64 {
+  claim result == (a - b) * (a - b)
+
+  gap = u64(u32.wrap(max(a, b) -% min(a, b)))
+  gap * gap
+}

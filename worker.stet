@@ -8,7 +8,7 @@
 // touches from that neighbor. Touches that are ahead of it in the line left before the samples got
 // there, and meet them here. Touches that are behind it have met them already.
 
-import ./batches { Matcher, SampleBatch, TouchBatch }
+import ./batches { SampleBatch, TouchBatch }
 import ./links { Link, Message }
 import ./rules { Frontier, Limits, end_of_time, start_of_time }
 
@@ -18,7 +18,6 @@ pub type Worker {
   limits: Limits,
   position: Size,  // It counts from 1, at the left.
   workers: Size,
-  matcher: Matcher,
 
   from_left: Deque<FromLeft> = Deque(),
   from_right: Deque<Frozen<SampleBatch>> = Deque(),  // These haven't been accepted yet.
@@ -35,14 +34,7 @@ pub type Worker {
 pub fn Worker.new(limits: Limits, position: Size, workers: Size, room: Size) -> Worker {
   require 1 <= position <= workers
 
-  Worker {
-    limits,
-    position,
-    workers,
-    matcher: Matcher.new(limits),
-    to_left: Link.new(room),
-    to_right: Link.new(room),
-  }
+  Worker { limits, position, workers, to_left: Link.new(room), to_right: Link.new(room) }
 }
 
 pub fn Worker.is_finished(self) -> Bool { @touches_passed == end_of_time }
@@ -95,7 +87,7 @@ fn Worker.has_its_share(self) -> Bool {
   }
 
   // The touches leave the chain here, so they have to meet every sample that could match.
-  @limits.is_expired(@next_touches()?.last_time() else @touches_passed, @samples_accepted)
+  @limits.is_expired(@next_touches()?.touches.last()?.time else @touches_passed, @samples_accepted)
 }
 
 fn Worker.next_touches(self) -> read TouchBatch? {
@@ -124,14 +116,14 @@ fn Worker.pass_touches(edit self, edit outbox: List<Message>) {
   :touches(arrived) = take @from_left.pop_front() else panic("touches are first in the line")
 
   var batch = arrived
-  @matcher.compare(edit batch.pairings, @held)
+  batch.compare(@held, @limits)
   @touches_passed = batch.until
   @to_right.send(:touches(batch), edit outbox)
   outbox.push(:touches_done)
 }
 
 fn Worker.may_pass(self, batch: TouchBatch) -> Bool {
-  if batch.pairings.is_empty() or @has_its_share() { return true }
+  if batch.touches.is_empty() or @has_its_share() { return true }
 
   // Only the last worker has to wait for its share. If the others did so for a batch that's longer
   // than a share, the chain would hold one batch at a time.

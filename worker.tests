@@ -1,15 +1,13 @@
-import ./batches { Pairing }
+import ./model
 import ./rules { Event }
 
 const limits = Limits { time: 10, distance: 0 }
 
 fn at(time: Int) -> Event { Event { time, id: 0, x: 0, y: 0 } }
 
-fn touch(time: Int, until: Frontier) -> Message {
-  :touches(TouchBatch { pairings: [Pairing { touch: at(time) }], until })
-}
+fn touch(time: Int, until: Frontier) -> Message { :touches(TouchBatch.new([at(time)], until)) }
 
-fn no_touch_before(until: Frontier) -> Message { :touches(TouchBatch { pairings: [], until }) }
+fn no_touch_before(until: Frontier) -> Message { :touches(TouchBatch.new([], until)) }
 
 fn sample(time: Int, until: Frontier) -> Message {
   :samples(Frozen.of(SampleBatch.new([at(time)], until)))
@@ -26,7 +24,7 @@ fn Worker.answer(edit self, messages: [Message]) -> List<Text> {
   }
 
   outbox.filter_map(message => match message {
-    :touches(batch) => batch.pairings.first().map(pairing => {
+    :touches(batch) => model.pairings_of(batch).first().map(pairing => {
       "touch {pairing.touch.time} with {pairing.samples.map(near => near.time)}"
     })
     :samples(batch) => "samples until {batch.until}"

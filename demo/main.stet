@@ -21,7 +21,7 @@ const spells_shown = 8
 type Summary { touches: Int = 0, pairs: Int = 0, spells: Int = 0, carrier: Int? = none }
 
 // Counts a pairing, and prints it if it's the first touch of one of the first spells on the ball.
-fn Summary.add(edit self, take pairing: Pairing) {
+fn Summary.add(edit self, pairing: Pairing) {
   @touches += 1
   @pairs += pairing.samples.size
   if @carrier == pairing.touch.id { return }
