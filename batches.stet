@@ -28,18 +28,36 @@ type Findings { candidates: List<Event>, hits: List<Hits>, bounds: List<Size> }
 // Bit k of `mask` stands for the candidate at `start + k`.
 data Hits { start: Size, mask: u64 }
 
-// Samples in time order. `until` is their stream's frontier behind them.
-pub type SampleBatch { columns: Columns, pub readonly until: Frontier }
+// Samples in time order, which are `start..end` of a chunk that other batches share. `until` is
+// their stream's frontier behind them.
+pub type SampleBatch {
+  chunk: Frozen<Columns>,
+  start: Size,
+  end: Size,
+  pub readonly until: Frontier,
+}
 
-pub fn SampleBatch.new(samples: [Event], until: Frontier) -> SampleBatch {
-  SampleBatch { columns: Columns.new(samples), until }
+// Cuts samples into batches without copying them. There's at least one batch, to carry `until`.
+pub fn cut_samples(
+  take samples: List<Event>,
+  until: Frontier,
+  max_size: Size,
+) -> List<SampleBatch> {
+  require max_size > 0
+
+  chunk = Frozen.of(Columns.new(samples))
+  List.filled_by(max(1, chunk.events.size.ceil_div(max_size)), index => {
+    start = index * max_size
+    end = min(start + max_size, chunk.events.size)
+    SampleBatch { chunk, start, end, until: chunk.events.get(end)?.time else until }
+  })
 }
 
 // Events, with their coordinates repeated in columns that vectors can load. The columns are a block
 // longer than `events`, so that a scan needs no scalar tail.
 type Columns { events: List<Event>, xs: List<i32>, ys: List<i32> }
 
-simd fn Columns.new(take events: List<Event>) -> Columns {
+fn Columns.new(take events: List<Event>) -> Columns {
   var xs = List<i32>.filled(events.size + block, 0), ys = List<i32>.filled(events.size + block, 0)
   for at, event in events {
     xs[at] = event.x
@@ -117,7 +135,7 @@ inline fn Area.has(self, x: i32, y: i32) -> Bool { @x.has(x) & @y.has(y) }
 //
 // The ball moves little during a batch, while the players cover the pitch. So one pass picks the
 // samples that are near any of the touches, and each touch then scans only those.
-pub fn TouchBatch.compare(edit self, samples: Deque<Frozen<SampleBatch>>, limits: Limits) {
+pub fn TouchBatch.compare(edit self, samples: Deque<SampleBatch>, limits: Limits) {
   if @touches.is_empty() { return }
 
   findings = find_pairs(@touches, Columns.new(candidates_for(@touches, samples, limits)), limits)
@@ -126,7 +144,7 @@ pub fn TouchBatch.compare(edit self, samples: Deque<Frozen<SampleBatch>>, limits
 
 simd fn candidates_for(
   touches: [Event],
-  batches: Deque<Frozen<SampleBatch>>,
+  batches: Deque<SampleBatch>,
   limits: Limits,
 ) -> List<Event> {
   require touches.size > 0
@@ -137,11 +155,11 @@ simd fn candidates_for(
 
   var candidates = List<Event>()
   for batch in batches {
-    events = batch.columns.events
-    first = count_before(events, earliest)
-    end = count_before(events, latest + 1)
+    events = batch.chunk.events
+    first = batch.start + count_before(events[batch.start..batch.end], earliest)
+    end = batch.start + count_before(events[batch.start..batch.end], latest + 1)
     for start in first..end by block {
-      inside = batch.columns.mask(start, end, (x, y) => area.has(x, y))
+      inside = batch.chunk.mask(start, end, (x, y) => area.has(x, y))
       append_marked(edit candidates, events[start..], inside)
     }
   }

@@ -2,9 +2,7 @@ import random
 import ./model
 
 fn compared(touches: [Event], samples: [Event], limits: Limits, batch_size: Size) -> List<Pairing> {
-  batches = samples.chunks(batch_size).map(some_samples => {
-    Frozen.of(SampleBatch.new(some_samples, some_samples[some_samples.size - 1].time))
-  })
+  batches = cut_samples(samples, until: Int.max_value(), batch_size)
 
   // The samples are met in two stages, as they would be in two workers.
   var batch = TouchBatch.new(touches, until: 0)

@@ -1,6 +1,6 @@
 // Checks the two streams, cuts them into batches, and sends those into the ends of the chain.
 
-import ./batches { SampleBatch, TouchBatch }
+import ./batches { SampleBatch, TouchBatch, cut_samples }
 import ./links { Link, Message }
 import ./rules { Event, Frontier, Limits, end_of_time, start_of_time }
 
@@ -63,7 +63,7 @@ pub type Feeder {
 
   // What has been given and not yet sent.
   touches: Deque<Event> = Deque(),
-  samples: Deque<Frozen<SampleBatch>> = Deque(),
+  samples: Deque<SampleBatch> = Deque(),
 
   to_first_worker: Link,
   to_last_worker: Link,
@@ -81,7 +81,7 @@ pub fn Feeder.new(limits: Limits, options: Options) -> Feeder {
 }
 
 // Queues a chunk. If any of it is out of order, none of it is queued.
-pub fn Feeder.add(edit self, chunk: Chunk) fails OutOfOrder {
+pub fn Feeder.add(edit self, take chunk: Chunk) fails OutOfOrder {
   require not @has_ended
 
   touches_given = @touches_given.after(chunk.touches, chunk.no_touch_before)
@@ -89,14 +89,8 @@ pub fn Feeder.add(edit self, chunk: Chunk) fails OutOfOrder {
 
   for touch in chunk.touches { @touches.push_back(touch) }
 
-  if chunk.samples.is_empty() and samples_given.reached > @samples_given.reached {
-    @queue_samples([], samples_given.reached)
-  }
-
-  for start in 0..chunk.samples.size by @options.sample_batch {
-    end = min(start + @options.sample_batch, chunk.samples.size)
-    until = chunk.samples.get(end)?.time else samples_given.reached
-    @queue_samples(chunk.samples[start..end], until)
+  if not chunk.samples.is_empty() or samples_given.reached > @samples_given.reached {
+    @queue_samples(take chunk.samples, samples_given.reached)
   }
 
   (@touches_given, @samples_given) = (touches_given, samples_given)
@@ -108,8 +102,8 @@ pub fn Feeder.end(edit self) {
   @queue_samples([], end_of_time)
 }
 
-fn Feeder.queue_samples(edit self, samples: [Event], until: Frontier) {
-  @samples.push_back(Frozen.of(SampleBatch.new(samples, until)))
+fn Feeder.queue_samples(edit self, take samples: List<Event>, until: Frontier) {
+  for batch in take cut_samples(samples, until, @options.sample_batch) { @samples.push_back(batch) }
 }
 
 pub fn Feeder.receive(edit self, message: Message) {

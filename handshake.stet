@@ -109,10 +109,11 @@ fn feed<E>(take new_feeder: Feeder, address: Address, next: fn() -> Chunk? fails
   var feeder = new_feeder, outbox = List<Message>()
   loop {
     chunk = next()
+    has_ended = chunk is none
 
     // A source that was interrupted may have returned none without having ended.
     fail_if_canceled()
-    if chunk is some(events) { feeder.add(events) } else { feeder.end() }
+    if take chunk is some(events) { feeder.add(events) } else { feeder.end() }
 
     var messages = address.poll()
     loop {
@@ -123,7 +124,7 @@ fn feed<E>(take new_feeder: Feeder, address: Address, next: fn() -> Chunk? fails
       messages = address.wait()
     }
 
-    if chunk is none { return }
+    if has_ended { return }
   }
 }
 

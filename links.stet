@@ -12,7 +12,7 @@ import ./batches { SampleBatch, TouchBatch }
 // Messages from one station to another arrive in the order they were sent.
 // - `touches_done` goes left, and says that the oldest batch of touches has moved on.
 // - `samples_taken` goes right, and says that the oldest batch of samples has been accepted.
-pub type Message = touches(TouchBatch) | touches_done | samples(Frozen<SampleBatch>) | samples_taken
+pub type Message = touches(TouchBatch) | touches_done | samples(SampleBatch) | samples_taken
 
 // Returns the station that a message from `sender` is for.
 pub fn Message.destination(self, sender: Size, workers: Size) -> Int {

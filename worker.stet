@@ -20,10 +20,10 @@ pub type Worker {
   workers: Size,
 
   from_left: Deque<FromLeft> = Deque(),
-  from_right: Deque<Frozen<SampleBatch>> = Deque(),  // These haven't been accepted yet.
+  from_right: Deque<SampleBatch> = Deque(),  // These haven't been accepted yet.
 
   // The samples that it holds, oldest first. The first `to_left.unacknowledged` have been sent.
-  held: Deque<Frozen<SampleBatch>> = Deque(),
+  held: Deque<SampleBatch> = Deque(),
   to_left: Link,
   to_right: Link,
 

@@ -1,3 +1,4 @@
+import ./batches
 import ./model
 import ./rules { Event }
 
@@ -10,7 +11,7 @@ fn touch(time: Int, until: Frontier) -> Message { :touches(TouchBatch.new([at(ti
 fn no_touch_before(until: Frontier) -> Message { :touches(TouchBatch.new([], until)) }
 
 fn sample(time: Int, until: Frontier) -> Message {
-  :samples(Frozen.of(SampleBatch.new([at(time)], until)))
+  :samples(batches.cut_samples([at(time)], until, max_size: 1)[0])
 }
 
 // Delivers the messages, and describes all that the worker then sends.
