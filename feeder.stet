@@ -10,9 +10,9 @@ pub type WorkerCount = Int where 1 <= it <= 254
 // How the work is arranged. None of this changes the pairs or their order.
 pub data Options {
   workers: WorkerCount = 2,
-  room: Size where it >= 1 = 16,  // Unacknowledged batches of one stream between two neighbors.
-  touch_batch: Size where it >= 1 = 64,  // The most touches in a batch.
-  sample_batch: Size where it >= 1 = 512,  // The most samples in a batch.
+  room: Size where it >= 1 = 32,  // Unacknowledged batches of one stream between two neighbors.
+  touch_batch: Size where it >= 1 = 256,  // The most touches in a batch.
+  sample_batch: Size where it >= 1 = 1024,  // The most samples in a batch.
 }
 
 // The next events of either stream or both, each in time order. A stream that has gone quiet can
