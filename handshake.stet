@@ -153,6 +153,8 @@ fn report<E>(address: Address, add: fn(Pairing) fails E) fails E | tasks.CancelR
 }
 
 fn fail_if_canceled() fails tasks.CancelReason {
+  // A thread that never waits hears of a cancel only if it yields.
+  if tasks.yield_now() { return }
   if tasks.cancel_reason() is some(reason) { fail reason }
 }
 

@@ -1,0 +1,152 @@
+// Runs the built package on real threads and real vector instructions, which the tests only
+// imitate.
+
+import handshake { Chunk, Event, Limits, Options, Pairing }
+import random
+import tasks
+import ../demo/tracking { Match }
+
+const demo_limits = Limits { time: 250_000, distance: 300 }
+
+// Any pair that's missing, repeated or out of place changes the hash.
+data Digest { touches: Int = 0, pairs: Int = 0, hash: u64 = 0 }
+
+fn Digest.add(edit self, pairing: Pairing) {
+  @touches += 1
+  @pairs += pairing.samples.size
+  @mix(pairing.touch)
+  for sample in pairing.samples { @mix(sample) }
+}
+
+inline fn Digest.mix(edit self, event: Event) {
+  word = u64.wrap(event.time) *% 1_000_003 +% u64.wrap(event.id) *% 8191 +% u64.wrap(event.x)
+  @hash = @hash *% 33 +% word +% u64.wrap(event.y) *% 127
+}
+
+// Slides one window over the samples, on one thread.
+fn plain_digest(feeds: Chunk, limits: Limits) -> Digest {
+  var digest = Digest {}, first = 0
+  for touch in feeds.touches {
+    while feeds.samples.get(first) is some(sample) and sample.time < touch.time - limits.time {
+      first += 1
+    }
+
+    var pairing = Pairing { touch }
+    for sample in feeds.samples[first..] {
+      if sample.time > touch.time + limits.time { break }
+      (dx, dy) = (Int(sample.x) - touch.x, Int(sample.y) - touch.y)
+      if dx * dx + dy * dy <= Int(limits.distance) * limits.distance {
+        pairing.samples.push(sample)
+      }
+    }
+
+    digest.add(pairing)
+  }
+
+  digest
+}
+
+data Mismatch { what: Text }
+
+fn verify(is_right: Bool, what: Str) {
+  if not is_right { fail Mismatch { what } }
+  Console.print("ok: {what}")
+}
+
+fn compare_with_plain(name: Str, feeds: Chunk, limits: Limits) {
+  expected = plain_digest(feeds, limits)
+  verify(expected.pairs > 0, "{name} has {expected.pairs} pairs")
+
+  for options in [
+    Options { workers: 1 },
+    Options { workers: 2 },
+    Options { workers: 3, room: 1, touch_batch: 7, sample_batch: 100 },
+    Options { workers: 8, room: 4, touch_batch: 16, sample_batch: 65 },
+    Options { workers: 254 },
+  ] {
+    var digest = Digest {}
+    for pairing in handshake.join(feeds.touches, feeds.samples, limits, options) {
+      digest.add(pairing)
+    }
+
+    verify(digest == expected, "{name} with {options}")
+  }
+}
+
+fn recorded_match(seconds: Size) -> Chunk {
+  var game = Match.new(seconds, rate: 500, seed: 1), feeds = Chunk {}
+  while game.next() is some(chunk) {
+    feeds.touches.extend(chunk.touches)
+    feeds.samples.extend(chunk.samples)
+  }
+
+  feeds
+}
+
+// Events that are all over the pitch, so that no batch of touches has a small area.
+fn scattered(count: Size, seed: Int) -> List<Event> {
+  var rng = random.new(seed), time = 0
+  List.filled_by(count, id => {
+    time += rng.below(3)
+    Event { time, id, x: i32(rng.between(-5250, 5250)), y: i32(rng.between(-3400, 3400)) }
+  })
+}
+
+fn whole_match(options: Options) -> Digest {
+  handshake.fold(
+    demo_limits,
+    open: () => Match.new(seconds: 5400, rate: 500, seed: 1),
+    next: Match.next,
+    initial: Digest {},
+    add: Digest.add,
+    options,
+  )
+}
+
+data Unplugged {}
+
+// The source never waits and has no end, so only the reader's failure can stop it.
+fn stops_when_the_reader_fails() -> Bool {
+  first = Event { time: 0, id: 0, x: 0, y: 0 }
+  _ = handshake.fold(
+    Limits { time: 0, distance: 0 },
+    open: () => Chunk { touches: [first], no_sample_before: 1 },
+    next: (edit chunk) => replace(edit chunk, Chunk {}),
+    initial: 0,
+    add: (_, _) => fail Unplugged {},
+  ) catch Unplugged(_) {
+    return true
+  }
+
+  false
+}
+
+fn stops_at_a_deadline() -> Bool {
+  tasks.limit_waits(50ms, () => {
+    _ = handshake.fold(
+      demo_limits,
+      () => 0,
+      _ => Chunk {},
+      0,
+      (_, _) => {},
+    ) catch tasks.CancelReason(reason) {
+      return reason == :timed_out
+    }
+
+    false
+  })
+}
+
+fn main() {
+  compare_with_plain("a minute's play", recorded_match(60), demo_limits)
+
+  noise = Chunk { touches: scattered(30_000, seed: 1), samples: scattered(30_000, seed: 2) }
+  compare_with_plain("noise", noise, Limits { time: 2000, distance: 400 })
+
+  verify(stops_when_the_reader_fails(), "a failure stops every thread")
+  verify(stops_at_a_deadline(), "a deadline stops every thread")
+
+  alone = whole_match(Options { workers: 1 })
+  shared = whole_match(Options { workers: 4, touch_batch: 32 })
+  verify(alone == shared and alone.pairs > 300_000_000, "a whole match gives {shared}")
+}
