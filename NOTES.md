@@ -14,5 +14,7 @@
 6. The chain never gets stuck: a touch is reported once the samples have passed its time limit, with no need for more input.
 
 ## Other rules
-- Both limits are inclusive, and the time limit applies before and after the touch.
+- The time limit applies both before and after the touch.
 - Distance is the straight line on the pitch, with no height.
+- A promise such as `no_touch_before` is about the events after its own chunk. One that's earlier than its stream has reached changes nothing.
+- A join that fails or is canceled has reported some first part of its pairings, each of them whole. How many depends on the threads' timing.
