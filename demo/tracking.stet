@@ -10,8 +10,8 @@ const micros_per_second = 1_000_000
 // How many times a second the sensors report. They can't do so more often than the clock ticks.
 pub type Rate = Int where 1 <= it <= micros_per_second
 
-// About how many samples a chunk has.
-const chunk_size = 4096
+// That makes about 4,096 samples.
+pub const frames_in_a_chunk = 187
 
 // Speeds are in centimeters a second.
 const run_speed = 450.0
@@ -73,12 +73,15 @@ pub fn Match.new(seconds: Size, rate: Rate, seed: Int) -> Match {
 }
 
 // Returns the next moments of both feeds, or none after the final whistle.
-pub fn Match.next(edit self) -> Chunk? {
+pub fn Match.next(edit self) -> Chunk? { @next_frames(frames_in_a_chunk) }
+
+// Returns the next `count` frames, each of which has a sample of every player.
+pub fn Match.next_frames(edit self, count: Size) -> Chunk? {
   if @tick >= @last_tick { return none }
 
   var chunk = Chunk {}
-  chunk.samples.reserve(chunk_size + players)
-  while @tick < @last_tick and chunk.samples.size < chunk_size {
+  chunk.samples.reserve(count * players)
+  for _ in 0..min(count, @last_tick - @tick) {
     if @tick == @play_end { @start_next_play() }
 
     time = @time()
@@ -95,6 +98,12 @@ pub fn Match.next(edit self) -> Chunk? {
   // Without this, samples would pile up for as long as the ball is in the air.
   chunk.no_touch_before = @time()
   chunk
+}
+
+// Returns all that's left of both feeds.
+pub fn Match.recording(take self) -> Chunk {
+  var game = self
+  game.next_frames(game.last_tick - game.tick) else Chunk {}
 }
 
 fn Match.time(self) -> Int {

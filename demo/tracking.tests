@@ -14,6 +14,16 @@ test "every player is sampled at every tick, and stays on the pitch" (seed: u8) 
   expect feeds.samples.all(sample => -5250 <= sample.x <= 5250 and -3400 <= sample.y <= 3400)
 }
 
+test "a match is the same whether it's read in chunks, in frames or at once" {
+  var game = Match.new(seconds: 10, rate: 25, seed: 1), frames = List<Chunk>()
+  while game.next_frames(1) is some(frame) { frames.push(frame) }
+
+  recording = Match.new(seconds: 10, rate: 25, seed: 1).recording()
+  expect frames.all(frame => frame.samples.size == 22)
+  expect frames.flat_map(frame => frame.samples) == recording.samples
+  expect whole_match(seconds: 10, rate: 25, seed: 1).samples == recording.samples
+}
+
 test "each touch is paired with the player who made it" {
   feeds = whole_match(seconds: 30, rate: 7, seed: 1)
   pairings =

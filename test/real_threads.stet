@@ -73,16 +73,6 @@ fn compare_with_plain(name: Str, feeds: Chunk, limits: Limits) {
   }
 }
 
-fn recorded_match(seconds: Size) -> Chunk {
-  var game = Match.new(seconds, rate: 500, seed: 1), feeds = Chunk {}
-  while game.next() is some(chunk) {
-    feeds.touches.extend(chunk.touches)
-    feeds.samples.extend(chunk.samples)
-  }
-
-  feeds
-}
-
 // Events that are all over the pitch, so that no batch of touches has a small area.
 fn scattered(count: Size, seed: Int) -> List<Event> {
   var rng = random.new(seed), time = 0
@@ -138,7 +128,7 @@ fn stops_at_a_deadline() -> Bool {
 }
 
 fn main() {
-  compare_with_plain("a minute's play", recorded_match(60), demo_limits)
+  compare_with_plain("a minute's play", Match.new(60, rate: 500, seed: 1).recording(), demo_limits)
 
   noise = Chunk { touches: scattered(30_000, seed: 1), samples: scattered(30_000, seed: 2) }
   compare_with_plain("noise", noise, Limits { time: 2000, distance: 400 })
