@@ -1,6 +1,7 @@
 // The batches that travel along the chain, and the loops that compare them.
 
 import masks
+import ./findings { Findings }
 import ./rules { Event, Frontier, Limits }
 
 // The number of positions that one vector test covers.
@@ -20,13 +21,6 @@ pub type TouchBatch {
 pub fn TouchBatch.new(take touches: List<Event>, until: Frontier) -> TouchBatch {
   TouchBatch { touches, until }
 }
-
-// What one worker found for a batch. Neighboring touches match nearly the same samples, so each of
-// those is stored once, and a pair takes a bit. Touch i has `hits[bounds[i]..bounds[i + 1]]`.
-type Findings { candidates: List<Event>, hits: List<Hits>, bounds: List<Size> }
-
-// Bit k of `mask` stands for the candidate at `start + k`.
-data Hits { start: Size, mask: u64 }
 
 // Samples in time order, which are `start..end` of a chunk that other batches share. `until` is
 // their stream's frontier behind them.
@@ -138,8 +132,8 @@ inline fn Area.has(self, x: i32, y: i32) -> Bool { @x.has(x) & @y.has(y) }
 pub fn TouchBatch.compare(edit self, samples: Deque<SampleBatch>, limits: Limits) {
   if @touches.is_empty() { return }
 
-  findings = find_pairs(@touches, Columns.new(candidates_for(@touches, samples, limits)), limits)
-  if not findings.hits.is_empty() { @findings.push(findings) }
+  found = find_pairs(@touches, Columns.new(candidates_for(@touches, samples, limits)), limits)
+  if not found.is_empty() { @findings.push(found) }
 }
 
 simd fn candidates_for(
@@ -176,45 +170,53 @@ inline fn count_before(events: [Event], time: i128) -> Size {
 
 simd fn find_pairs(touches: [Event], take candidates: Columns, limits: Limits) -> Findings {
   events = candidates.events
-  var hits = List<Hits>(), bounds: List<Size> = [0]
-  bounds.reserve(touches.size)
+  var found = Findings.new()
+
+  // A bit for each candidate, which is set if it's paired with the last touch, and with this one.
+  var before = List<u64>.filled(events.size / block + 1, 0), after = copy before
 
   // Both lists are in time order, so the candidates within a touch's time limit only slide forward.
   var first: Size = 0, end: Size = 0
   for touch in touches {
     earliest = i128(touch.time) - limits.time
     latest = i128(touch.time) + limits.time
+    last_first = first
     while first < events.size and events[first].time < earliest { first += 1 }
     while end < events.size and events[end].time <= latest { end += 1 }
 
     square = Area.around([touch], limits.distance)
-    for start in first..end by block {
+    for number in first / block..end.ceil_div(block) {
       // The circle's test takes lanes of 64 bits, so the square's is several times cheaper.
+      start = number * block
       if candidates.mask(start, end, (x, y) => square.has(x, y)) == 0 { continue }
-
-      mask = candidates.mask(start, end, (x, y) => limits.is_near(touch, x, y))
-      if mask != 0 { hits.push(Hits { start, mask }) }
+      after[number] = candidates.mask(start, end, (x, y) => limits.is_near(touch, x, y))
     }
 
-    bounds.push(hits.size)
+    after[first / block] &= u64.max_value() <<% (first % block)
+
+    var at: Size = 0, size: Size = 0
+    for number in last_first / block..end.ceil_div(block) {
+      (was, now) = (before[number], replace(edit after[number], 0))
+      if was != now { found.change_block(at, number * block, was, now) }
+      before[number] = now
+      at += was.count_ones()
+      size += now.count_ones()
+    }
+
+    found.end_touch(size)
   }
 
-  Findings { candidates: take candidates.events, hits, bounds }
+  found.candidates = take candidates.events
+  found
 }
 
-// Calls `visit` with each touch's pairing, in order. They're built in one list that stays in the
-// cache. A touch met older samples further left, so the findings are already in time order.
+// Calls `visit` with each touch's pairing, in order. A touch met older samples further left, so the
+// findings are already in time order.
 pub fn TouchBatch.each_pairing<E>(self, visit: fn(Pairing) fails E) fails E {
   var pairing = Pairing { touch: @touches.first() else return }
   for index, touch in @touches {
     pairing.touch = touch
-    pairing.samples.clear()
-    for found in @findings {
-      for hits in found.hits[found.bounds[index]..found.bounds[index + 1]] {
-        append_marked(edit pairing.samples, found.candidates[hits.start..], hits.mask)
-      }
-    }
-
+    findings.update(edit pairing.samples, @findings, index)
     visit(pairing)
   }
 }
