@@ -11,6 +11,7 @@ import ./rules { Event }
 pub type Findings {
   pub candidates: List<Event> = [],  // The samples that changes can insert, in time order.
   changes: List<Change> = [],
+  size: Size = 0,  // How many samples those leave in the list.
 
   // Touch i has the changes from `steps[i].end` to `steps[i + 1].end`.
   steps: List<Step> = [Step { end: 0, size: 0 }],
@@ -36,6 +37,7 @@ pub inline fn Findings.change_block(edit self, at: Size, start: Size, before: u6
   differences = before ^ after
   from_lowest = u64.max_value() <<% differences.trailing_zeros()
   changed = from_lowest & (u64.max_value() >> differences.leading_zeros())
+  @size += after.count_ones() - before.count_ones()
   @changes.push(Change {
     at: at + (before & ~from_lowest).count_ones(),
     removed: (before & changed).count_ones(),
@@ -44,9 +46,18 @@ pub inline fn Findings.change_block(edit self, at: Size, start: Size, before: u6
   })
 }
 
-// Records that a touch has had all of its changes, which leave it with `size` samples.
-pub inline fn Findings.end_touch(edit self, size: Size) {
-  @steps.push(Step { end: @changes.size, size })
+// Records that this touch keeps none of the last one's samples. Returns how many those were, which
+// is where its other changes are.
+pub fn Findings.start_over(edit self) -> Size {
+  if @size > 0 {
+    @changes.push(Change { at: 0, removed: @size, start: 0, added: 0 })
+  }
+
+  replace(edit @size, 0)
+}
+
+pub inline fn Findings.end_touch(edit self) {
+  @steps.push(Step { end: @changes.size, size: @size })
 }
 
 inline fn Findings.changes_for(self, touch: Size) -> [Change] {

@@ -14,6 +14,11 @@ test "each touch gets just the samples whose bits are set, whatever the last one
     part.candidates = List.filled_by(64 * blocks.size, time => Event { time, id, x: 0, y: 0 })
     for edit samples in expected {
       var at: Size = 0
+      if rng.chance(0.2) {
+        at = part.start_over()
+        blocks.fill(0)
+      }
+
       for number, edit mask in blocks {
         before = replace(edit mask, next_mask(mask, edit rng))
         if before != mask { part.change_block(at, 64 * number, before, mask) }
@@ -22,7 +27,7 @@ test "each touch gets just the samples whose bits are set, whatever the last one
 
       marked =
         part.candidates.filter(event => (blocks[event.time / 64] >> (event.time % 64)) & 1 == 1)
-      part.end_touch(marked.size)
+      part.end_touch()
       samples.extend(marked)
     }
 

@@ -42,6 +42,41 @@ fn crowded_stream(edit rng: random.Rng, max_events: Size) -> List<Event> {
   events
 }
 
+// Returns a game in which the ball creeps along and sometimes jumps, at any scale of time and
+// space, and often at the very edge of the coordinates.
+pub fn roaming_game(edit rng: random.Rng, max_events: Size) -> Game {
+  step = [1, 40, 1500, 3000, 1 << 27][rng.below(5)]
+  tick = [1, 1000, 1 << 45][rng.below(3)]
+  corner = [0, Int(i32.min_value()), i32.max_value() - 15 * step][rng.below(3)]
+  Game {
+    touches: roaming_stream(edit rng, max_events, tick, corner, step, jumps: 0.02),
+    samples: roaming_stream(edit rng, max_events, tick, corner, step, jumps: 0.5),
+    limits: Limits {
+      time: tick * [1, 4, 30, 500][rng.below(4)],
+      distance: u32(step * rng.below(6)),
+    },
+  }
+}
+
+// The events are on a grid of 16 by 16 places, and `jumps` is the chance that one is anywhere on
+// it.
+fn roaming_stream(
+  edit rng: random.Rng,
+  max_events: Size,
+  tick: Int,
+  corner: Int,
+  step: Int,
+  jumps: F64,
+) -> List<Event> {
+  var time = 0, x = 8, y = 8
+  List.filled_by(rng.between(0, max_events), id => {
+    time += tick * (if rng.chance(0.005) { rng.below(200) } else { rng.below(2) })
+    if rng.chance(jumps) { (x, y) = (rng.below(16), rng.below(16)) }
+    if rng.chance(0.05) { x = (x + 1) % 16 }
+    Event { time, id, x: i32(corner + x * step), y: i32(corner + y * step) }
+  })
+}
+
 // Returns any events as a stream.
 pub fn in_time_order(events: [Event]) -> List<Event> { events.sorted_by(event => event.time) }
 
