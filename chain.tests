@@ -3,9 +3,10 @@
 
 import random
 import ./batches { Pairing }
-import ./feeder { Chunk, Feeder, Options }
+import ./feeder { Feeder, Options }
 import ./links { Message }
 import ./model { Game }
+import ./pieces { Checker, Chunk }
 import ./rules { Event, Limits }
 import ./worker { Worker }
 
@@ -15,6 +16,7 @@ type Wire { messages: Deque<Message> = Deque(), sent: Int = 0, acknowledged: Int
 
 type Chain {
   options: Options,
+  checker: Checker = Checker.new(),
   feeder: Feeder,
   workers: List<Worker>,
   wires: Map<(Int, Int), Wire> = Map(),
@@ -38,6 +40,8 @@ fn Chain.new(limits: Limits, options: Options, seed: Int) -> Chain {
     speeds,
   }
 }
+
+fn Chain.give(edit self, chunk: Chunk) { @feeder.add(@checker.check(chunk)) }
 
 // Lets one station take a step, and returns whether it sent anything.
 fn Chain.step(edit self, station: Size) -> Bool {
@@ -116,7 +120,7 @@ fn Chain.run_until_idle(edit self) {
 }
 
 fn Chain.finish(edit self) {
-  @feeder.end()
+  @feeder.add(pieces.last_piece())
   @catch_up()
   @run_until_idle()
   expect @workers.all(worker => worker.is_finished())
@@ -148,7 +152,7 @@ fn play(game: Game, edit rng: random.Rng) {
       samples_reached = max(samples_reached, time else samples_reached)
     }
 
-    chain.feeder.add(Chunk {
+    chain.give(Chunk {
       touches: some_touches,
       samples: some_samples,
       no_touch_before,
@@ -195,7 +199,7 @@ test "each worker finds about as many pairs as the others" {
   events = List.filled_by(1000, time => Event { time, id: 0, x: 0, y: 0 })
   options = Options { workers: 4, room: 8, touch_batch: 4, sample_batch: 4 }
   var chain = Chain.new(Limits { time: 80, distance: 0 }, options, each(0..3))
-  chain.feeder.add(Chunk { touches: events, samples: events })
+  chain.give(Chunk { touches: events, samples: events })
   chain.finish()
 
   total = chain.pairs_passed[4]

@@ -1,7 +1,8 @@
-// Checks the two streams, cuts them into batches, and sends those into the ends of the chain.
+// Cuts the two streams into batches, and sends those into the ends of the chain.
 
 import ./batches { SampleBatch, TouchBatch, cut_samples }
 import ./links { Link, Message }
+import ./pieces { Piece }
 import ./rules { Event, Frontier, Limits, end_of_time, start_of_time }
 
 // A chain can have 256 threads, and the feeder and the reporter take one each.
@@ -12,54 +13,15 @@ pub data Options {
   workers: WorkerCount = 2,
   room: Size where it >= 1 = 32,  // Unacknowledged batches of one stream between two neighbors.
   touch_batch: Size where it >= 1 = 256,  // The most touches in a batch.
-  sample_batch: Size where it >= 1 = 1024,  // The most samples in a batch.
-}
-
-// The next events of either stream or both, each in time order. A stream that has gone quiet can
-// promise that its later events won't be before some time, which lets the other's move on.
-pub data Chunk {
-  touches: List<Event> = [],
-  samples: List<Event> = [],
-  no_touch_before: Int? = none,
-  no_sample_before: Int? = none,
-}
-
-pub type Stream = touches | samples
-
-// The event at `index` of a stream has a `time` before `earliest`, which is the time of an event
-// that came before it or of a promise. What it should have been paired with may be gone.
-pub data OutOfOrder { stream: Stream, index: Int, time: Int, earliest: Int }
-
-pub OutOfOrder is Shown {
-  fn text(self) -> LogLine {
-    "event {@index} of the {@stream} is at time {@time}, but they had reached {@earliest}"
-  }
-}
-
-// How far the caller has got with one stream.
-type Progress { stream: Stream, count: Int = 0, reached: Int = Int.min_value() }
-
-fn Progress.after(self, events: [Event], promise: Int?) -> Progress fails OutOfOrder {
-  var reached = @reached
-  for at, event in events {
-    if event.time < reached {
-      fail OutOfOrder { stream: @stream, index: @count + at, time: event.time, earliest: reached }
-    }
-
-    reached = event.time
-  }
-
-  if promise is some(time) { reached = max(reached, time) }
-  Progress { stream: @stream, count: @count + events.size, reached }
+  sample_batch: Size where it >= 1 = 8192,  // The most samples in a batch.
 }
 
 pub type Feeder {
   limits: Limits,
   options: Options,
 
-  touches_given: Progress = Progress { stream: :touches },
-  samples_given: Progress = Progress { stream: :samples },
-  has_ended: Bool = false,
+  touches_given: Frontier = start_of_time,
+  samples_given: Frontier = start_of_time,
 
   // What has been given and not yet sent.
   touches: Deque<Event> = Deque(),
@@ -80,31 +42,19 @@ pub fn Feeder.new(limits: Limits, options: Options) -> Feeder {
   }
 }
 
-// Queues a chunk. If any of it is out of order, none of it is queued.
-pub fn Feeder.add(edit self, take chunk: Chunk) fails OutOfOrder {
-  require not @has_ended
+pub fn Feeder.add(edit self, take piece: Piece) {
+  for touch in piece.touches { @touches.push_back(touch) }
 
-  touches_given = @touches_given.after(chunk.touches, chunk.no_touch_before)
-  samples_given = @samples_given.after(chunk.samples, chunk.no_sample_before)
-
-  for touch in chunk.touches { @touches.push_back(touch) }
-
-  if not chunk.samples.is_empty() or samples_given.reached > @samples_given.reached {
-    @queue_samples(take chunk.samples, samples_given.reached)
+  if not piece.samples.is_empty() or piece.samples_until > @samples_given {
+    batches = cut_samples(take piece.samples, piece.samples_until, @options.sample_batch)
+    for batch in take batches { @samples.push_back(batch) }
   }
 
-  (@touches_given, @samples_given) = (touches_given, samples_given)
+  (@touches_given, @samples_given) = (piece.touches_until, piece.samples_until)
 }
 
-// Says that both streams have ended.
-pub fn Feeder.end(edit self) {
-  @has_ended = true
-  @queue_samples([], end_of_time)
-}
-
-fn Feeder.queue_samples(edit self, take samples: List<Event>, until: Frontier) {
-  for batch in take cut_samples(samples, until, @options.sample_batch) { @samples.push_back(batch) }
-}
+// Whether it has been given the end of both streams.
+pub fn Feeder.has_ended(self) -> Bool { @touches_given == end_of_time }
 
 pub fn Feeder.receive(edit self, message: Message) {
   match message {
@@ -140,8 +90,7 @@ pub fn Feeder.is_behind(self) -> Bool {
 
 // The frontier of the touches that haven't been sent.
 fn Feeder.unsent_touches(self) -> Frontier {
-  if @touches.first() is some(touch) { return touch.time }
-  if @has_ended { end_of_time } else { @touches_given.reached }
+  if @touches.first() is some(touch) { touch.time } else { @touches_given }
 }
 
 fn Feeder.has_news_of_touches(self) -> Bool { @is_ready(0) or @unsent_touches() > @touches_sent }

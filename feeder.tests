@@ -1,7 +1,19 @@
+import ./pieces { Checker, Chunk }
+
 fn at(times: [Int]) -> List<Event> { times.map(time => Event { time, id: 0, x: 0, y: 0 }) }
 
 fn small_feeder(room: Size) -> Feeder {
   Feeder.new(Limits { time: 10, distance: 0 }, Options { room, touch_batch: 2, sample_batch: 2 })
+}
+
+fn Feeder.give(edit self, chunk: Chunk) {
+  var checker = Checker.new()
+  _ = checker.check(Chunk {
+    no_touch_before: Int(@touches_given),
+    no_sample_before: Int(@samples_given),
+  })
+
+  @add(checker.check(chunk))
 }
 
 fn Feeder.sends(edit self) -> List<Text> {
@@ -16,17 +28,17 @@ fn Feeder.sends(edit self) -> List<Text> {
 
 test "a touch is sent once the samples have passed its time limit" {
   var feeder = small_feeder(room: 8)
-  feeder.add(Chunk { touches: at([0, 1, 1, 5]), samples: at([3, 4, 10]) })
+  feeder.give(Chunk { touches: at([0, 1, 1, 5]), samples: at([3, 4, 10]) })
   expect feeder.sends() == ["samples until 10", "samples until 10", "touches [] until 0"]
   expect not feeder.is_behind()
 
-  feeder.add(Chunk { no_sample_before: 12 })
+  feeder.give(Chunk { no_sample_before: 12 })
   expect feeder.sends() == ["samples until 12", "touches [0, 1] until 1", "touches [1] until 5"]
 }
 
 test "the feeder is behind while the chain has no room for what it needs" {
   var feeder = small_feeder(room: 1)
-  feeder.add(Chunk { touches: at([0]), samples: at([1, 2, 3, 20]) })
+  feeder.give(Chunk { touches: at([0]), samples: at([1, 2, 3, 20]) })
   expect feeder.sends() == ["samples until 3", "touches [] until 0"]
   expect feeder.is_behind()
 
@@ -41,39 +53,7 @@ test "the feeder is behind while the chain has no room for what it needs" {
 
 test "samples that are far ahead of the touches don't stop the caller from adding more" {
   var feeder = small_feeder(room: 1)
-  feeder.add(Chunk { no_touch_before: 0, samples: at([50, 51, 52, 53, 54]) })
+  feeder.give(Chunk { no_touch_before: 0, samples: at([50, 51, 52, 53, 54]) })
   _ = feeder.sends()
   expect not feeder.is_behind()
-}
-
-test "an event that goes back in time is refused, with the rest of its chunk" {
-  var feeder = small_feeder(room: 8)
-  feeder.add(Chunk { samples: at([1, 5]) })
-  expect feeder.add(Chunk { touches: at([7]), samples: at([5, 4]) }) fails OutOfOrder {
-    stream: :samples,
-    index: 3,
-    time: 4,
-    earliest: 5,
-  }
-
-  expect feeder.touches.is_empty() and feeder.samples.size == 1
-}
-
-test "a promise has to be kept, and a weaker one doesn't take it back" {
-  var feeder = small_feeder(room: 8)
-  feeder.add(Chunk { no_touch_before: 9 })
-  feeder.add(Chunk { no_touch_before: 2 })
-  expect feeder.add(Chunk { touches: at([8]) }) fails OutOfOrder {
-    stream: :touches,
-    index: 0,
-    time: 8,
-    earliest: 9,
-  }
-
-  expect feeder.add(Chunk { touches: at([9]) }) succeeds
-}
-
-test "the error says which event was late" {
-  late = OutOfOrder { stream: :samples, index: 3, time: 4, earliest: 5 }
-  expect "{late}" == "event 3 of the samples is at time 4, but they had reached 5"
 }

@@ -7,19 +7,21 @@ import cores
 import tasks
 import ./batches
 import ./feeder { Feeder }
+import ./intake { Bells, Intake, Tray }
 import ./links { Message }
 import ./mail { Address, Mail }
+import ./pieces { Checker }
 import ./rules
 import ./worker { Worker }
 
 pub type Event = rules.Event
 pub type Limits = rules.Limits
 pub type Pairing = batches.Pairing
-pub type Chunk = feeder.Chunk
+pub type Chunk = pieces.Chunk
 pub type Options = feeder.Options
 pub type WorkerCount = feeder.WorkerCount
-pub type Stream = feeder.Stream
-pub type OutOfOrder = feeder.OutOfOrder
+pub type Stream = pieces.Stream
+pub type OutOfOrder = pieces.OutOfOrder
 
 // How many events of a list `join` gives the feeder at a time.
 const chunk_size = 4096
@@ -85,12 +87,21 @@ pub fn fold<Source: Owned, Total: Copy + Owned, E: Copy>(
   options: Options = Options {},
 ) -> Total fails E | OutOfOrder | tasks.CancelReason uses tasks {
   addresses = mail.addresses(options.workers)
-  with Mail = addresses.map(Address.new_mailbox), Outcome = Slot<Total> {} {
+  bells = Bells.new()
+  with Intake = Tray.new(bells, options),
+      Mail = addresses.map(Address.new_mailbox),
+      Outcome = Slot<Total> {} {
     cores.each(addresses.size, station => {
       address = addresses[station]
       if station == 0 {
         var source = open()
-        feed(Feeder.new(limits, options), address, () => next(edit source))
+        read_source(bells, () => next(edit source))
+      } else if station == 1 {
+        // The feeder has little to do, so it shares a thread with the worker that it talks to most.
+        _ = tasks.all(
+          () => work(Worker.new(limits, station, options.workers, options.room), address),
+          () => feed(Feeder.new(limits, options), addresses[0], bells),
+        )
       } else if station <= options.workers {
         work(Worker.new(limits, station, options.workers, options.room), address)
       } else {
@@ -104,16 +115,35 @@ pub fn fold<Source: Owned, Total: Copy + Owned, E: Copy>(
   }
 }
 
-fn feed<E>(take new_feeder: Feeder, address: Address, next: fn() -> Chunk? fails E)
-    fails E | OutOfOrder | tasks.CancelReason {
-  var feeder = new_feeder, outbox = List<Message>()
-  loop {
-    chunk = next()
-    has_ended = chunk is none
+// A yield takes as long as a small chunk does, so a source that's racing ahead only yields once in
+// this many.
+const chunks_per_yield = 64
 
-    // A source that was interrupted may have returned none without having ended.
-    fail_if_canceled()
-    if take chunk is some(events) { feeder.add(events) } else { feeder.end() }
+fn read_source<E>(bells: Bells, next: fn() -> Chunk? fails E)
+    fails E | OutOfOrder | tasks.CancelReason {
+  var checker = Checker.new(), since_yield = 0
+  while take next() is some(chunk) {
+    // A source that was interrupted may have returned only part of a chunk.
+    if tasks.is_canceled() { fail_if_canceled() }
+
+    since_yield += 1
+    if bells.send(checker.check(chunk)) or since_yield == chunks_per_yield {
+      since_yield = 0
+      fail_if_canceled()
+    }
+  }
+
+  // Or it may have returned none without having ended.
+  fail_if_canceled()
+  _ = bells.send(pieces.last_piece())
+}
+
+fn feed(take new_feeder: Feeder, address: Address, bells: Bells) fails tasks.CancelReason {
+  var feeder = new_feeder, outbox = List<Message>(), was_hurried = false
+  while not feeder.has_ended() {
+    delivery = bells.receive(was_hurried)
+    was_hurried = delivery.is_hurried
+    for piece in take delivery.pieces { feeder.add(piece) }
 
     var messages = address.poll()
     loop {
@@ -123,8 +153,6 @@ fn feed<E>(take new_feeder: Feeder, address: Address, next: fn() -> Chunk? fails
       if not feeder.is_behind() { break }
       messages = address.wait()
     }
-
-    if has_ended { return }
   }
 }
 

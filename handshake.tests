@@ -67,6 +67,37 @@ test "a live feed's touch is reported while the source waits for more" {
   expect seconds == [2, 3, 4]
 }
 
+test "a burst of frames is reported within a millisecond, though the source then waits" {
+  sim.set_max_delay(0ms)
+  start = Clock.monotonic()
+  delays = fold(
+    limits,
+    open: () => 0,
+    next: (edit number) => {
+      if number % 5 == 0 {
+        _ = tasks.sleep(if number < 10 { 500us } else { 1h })
+      }
+
+      if number < 10 { next_beat(edit number) } else { none }
+    },
+    initial: List<Duration>(),
+    add: (edit all, _) => all.push(Clock.monotonic() - start),
+  )
+
+  expect delays.size == 10 and delays[..9].all(delay => delay <= 2ms)
+}
+
+test "events that come one at a time give the plain join's pairs" (seed: u32) {
+  var rng = random.new(seed)
+  game = model.crowded_game(edit rng, 12)
+  var chunks = game.touches.map(touch => Chunk { touches: [touch] })
+  chunks.extend(game.samples.map(sample => Chunk { samples: [sample] }))
+  chunks.sort_by(chunk => (chunk.touches + chunk.samples)[0].time)
+
+  options = Options { workers: rng.between(1, 3), room: rng.between(1, 4), sample_batch: 2 }
+  expect simulate(only: [], () => joined(chunks, game.limits, options)) == game.pairings()
+}
+
 locked port Drawn = Counter { add_one, count }
 
 type Counter { total: Int = 0 }

@@ -52,9 +52,11 @@ pub fn Address.wait(self) -> List<Message> fails tasks.CancelReason {
     if messages.is_empty() { none } else { messages }
   })
 
-  :ok(messages) = take next else {
-    fail tasks.cancel_reason() else panic("only a cancel ends a wait that has no time limit")
-  }
-
+  :ok(messages) = take next else fail cancel_reason()
   messages
+}
+
+// Returns why a wait that had no time limit has ended early.
+pub fn cancel_reason() -> tasks.CancelReason {
+  tasks.cancel_reason() else panic("only a cancel ends a wait that has no time limit")
 }

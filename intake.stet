@@ -1,0 +1,152 @@
+// Carries pieces from the source's thread to the feeder's, and gathers small ones on the way.
+//
+// A batch for each frame of a fast feed would cost far more than the frame does. But the source
+// can't keep frames back, since its next call may never return. So it leaves each one here, where
+// the feeder can get it, and the feeder lets them collect for a moment while they're coming fast.
+
+import tasks
+import ./feeder { Options }
+import ./mail { cancel_reason }
+import ./pieces { Piece }
+import ./rules { end_of_time }
+
+// The longest that the feeder lets pieces collect.
+const patience = 1ms
+
+// A piece with fewer events than this is copied onto the one before it, up to `gathered_size`.
+const small_size = 512
+const gathered_size = 4096
+
+// The source waits once this many samples are in the tray, even if `Options` allows more.
+const most_samples = 65_536
+
+// Only the source and the feeder take its lock.
+pub locked port Intake = Tray { put, has_room, has_plenty, take_all }
+
+data Counts { touches: Int = 0, samples: Int = 0 }
+
+type Awaited = nothing | anything | plenty
+
+// The pieces that the feeder took last time keep their room until it asks for more.
+pub type Tray {
+  bells: Bells,
+  room: Counts,
+  pieces: List<Piece> = [],
+  puts: Int = 0,  // How many pieces those were before they were gathered.
+  waiting: Counts = Counts {},
+  taken: Counts = Counts {},
+  awaited: Awaited = :nothing,
+  is_source_waiting: Bool = false,
+}
+
+// What the two threads wait on.
+pub type Bells { source: tasks.Notify, feeder: tasks.Notify }
+
+pub fn Bells.new() -> Bells {
+  Bells { source: tasks.Notify.new(), feeder: tasks.Notify.new() }
+}
+
+pub fn Tray.new(bells: Bells, options: Options) -> Tray {
+  room = Counts {
+    touches: options.room.saturating_mul(options.touch_batch),
+    samples: min(options.room.saturating_mul(options.sample_batch), most_samples),
+  }
+
+  Tray { bells, room }
+}
+
+// `first` means that the tray was empty, and `full` that the source has to wait.
+type Put = first | more | full
+
+fn Tray.put(edit self, take piece: Piece) -> Put {
+  @puts += 1
+  @waiting.touches += piece.touches.size
+  @waiting.samples += piece.samples.size
+  @gather(piece)
+
+  // A wake costs far more than a lock, so the feeder only gets the one that it asked for.
+  if @awaited is :anything or @awaited is :plenty and @is_plenty() {
+    @awaited = :nothing
+    @bells.feeder.wake_all()
+  }
+
+  if @is_full() { :full } else if @puts == 1 { :first } else { :more }
+}
+
+inline fn Tray.gather(edit self, take piece: Piece) {
+  size = piece.touches.size + piece.samples.size
+  if size < small_size and edit @pieces.last() is some(last) {
+    if last.samples.size + piece.samples.size <= gathered_size {
+      last.touches.extend(piece.touches)
+      last.samples.extend(piece.samples)
+      (last.touches_until, last.samples_until) = (piece.touches_until, piece.samples_until)
+      return
+    }
+  }
+
+  // After one piece has filled up, the next is likely to.
+  is_gathering = size < small_size and @puts > @pieces.size + 1
+  @pieces.push(piece)
+  if is_gathering {
+    @pieces[@pieces.size - 1].samples.reserve_exact(gathered_size - size)
+  }
+}
+
+inline fn Tray.is_full(self) -> Bool {
+  @waiting.touches + @taken.touches >= @room.touches
+    or @waiting.samples + @taken.samples >= @room.samples
+}
+
+// Half the room is plenty, since the source can then carry on while the feeder wakes.
+inline fn Tray.is_plenty(self) -> Bool {
+  @waiting.touches > (@room.touches - 1) / 2
+    or @waiting.samples > (@room.samples - 1) / 2
+    or @pieces.last()?.samples_until == end_of_time
+}
+
+fn Tray.has_room(edit self) -> Bool {
+  @is_source_waiting = @is_full()
+  not @is_source_waiting
+}
+
+fn Tray.has_plenty(edit self) -> Bool {
+  @release()
+  @awaited = if @is_plenty() { :nothing } else { :plenty }
+  @awaited is :nothing
+}
+
+// `is_hurried` says that the pieces are coming faster than they're being taken.
+pub data Delivery { pieces: List<Piece> = [], is_hurried: Bool = false }
+
+fn Tray.take_all(edit self) -> Delivery? {
+  @release()
+  @awaited = if @pieces.is_empty() { :anything } else { :nothing }
+  if @pieces.is_empty() { return none }
+
+  @taken = replace(edit @waiting, Counts {})
+  Delivery { pieces: @pieces.take(), is_hurried: replace(edit @puts, 0) > 1 }
+}
+
+fn Tray.release(edit self) {
+  @taken = Counts {}
+  if @is_source_waiting and not @is_full() {
+    @is_source_waiting = false
+    @bells.source.wake_all()
+  }
+}
+
+// Leaves a piece for the feeder, and returns once there's room for another. The result says whether
+// the feeder had taken all the earlier ones.
+pub inline fn Bells.send(self, take piece: Piece) -> Bool fails tasks.CancelReason {
+  put = Intake.put(piece)
+  if put is :full and not @source.wait_until(test: () => Intake.has_room()) { fail cancel_reason() }
+  put is :first
+}
+
+// Returns the next pieces, once there are any. After a hurried delivery, it lets them collect.
+pub fn Bells.receive(self, was_hurried: Bool) -> Delivery fails tasks.CancelReason {
+  if was_hurried { _ = @feeder.wait_until(patience, () => Intake.has_plenty()) }
+
+  :ok(delivery) = take @feeder.wait_for_item(() => Intake.take_all()) else fail cancel_reason()
+  delivery
+}

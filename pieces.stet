@@ -1,0 +1,75 @@
+// Checks that the caller's chunks are in time order, which makes them pieces that the chain trusts.
+
+import ./rules { Event, Frontier, end_of_time }
+
+// The next events of either stream or both, each in time order. A stream that has gone quiet can
+// promise that its later events won't be before some time, which lets the other's move on.
+pub data Chunk {
+  touches: List<Event> = [],
+  samples: List<Event> = [],
+  no_touch_before: Int? = none,
+  no_sample_before: Int? = none,
+}
+
+pub type Stream = touches | samples
+
+// The event at `index` of a stream has a `time` before `earliest`, which is the time of an event
+// that came before it or of a promise. What it should have been paired with may be gone.
+pub data OutOfOrder { stream: Stream, index: Int, time: Int, earliest: Int }
+
+pub OutOfOrder is Shown {
+  fn text(self) -> LogLine {
+    "event {@index} of the {@stream} is at time {@time}, but they had reached {@earliest}"
+  }
+}
+
+// How far the caller has got with one stream.
+type Progress { stream: Stream, count: Int = 0, reached: Int = Int.min_value() }
+
+fn Progress.after(self, events: [Event], promise: Int?) -> Progress fails OutOfOrder {
+  var reached = @reached
+  for at, event in events {
+    if event.time < reached {
+      fail OutOfOrder { stream: @stream, index: @count + at, time: event.time, earliest: reached }
+    }
+
+    reached = event.time
+  }
+
+  if promise is some(time) { reached = max(reached, time) }
+  Progress { stream: @stream, count: @count + events.size, reached }
+}
+
+// The next events of both streams, in time order, and each stream's frontier behind them.
+pub data Piece {
+  touches: List<Event> = [],
+  samples: List<Event> = [],
+  touches_until: Frontier,
+  samples_until: Frontier,
+}
+
+// Returns the piece that ends both streams.
+pub fn last_piece() -> Piece {
+  Piece { touches_until: end_of_time, samples_until: end_of_time }
+}
+
+pub type Checker {
+  touches: Progress = Progress { stream: :touches },
+  samples: Progress = Progress { stream: :samples },
+}
+
+pub fn Checker.new() -> Checker { Checker {} }
+
+// If any of the chunk is out of order, all of it is refused.
+pub inline fn Checker.check(edit self, take chunk: Chunk) -> Piece fails OutOfOrder {
+  touches = @touches.after(chunk.touches, chunk.no_touch_before)
+  samples = @samples.after(chunk.samples, chunk.no_sample_before)
+  (@touches, @samples) = (touches, samples)
+
+  Piece {
+    touches: take chunk.touches,
+    samples: take chunk.samples,
+    touches_until: touches.reached,
+    samples_until: samples.reached,
+  }
+}
