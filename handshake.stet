@@ -7,9 +7,9 @@ import cores
 import tasks
 import ./batches
 import ./feeder { Feeder }
-import ./intake { Bells, Intake, Tray }
+import ./intake { Bells, Intake, Sender, Tray }
 import ./links { Message }
-import ./mail { Address, Mail }
+import ./mail { Address, Mail, fail_if_canceled }
 import ./pieces { Checker }
 import ./rules
 import ./worker { Worker }
@@ -95,7 +95,7 @@ pub fn fold<Source: Owned, Total: Copy + Owned, E: Copy>(
       address = addresses[station]
       if station == 0 {
         var source = open()
-        read_source(bells, () => next(edit source))
+        read_source(Sender.new(bells, limits), () => next(edit source))
       } else if station == 1 {
         // The feeder has little to do, so it shares a thread with the worker that it talks to most.
         _ = tasks.all(
@@ -115,27 +115,18 @@ pub fn fold<Source: Owned, Total: Copy + Owned, E: Copy>(
   }
 }
 
-// A yield takes as long as a small chunk does, so a source that's racing ahead only yields once in
-// this many.
-const chunks_per_yield = 64
-
-fn read_source<E>(bells: Bells, next: fn() -> Chunk? fails E)
+fn read_source<E>(take new_sender: Sender, next: fn() -> Chunk? fails E)
     fails E | OutOfOrder | tasks.CancelReason {
-  var checker = Checker.new(), since_yield = 0
+  var sender = new_sender, checker = Checker.new()
   while take next() is some(chunk) {
     // A source that was interrupted may have returned only part of a chunk.
     if tasks.is_canceled() { fail_if_canceled() }
-
-    since_yield += 1
-    if bells.send(checker.check(chunk)) or since_yield == chunks_per_yield {
-      since_yield = 0
-      fail_if_canceled()
-    }
+    sender.send(checker.check(chunk))
   }
 
   // Or it may have returned none without having ended.
   fail_if_canceled()
-  _ = bells.send(pieces.last_piece())
+  sender.end()
 }
 
 fn feed(take new_feeder: Feeder, address: Address, bells: Bells) fails tasks.CancelReason {
@@ -178,12 +169,6 @@ fn report<E>(address: Address, add: fn(Pairing) fails E) fails E | tasks.CancelR
       address.send(:touches_done)
     }
   }
-}
-
-fn fail_if_canceled() fails tasks.CancelReason {
-  // A thread that never waits hears of a cancel only if it yields.
-  if tasks.yield_now() { return }
-  if tasks.cancel_reason() is some(reason) { fail reason }
 }
 
 // Brings the total back from the reporter's thread.

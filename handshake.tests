@@ -87,6 +87,29 @@ test "a burst of frames is reported within a millisecond, though the source then
   expect delays.size == 10 and delays[..9].all(delay => delay <= 2ms)
 }
 
+test "a touch isn't kept back among frames that nothing was waiting for" {
+  sim.set_max_delay(0ms)
+  start = Clock.monotonic()
+  (touch_at, frames) = (each(0, 3, 5000), each(12, 30))
+  reports = fold(
+    limits,
+    open: () => 0,
+    next: (edit time) => {
+      if time == touch_at + frames {
+        _ = tasks.sleep(1h)
+        return none
+      }
+
+      time += 1
+      Chunk { touches: if time == touch_at + 1 { [at(time)] } else { [] }, samples: [at(time)] }
+    },
+    initial: List<(Int, Bool)>(),
+    add: (edit all, pairing) => all.push((pairing.samples.size, Clock.monotonic() - start < 1h)),
+  )
+
+  expect reports == [(11 + min(touch_at, 10), true)]
+}
+
 test "events that come one at a time give the plain join's pairs" (seed: u32) {
   var rng = random.new(seed)
   game = model.crowded_game(edit rng, 12)

@@ -1,21 +1,22 @@
 // Carries pieces from the source's thread to the feeder's, and gathers small ones on the way.
 //
 // A batch for each frame of a fast feed would cost far more than the frame does. But the source
-// can't keep frames back, since its next call may never return. So it leaves each one here, where
+// can't just keep frames, since its next call may never return. So it leaves each one here, where
 // the feeder can get it, and the feeder lets them collect for a moment while they're coming fast.
+// The source only keeps frames that no touch is waiting for, which saves it a lock for each.
 
 import tasks
 import ./feeder { Options }
-import ./mail { cancel_reason }
-import ./pieces { Piece }
-import ./rules { end_of_time }
+import ./mail { cancel_reason, fail_if_canceled }
+import ./pieces { Piece, last_piece }
+import ./rules { Limits, end_of_time }
 
 // The longest that the feeder lets pieces collect.
 const patience = 1ms
 
-// A piece with fewer events than this is copied onto the one before it, up to `gathered_size`.
-const small_size = 512
-const gathered_size = 4096
+// A yield takes as long as a small chunk does, so a source in a hurry only yields once in this
+// many.
+const pieces_per_yield = 32
 
 // The source waits once this many samples are in the tray, even if `Options` allows more.
 const most_samples = 65_536
@@ -74,22 +75,14 @@ fn Tray.put(edit self, take piece: Piece) -> Put {
 }
 
 inline fn Tray.gather(edit self, take piece: Piece) {
-  size = piece.touches.size + piece.samples.size
-  if size < small_size and edit @pieces.last() is some(last) {
-    if last.samples.size + piece.samples.size <= gathered_size {
-      last.touches.extend(piece.touches)
-      last.samples.extend(piece.samples)
-      (last.touches_until, last.samples_until) = (piece.touches_until, piece.samples_until)
-      return
-    }
+  if edit @pieces.last() is some(last) and last.can_gather(piece) {
+    last.gather(piece)
+    return
   }
 
   // After one piece has filled up, the next is likely to.
-  is_gathering = size < small_size and @puts > @pieces.size + 1
-  @pieces.push(piece)
-  if is_gathering {
-    @pieces[@pieces.size - 1].samples.reserve_exact(gathered_size - size)
-  }
+  is_gathering = piece.is_small() and @puts > @pieces.size + 1
+  @pieces.push(if is_gathering { piece.with_room_to_gather() } else { piece })
 }
 
 inline fn Tray.is_full(self) -> Bool {
@@ -135,12 +128,58 @@ fn Tray.release(edit self) {
   }
 }
 
-// Leaves a piece for the feeder, and returns once there's room for another. The result says whether
-// the feeder had taken all the earlier ones.
-pub inline fn Bells.send(self, take piece: Piece) -> Bool fails tasks.CancelReason {
+// The source's end of the intake.
+pub type Sender {
+  bells: Bells,
+  limits: Limits,
+  kept: Piece? = none,
+  // The latest touch's time, until the samples that are sent have passed it.
+  last_touch: Int? = none,
+  is_hurried: Bool = false,  // Whether its last piece got to the tray before the feeder did.
+  since_yield: Int = 0,
+}
+
+pub fn Sender.new(bells: Bells, limits: Limits) -> Sender { Sender { bells, limits } }
+
+// Passes a piece on, and returns once there's room for another.
+pub inline fn Sender.send(edit self, take piece: Piece) fails tasks.CancelReason {
+  if piece.touches.last() is some(touch) { @last_touch = touch.time }
+
+  may_keep = @is_hurried and @last_touch is none and piece.is_small()
+  if may_keep and edit @kept is some(kept) and kept.can_gather(piece) {
+    kept.gather(piece)
+  } else {
+    @flush()
+    if may_keep { @kept = piece.with_room_to_gather() } else { @put(piece) }
+  }
+
+  @since_yield += 1
+  if not @is_hurried or @since_yield == pieces_per_yield {
+    @since_yield = 0
+    fail_if_canceled()
+  }
+}
+
+// Ends both streams.
+pub fn Sender.end(edit self) fails tasks.CancelReason {
+  @flush()
+  @put(last_piece())
+}
+
+inline fn Sender.flush(edit self) fails tasks.CancelReason {
+  if @kept is not none and take @kept.take() is some(kept) { @put(kept) }
+}
+
+inline fn Sender.put(edit self, take piece: Piece) fails tasks.CancelReason {
+  if @last_touch is some(time) and @limits.is_expired(time, piece.samples_until) {
+    @last_touch = none
+  }
+
   put = Intake.put(piece)
-  if put is :full and not @source.wait_until(test: () => Intake.has_room()) { fail cancel_reason() }
-  put is :first
+  @is_hurried = put is not :first
+  if put is :full and not @bells.source.wait_until(test: () => Intake.has_room()) {
+    fail cancel_reason()
+  }
 }
 
 // Returns the next pieces, once there are any. After a hurried delivery, it lets them collect.

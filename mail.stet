@@ -60,3 +60,9 @@ pub fn Address.wait(self) -> List<Message> fails tasks.CancelReason {
 pub fn cancel_reason() -> tasks.CancelReason {
   tasks.cancel_reason() else panic("only a cancel ends a wait that has no time limit")
 }
+
+pub fn fail_if_canceled() fails tasks.CancelReason {
+  // A thread that never waits hears of a cancel only if it yields.
+  if tasks.yield_now() { return }
+  if tasks.cancel_reason() is some(reason) { fail reason }
+}

@@ -53,6 +53,32 @@ pub fn last_piece() -> Piece {
   Piece { touches_until: end_of_time, samples_until: end_of_time }
 }
 
+// A piece with fewer events than this is copied onto the one before it, up to `gathered_size`.
+const small_size = 512
+const gathered_size = 4096
+
+pub inline fn Piece.is_small(self) -> Bool { @touches.size + @samples.size < small_size }
+
+pub inline fn Piece.can_gather(self, next: Piece) -> Bool {
+  next.is_small() and @samples.size + next.samples.size <= gathered_size
+}
+
+pub inline fn Piece.gather(edit self, next: Piece) {
+  for touch in next.touches { @touches.push(touch) }
+  @samples.extend(next.samples)
+  (@touches_until, @samples_until) = (next.touches_until, next.samples_until)
+
+  // A worker's core last had this memory, and an unlock waits until every write to it is done.
+  for ahead in 0..next.samples.size by 2 { @samples.prefetch(@samples.size + 32 + ahead) }
+}
+
+// Returns a small piece with all the memory that it could need to gather others.
+pub fn Piece.with_room_to_gather(take self) -> Piece {
+  var piece = self
+  piece.samples.reserve_exact(gathered_size - piece.samples.size)
+  piece
+}
+
 pub type Checker {
   touches: Progress = Progress { stream: :touches },
   samples: Progress = Progress { stream: :samples },
