@@ -2,7 +2,8 @@
 
 import ./findings { Findings }
 import ./rules { Event, Frontier, Limits }
-import ./search
+import ./search { Stretch }
+import ./sketch { Sketch }
 
 // A touch, and the samples that are within both limits of it, in the order they were given.
 pub data Pairing { touch: Event, samples: List<Event> = [] }
@@ -19,38 +20,60 @@ pub fn TouchBatch.new(take touches: List<Event>, until: Frontier) -> TouchBatch 
   TouchBatch { touches, until }
 }
 
-// Samples in time order, which are `start..end` of a chunk that other batches share. `until` is
-// their stream's frontier behind them.
-pub type SampleBatch {
-  chunk: Frozen<List<Event>>,
-  start: Size,
-  end: Size,
-  pub readonly until: Frontier,
+// Samples that several batches share. They're either a caller's own list, or a part of the
+// recording that `join` was given, which every thread can read where it is.
+pub type Block = listed(List<Event>) | recorded(Part)
+
+// The samples `start..end` of a recording.
+pub data Part { start: Size, end: Size, sketch: Sketch }
+
+fn Block.samples(self, recording: [Event]) -> [Event] {
+  match self {
+    :listed(samples) => samples
+    :recorded(part) => recording[part.start..part.end]
+  }
 }
+
+// Samples in time order, which are `start..end` of a block. `until` is their stream's frontier
+// behind them.
+pub type SampleBatch { block: Frozen<Block>, start: Size, end: Size, pub readonly until: Frontier }
 
 // Cuts samples into batches without copying them. There's at least one batch, to carry `until`.
 pub fn cut_samples(
-  take samples: List<Event>,
+  take whole: Block,
   until: Frontier,
   max_size: Size,
+  recording: [Event] = [],
 ) -> List<SampleBatch> {
   require max_size > 0
 
-  chunk = Frozen.of(samples)
-  List.filled_by(max(1, chunk.size.ceil_div(max_size)), index => {
+  block = Frozen.of(whole)
+  samples = block.samples(recording)
+  List.filled_by(max(1, samples.size.ceil_div(max_size)), index => {
     start = index * max_size
-    end = min(start + max_size, chunk.size)
-    SampleBatch { chunk, start, end, until: chunk.get(end)?.time else until }
+    end = min(start + max_size, samples.size)
+    SampleBatch { block, start, end, until: samples.get(end)?.time else until }
   })
 }
 
 // Finds the samples that are within both limits of each touch. The samples have to be in time
 // order, and later than any that this batch has been compared with.
-pub fn TouchBatch.compare(edit self, samples: Deque<SampleBatch>, limits: Limits) {
+pub fn TouchBatch.compare(
+  edit self,
+  samples: Deque<SampleBatch>,
+  limits: Limits,
+  recording: [Event] = [],
+) {
   if @touches.is_empty() { return }
 
-  var stretches = List<[Event]>()
-  for batch in samples { stretches.push(batch.chunk[batch.start..batch.end]) }
+  var stretches = List<Stretch>()
+  for batch in samples {
+    events = batch.block.samples(recording)[batch.start..batch.end]
+    stretches.push(match batch.block {
+      :listed(_) => Stretch { samples: events }
+      :recorded(part) => Stretch { samples: events, sketch: part.sketch, start: batch.start }
+    })
+  }
 
   found = search.find_pairs(@touches, stretches, limits)
   if not found.is_empty() { @findings.push(found) }

@@ -2,7 +2,7 @@ import random
 import ./model
 
 fn compared(touches: [Event], samples: [Event], limits: Limits, batch_size: Size) -> List<Pairing> {
-  batches = cut_samples(samples, until: Int.max_value(), batch_size)
+  batches = cut_samples(:listed(samples), until: Int.max_value(), batch_size)
 
   // The samples are met in two stages, as they would be in two workers.
   var batch = TouchBatch.new(touches, until: 0)

@@ -1,6 +1,6 @@
 // Cuts the two streams into batches, and sends those into the ends of the chain.
 
-import ./batches { SampleBatch, TouchBatch, cut_samples }
+import ./batches { Block, Part, SampleBatch, TouchBatch, cut_samples }
 import ./links { Link, Message }
 import ./pieces { Piece }
 import ./rules { Event, Frontier, Limits, end_of_time, start_of_time }
@@ -46,11 +46,32 @@ pub fn Feeder.add(edit self, take piece: Piece) {
   for touch in piece.touches { @touches.push_back(touch) }
 
   if not piece.samples.is_empty() or piece.samples_until > @samples_given {
-    batches = cut_samples(take piece.samples, piece.samples_until, @options.sample_batch)
-    for batch in take batches { @samples.push_back(batch) }
+    @queue_samples(:listed(take piece.samples), piece.samples_until, recording: [])
   }
 
-  (@touches_given, @samples_given) = (piece.touches_until, piece.samples_until)
+  @touches_given = piece.touches_until
+}
+
+// Queues the next part of a recording's samples, and the touches that come before its next sample.
+pub fn Feeder.add_part(edit self, take part: Part, touches: [Event], samples: [Event]) {
+  until: Frontier = samples.get(part.end)?.time else end_of_time
+  first = touches.partition_point(touch => touch.time < @samples_given)
+  end = touches.partition_point(touch => touch.time < until)
+  for touch in touches[first..end] { @touches.push_back(touch) }
+
+  @touches_given = if until == end_of_time {
+    until
+  } else {
+    touches.get(end)?.time else Int.max_value()
+  }
+
+  @queue_samples(:recorded(part), until, samples)
+}
+
+fn Feeder.queue_samples(edit self, take block: Block, until: Frontier, recording: [Event]) {
+  batches = cut_samples(block, until, @options.sample_batch, recording)
+  for batch in take batches { @samples.push_back(batch) }
+  @samples_given = until
 }
 
 // Whether it has been given the end of both streams.

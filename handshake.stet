@@ -7,11 +7,12 @@ import cores
 import tasks
 import ./batches
 import ./feeder { Feeder }
-import ./intake { Bells, Intake, Sender, Tray }
+import ./intake { Intake, Sender, Tray }
 import ./links { Message }
-import ./mail { Address, Mail, fail_if_canceled }
+import ./mail { Address, Bells, Mail, fail_if_canceled }
 import ./pieces { Checker }
 import ./rules
+import ./shelf { Parts, Shelf }
 import ./worker { Worker }
 
 pub type Event = rules.Event
@@ -23,51 +24,40 @@ pub type WorkerCount = feeder.WorkerCount
 pub type Stream = pieces.Stream
 pub type OutOfOrder = pieces.OutOfOrder
 
-// How many events of a list `join` gives the feeder at a time.
-const chunk_size = 4096
+// It's the most that `cores.each` can start.
+const most_threads = 256
 
 // Returns a pairing for each touch, in order. Both lists have to be in time order. It's `fold` for
-// events that are already in memory.
+// events that are already in memory, and checks a long list's order on the spare cores.
 pub fn join(
   touches: [Event],
   samples: [Event],
   limits: Limits,
   options: Options = Options {},
 ) -> List<Pairing> fails OutOfOrder | tasks.CancelReason uses tasks {
-  fold(
-    limits,
-    open: () => Cursor {},
-    next: (edit cursor) => cursor.next_chunk(touches, samples),
-    initial: List<Pairing>(),
-    add: (edit pairings, pairing) => pairings.push(pairing),
-    options,
-  )
-}
-
-// How many events of each list have been read.
-type Cursor { touches: Size = 0, samples: Size = 0 }
-
-// Reads from the list that's further behind, so that the other's events don't pile up.
-fn Cursor.next_chunk(edit self, touches: [Event], samples: [Event]) -> Chunk? {
-  (touches_left, samples_left) = (touches[@touches..], samples[@samples..])
-  if touches_left.is_empty() and samples_left.is_empty() { return none }
-
-  var chunk = Chunk {}
-  if not touches_left.is_empty() and next_time(touches_left) <= next_time(samples_left) {
-    chunk.touches = touches_left.first_items(chunk_size)
-  } else {
-    chunk.samples = samples_left.first_items(chunk_size)
+  if not touches.is_sorted_by(touch => touch.time) {
+    fail shelf.first_out_of_order(touches, samples)
   }
 
-  @touches += chunk.touches.size
-  @samples += chunk.samples.size
-  chunk.no_touch_before = next_time(touches[@touches..])
-  chunk.no_sample_before = next_time(samples[@samples..])
-  chunk
+  bells = Bells.new()
+  with Shelf = Parts.new(bells, samples.size) {
+    run_chain(
+      limits,
+      options,
+      recording: samples,
+      readers: min(shelf.part_count(samples.size), max(cores.count() - 1, 1)),
+      read: () => shelf.read_parts(bells, touches, samples, limits),
+      refill: (edit feeder) => {
+        for part in take shelf.receive(bells) { feeder.add_part(part, touches, samples) }
+      },
+      initial: List<Pairing>(),
+      add: (edit pairings, pairing) => {
+        if pairings.is_empty() { pairings.reserve_exact(touches.size) }
+        pairings.push(pairing)
+      },
+    )
+  }
 }
-
-// No event of a sorted list is before this time.
-fn next_time(events: [Event]) -> Int { events.first()?.time else Int.max_value() }
 
 // Joins two streams of any length, and returns the total that `add` has built from `initial`.
 //
@@ -86,28 +76,63 @@ pub fn fold<Source: Owned, Total: Copy + Owned, E: Copy>(
   add: concurrent fn(edit Total, Pairing) fails E,
   options: Options = Options {},
 ) -> Total fails E | OutOfOrder | tasks.CancelReason uses tasks {
-  addresses = mail.addresses(options.workers)
   bells = Bells.new()
-  with Intake = Tray.new(bells, options),
-      Mail = addresses.map(Address.new_mailbox),
-      Outcome = Slot<Total> {} {
-    cores.each(addresses.size, station => {
-      address = addresses[station]
-      if station == 0 {
+  with Intake = Tray.new(bells, options) {
+    run_chain(
+      limits,
+      options,
+      recording: [],
+      readers: 1,
+      read: () => {
         var source = open()
         read_source(Sender.new(bells, limits), () => next(edit source))
-      } else if station == 1 {
+      },
+      refill: (edit feeder) => {
+        for piece in take intake.receive(bells) { feeder.add(piece) }
+      },
+      initial,
+      add,
+    )
+  }
+}
+
+// Runs the workers and the reporter, and `read` on up to `readers` more threads, of which the first
+// is the caller's. `refill` waits for more of what they've read, and gives it to the feeder.
+fn run_chain<Total: Copy + Owned, E: Copy>(
+  limits: Limits,
+  options: Options,
+  recording: [Event],
+  readers: Size,
+  read: concurrent fn() fails E,
+  refill: concurrent fn(edit Feeder) fails E,
+  initial: Total,
+  add: concurrent fn(edit Total, Pairing) fails E,
+) -> Total fails E | tasks.CancelReason {
+  addresses = mail.addresses(options.workers)
+  with Mail = addresses.map(Address.new_mailbox), Outcome = Slot<Total> {} {
+    cores.each(min(options.workers + 1 + readers, most_threads), station => {
+      if station == 1 {
         // The feeder has little to do, so it shares a thread with the worker that it talks to most.
         _ = tasks.all(
-          () => work(Worker.new(limits, station, options.workers, options.room), address),
-          () => feed(Feeder.new(limits, options), addresses[0], bells),
+          () => work(Worker.new(limits, 1, options.workers, options.room), addresses[1], recording),
+          () => feed(
+            Feeder.new(limits, options),
+            addresses[0],
+            (edit feeder) => refill(edit feeder),
+          ),
         )
-      } else if station <= options.workers {
-        work(Worker.new(limits, station, options.workers, options.room), address)
-      } else {
+      } else if 1 < station <= options.workers {
+        work(
+          Worker.new(limits, station, options.workers, options.room),
+          addresses[station],
+          recording,
+        )
+      } else if station == options.workers + 1 {
         var total = copy initial
-        report(address, pairing => add(edit total, pairing))
+        report(addresses[station], pairing => add(edit total, pairing))
         Outcome<Total>.put(total)
+      } else {
+        read()
       }
     })
 
@@ -129,12 +154,11 @@ fn read_source<E>(take new_sender: Sender, next: fn() -> Chunk? fails E)
   sender.end()
 }
 
-fn feed(take new_feeder: Feeder, address: Address, bells: Bells) fails tasks.CancelReason {
-  var feeder = new_feeder, outbox = List<Message>(), was_hurried = false
+fn feed<E>(take new_feeder: Feeder, address: Address, refill: fn(edit Feeder) fails E)
+    fails E | tasks.CancelReason {
+  var feeder = new_feeder, outbox = List<Message>()
   while not feeder.has_ended() {
-    delivery = bells.receive(was_hurried)
-    was_hurried = delivery.is_hurried
-    for piece in take delivery.pieces { feeder.add(piece) }
+    refill(edit feeder)
 
     var messages = address.poll()
     loop {
@@ -147,12 +171,12 @@ fn feed(take new_feeder: Feeder, address: Address, bells: Bells) fails tasks.Can
   }
 }
 
-fn work(take new_worker: Worker, address: Address) fails tasks.CancelReason {
+fn work(take new_worker: Worker, address: Address, recording: [Event]) fails tasks.CancelReason {
   var worker = new_worker, outbox = List<Message>(), is_idle = true
   while not worker.is_finished() {
     messages = if is_idle { address.wait() } else { address.poll() }
     for message in take messages { worker.receive(message) }
-    worker.step(edit outbox)
+    worker.step(edit outbox, recording)
     is_idle = not address.send_all(edit outbox)
   }
 }

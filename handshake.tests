@@ -208,23 +208,25 @@ test "two lists give the plain join's pairs" (game: model.Game) {
   expect join(touches, samples, game.limits) == model.plain_join(touches, samples, game.limits)
 }
 
-test "lists that are longer than a chunk lose nothing where they're cut" {
-  long = List.filled_by(2 * chunk_size + 1, time => at(time))
-  short = [-11, chunk_size, 2 * chunk_size + 10].map(time => at(time))
+test "lists that are longer than a part lose nothing where they're cut" {
+  long = List.filled_by(2 * shelf.part_size + 1, time => at(time))
+  short = [-11, shelf.part_size, 2 * shelf.part_size + 10].map(time => at(time))
   expect join(long, short, limits) == model.plain_join(long, short, limits)
   expect join(short, long, limits) == model.plain_join(short, long, limits)
 }
 
-test "a list is refused if it goes back in time, even between two chunks" {
-  index = each(1, chunk_size)
-  var samples = List.filled(chunk_size + 1, at(5))
-  samples[index] = at(4)
-  expect join([], samples, limits) fails OutOfOrder {
-    stream: :samples,
-    index,
-    time: 4,
-    earliest: 5,
-  }
+test "a list is refused if it goes back in time, even between two chunks or parts" {
+  index = each(1, 4096, shelf.part_size)
+  var events = List.filled(shelf.part_size + 1, at(5))
+  events[index] = at(4)
+  expect join([], events, limits) fails OutOfOrder { stream: :samples, index, time: 4, earliest: 5 }
+  expect join(events, [], limits) fails OutOfOrder { stream: :touches, index, time: 4, earliest: 5 }
+}
+
+test "if both lists go back in time, the one that begins first is refused" {
+  (early, late) = ([at(2), at(1)], [at(4), at(3)])
+  expect join(early, late, limits) fails OutOfOrder { stream: :touches, .. }
+  expect join(late, early, limits) fails OutOfOrder { stream: :samples, .. }
 }
 
 test "the longest chain gives the same pairs" {

@@ -7,7 +7,7 @@
 
 import tasks
 import ./feeder { Options }
-import ./mail { cancel_reason, fail_if_canceled }
+import ./mail { Bells, cancel_reason, fail_if_canceled }
 import ./pieces { Piece, last_piece }
 import ./rules { Limits, end_of_time }
 
@@ -22,7 +22,7 @@ const pieces_per_yield = 32
 const most_samples = 65_536
 
 // Only the source and the feeder take its lock.
-pub locked port Intake = Tray { put, has_room, has_plenty, take_all }
+pub locked port Intake = Tray { put, has_room, is_worth_taking, take_all }
 
 data Counts { touches: Int = 0, samples: Int = 0 }
 
@@ -33,18 +33,12 @@ pub type Tray {
   bells: Bells,
   room: Counts,
   pieces: List<Piece> = [],
-  puts: Int = 0,  // How many pieces those were before they were gathered.
+  puts: Int = 0,              // How many pieces those were before they were gathered.
+  was_hurried: Bool = false,  // Whether the last that the feeder took had been more than one.
   waiting: Counts = Counts {},
   taken: Counts = Counts {},
   awaited: Awaited = :nothing,
   is_source_waiting: Bool = false,
-}
-
-// What the two threads wait on.
-pub type Bells { source: tasks.Notify, feeder: tasks.Notify }
-
-pub fn Bells.new() -> Bells {
-  Bells { source: tasks.Notify.new(), feeder: tasks.Notify.new() }
 }
 
 pub fn Tray.new(bells: Bells, options: Options) -> Tray {
@@ -102,22 +96,20 @@ fn Tray.has_room(edit self) -> Bool {
   not @is_source_waiting
 }
 
-fn Tray.has_plenty(edit self) -> Bool {
+fn Tray.is_worth_taking(edit self) -> Bool {
   @release()
-  @awaited = if @is_plenty() { :nothing } else { :plenty }
+  @awaited = if @is_plenty() or not @was_hurried { :nothing } else { :plenty }
   @awaited is :nothing
 }
 
-// `is_hurried` says that the pieces are coming faster than they're being taken.
-pub data Delivery { pieces: List<Piece> = [], is_hurried: Bool = false }
-
-fn Tray.take_all(edit self) -> Delivery? {
+fn Tray.take_all(edit self) -> List<Piece>? {
   @release()
   @awaited = if @pieces.is_empty() { :anything } else { :nothing }
   if @pieces.is_empty() { return none }
 
   @taken = replace(edit @waiting, Counts {})
-  Delivery { pieces: @pieces.take(), is_hurried: replace(edit @puts, 0) > 1 }
+  @was_hurried = replace(edit @puts, 0) > 1
+  @pieces.take()
 }
 
 fn Tray.release(edit self) {
@@ -182,10 +174,9 @@ inline fn Sender.put(edit self, take piece: Piece) fails tasks.CancelReason {
   }
 }
 
-// Returns the next pieces, once there are any. After a hurried delivery, it lets them collect.
-pub fn Bells.receive(self, was_hurried: Bool) -> Delivery fails tasks.CancelReason {
-  if was_hurried { _ = @feeder.wait_until(patience, () => Intake.has_plenty()) }
-
-  :ok(delivery) = take @feeder.wait_for_item(() => Intake.take_all()) else fail cancel_reason()
-  delivery
+// Returns the next pieces, once there are any. If they've been coming fast, it lets them collect.
+pub fn receive(bells: Bells) -> List<Piece> fails tasks.CancelReason {
+  _ = bells.feeder.wait_until(patience, () => Intake.is_worth_taking())
+  :ok(pieces) = take bells.feeder.wait_for_item(() => Intake.take_all()) else fail cancel_reason()
+  pieces
 }

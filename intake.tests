@@ -17,7 +17,7 @@ test "small pieces are gathered, and nothing is lost or moved" (seed: u32) {
   given = List.filled_by(30, time => frame(time, [0, 22, 500, 510, 511, 600][rng.below(6)]))
   for piece in given { _ = tray.put(piece) }
 
-  taken = tray.take_all()?.pieces else []
+  taken = tray.take_all() else []
   expect taken.flat_map(piece => piece.touches) == given.flat_map(piece => piece.touches)
   expect taken.flat_map(piece => piece.samples) == given.flat_map(piece => piece.samples)
   for piece in taken {
@@ -30,21 +30,21 @@ test "many frames make few pieces" {
   var tray = Tray.new(Bells.new(), Options {})
   for time in 0..400 { _ = tray.put(frame(time, 22)) }
 
-  delivery = tray.take_all() else Delivery {}
-  expect delivery.pieces.map(piece => piece.touches.size) == [186, 186, 28]
-  expect delivery.is_hurried
+  gathered = tray.take_all() else []
+  expect gathered.map(piece => piece.touches.size) == [186, 186, 28]
+  expect not tray.is_worth_taking()
 }
 
 test "a lone piece isn't a reason to let the next ones collect" {
   var tray = Tray.new(Bells.new(), Options {})
   expect tray.put(frame(0, 22)) == :first
-  expect tray.take_all()?.is_hurried == false
+  expect tray.take_all() is not none and tray.is_worth_taking()
 }
 
 test "pieces keep their room until the feeder asks for more" {
   var tray = Tray.new(Bells.new(), Options { room: 2, sample_batch: 10 })
-  expect tray.put(frame(0, 9)) == :first and not tray.has_plenty()
-  expect tray.put(frame(1, 1)) == :more and tray.has_plenty()
+  expect tray.put(frame(0, 9)) == :first and not tray.is_plenty()
+  expect tray.put(frame(1, 1)) == :more and tray.is_plenty()
   expect tray.put(frame(2, 10)) == :full
 
   _ = tray.take_all()

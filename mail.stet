@@ -66,3 +66,10 @@ pub fn fail_if_canceled() fails tasks.CancelReason {
   if tasks.yield_now() { return }
   if tasks.cancel_reason() is some(reason) { fail reason }
 }
+
+// What the threads that read the input wait on, and what the feeder waits on for more of it.
+pub data Bells { source: tasks.Notify, feeder: tasks.Notify }
+
+pub fn Bells.new() -> Bells {
+  Bells { source: tasks.Notify.new(), feeder: tasks.Notify.new() }
+}

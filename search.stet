@@ -8,6 +8,7 @@ import masks
 import ./areas { Area, Bounds, Offset }
 import ./findings { Findings }
 import ./rules { Event, Limits }
+import ./sketch { Sketch }
 
 // The number of candidates that one mask covers.
 const block = 64
@@ -18,9 +19,12 @@ const stride = 16
 // A pass over the samples costs about as much as testing all of them for this many touches.
 const touches_worth_a_pass = 64
 
+// Samples in time order. If they have a sketch, they're its samples from `start` on.
+pub data Stretch { samples: [Event], sketch: read Sketch? = none, start: Size = 0 }
+
 // Finds the samples that are within both limits of each touch. The samples are in time order, both
 // within a stretch and from one to the next.
-pub fn find_pairs(touches: [Event], stretches: [[Event]], limits: Limits) -> Findings {
+pub fn find_pairs(touches: [Event], stretches: [Stretch], limits: Limits) -> Findings {
   var found = Findings.new(), scratch = Scratch {}, start: Size = 0, passed: Size = 0
   while start < touches.size {
     spell = first_spell(touches[start..], limits)
@@ -28,12 +32,29 @@ pub fn find_pairs(touches: [Event], stretches: [[Event]], limits: Limits) -> Fin
 
     earliest = earliest_match(spell.touches[0], limits)
     latest = latest_match(touches[start - 1], limits)
-    while stretches.get(passed) is some(stretch) and ends_before(stretch, earliest) { passed += 1 }
+    while stretches.get(passed) is some(stretch) and ends_before(stretch.samples, earliest) {
+      passed += 1
+    }
 
     first_candidate = found.candidates.size
     for stretch in stretches[passed..] {
-      if stretch.first() is some(sample) and sample.time > latest { break }
-      pick(stretch[skip_to(stretch, earliest)..], latest, spell.area, edit found.candidates)
+      samples = stretch.samples
+      if samples.first() is some(sample) and sample.time > latest { break }
+
+      edit candidates = found.candidates
+      if stretch.sketch is some(sketch) {
+        sketch.pick(
+          samples,
+          stretch.start,
+          earliest,
+          latest,
+          spell.area,
+          edit scratch.places,
+          edit candidates,
+        )
+      } else {
+        pick(samples[skip_to(samples, earliest)..], latest, spell.area, edit candidates)
+      }
     }
 
     test_candidates(spell, first_candidate, limits, edit found, edit scratch)
@@ -51,8 +72,8 @@ inline fn latest_match(touch: Event, limits: Limits) -> Int {
   touch.time.saturating_add(limits.time)
 }
 
-inline fn ends_before(stretch: [Event], time: Int) -> Bool {
-  stretch.is_empty() or stretch[stretch.size - 1].time < time
+inline fn ends_before(samples: [Event], time: Int) -> Bool {
+  samples.is_empty() or samples[samples.size - 1].time < time
 }
 
 // Touches that share a pass over the samples. No position outside `area` is near any of them.
@@ -125,6 +146,7 @@ fn pick(samples: [Event], latest: Int, area: Area, edit candidates: List<Event>)
 
 // The lists that each spell fills anew. Those of positions are padded to a whole block.
 type Scratch {
+  places: List<Size> = [],
   offsets: List<Offset> = [],  // Each candidate's x, and then its y.
   xs: List<i32> = [],
   ys: List<i32> = [],

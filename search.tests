@@ -3,7 +3,7 @@ import ./batches { Pairing }
 import ./findings as changes
 import ./model
 
-fn searched(touches: [Event], stretches: [[Event]], limits: Limits) -> List<Pairing> {
+fn searched(touches: [Event], stretches: [Stretch], limits: Limits) -> List<Pairing> {
   parts = [find_pairs(touches, stretches, limits)]
   var samples = List<Event>()
   List.filled_by(touches.size, index => {
@@ -17,8 +17,18 @@ fn at(time: Int, x: i32 = 0, y: i32 = 0) -> Event { Event { time, id: 0, x, y } 
 test "long spells at any scale give the plain join's pairs" (seed: u32) {
   var rng = random.new(seed)
   game = model.roaming_game(edit rng, 300)
-  stretches = game.samples.chunks(rng.between(1, 300)).list()
+  size = rng.between(1, 300)
+  stretches = game.samples.chunks(size).map(samples => Stretch { samples })
   expect searched(game.touches, stretches, game.limits) == game.pairings()
+
+  sketch = Sketch.of(game.samples, game.limits.distance) else panic("the samples are in order")
+  sketched = List.filled_by(stretches.size, k => Stretch {
+    samples: stretches[k].samples,
+    sketch,
+    start: k * size,
+  })
+
+  expect searched(game.touches, sketched, game.limits) == game.pairings()
 }
 
 test "areas on either side of the largest small one give the plain join's pairs" {
@@ -29,7 +39,8 @@ test "areas on either side of the largest small one give the plain join's pairs"
   samples = places.flat_map(x => places.map(y => at(0, x, y)))
   touches = [at(0), at(0, far, far)]
   limits = Limits { time: 0, distance }
-  expect searched(touches, [samples], limits) == model.plain_join(touches, samples, limits)
+  expect searched(touches, [Stretch { samples }], limits)
+    == model.plain_join(touches, samples, limits)
 }
 
 test "a pause or a jump ends a spell, once it has paid for its pass" {

@@ -10,7 +10,7 @@
 
 import ./batches { SampleBatch, TouchBatch }
 import ./links { Link, Message }
-import ./rules { Frontier, Limits, end_of_time, start_of_time }
+import ./rules { Event, Frontier, Limits, end_of_time, start_of_time }
 
 type FromLeft = touches(TouchBatch) | samples_taken
 
@@ -49,7 +49,7 @@ pub fn Worker.receive(edit self, take message: Message) {
 }
 
 // Does the next piece of work. If it adds nothing to `outbox`, there's none until a message comes.
-pub fn Worker.step(edit self, edit outbox: List<Message>) {
+pub fn Worker.step(edit self, edit outbox: List<Message>, recording: [Event] = []) {
   already_sent = outbox.size
   @release_samples()
   @accept_samples(edit outbox)
@@ -57,7 +57,7 @@ pub fn Worker.step(edit self, edit outbox: List<Message>) {
   @pass_samples(edit outbox)
 
   // A neighbor may be waiting for those messages, so they go out before the slow part.
-  if outbox.size == already_sent { @pass_touches(edit outbox) }
+  if outbox.size == already_sent { @pass_touches(edit outbox, recording) }
 }
 
 // Drops the samples that the left neighbor has taken, once the touches that crossed them are gone.
@@ -111,12 +111,12 @@ fn Worker.pass_samples(edit self, edit outbox: List<Message>) {
   }
 }
 
-fn Worker.pass_touches(edit self, edit outbox: List<Message>) {
+fn Worker.pass_touches(edit self, edit outbox: List<Message>, recording: [Event]) {
   if not (@next_touches() is some(next) and @may_pass(next) and @to_right.has_room()) { return }
   :touches(arrived) = take @from_left.pop_front() else panic("touches are first in the line")
 
   var batch = arrived
-  batch.compare(@held, @limits)
+  batch.compare(@held, @limits, recording)
   @touches_passed = batch.until
   @to_right.send(:touches(batch), edit outbox)
   outbox.push(:touches_done)

@@ -11,7 +11,7 @@ fn touch(time: Int, until: Frontier) -> Message { :touches(TouchBatch.new([at(ti
 fn no_touch_before(until: Frontier) -> Message { :touches(TouchBatch.new([], until)) }
 
 fn sample(time: Int, until: Frontier) -> Message {
-  :samples(batches.cut_samples([at(time)], until, max_size: 1)[0])
+  :samples(batches.cut_samples(:listed([at(time)]), until, max_size: 1)[0])
 }
 
 // Delivers the messages, and describes all that the worker then sends.

@@ -1,7 +1,7 @@
 // Runs the built package on real threads and real vector instructions, which the tests only
 // imitate.
 
-import handshake { Chunk, Event, Limits, Options, Pairing }
+import handshake { Chunk, Event, Limits, Options, OutOfOrder, Pairing }
 import random
 import tasks
 import ../demo/tracking { Match }
@@ -82,6 +82,17 @@ fn scattered(count: Size, seed: Int) -> List<Event> {
   })
 }
 
+// Each part of a long list is checked by whichever thread gets to it.
+fn refuses_a_late_sample(index: Size) -> Bool {
+  var feeds = Match.new(60, rate: 500, seed: 1).recording()
+  feeds.samples[index].time = -1
+  _ = handshake.join(feeds.touches, feeds.samples, demo_limits) catch OutOfOrder(late) {
+    return late.stream == :samples and late.index == index
+  }
+
+  false
+}
+
 fn whole_match(options: Options) -> Digest {
   handshake.fold(
     demo_limits,
@@ -132,6 +143,10 @@ fn main() {
 
   noise = Chunk { touches: scattered(30_000, seed: 1), samples: scattered(30_000, seed: 2) }
   compare_with_plain("noise", noise, Limits { time: 2000, distance: 400 })
+
+  for index in [1, 32_768, 400_001, 659_999] {
+    verify(refuses_a_late_sample(index), "a late sample at {index} is refused")
+  }
 
   verify(stops_when_the_reader_fails(), "a failure stops every thread")
   verify(stops_at_a_deadline(), "a deadline stops every thread")

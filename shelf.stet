@@ -1,0 +1,137 @@
+// Has several threads check and sketch the parts of a recording, and gives them to the feeder in
+// order. Reading the samples from memory is most of a `join`'s work, and one core can't do it fast.
+
+import tasks
+import ./batches { Part }
+import ./mail { Bells, cancel_reason, fail_if_canceled }
+import ./pieces { Checker, Chunk, OutOfOrder }
+import ./rules { Event, Limits }
+import ./sketch { Sketch }
+
+// The most samples in a part.
+pub const part_size = 32_768
+
+// The feeder is woken for this many parts, or for the last.
+const parts_per_wake = 3
+
+// The readers stop this many parts ahead of the feeder, which leaves their cores to the chain.
+const most_parts = 12
+
+// There's at least one part, to carry the end of the streams.
+pub fn part_count(samples: Size) -> Size { max(samples.ceil_div(part_size), 1) }
+
+// Only the readers and the feeder take its lock, once or twice for each part.
+pub locked port Shelf = Parts { begin, put, take_ready }
+
+pub type Parts {
+  bells: Bells,
+  count: Size,
+  taken: Size = 0,
+  begun: Deque<Part?> = Deque(),  // The parts after those, or none for one that's being read.
+  ready: Size = 0,                // How many at the front of `begun` have been read.
+  is_awaited: Bool = false,
+}
+
+pub fn Parts.new(bells: Bells, samples: Size) -> Parts {
+  Parts { bells, count: part_count(samples) }
+}
+
+type Job = read_part(Size) | stop
+
+// Returns none if the caller has to wait for room.
+fn Parts.begin(edit self) -> Job? {
+  number = @taken + @begun.size
+  if number == @count { return :stop }
+  if @begun.size == most_parts { return none }
+
+  @begun.push_back(none)
+  :read_part(number)
+}
+
+fn Parts.put(edit self, number: Size, take part: Part) {
+  @begun[number - @taken] = part
+  while @ready < @begun.size and @begun[@ready] is not none { @ready += 1 }
+  if @has_plenty() and replace(edit @is_awaited, false) { @bells.feeder.wake_all() }
+}
+
+fn Parts.has_plenty(self) -> Bool { @ready >= min(parts_per_wake, @count - @taken) }
+
+fn Parts.take_ready(edit self) -> List<Part>? {
+  @is_awaited = not @has_plenty()
+  if @is_awaited { return none }
+
+  if @begun.size == most_parts { @bells.source.wake_all() }
+
+  @taken += @ready
+  var parts = List<Part>()
+  for _ in 0..replace(edit @ready, 0) {
+    some(some(part)) = take @begun.pop_front() else panic("the part is ready")
+    parts.push(part)
+  }
+
+  parts
+}
+
+// Reads parts until there are none left.
+pub fn read_parts(bells: Bells, touches: [Event], samples: [Event], limits: Limits)
+    fails OutOfOrder | tasks.CancelReason {
+  loop {
+    fail_if_canceled()
+    :ok(job) = bells.source.wait_for_item(() => Shelf.begin()) else fail cancel_reason()
+    :read_part(number) = job else return
+
+    start = number * part_size
+    end = min(start + part_size, samples.size)
+    follows_the_last = start == 0 or samples[start - 1].time <= samples[start].time
+    sketch = if follows_the_last { Sketch.of(samples[start..end], limits.distance) } else { none }
+    Shelf.put(number, Part {
+      start,
+      end,
+      sketch: take sketch else fail first_out_of_order(touches, samples),
+    })
+  }
+}
+
+// Returns the next parts, once they've been read.
+pub fn receive(bells: Bells) -> List<Part> fails tasks.CancelReason {
+  :ok(parts) = take bells.feeder.wait_for_item(() => Shelf.take_ready()) else fail cancel_reason()
+  parts
+}
+
+// Names an event that's out of order in lists that have one. It reads them as a feed would bring
+// them, so that the answer doesn't depend on which thread noticed.
+pub fn first_out_of_order(touches: [Event], samples: [Event]) -> OutOfOrder {
+  var cursor = Cursor {}, checker = Checker.new()
+  while take cursor.next_chunk(touches, samples) is some(chunk) {
+    _ = checker.check(chunk) catch late { return late }
+  }
+
+  panic("one of the lists is out of order")
+}
+
+const chunk_size = 4096
+
+// How many events of each list have been read.
+type Cursor { touches: Size = 0, samples: Size = 0 }
+
+// Reads from the list that's further behind.
+fn Cursor.next_chunk(edit self, touches: [Event], samples: [Event]) -> Chunk? {
+  (touches_left, samples_left) = (touches[@touches..], samples[@samples..])
+  if touches_left.is_empty() and samples_left.is_empty() { return none }
+
+  var chunk = Chunk {}
+  if not touches_left.is_empty() and next_time(touches_left) <= next_time(samples_left) {
+    chunk.touches = touches_left.first_items(chunk_size)
+  } else {
+    chunk.samples = samples_left.first_items(chunk_size)
+  }
+
+  @touches += chunk.touches.size
+  @samples += chunk.samples.size
+  chunk.no_touch_before = next_time(touches[@touches..])
+  chunk.no_sample_before = next_time(samples[@samples..])
+  chunk
+}
+
+// No event of a sorted list is before this time.
+fn next_time(events: [Event]) -> Int { events.first()?.time else Int.max_value() }

@@ -1,0 +1,31 @@
+fn Parts.finish(edit self, number: Size) {
+  sketch = Sketch.of([], distance: 0) else panic("no samples are in order")
+  @put(number, Part { start: number, end: number, sketch })
+}
+
+fn Parts.ready_numbers(edit self) -> List<Size> { (@take_ready() else []).map(part => part.start) }
+
+test "parts reach the feeder in order, whichever is read first" {
+  var parts = Parts.new(Bells.new(), samples: 4 * part_size + 1)
+  for number in 0..5 { expect parts.begin() == :read_part(number) }
+  expect parts.begin() == :stop
+
+  for number in [4, 2, 1] { parts.finish(number) }
+  expect parts.ready_numbers() == []
+  parts.finish(0)
+  expect parts.ready_numbers() == [0, 1, 2]
+  parts.finish(3)
+  expect parts.ready_numbers() == [3, 4]
+}
+
+test "readers wait while the feeder is far behind" {
+  var parts = Parts.new(Bells.new(), samples: 100 * part_size)
+  for number in 0..most_parts {
+    _ = parts.begin()
+    parts.finish(number)
+  }
+
+  expect parts.begin() is none
+  expect parts.ready_numbers().size == most_parts
+  expect parts.begin() == :read_part(most_parts)
+}
