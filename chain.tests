@@ -80,11 +80,22 @@ fn Chain.deliver(edit self, sender: Int, destination: Int) {
   if destination <= 0 {
     @feeder.receive(message)
   } else if destination <= @options.workers {
-    @workers[destination - 1].receive(message)
+    // A worker's thread sleeps through the acknowledgments that it says it has no use for.
+    edit worker = @workers[destination - 1]
+    could_sleep =
+      message is :touches_done | :samples_taken and not worker.needs_room() and is_idle(worker)
+    worker.receive(message)
+    if could_sleep { expect is_idle(worker) }
   } else if message is :touches(batch) {
     @reported.extend(model.pairings_of(batch))
     @post(destination, :touches_done)
   }
+}
+
+fn is_idle(worker: Worker) -> Bool {
+  var trial = copy worker, outbox = List<Message>()
+  trial.step(edit outbox)
+  outbox.is_empty()
 }
 
 // Gives a turn to some stations and wires. Returns false if none of them has anything left to do.

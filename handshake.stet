@@ -9,7 +9,7 @@ import ./batches
 import ./feeder { Feeder }
 import ./intake { Intake, Sender, Tray }
 import ./links { Message }
-import ./mail { Address, Bells, Mail, fail_if_canceled }
+import ./mail { Address, Awaited, Bells, Mail, fail_if_canceled }
 import ./pieces { Checker }
 import ./rules
 import ./shelf { Parts, Shelf }
@@ -40,7 +40,7 @@ pub fn join(
   }
 
   bells = Bells.new()
-  with Shelf = Parts.new(bells, samples.size) {
+  with Shelf = Parts.new(samples.size) {
     run_chain(
       limits,
       options,
@@ -174,7 +174,8 @@ fn feed<E>(take new_feeder: Feeder, address: Address, refill: fn(edit Feeder) fa
 fn work(take new_worker: Worker, address: Address, recording: [Event]) fails tasks.CancelReason {
   var worker = new_worker, outbox = List<Message>(), is_idle = true
   while not worker.is_finished() {
-    messages = if is_idle { address.wait() } else { address.poll() }
+    awaited: Awaited = if worker.needs_room() { :any_message } else { :batch }
+    messages = if is_idle { address.wait(awaited) } else { address.poll() }
     for message in take messages { worker.receive(message) }
     worker.step(edit outbox, recording)
     is_idle = not address.send_all(edit outbox)
@@ -182,6 +183,7 @@ fn work(take new_worker: Worker, address: Address, recording: [Event]) fails tas
 }
 
 fn report<E>(address: Address, add: fn(Pairing) fails E) fails E | tasks.CancelReason {
+  var outbox = List<Message>()
   loop {
     for message in take address.wait() {
       :touches(batch) = take message else panic("only touches reach the reporter")
@@ -190,7 +192,8 @@ fn report<E>(address: Address, add: fn(Pairing) fails E) fails E | tasks.CancelR
       // An `add` that was interrupted may have done only part of its work.
       fail_if_canceled()
       if batch.until == rules.end_of_time { return }
-      address.send(:touches_done)
+      outbox.push(:touches_done)
+      _ = address.send_all(edit outbox)
     }
   }
 }

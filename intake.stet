@@ -50,8 +50,8 @@ pub fn Tray.new(bells: Bells, options: Options) -> Tray {
   Tray { bells, room }
 }
 
-// `first` means that the tray was empty, and `full` that the source has to wait.
-type Put = first | more | full
+// What the source learns as it leaves a piece. It rings the bell once it has let go of the lock.
+data Put { was_empty: Bool, is_full: Bool, should_wake: Bool }
 
 fn Tray.put(edit self, take piece: Piece) -> Put {
   @puts += 1
@@ -60,12 +60,9 @@ fn Tray.put(edit self, take piece: Piece) -> Put {
   @gather(piece)
 
   // A wake costs far more than a lock, so the feeder only gets the one that it asked for.
-  if @awaited is :anything or @awaited is :plenty and @is_plenty() {
-    @awaited = :nothing
-    @bells.feeder.wake_all()
-  }
-
-  if @is_full() { :full } else if @puts == 1 { :first } else { :more }
+  should_wake = @awaited is :anything or @awaited is :plenty and @is_plenty()
+  if should_wake { @awaited = :nothing }
+  Put { was_empty: @puts == 1, is_full: @is_full(), should_wake }
 }
 
 inline fn Tray.gather(edit self, take piece: Piece) {
@@ -168,8 +165,9 @@ inline fn Sender.put(edit self, take piece: Piece) fails tasks.CancelReason {
   }
 
   put = Intake.put(piece)
-  @is_hurried = put is not :first
-  if put is :full and not @bells.source.wait_until(test: () => Intake.has_room()) {
+  @is_hurried = not put.was_empty
+  if put.should_wake { @bells.feeder.wake_all() }
+  if put.is_full and not @bells.source.wait_until(test: () => Intake.has_room()) {
     fail cancel_reason()
   }
 }

@@ -37,15 +37,15 @@ test "many frames make few pieces" {
 
 test "a lone piece isn't a reason to let the next ones collect" {
   var tray = Tray.new(Bells.new(), Options {})
-  expect tray.put(frame(0, 22)) == :first
+  expect tray.put(frame(0, 22)).was_empty
   expect tray.take_all() is not none and tray.is_worth_taking()
 }
 
 test "pieces keep their room until the feeder asks for more" {
   var tray = Tray.new(Bells.new(), Options { room: 2, sample_batch: 10 })
-  expect tray.put(frame(0, 9)) == :first and not tray.is_plenty()
-  expect tray.put(frame(1, 1)) == :more and tray.is_plenty()
-  expect tray.put(frame(2, 10)) == :full
+  expect tray.put(frame(0, 9)).was_empty and not tray.is_plenty()
+  expect not tray.put(frame(1, 1)).is_full and tray.is_plenty()
+  expect tray.put(frame(2, 10)).is_full
 
   _ = tray.take_all()
   expect not tray.has_room()

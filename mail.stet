@@ -7,18 +7,30 @@ import ./links { Message }
 // The first argument of each operation picks the station's mailbox from a list.
 pub locked port Mail = Mailbox { put, take_all }
 
-pub type Mailbox { bell: tasks.Notify, messages: List<Message> = [], is_awaited: Bool = false }
+pub type Mailbox { bell: tasks.Notify, messages: List<Message> = [], awaited: Awaited = :nothing }
 
-fn Mailbox.put(edit self, _station: Int, take message: Message) {
+// What a station should be woken for. A wake costs far more than a lock, so one that's busy doesn't
+// get any, and one that has room on its links doesn't get one for an acknowledgment.
+pub type Awaited = nothing | batch | any_message
+
+// Returns a bell to ring. A station that woke while this held the lock would only spin on it.
+fn Mailbox.put(edit self, _station: Int, take message: Message) -> tasks.Notify? {
+  is_awaited = match @awaited {
+    :nothing => false
+    :batch => message is :touches(_) | :samples(_)
+    :any_message => true
+  }
+
   @messages.push(message)
+  if not is_awaited { return none }
 
-  // A wake costs far more than a lock, so a station that's busy doesn't get one.
-  if replace(edit @is_awaited, false) { @bell.wake_all() }
+  @awaited = :nothing
+  @bell
 }
 
-fn Mailbox.take_all(edit self, _station: Int, will_wait: Bool) -> List<Message> {
-  @is_awaited = will_wait and @messages.is_empty()
-  replace(edit @messages, [])
+fn Mailbox.take_all(edit self, _station: Int, awaited: Awaited) -> List<Message> {
+  @awaited = if @messages.is_empty() { awaited } else { :nothing }
+  @messages.take()
 }
 
 // One station's view of the mail.
@@ -31,24 +43,28 @@ pub fn addresses(workers: Size) -> List<Address> {
 
 pub fn Address.new_mailbox(self) -> Mailbox { Mailbox { bell: @bell } }
 
-pub fn Address.send(self, take message: Message) {
-  Mail.put(message.destination(@station, @workers), message)
-}
-
 // Empties `outbox`, and returns whether there was anything in it.
 pub fn Address.send_all(self, edit outbox: List<Message>) -> Bool {
   if outbox.is_empty() { return false }
-  for message in take replace(edit outbox, []) { @send(message) }
+
+  var bells = List<tasks.Notify>()
+  for message in take outbox.take() {
+    if Mail.put(message.destination(@station, @workers), message) is some(bell) { bells.push(bell) }
+  }
+
+  for bell in bells { bell.wake_all() }
   true
 }
 
 // Returns the messages that have come, which may be none.
-pub fn Address.poll(self) -> List<Message> { Mail.take_all(@station, false) }
+pub fn Address.poll(self) -> List<Message> { Mail.take_all(@station, :nothing) }
 
-// Returns the messages that have come, once there's at least one.
-pub fn Address.wait(self) -> List<Message> fails tasks.CancelReason {
+// Returns the messages that have come, once there's at least one. It may sleep through those that
+// aren't `awaited`.
+pub fn Address.wait(self, awaited: Awaited = :any_message) -> List<Message>
+    fails tasks.CancelReason {
   next = @bell.wait_for_item(() => {
-    messages = Mail.take_all(@station, true)
+    messages = Mail.take_all(@station, awaited)
     if messages.is_empty() { none } else { messages }
   })
 

@@ -24,7 +24,6 @@ pub fn part_count(samples: Size) -> Size { max(samples.ceil_div(part_size), 1) }
 pub locked port Shelf = Parts { begin, put, take_ready }
 
 pub type Parts {
-  bells: Bells,
   count: Size,
   taken: Size = 0,
   begun: Deque<Part?> = Deque(),  // The parts after those, or none for one that's being read.
@@ -32,9 +31,7 @@ pub type Parts {
   is_awaited: Bool = false,
 }
 
-pub fn Parts.new(bells: Bells, samples: Size) -> Parts {
-  Parts { bells, count: part_count(samples) }
-}
+pub fn Parts.new(samples: Size) -> Parts { Parts { count: part_count(samples) } }
 
 type Job = read_part(Size) | stop
 
@@ -48,10 +45,11 @@ fn Parts.begin(edit self) -> Job? {
   :read_part(number)
 }
 
-fn Parts.put(edit self, number: Size, take part: Part) {
+// Returns whether the feeder has to be woken.
+fn Parts.put(edit self, number: Size, take part: Part) -> Bool {
   @begun[number - @taken] = part
   while @ready < @begun.size and @begun[@ready] is not none { @ready += 1 }
-  if @has_plenty() and replace(edit @is_awaited, false) { @bells.feeder.wake_all() }
+  @has_plenty() and replace(edit @is_awaited, false)
 }
 
 fn Parts.has_plenty(self) -> Bool { @ready >= min(parts_per_wake, @count - @taken) }
@@ -59,8 +57,6 @@ fn Parts.has_plenty(self) -> Bool { @ready >= min(parts_per_wake, @count - @take
 fn Parts.take_ready(edit self) -> List<Part>? {
   @is_awaited = not @has_plenty()
   if @is_awaited { return none }
-
-  if @begun.size == most_parts { @bells.source.wake_all() }
 
   @taken += @ready
   var parts = List<Part>()
@@ -84,17 +80,15 @@ pub fn read_parts(bells: Bells, touches: [Event], samples: [Event], limits: Limi
     end = min(start + part_size, samples.size)
     follows_the_last = start == 0 or samples[start - 1].time <= samples[start].time
     sketch = if follows_the_last { Sketch.of(samples[start..end], limits.distance) } else { none }
-    Shelf.put(number, Part {
-      start,
-      end,
-      sketch: take sketch else fail first_out_of_order(touches, samples),
-    })
+    part = Part { start, end, sketch: take sketch else fail first_out_of_order(touches, samples) }
+    if Shelf.put(number, part) { bells.feeder.wake_all() }
   }
 }
 
 // Returns the next parts, once they've been read.
 pub fn receive(bells: Bells) -> List<Part> fails tasks.CancelReason {
   :ok(parts) = take bells.feeder.wait_for_item(() => Shelf.take_ready()) else fail cancel_reason()
+  bells.source.wake_all()
   parts
 }
 

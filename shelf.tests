@@ -1,12 +1,12 @@
 fn Parts.finish(edit self, number: Size) {
   sketch = Sketch.of([], distance: 0) else panic("no samples are in order")
-  @put(number, Part { start: number, end: number, sketch })
+  _ = @put(number, Part { start: number, end: number, sketch })
 }
 
 fn Parts.ready_numbers(edit self) -> List<Size> { (@take_ready() else []).map(part => part.start) }
 
 test "parts reach the feeder in order, whichever is read first" {
-  var parts = Parts.new(Bells.new(), samples: 4 * part_size + 1)
+  var parts = Parts.new(samples: 4 * part_size + 1)
   for number in 0..5 { expect parts.begin() == :read_part(number) }
   expect parts.begin() == :stop
 
@@ -19,7 +19,7 @@ test "parts reach the feeder in order, whichever is read first" {
 }
 
 test "readers wait while the feeder is far behind" {
-  var parts = Parts.new(Bells.new(), samples: 100 * part_size)
+  var parts = Parts.new(samples: 100 * part_size)
   for number in 0..most_parts {
     _ = parts.begin()
     parts.finish(number)

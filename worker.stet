@@ -39,6 +39,9 @@ pub fn Worker.new(limits: Limits, position: Size, workers: Size, room: Size) -> 
 
 pub fn Worker.is_finished(self) -> Bool { @touches_passed == end_of_time }
 
+// Whether an acknowledgment could give it something to do.
+pub fn Worker.needs_room(self) -> Bool { not (@to_left.has_room() and @to_right.has_room()) }
+
 pub fn Worker.receive(edit self, take message: Message) {
   match take message {
     :touches(batch) => @from_left.push_back(:touches(batch))
