@@ -11,9 +11,9 @@ pub type WorkerCount = Int where 1 <= it <= 254
 // How the work is arranged. None of this changes the pairs or their order.
 pub data Options {
   workers: WorkerCount = 2,
-  room: Size where it >= 1 = 32,  // Unacknowledged batches of one stream between two neighbors.
-  touch_batch: Size where it >= 1 = 256,  // The most touches in a batch.
-  sample_batch: Size where it >= 1 = 8192,  // The most samples in a batch.
+  room: Size where it >= 1 = 16,  // Unacknowledged batches of one stream between two neighbors.
+  touch_batch: Size where it >= 1 = 1024,  // The most touches in a batch.
+  sample_batch: Size where it >= 1 = 16_384,  // The most samples in a batch.
 }
 
 pub type Feeder {
@@ -92,7 +92,7 @@ pub fn Feeder.step(edit self, edit outbox: List<Message>) {
     @to_last_worker.send(:samples(batch), edit outbox)
   }
 
-  while @to_first_worker.has_room() and @has_news_of_touches() {
+  while @to_first_worker.has_room() and @has_news_of_touches() and not @should_fill_batch() {
     touches = @take_touches()
     @touches_sent = @unsent_touches()
     @to_first_worker.send(:touches(TouchBatch.new(touches, @touches_sent)), edit outbox)
@@ -115,6 +115,14 @@ fn Feeder.unsent_touches(self) -> Frontier {
 }
 
 fn Feeder.has_news_of_touches(self) -> Bool { @is_ready(0) or @unsent_touches() > @touches_sent }
+
+// Each batch of touches costs a pass over the samples. So while more are about to be ready, and the
+// first worker still has some, a short batch waits for them.
+fn Feeder.should_fill_batch(self) -> Bool {
+  not @samples.is_empty()
+    and @to_first_worker.unacknowledged > 0
+    and not @is_ready(@options.touch_batch - 1)
+}
 
 // A touch is sent once all the samples that could match it have been. So whatever is in the chain
 // can get to the end of it, and no touch is held up by a later one in its batch.

@@ -57,3 +57,16 @@ test "samples that are far ahead of the touches don't stop the caller from addin
   _ = feeder.sends()
   expect not feeder.is_behind()
 }
+
+test "a short batch of touches waits for more, but only while the first worker has some" {
+  var feeder = small_feeder(room: 2)
+  feeder.give(Chunk { touches: at([0, 15, 50]), samples: at([1, 2, 3, 4, 20, 21, 30, 31, 99]) })
+  expect feeder.sends() == ["samples until 3", "samples until 20", "touches [0] until 15"]
+
+  feeder.receive(:samples_taken)
+  expect feeder.sends() == ["samples until 30"]
+  expect feeder.is_behind()
+
+  feeder.receive(:touches_done)
+  expect feeder.sends() == ["touches [15] until 50"]
+}

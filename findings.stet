@@ -86,7 +86,9 @@ pub simd fn update(edit samples: List<Event>, parts: [Findings], touch: Size) {
   if to < from and from < old_size { samples.copy_items(from, to, old_size - from) }
 
   new_size = to + old_size - from
-  for _ in old_size..new_size { samples.push(Event { time: 0, id: 0, x: 0, y: 0 }) }
+  if new_size > old_size {
+    samples.grow_to(new_size, Event { time: 0, id: 0, x: 0, y: 0 })
+  }
 
   // From here on, those are the ends of a run.
   (from, to) = (old_size, new_size)
@@ -106,9 +108,17 @@ pub simd fn update(edit samples: List<Event>, parts: [Findings], touch: Size) {
 
 // Copies each of `events` whose bit is set in `mask` to the front of `list`.
 inline fn copy_marked(edit list: [Event], events: [Event], mask: u64) {
+  // A touch that has little in common with the last often gets a whole block.
+  if mask == u64.max_value() {
+    list[..64].copy_from(events[..64])
+    return
+  }
+
   var left = mask, at: Size = 0
   while left != 0 {
-    list[at] = events[masks.first_set_bit(left)]
+    place = masks.first_set_bit(left)
+    events.prefetch(place + 48)  // The candidates are still in a worker's cache.
+    list[at] = events[place]
     left = masks.clear_first_set_bit(left)
     at += 1
   }

@@ -57,7 +57,12 @@ pub fn find_pairs(touches: [Event], stretches: [Stretch], limits: Limits) -> Fin
       }
     }
 
-    test_candidates(spell, first_candidate, limits, edit found, edit scratch)
+    if found.candidates.size > first_candidate {
+      test_candidates(spell, first_candidate, limits, edit found, edit scratch)
+    } else {
+      _ = found.start_over()
+      for _ in spell.touches { found.end_touch() }
+    }
   }
 
   found
@@ -131,7 +136,7 @@ fn pick(samples: [Event], latest: Int, area: Area, edit candidates: List<Event>)
     row = samples[start..start + stride]
     if row[0].time > latest { return }
 
-    for ahead in 0..stride by 2 { samples.prefetch(start + 8 * stride + ahead) }
+    for ahead in 0..stride by 3 { samples.prefetch(start + 8 * stride + ahead) }
     for k in 0..stride {
       if area.x.has(row[k].x) and area.y.has(row[k].y) { candidates.push(row[k]) }
     }
