@@ -26,14 +26,23 @@ pub OutOfOrder is Shown {
 // How far the caller has got with one stream.
 type Progress { stream: Stream, count: Int = 0, reached: Int = Int.min_value() }
 
-fn Progress.after(self, events: [Event], promise: Int?) -> Progress fails OutOfOrder {
-  var reached = @reached
-  for at, event in events {
-    if event.time < reached {
-      fail OutOfOrder { stream: @stream, index: @count + at, time: event.time, earliest: reached }
+inline fn Progress.after(self, events: [Event], promise: Int?) -> Progress fails OutOfOrder {
+  var reached = @reached, at: Size = 0
+
+  // This is most of what the source's thread has to do, so it goes four at a time while it can.
+  while at + 4 <= events.size {
+    (a, b, c, d) = (events[at].time, events[at + 1].time, events[at + 2].time, events[at + 3].time)
+    if not (reached <= a <= b <= c <= d) { break }
+    (reached, at) = (d, at + 4)
+  }
+
+  for index in at..events.size {
+    time = events[index].time
+    if time < reached {
+      fail OutOfOrder { stream: @stream, index: @count + index, time, earliest: reached }
     }
 
-    reached = event.time
+    reached = time
   }
 
   if promise is some(time) { reached = max(reached, time) }
@@ -69,7 +78,7 @@ pub inline fn Piece.gather(edit self, next: Piece) {
   (@touches_until, @samples_until) = (next.touches_until, next.samples_until)
 
   // A worker's core last had this memory, and an unlock waits until every write to it is done.
-  for ahead in 0..next.samples.size by 2 { @samples.prefetch(@samples.size + 32 + ahead) }
+  for ahead in 0..next.samples.size by 3 { @samples.prefetch(@samples.size + 32 + ahead) }
 }
 
 // Returns a small piece with all the memory that it could need to gather others.

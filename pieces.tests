@@ -31,3 +31,15 @@ test "the error says which event was late" {
   late = OutOfOrder { stream: :samples, index: 3, time: 4, earliest: 5 }
   expect "{late}" == "event 3 of the samples is at time 4, but they had reached 5"
 }
+
+test "a late event is named wherever it is in a chunk" {
+  (size, index) = (each(9, 12), each(1..9))
+  var times = List.filled_by(size, time => time), checker = Checker.new()
+  times[index] = index - 2
+  expect checker.check(Chunk { samples: at(times) }) fails OutOfOrder {
+    stream: :samples,
+    index,
+    time: index - 2,
+    earliest: index - 1,
+  }
+}
