@@ -57,6 +57,7 @@ pub fn Feeder.add_part(edit self, take part: Part, touches: [Event], samples: [E
   until: Frontier = samples.get(part.end)?.time else end_of_time
   first = touches.partition_point(touch => touch.time < @samples_given)
   end = touches.partition_point(touch => touch.time < until)
+  @touches.reserve(end - first)
   for touch in touches[first..end] { @touches.push_back(touch) }
 
   @touches_given = if until == end_of_time {

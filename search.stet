@@ -234,10 +234,21 @@ inline fn near_by_offsets(offsets: [Offset], center: (Offset, Offset), distance:
 inline fn near_by_coordinates(xs: [i32], ys: [i32], touch: Event, limits: Limits) -> u64 {
   require xs.size == block, ys.size == block
 
-  // The circle's test takes lanes of 64 bits, so the square's is several times cheaper.
+  // The circle's test takes lanes of 64 bits, so the square's is several times cheaper. If that
+  // leaves only a few, they're quicker to test singly.
   square = Bounds.of(touch).widened(limits.distance)
-  if masks.bitmask_x64(k => square.has(xs[k], ys[k])) == 0 { return 0 }
-  masks.bitmask_x64(k => limits.is_near(touch, xs[k], ys[k]))
+  var inside = masks.bitmask_x64(k => square.has(xs[k], ys[k])), near: u64 = 0
+  if inside.count_ones() > 8 {
+    return masks.bitmask_x64(k => limits.is_near(touch, xs[k], ys[k]))
+  }
+
+  while inside != 0 {
+    at = masks.first_set_bit(inside)
+    near |= u64(limits.is_near(touch, xs[at], ys[at])) << at
+    inside = masks.clear_first_set_bit(inside)
+  }
+
+  near
 }
 
 // Records how each touch's pairs differ from the last one's. The spell's candidates begin at
