@@ -45,7 +45,7 @@ pub fn join(
       limits,
       options,
       recording: samples,
-      readers: min(shelf.part_count(samples.size), max(cores.count() - 1, 1)),
+      readers: shelf.reader_count(samples.size, cores.count()),
       read: () => shelf.read_parts(bells, touches, samples, limits),
       refill: (edit feeder) => {
         for part in take shelf.receive(bells) { feeder.add_part(part, touches, samples) }

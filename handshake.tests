@@ -234,3 +234,15 @@ test "the longest chain gives the same pairs" {
   found = join(events, events, limits, Options { workers: 254 })
   expect found == model.plain_join(events, events, limits)
 }
+
+test "a late sample at the start of a part is refused, however far the chain has got" {
+  index = 3 * shelf.part_size
+  var samples = List.filled_by(index + 1, time => at(time))
+  samples[index] = at(0)
+  expect simulate(only: [], () => join([at(1)], samples, limits)) fails OutOfOrder {
+    stream: :samples,
+    index,
+    time: 0,
+    earliest: index - 1,
+  }
+}

@@ -18,7 +18,12 @@ const parts_per_wake = 3
 const most_parts = 12
 
 // There's at least one part, to carry the end of the streams.
-pub fn part_count(samples: Size) -> Size { max(samples.ceil_div(part_size), 1) }
+fn part_count(samples: Size) -> Size { max(samples.ceil_div(part_size), 1) }
+
+// One core is left for the chain.
+pub fn reader_count(samples: Size, cores: Size) -> Size {
+  min(min(part_count(samples), most_parts), max(cores - 1, 1))
+}
 
 // Only the readers and the feeder take its lock, once or twice for each part.
 pub locked port Shelf = Parts { begin, put, take_ready }
@@ -78,8 +83,10 @@ pub fn read_parts(bells: Bells, touches: [Event], samples: [Event], limits: Limi
 
     start = number * part_size
     end = min(start + part_size, samples.size)
-    follows_the_last = start == 0 or samples[start - 1].time <= samples[start].time
-    sketch = if follows_the_last { Sketch.of(samples[start..end], limits.distance) } else { none }
+
+    // The next part's first time is this one's frontier, so it's checked along with this one.
+    leads_on = end == samples.size or samples[end - 1].time <= samples[end].time
+    sketch = if leads_on { Sketch.of(samples[start..end], limits.distance) } else { none }
     part = Part { start, end, sketch: take sketch else fail first_out_of_order(touches, samples) }
     if Shelf.put(number, part) { bells.feeder.wake_all() }
   }

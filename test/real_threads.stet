@@ -144,7 +144,7 @@ fn main() {
   noise = Chunk { touches: scattered(30_000, seed: 1), samples: scattered(30_000, seed: 2) }
   compare_with_plain("noise", noise, Limits { time: 2000, distance: 400 })
 
-  for index in [1, 32_768, 400_001, 659_999] {
+  for index in [1, 32_768, 98_304, 196_608, 400_001, 659_999] {
     verify(refuses_a_late_sample(index), "a late sample at {index} is refused")
   }
 
