@@ -70,10 +70,14 @@ pub fn find_pairs(touches: [Event], stretches: [Stretch], limits: Limits) -> Fin
 
 // No sample's time is outside an Int, so these can stop at its ends.
 inline fn earliest_match(touch: Event, limits: Limits) -> Int {
+  claim every time: Int { (time >= result) == (touch.time - time <= limits.time) }
+
   touch.time.saturating_sub(limits.time)
 }
 
 inline fn latest_match(touch: Event, limits: Limits) -> Int {
+  claim every time: Int { (time <= result) == (time - touch.time <= limits.time) }
+
   touch.time.saturating_add(limits.time)
 }
 
@@ -207,10 +211,18 @@ simd fn test_candidates(
 // The difference between two offsets.
 type Gap = i16 where it > i16.min_value()
 
+spec fn is_within(across: Int, along: Int, distance: Int) -> Bool {
+  across * across + along * along <= distance * distance
+}
+
 // Returns a bit for each position in a block, which is set if it's within `distance` of `center`.
 // It's laid out so that one instruction squares and adds 16 pairs of differences.
 inline fn near_by_offsets(offsets: [Offset], center: (Offset, Offset), distance: u32) -> u64 {
-  require offsets.size == 2 * block
+  require offsets.size == 2 * block, distance <= 32_767
+  claim every k in 0..block {
+    has_bit(result, k)
+      == is_within(offsets[2 * k] - center.0, offsets[2 * k + 1] - center.1, distance)
+  }
 
   var centers = [Offset(0); 32], near: u64 = 0
   for k in 0..16 { (centers[2 * k], centers[2 * k + 1]) = center }
