@@ -22,14 +22,29 @@ pub fn TouchBatch.new(take touches: List<Event>, until: Frontier) -> TouchBatch 
 
 // Samples that several batches share. They're either a caller's own list, or a part of the
 // recording that `join` was given, which every thread can read where it is.
-pub type Block = listed(List<Event>) | recorded(Part)
+pub type Block = listed(List<Event>) | sketched(List<Event>, Sketch) | recorded(Part)
+
+const fewest_to_sketch = 512
+const passes_worth_a_sketch = 16
+
+// Under a time limit that's far longer than some samples last, many spells will pass over them, and
+// that pays for a sketch.
+pub fn block_of(take samples: List<Event>, limits: Limits) -> Block {
+  if samples.size < fewest_to_sketch { return :listed(samples) }
+
+  span = i128(samples[samples.size - 1].time) - samples[0].time
+  if limits.time <= passes_worth_a_sketch * span { return :listed(samples) }
+
+  sketch = Sketch.of(samples, limits.distance) else panic("the samples have been checked")
+  :sketched(samples, sketch)
+}
 
 // The samples `start..end` of a recording.
 pub data Part { start: Size, end: Size, sketch: Sketch }
 
 fn Block.samples(self, recording: [Event]) -> [Event] {
   match self {
-    :listed(samples) => samples
+    :listed(samples) | :sketched(samples, _) => samples
     :recorded(part) => recording[part.start..part.end]
   }
 }
@@ -71,6 +86,7 @@ pub fn TouchBatch.compare(
     events = batch.block.samples(recording)[batch.start..batch.end]
     stretches.push(match batch.block {
       :listed(_) => Stretch { samples: events }
+      :sketched(_, sketch) => Stretch { samples: events, sketch, start: batch.start }
       :recorded(part) => Stretch { samples: events, sketch: part.sketch, start: batch.start }
     })
   }

@@ -1,6 +1,6 @@
 // Cuts the two streams into batches, and sends those into the ends of the chain.
 
-import ./batches { Block, Part, SampleBatch, TouchBatch, cut_samples }
+import ./batches { Block, Part, SampleBatch, TouchBatch, block_of, cut_samples }
 import ./links { Link, Message }
 import ./pieces { Piece }
 import ./rules { Event, Frontier, Limits, end_of_time, start_of_time }
@@ -46,7 +46,7 @@ pub fn Feeder.add(edit self, take piece: Piece) {
   for touch in piece.touches { @touches.push_back(touch) }
 
   if not piece.samples.is_empty() or piece.samples_until > @samples_given {
-    @queue_samples(:listed(take piece.samples), piece.samples_until, recording: [])
+    @queue_samples(block_of(take piece.samples, @limits), piece.samples_until, recording: [])
   }
 
   @touches_given = piece.touches_until

@@ -1,4 +1,4 @@
-// Says roughly when and where some recorded samples are, in a twelfth of their bytes.
+// Says roughly when and where some samples are, in a twelfth of their bytes.
 //
 // A recording is too large for any cache, and every sample has to be read to check its order. The
 // same pass makes a sketch, so that a worker only has to fetch the few that may be near a touch.

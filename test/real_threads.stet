@@ -73,6 +73,25 @@ fn compare_with_plain(name: Str, feeds: Chunk, limits: Limits) {
   }
 }
 
+// Gives a match to `fold` a frame at a time, and in chunks of two sizes.
+fn compare_fed(name: Str, seconds: Size, limits: Limits) {
+  expected = plain_digest(Match.new(seconds, rate: 500, seed: 1).recording(), limits)
+  for frames in [1, 30, 187] {
+    for workers in [1, 4] {
+      digest = handshake.fold(
+        limits,
+        open: () => Match.new(seconds, rate: 500, seed: 1),
+        next: (edit game) => game.next_frames(frames),
+        initial: Digest {},
+        add: Digest.add,
+        options: Options { workers },
+      )
+
+      verify(digest == expected, "{name}, {frames} frames at a time, with {workers} workers")
+    }
+  }
+}
+
 // Events that are all over the pitch, so that no batch of touches has a small area.
 fn scattered(count: Size, seed: Int) -> List<Event> {
   var rng = random.new(seed), time = 0
@@ -140,6 +159,9 @@ fn stops_at_a_deadline() -> Bool {
 
 fn main() {
   compare_with_plain("a minute's play", Match.new(60, rate: 500, seed: 1).recording(), demo_limits)
+
+  compare_fed("a long time limit", 20, Limits { time: 10_000_000, distance: 30 })
+  compare_fed("a short time limit", 60, demo_limits)
 
   noise = Chunk { touches: scattered(30_000, seed: 1), samples: scattered(30_000, seed: 2) }
   compare_with_plain("noise", noise, Limits { time: 2000, distance: 400 })
