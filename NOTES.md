@@ -11,10 +11,12 @@
 3. Pairs come out in time order.
 4. A record expires only when no future arrival could match it.
 5. A worker passes records on only when its neighbor has room.
-6. The chain never gets stuck: a touch is reported once the samples have passed its time limit, with no need for more input.
+6. The chain never gets stuck: a touch is reported once the samples have passed its time limit, with no need for more input. So a source never keeps back events that a touch is waiting for.
 
 ## Other rules
 - The time limit applies both before and after the touch.
 - Distance is the straight line on the pitch, with no height.
 - A promise such as `no_touch_before` is about the events after its own chunk. One that's earlier than its stream has reached changes nothing.
+- If both lists given to `join` are out of order, it names the late event that it comes to first, reading 4,096 events at a time from whichever list is further behind.
+- A source that never waits, and has been giving chunks fast, may be asked for up to 32 more after a cancel or a failure.
 - A join that fails or is canceled has reported some first part of its pairings, each of them whole. How many depends on the threads' timing.

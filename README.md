@@ -49,9 +49,9 @@ For feeds that are live, or too long to keep, `fold` reads chunks on one thread 
       Console.print("{pairs} pairs")  // This prints "110 pairs".
     }
 
-- A touch comes out as soon as the samples have passed its time limit, even while `next` waits. If `add` is slow, `next` is held back.
+- A touch comes out as soon as the samples have passed its time limit, even while `next` waits. While chunks are coming fast, they're left to collect for about a millisecond at most. If `add` is slow, `next` is held back.
 - Events are kept until the other stream has passed them. So while a stream is quiet, say so with `no_touch_before` or `no_sample_before`, or the other one piles up in memory.
-- Chunks of a few thousand events are fastest.
+- Chunks of a few thousand events are fastest, but a frame at a time isn't far behind.
 
 ## The demo
 demo/main.stet makes up a match in which 22 players and the ball report 500 times a second. It prints who was near the first few players to get the ball, and counts the pairs. `--help` lists its settings.
@@ -59,14 +59,23 @@ demo/main.stet makes up a match in which 22 players and the ball report 500 time
     stet build demo/main.stet -o tmp/demo
     tmp/demo --workers 2
 
-A match has 59 million samples and 1.1 million touches. These times are from a Xeon with 4 cores and AVX-512, and include making up the feeds.
+## Speed
+bench/main.stet is a caller that reads every pair, and bench/all.sh times it on each load.
 
-| Limits | Pairs | 1 worker | 2 workers | 3 workers | Memory |
-|-|-|-|-|-|-|
-| 0.25 s and 3 m, as by default | 321 million | 0.6 s | 0.7 s | 0.8 s | 17 MB |
-| `--time-ms 30000 --distance-cm 30` | 253 million | 4.3 s | 2.8 s | 2.3 s | 46 MB |
+    stet build bench/main.stet -o tmp/bench
+    bench/all.sh tmp/bench
 
-More workers help when the time limit covers many batches, as in the second row. In the first, the one thread that makes and reads the feeds sets the pace. Many more workers than cores make it much slower.
+A dense match is the demo's, with 59 million samples and 1.1 million touches, and its times include making it up. A season is 380 recorded matches of 3 million samples and 2,700 touches each. The distance limit is 3 m. These times are from a shared Xeon with 4 cores and AVX-512, and were up to 40% lower when it was quiet.
+
+| Load | Time limit | Pairs | 1 worker | 2 workers | 4 workers | Memory |
+|-|-|-|-|-|-|-|
+| A dense match, to `fold` in chunks | 0.25 s | 321 million | 0.54 s | 0.58 s | 0.58 s | 15 to 21 MB |
+| The same, a frame at a time | 0.25 s | 321 million | 0.84 s | 0.84 s | 0.84 s | 13 to 21 MB |
+| A dense match, to `fold` in chunks | 5 s | 2.5 billion | 2.6 s | 2.7 s | 2.5 s | 26 to 28 MB |
+| The same, a frame at a time | 5 s | 2.5 billion | 2.5 s | 2.6 s | 2.3 s | 26 to 30 MB |
+| A season, to `join` | 0.5 s | 29 million | 2.4 s | 2.7 s | 3.4 s | 20 to 30 MB, besides the recordings |
+
+One worker keeps up with all of those. The pace is set by the caller's `next` at 0.25 s, by its `add` at 5 s, and mostly by reading the recordings from memory in the season. More workers help with much longer time limits: the demo with `--time-ms 30000 --distance-cm 30` takes 2.9 s with one and 1.9 s with three. Many more workers than cores make it much slower.
 
 ## How it works
                        touches -->
@@ -74,17 +83,21 @@ More workers help when the time limit covers many batches, as in the second row.
        |               <-- samples       ^
        +---------------------------------+
 
-Each of those is a thread, with a mailbox that only it and its two neighbors lock. Stet gives two mailboxes the same lock only in a chain of over 126 workers.
+Each of those has a mailbox that only it and its two neighbors lock. Stet gives two mailboxes the same lock only in a chain of over 126 workers. Each has a thread too, except that the feeder shares the first worker's.
+- **Reading the input.** `fold` calls `next` on a thread of its own, which checks each chunk's order and gathers small ones for the feeder. `join` reads its lists where they are. All the cores but one, up to 12, check the samples' order, and sketch where each is in two bytes, so that a worker fetches only those that may be near a touch.
 - **Sharing the work.** The samples around a touch are spread along the chain, oldest at the left. A batch of touches sets out once all the samples that it could match have. It's compared with each worker's share in turn, by vector instructions, and carries what it finds to the reporter. So nothing has to be sorted or merged.
+- **Neighboring touches.** They're near nearly the same samples. So a worker picks candidates once for a spell of touches, and records only how each touch's pairs differ from the last one's. The reporter edits one list in place.
 - **The handshake.** A worker keeps the samples that it has sent until they're acknowledged. Touches that arrive before the acknowledgment crossed them on the way, and meet them there.
 - **Room.** At most `Options.room` batches of a stream are unacknowledged between two neighbors.
 
 ## What's proved
 - The test for expiry is true exactly when the other stream has promised to bring nothing more within the time limit.
-- The test for distance is exact for all coordinates and limits, and the quick test before it accepts exactly the coordinates within the limit of a given range.
+- The earliest and latest times that are worked out for a touch take in exactly the times within its limit.
+- The general test for distance is exact for all coordinates and limits. So is the vector test that replaces it in an area up to 32,767 units across, for the offsets that it's given. Working out those offsets is only tested.
+- The quick test before those accepts exactly the coordinates within the limit of a given range.
 - A link's count of unacknowledged batches never exceeds its room, and nothing sends on a link that's full.
 
 ## What's only tested
-That the chain applies those tests to the right records, and sends every batch by a link, is only tested. So are the vector loops, the handshake, the order and that it never gets stuck. So "every pair exactly once" is tested and not proved. The tests compare the package with a plain join, in chains of 1 to 6 workers under random schedules and on simulated threads, and count the batches on every link. test/real_threads.stet does that comparison on real threads, with up to 254 workers.
+That the chain applies those tests to the right records, and sends every batch by a link, is only tested. So are the sketches, the other vector loops, the editing of the list, the handshake, the order and that it never gets stuck. So "every pair exactly once" is tested and not proved. The tests compare the package with a plain join, in chains of 1 to 6 workers under random schedules and on simulated threads, and count the batches on every link. test/real_threads.stet does that comparison on real threads, with up to 254 workers.
 
 That each stream is in time order is checked as it's read.
