@@ -2,20 +2,27 @@
 // arrives, so batches cross in transit far more often than they do between real threads.
 
 import random
-import ./batches { Pairing }
+import ./batches { Pairing, Part }
 import ./feeder { Feeder, Options }
 import ./links { Message }
 import ./model { Game }
 import ./pieces { Checker, Chunk }
-import ./rules { Event, Limits }
+import ./rules { Event, Frontier, Limits, start_of_time }
+import ./sketch { Sketch }
 import ./worker { Worker }
 
 // The messages that are on their way from one station to another. `sent` counts the batches that
 // went this way, and `acknowledged` the acknowledgments that came back for them.
-type Wire { messages: Deque<Message> = Deque(), sent: Int = 0, acknowledged: Int = 0 }
+type Wire {
+  messages: Deque<Message> = Deque(),
+  sent: Int = 0,
+  acknowledged: Int = 0,
+  promised: Frontier = start_of_time,  // The frontier of the last batch of touches.
+}
 
 type Chain {
   options: Options,
+  recording: List<Event>,
   checker: Checker = Checker.new(),
   feeder: Feeder,
   workers: List<Worker>,
@@ -26,11 +33,12 @@ type Chain {
   speeds: List<Int>,  // How many steps each station takes in a turn, so that some run far ahead.
 }
 
-fn Chain.new(limits: Limits, options: Options, seed: Int) -> Chain {
+fn Chain.new(limits: Limits, options: Options, seed: Int, recording: [Event] = []) -> Chain {
   var rng = random.new(seed)
   speeds = List.filled_by(options.workers + 1, _ => [1, 1, 2, 9][rng.below(4)])
   Chain {
     options,
+    recording,
     feeder: Feeder.new(limits, options),
     workers: List.filled_by(options.workers, k => {
       Worker.new(limits, k + 1, options.workers, options.room)
@@ -46,7 +54,12 @@ fn Chain.give(edit self, chunk: Chunk) { @feeder.add(@checker.check(chunk)) }
 // Lets one station take a step, and returns whether it sent anything.
 fn Chain.step(edit self, station: Size) -> Bool {
   var outbox = List<Message>()
-  if station == 0 { @feeder.step(edit outbox) } else { @workers[station - 1].step(edit outbox) }
+  if station == 0 {
+    @feeder.step(edit outbox)
+  } else {
+    @workers[station - 1].step(edit outbox, @recording)
+  }
+
   for message in outbox { @post(station, message) }
   not outbox.is_empty()
 }
@@ -63,6 +76,12 @@ fn Chain.post(edit self, sender: Size, message: Message) {
   if message is :touches(_) | :samples(_) {
     wire.sent += 1
     expect wire.sent - wire.acknowledged <= @options.room
+  }
+
+  // A false promise only loses a pair on some schedules, so it's caught where it's broken.
+  if message is :touches(batch) {
+    expect batch.until >= wire.promised and batch.touches.all(touch => touch.time >= wire.promised)
+    wire.promised = batch.until
   }
 }
 
@@ -82,19 +101,20 @@ fn Chain.deliver(edit self, sender: Int, destination: Int) {
   } else if destination <= @options.workers {
     // A worker's thread sleeps through the acknowledgments that it says it has no use for.
     edit worker = @workers[destination - 1]
-    could_sleep =
-      message is :touches_done | :samples_taken and not worker.needs_room() and is_idle(worker)
+    could_sleep = message is :touches_done | :samples_taken
+      and not worker.needs_room()
+      and is_idle(worker, @recording)
     worker.receive(message)
-    if could_sleep { expect is_idle(worker) }
+    if could_sleep { expect is_idle(worker, @recording) }
   } else if message is :touches(batch) {
     @reported.extend(model.pairings_of(batch))
     @post(destination, :touches_done)
   }
 }
 
-fn is_idle(worker: Worker) -> Bool {
+fn is_idle(worker: Worker, recording: [Event]) -> Bool {
   var trial = copy worker, outbox = List<Message>()
-  trial.step(edit outbox)
+  trial.step(edit outbox, recording)
   outbox.is_empty()
 }
 
@@ -131,7 +151,7 @@ fn Chain.run_until_idle(edit self) {
 }
 
 fn Chain.finish(edit self) {
-  @feeder.add(pieces.last_piece())
+  if not @feeder.has_ended() { @feeder.add(pieces.last_piece()) }
   @catch_up()
   @run_until_idle()
   expect @workers.all(worker => worker.is_finished())
@@ -144,16 +164,18 @@ fn take_some(edit events: List<Event>, edit rng: random.Rng) -> (List<Event>, In
   (taken, if rng.chance(0.3) { events.first()?.time else Int.max_value() } else { none })
 }
 
-fn play(game: Game, edit rng: random.Rng) {
-  options = Options {
+fn small_options(edit rng: random.Rng) -> Options {
+  Options {
     workers: rng.between(1, 6),
     room: rng.between(1, 4),
     touch_batch: rng.between(1, 5),
     sample_batch: rng.between(1, 5),
   }
+}
 
+fn play(game: Game, edit rng: random.Rng) {
   expected = game.pairings()
-  var chain = Chain.new(game.limits, options, rng.below(1 << 32))
+  var chain = Chain.new(game.limits, small_options(edit rng), rng.below(1 << 32))
   var touches = copy game.touches, samples = copy game.samples
   var samples_reached = Int.min_value()
   while not (touches.is_empty() and samples.is_empty()) {
@@ -186,6 +208,23 @@ fn play(game: Game, edit rng: random.Rng) {
   expect chain.reported == expected
 }
 
+// Gives the samples as `join` does, but in parts so short that most touches are near a cut.
+fn play_recording(game: Game, edit rng: random.Rng) {
+  var chain = Chain.new(game.limits, small_options(edit rng), rng.below(1 << 32), game.samples)
+  var start: Size = 0
+  while not chain.feeder.has_ended() {
+    end = min(start + rng.between(1, 8), game.samples.size)
+    sketch = Sketch.of(game.samples[start..end], game.limits.distance) else panic("it's in order")
+    chain.feeder.add_part(Part { start, end, sketch }, game.touches, game.samples)
+    chain.catch_up()
+    if rng.chance(0.3) { chain.run_until_idle() }
+    start = end
+  }
+
+  chain.finish()
+  expect chain.reported == game.pairings()
+}
+
 test "any chain, on any schedule, reports each pair once and in order" (seed: u32) {
   var rng = random.new(seed)
   game = model.crowded_game(edit rng, 60)
@@ -196,6 +235,7 @@ test "so it does for any times, positions and limits" (game: Game, seed: u32) {
   (touches, samples) = (model.in_time_order(game.touches), model.in_time_order(game.samples))
   var rng = random.new(seed)
   play(Game { touches, samples, limits: game.limits }, edit rng)
+  play_recording(Game { touches, samples, limits: game.limits }, edit rng)
 }
 
 test "so it does at both ends of time" {
@@ -204,6 +244,14 @@ test "so it does at both ends of time" {
   limits = Limits { time: each(0, 1, Int.max_value()), distance: 0 }
   var rng = random.new(each(0..10))
   play(Game { touches: events, samples: events, limits }, edit rng)
+  play_recording(Game { touches: events, samples: events, limits }, edit rng)
+}
+
+test "so it does for a recording, however few touches it has" (seed: u32) {
+  var rng = random.new(seed), game = model.crowded_game(edit rng, 60)
+  share = [0.03, 0.2, 1.0][rng.below(3)]
+  game.touches.retain(_ => rng.chance(share))
+  play_recording(game, edit rng)
 }
 
 test "each worker finds about as many pairs as the others" {

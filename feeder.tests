@@ -1,4 +1,5 @@
 import ./pieces { Checker, Chunk }
+import ./sketch { Sketch }
 
 fn at(times: [Int]) -> List<Event> { times.map(time => Event { time, id: 0, x: 0, y: 0 }) }
 
@@ -69,4 +70,12 @@ test "a short batch of touches waits for more, but only while the first worker h
 
   feeder.receive(:touches_done)
   expect feeder.sends() == ["touches [15] until 50"]
+}
+
+test "a part promises no touch before the next one that's still to come" {
+  (touches, samples) = (at([50, 70]), at([1, 2]))
+  sketch = Sketch.of(samples[..1], distance: 0) else panic("the samples are in order")
+  var feeder = small_feeder(room: 8)
+  feeder.add_part(Part { start: 0, end: 1, sketch }, touches, samples)
+  expect feeder.sends() == ["samples until 2", "touches [] until 50"]
 }

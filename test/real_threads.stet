@@ -166,6 +166,11 @@ fn main() {
   noise = Chunk { touches: scattered(30_000, seed: 1), samples: scattered(30_000, seed: 2) }
   compare_with_plain("noise", noise, Limits { time: 2000, distance: 400 })
 
+  // The touch is just after the cut between two parts, and comes after many parts that have none.
+  still = List.filled_by(400_000, time => Event { time, id: 0, x: 0, y: 0 })
+  lone = Chunk { touches: [still[393_220]], samples: still }
+  compare_with_plain("a lone touch", lone, Limits { time: 20, distance: 0 })
+
   for index in [1, 32_768, 98_304, 196_608, 400_001, 659_999] {
     verify(refuses_a_late_sample(index), "a late sample at {index} is refused")
   }
