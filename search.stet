@@ -5,8 +5,9 @@
 // in vector lanes.
 
 import masks
-import ./areas { Area, Bounds, Offset }
+import ./areas { Area, Bounds, Offset, surrounds }
 import ./findings { Findings }
+import ./pairs { in_order, is_close, is_within }
 import ./rules { Event, Limits }
 import ./sketch { Sketch }
 
@@ -92,9 +93,13 @@ type Spell { touches: [Event], area: Area }
 // little to share, and so does a jump of the ball, which would make many more candidates.
 fn first_spell(touches: [Event], limits: Limits) -> Spell {
   require touches.size > 0
+  claim result.touches.size > 0 and result.touches.is_prefix_of(touches)
+  claim every touch in result.touches { surrounds(result.area, touch, limits.distance) }
 
   var bounds = Bounds.of(touches[0])
   for at in 1..touches.size {
+    invariant every touch in touches[..at] { bounds.covers(touch) }
+
     (last, next) = (touches[at - 1], touches[at])
     has_paused = next.time > latest_match(last, limits)
     has_jumped =
@@ -112,6 +117,11 @@ fn first_spell(touches: [Event], limits: Limits) -> Spell {
 // Returns how many samples can be skipped as being before `time`, which is all of those but a
 // stride's worth. Each look may miss the cache, so it starts where a steady feed would have `time`.
 fn skip_to(samples: [Event], time: Int) -> Size {
+  claim result <= samples.size
+  claim if in_order(samples) {
+    every sample in samples[..result] { sample.time < time }
+  }
+
   if samples.is_empty() or samples[0].time >= time { return 0 }
   if ends_before(samples, time) { return samples.size }
 
@@ -120,6 +130,8 @@ fn skip_to(samples: [Event], time: Int) -> Size {
   start = i128(samples[low].time)
   var look = Int((time - start) * high / (samples[high].time - start)), leap = stride
   while high - low > stride {
+    invariant low < high < samples.size and samples[low].time < time
+
     if not (low < look < high) { look = (low + high) / 2 }
     if samples[look].time < time {
       (low, look) = (look, look + leap)
@@ -211,10 +223,6 @@ simd fn test_candidates(
 // The difference between two offsets.
 type Gap = i16 where it > i16.min_value()
 
-spec fn is_within(across: Int, along: Int, distance: Int) -> Bool {
-  across * across + along * along <= distance * distance
-}
-
 // Returns a bit for each position in a block, which is set if it's within `distance` of `center`.
 // It's laid out so that one instruction squares and adds 16 pairs of differences.
 inline fn near_by_offsets(offsets: [Offset], center: (Offset, Offset), distance: u32) -> u64 {
@@ -245,6 +253,9 @@ inline fn near_by_offsets(offsets: [Offset], center: (Offset, Offset), distance:
 // The same, for any coordinates.
 inline fn near_by_coordinates(xs: [i32], ys: [i32], touch: Event, limits: Limits) -> u64 {
   require xs.size == block, ys.size == block
+  claim every k in 0..block {
+    has_bit(result, k) == is_within(xs[k] - touch.x, ys[k] - touch.y, limits.distance)
+  }
 
   // The circle's test takes lanes of 64 bits, so the square's is several times cheaper. If that
   // leaves only a few, they're quicker to test singly.
@@ -254,7 +265,21 @@ inline fn near_by_coordinates(xs: [i32], ys: [i32], touch: Event, limits: Limits
     return masks.bitmask_x64(k => limits.is_near(touch, xs[k], ys[k]))
   }
 
+  prove every k in 0..block {
+    if is_within(xs[k] - touch.x, ys[k] - touch.y, limits.distance) { square.has(xs[k], ys[k]) }
+  } by {
+    pairs.is_within_square(xs[k] - touch.x, ys[k] - touch.y, limits.distance)
+  }
+
   while inside != 0 {
+    invariant every k in 0..block {
+      if is_within(xs[k] - touch.x, ys[k] - touch.y, limits.distance) {
+        has_bit(near, k) or has_bit(inside, k)
+      } else {
+        not has_bit(near, k)
+      }
+    }
+
     at = masks.first_set_bit(inside)
     near |= u64(limits.is_near(touch, xs[at], ys[at])) << at
     inside = masks.clear_first_set_bit(inside)
@@ -270,13 +295,13 @@ inline fn follow(
   base: Size,
   limits: Limits,
   edit found: Findings,
-  edit pairs: Pairs,
+  edit marks: Pairs,
   near: fn(Event, Size) -> u64,
 ) {
   count = found.candidates.size - base
-  pairs.before.clear()
-  pairs.before.grow_to(count.ceil_div(block), 0)
-  pairs.after.grow_to(count.ceil_div(block), 0)
+  marks.before.clear()
+  marks.before.grow_to(count.ceil_div(block), 0)
+  marks.after.grow_to(count.ceil_div(block), 0)
 
   // Both lists are in time order, so the candidates within a touch's time limit only slide forward.
   var first: Size = 0, end: Size = 0, at = found.start_over()
@@ -287,8 +312,8 @@ inline fn follow(
     while end < count and found.candidates[base + end].time <= latest { end += 1 }
 
     (first_block, end_block) = (first / block, end.ceil_div(block))
-    edit after = pairs.after[..end_block]
-    edit before = pairs.before[..end_block]
+    edit after = marks.after[..end_block]
+    edit before = marks.before[..end_block]
     for number in oldest_block..first_block { after[number] = 0 }
     for number in first_block..end_block { after[number] = near(touch, number * block) }
     if first % block > 0 { after[first_block] &= ~low_bits(first % block) }

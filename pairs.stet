@@ -1,0 +1,31 @@
+// Says what the join's answer is, for claims to use. None of this is built, and it shares only
+// types with the code.
+
+part proofs/pairs
+
+import ./rules { Event, Limits }
+
+pub spec fn is_within(across: Int, along: Int, distance: Int) -> Bool {
+  opaque
+
+  across * across + along * along <= distance * distance
+}
+
+pub spec fn is_close(touch: Event, sample: Event, limits: Limits) -> Bool {
+  is_within(sample.x - touch.x, sample.y - touch.y, limits.distance)
+}
+
+pub spec fn is_pair(touch: Event, sample: Event, limits: Limits) -> Bool {
+  -limits.time <= sample.time - touch.time <= limits.time and is_close(touch, sample, limits)
+}
+
+// The samples that a touch should be paired with, each once and in the order they were given.
+pub spec fn paired(touch: Event, samples: [Event], limits: Limits) -> [Event] {
+  samples.filter(sample => is_pair(touch, sample, limits))
+}
+
+pub spec fn in_order(events: [Event]) -> Bool {
+  every j in 0..events.size {
+    every i in 0..j { events[i].time <= events[j].time }
+  }
+}
