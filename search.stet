@@ -8,6 +8,7 @@ import masks
 import ./areas { Area, Bounds, Offset, surrounds }
 import ./findings { Findings }
 import ./pairs { in_order, is_close, is_within }
+import ./picks { Sought }
 import ./rules { Event, Limits }
 import ./sketch { Sketch }
 
@@ -54,7 +55,7 @@ pub fn find_pairs(touches: [Event], stretches: [Stretch], limits: Limits) -> Fin
           edit candidates,
         )
       } else {
-        pick(samples[skip_to(samples, earliest)..], latest, spell.area, edit candidates)
+        pick(samples, earliest, latest, spell.area, edit candidates)
       }
     }
 
@@ -145,22 +146,42 @@ fn skip_to(samples: [Event], time: Int) -> Size {
   low + 1
 }
 
-// Appends the samples that are in `area`, until soon after `latest`.
-fn pick(samples: [Event], latest: Int, area: Area, edit candidates: List<Event>) {
-  var start: Size = 0
+// Appends the samples that are in `area`, from soon before `earliest` until soon after `latest`.
+fn pick(samples: [Event], earliest: Int, latest: Int, area: Area, edit candidates: List<Event>) {
+  spec sought = Sought { earliest, latest, area }
+  spec base = old candidates.size
+
+  claim (old candidates).is_prefix_of(candidates)
+  claim if in_order(samples) { sought.is_met(candidates[base..], samples) }
+
+  var start = skip_to(samples, earliest)
+  proof picks.none_yet(sought)
+  proof picks.pass_over(sought, [], samples, 0, start)
   while start + stride <= samples.size {
+    invariant start <= samples.size and (old candidates).is_prefix_of(candidates)
+    invariant if in_order(samples) { sought.is_met(candidates[base..], samples[..start]) }
+
     row = samples[start..start + stride]
+    proof picks.pass_over(sought, candidates[base..], samples, start, samples.size)
     if row[0].time > latest { return }
 
     for ahead in 0..stride by 3 { samples.prefetch(start + 8 * stride + ahead) }
     for k in 0..stride {
+      invariant (old candidates).is_prefix_of(candidates)
+      invariant if in_order(samples) { sought.is_met(candidates[base..], samples[..start + k]) }
+
+      proof picks.look_at(sought, candidates[base..], samples, start + k)
       if area.x.has(row[k].x) and area.y.has(row[k].y) { candidates.push(row[k]) }
     }
 
     start += stride
   }
 
-  for sample in samples[start..] {
+  for k, sample in samples[start..] {
+    invariant (old candidates).is_prefix_of(candidates)
+    invariant if in_order(samples) { sought.is_met(candidates[base..], samples[..start + k]) }
+
+    proof picks.look_at(sought, candidates[base..], samples, start + k)
     if area.has(sample.x, sample.y) { candidates.push(sample) }
   }
 }

@@ -9,3 +9,13 @@ pub proof fn is_within_square(across: Int, along: Int, distance: Int) {
 
   unfold is_within(across, along, distance)
 }
+
+pub proof fn split_order(first: [Event], second: [Event]) {
+  claim in_order(first + second)
+    == (in_order(first) and in_order(second) and every a in first {
+      every b in second { a.time <= b.time }
+    })
+
+  prove every i in 0..first.size { (first + second)[i] == first[i] }
+  prove every i in 0..second.size { (first + second)[first.size + i] == second[i] }
+}
