@@ -29,3 +29,8 @@ pub spec fn in_order(events: [Event]) -> Bool {
     every i in 0..j { events[i].time <= events[j].time }
   }
 }
+
+// The same, for each of some touches.
+pub spec fn lists_for(touches: [Event], samples: [Event], limits: Limits) -> [List<Event>] {
+  touches.map(touch => paired(touch, samples, limits))
+}

@@ -4,10 +4,13 @@
 // samples that are near any of a spell's touches, and each touch then tests only those candidates,
 // in vector lanes.
 
+part proofs/search
+
 import masks
 import ./areas { Area, Bounds, Offset, surrounds }
 import ./findings { Findings }
-import ./pairs { in_order, is_close, is_within }
+import ./marks { fits, marked }
+import ./pairs { in_order, is_close, is_pair, is_within, lists_for, paired }
 import ./picks { Sought }
 import ./rules { Event, Limits }
 import ./sketch { Sketch }
@@ -316,47 +319,211 @@ inline fn follow(
   base: Size,
   limits: Limits,
   edit found: Findings,
-  edit marks: Pairs,
+  edit bits: Pairs,
   near: fn(Event, Size) -> u64,
 ) {
-  count = found.candidates.size - base
-  marks.before.clear()
-  marks.before.grow_to(count.ceil_div(block), 0)
-  marks.after.grow_to(count.ceil_div(block), 0)
+  spec candidates = (old found.candidates)[min(base, old found.candidates.size)..]
+  spec is_sound = (old found).is_settled()
+    and touches.size > 0
+    and in_order(touches)
+    and in_order(candidates)
+    and every touch in touches {
+      every number in 0..candidates.size.ceil_div(block) {
+        tells_distance(near(touch, number * block), touch, candidates, number, limits)
+      }
+    }
+
+  claim found.candidates == old found.candidates
+  claim if is_sound {
+    found.is_settled() and found.lists == old found.lists + lists_for(touches, candidates, limits)
+  }
+
+  count: Size = found.candidates.size - base
+  bits.before.clear()
+  bits.before.grow_to(count.ceil_div(block), 0)
+  bits.after.grow_to(count.ceil_div(block), 0)
 
   // Both lists are in time order, so the candidates within a touch's time limit only slide forward.
   var first: Size = 0, end: Size = 0, at = found.start_over()
-  for touch in touches {
+  for index, touch in touches {
+    spec last = touches.get(index - 1)
+
+    invariant found.candidates == old found.candidates and bits.before.size == count.ceil_div(block)
+    invariant first <= count and end <= count
+    invariant if is_sound {
+      found.lists == old found.lists + lists_for(touches[..index], candidates, limits)
+        and (index == 0 or found.is_settled())
+        and found.has_made([], at)
+        and found.last_list()[at..] == paired_if_any(last, candidates, limits)
+        and is_window(first, end, last, candidates, limits)
+        and every number in 0..bits.before.size {
+          tells_pairs(bits.before[number], last, candidates, number, limits)
+        }
+    }
+
     (earliest, latest) = (earliest_match(touch, limits), latest_match(touch, limits))
     oldest_block = first / block
-    while first < count and found.candidates[base + first].time < earliest { first += 1 }
-    while end < count and found.candidates[base + end].time <= latest { end += 1 }
-
-    (first_block, end_block) = (first / block, end.ceil_div(block))
-    edit after = marks.after[..end_block]
-    edit before = marks.before[..end_block]
-    for number in oldest_block..first_block { after[number] = 0 }
-    for number in first_block..end_block { after[number] = near(touch, number * block) }
-    if first % block > 0 { after[first_block] &= ~low_bits(first % block) }
-    if end % block > 0 { after[end_block - 1] &= low_bits(end % block) }
-
-    for number in oldest_block..end_block {
-      (was, now) = (before[number], after[number])
-      if was != now {
-        found.change_block(at, base + number * block, was, now)
-        before[number] = now
+    spec (last_first, last_end) = (first, end)
+    while first < count and found.candidates[base + first].time < earliest {
+      invariant last_first <= first <= count
+      invariant if is_sound {
+        every k in 0..first { candidates[k].time < earliest }
       }
 
-      at += was.count_ones()
+      first += 1
+    }
+
+    while end < count and found.candidates[base + end].time <= latest {
+      invariant last_end <= end <= count
+      invariant if is_sound {
+        every k in 0..end { candidates[k].time <= latest }
+      }
+
+      end += 1
+    }
+
+    prove if is_sound { is_window(first, end, touch, candidates, limits) }
+    end_block = end.ceil_div(block)
+    edit after = bits.after[..end_block]
+    mark_window(edit after, oldest_block, first, end, start => near(touch, start))
+    prove every number in oldest_block..end_block {
+      if is_sound {
+        tells_pairs(after[number], touch, candidates, number, limits)
+      }
+    }
+
+    spec was = bits.before
+    record_changes(
+      edit found,
+      edit bits.before[..end_block],
+      after,
+      oldest_block,
+      base,
+      at,
+      proof_only(Step { last, touch, limits }),
+    )
+    proof if is_sound {
+      is_outside(last_first, last_end, last, candidates, limits, oldest_block, end_block)
+      is_outside(first, end, touch, candidates, limits, oldest_block, end_block)
     }
 
     found.end_touch()
+    proof findings.starts_a_touch(found)
+    prove touches[..index + 1] == touches[..index] + [touch]
     at = 0
+  }
+}
+
+// Sets the bits of the candidates `first..end` that are near, and clears the others from
+// `oldest_block` on.
+inline fn mark_window(
+  edit after: [u64],
+  oldest_block: Size,
+  first: Size,
+  end: Size,
+  near: fn(Size) -> u64,
+) {
+  claim if first <= end and after.size == end.ceil_div(block) {
+    every number in oldest_block..after.size {
+      every k in 0..block {
+        has_bit(after[number], k)
+          == (first <= number * block + k < end and has_bit(near(number * block), k))
+      }
+    }
+  }
+
+  first_block = first / block
+  for number in oldest_block..first_block {
+    invariant every done in oldest_block..number { after[done] == 0 }
+
+    after[number] = 0
+  }
+
+  for number in first_block..after.size {
+    invariant every done in oldest_block..first_block { after[done] == 0 }
+    invariant every done in first_block..number { after[done] == near(done * block) }
+
+    after[number] = near(number * block)
+  }
+
+  if first % block > 0 { after[first_block] &= ~low_bits(first % block) }
+  if end % block > 0 { after[after.size - 1] &= low_bits(end % block) }
+}
+
+// Records how the blocks from `oldest_block` on differ between two touches. The last touch's
+// samples in those blocks begin at `first_place` in its list.
+inline fn record_changes(
+  edit found: Findings,
+  edit before: [u64],
+  after: [u64],
+  oldest_block: Size,
+  base: Size,
+  first_place: Size,
+  step: ProofOnly<Step>,
+) {
+  spec candidates = (old found.candidates)[min(base, old found.candidates.size)..]
+  spec is_sound = base <= old found.candidates.size
+    and oldest_block <= before.size <= candidates.size.ceil_div(block)
+    and after.size == before.size
+    and (old found).has_made([], first_place)
+    and (old found).last_list()[first_place..]
+      == paired_if_any(step.last, blocks(candidates, oldest_block, before.size), step.limits)
+    and every number in oldest_block..before.size {
+      tells_pairs((old before)[number], step.last, candidates, number, step.limits)
+        and tells_pairs(after[number], step.touch, candidates, number, step.limits)
+    }
+
+  claim found.candidates == old found.candidates and found.lists == old found.lists
+  claim every number in 0..before.size {
+    before[number] == if number < oldest_block { (old before)[number] } else { after[number] }
+  }
+
+  claim if is_sound {
+    found.has_made(
+      paired(step.touch, blocks(candidates, oldest_block, before.size), step.limits),
+      found.last_list().size,
+    )
+  }
+
+  var at = first_place
+  for number in oldest_block..before.size {
+    invariant found.candidates == old found.candidates and found.lists == old found.lists
+    invariant every other in 0..before.size {
+      before[other]
+        == if oldest_block <= other < number { after[other] } else { (old before)[other] }
+    }
+
+    invariant if is_sound {
+      found.has_made(paired(step.touch, blocks(candidates, oldest_block, number), step.limits), at)
+        and found.last_list()[at..]
+          == paired_if_any(step.last, blocks(candidates, number, before.size), step.limits)
+    }
+
+    (was, now) = (before[number], after[number])
+    proof if is_sound {
+      one_block(was, step.last, candidates, oldest_block, number, before.size, step.limits)
+      one_block(now, step.touch, candidates, oldest_block, number, before.size, step.limits)
+      prove found.candidates[base + number * block..] == candidates[number * block..]
+      prove found.last_list()[at..]
+        == marked(candidates[number * block..], was)
+          + paired_if_any(step.last, blocks(candidates, number + 1, before.size), step.limits)
+      prove found.last_list()[at..at + was.count_ones()]
+        == marked(candidates[number * block..], was)
+      findings.keeps(found, found.made(at), at, at + was.count_ones())
+    }
+
+    if was != now {
+      found.change_block(at, base + number * block, was, now)
+      before[number] = now
+    }
+
+    at += was.count_ones()
   }
 }
 
 inline fn low_bits(count: Size) -> u64 {
   require count < 64
+  claim every k in 0..64 { has_bit(result, k) == (k < count) }
 
   (u64(1) << count) - 1
 }

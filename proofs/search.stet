@@ -1,0 +1,120 @@
+part of search
+
+// A touch, and the one before it in its spell.
+spec data Step { last: Event?, touch: Event, limits: Limits }
+
+spec fn pairs_with(touch: Event?, sample: Event, limits: Limits) -> Bool {
+  touch is some(center) and is_pair(center, sample, limits)
+}
+
+spec fn paired_if_any(touch: Event?, samples: [Event], limits: Limits) -> [Event] {
+  if touch is some(center) { paired(center, samples, limits) } else { [] }
+}
+
+// The candidates in the blocks `from..to`.
+spec fn blocks(candidates: [Event], from: Int, to: Int) -> [Event] {
+  if not (0 <= from <= to) { return [] }
+  candidates[min(from * block, candidates.size)..min(to * block, candidates.size)]
+}
+
+// Whether a mask says which of a block's candidates are near a touch. The padding's bits are free.
+spec fn tells_distance(
+  mask: u64,
+  touch: Event,
+  candidates: [Event],
+  number: Int,
+  limits: Limits,
+) -> Bool {
+  every k in 0..block {
+    if 0 <= number * block + k < candidates.size {
+      has_bit(mask, k) == is_close(touch, candidates[number * block + k], limits)
+    }
+  }
+}
+
+// Whether a mask says which of a block's candidates are paired with a touch.
+spec fn tells_pairs(
+  mask: u64,
+  touch: Event?,
+  candidates: [Event],
+  number: Int,
+  limits: Limits,
+) -> Bool {
+  every k in 0..block {
+    has_bit(mask, k)
+      == (0 <= number * block + k < candidates.size
+        and pairs_with(touch, candidates[number * block + k], limits))
+  }
+}
+
+// Whether `first..end` are just the candidates within a touch's time limit.
+spec fn is_window(
+  first: Int,
+  end: Int,
+  touch: Event?,
+  candidates: [Event],
+  limits: Limits,
+) -> Bool {
+  center = touch else return first == 0 and end == 0
+  0 <= first <= end <= candidates.size and every k in 0..candidates.size {
+    (k < first) == (candidates[k].time < center.time - limits.time)
+      and (k < end) == (candidates[k].time <= center.time + limits.time)
+  }
+}
+
+// The blocks outside a touch's window have none of its pairs.
+proof fn is_outside(
+  first: Int,
+  end: Int,
+  touch: Event?,
+  candidates: [Event],
+  limits: Limits,
+  from: Int,
+  to: Int,
+) {
+  require is_window(first, end, touch, candidates, limits)
+  require 0 <= from * block <= first, end <= to * block
+  claim paired_if_any(touch, blocks(candidates, from, to), limits)
+    == paired_if_any(touch, candidates, limits)
+
+  if touch is some(center) {
+    (start, stop) = (min(from * block, candidates.size), min(to * block, candidates.size))
+    prove candidates == candidates[..start] + candidates[start..stop] + candidates[stop..]
+    filter_none(candidates[..start], sample => is_pair(center, sample, limits))
+    filter_none(candidates[stop..], sample => is_pair(center, sample, limits))
+  }
+}
+
+proof fn one_block(
+  mask: u64,
+  touch: Event?,
+  candidates: [Event],
+  from: Int,
+  number: Int,
+  to: Int,
+  limits: Limits,
+) {
+  require 0 <= from <= number < to, number * block < candidates.size
+  require tells_pairs(mask, touch, candidates, number, limits)
+
+  spec rest = candidates[number * block..]
+
+  claim fits(mask, rest.size)
+  claim paired_if_any(touch, blocks(candidates, from, number + 1), limits)
+    == paired_if_any(touch, blocks(candidates, from, number), limits) + marked(rest, mask)
+  claim paired_if_any(touch, blocks(candidates, number, to), limits)
+    == marked(rest, mask) + paired_if_any(touch, blocks(candidates, number + 1, to), limits)
+
+  this = blocks(candidates, number, number + 1)
+  marks.ignores_later_events(this, rest, mask)
+  prove marked(this, mask) == paired_if_any(touch, this, limits) by {
+    if touch is some(center) {
+      marks.is_filter(this, mask, 0, sample => is_pair(center, sample, limits))
+    } else {
+      marks.is_filter(this, mask, 0, _ => false)
+    }
+  }
+
+  prove blocks(candidates, from, number + 1) == blocks(candidates, from, number) + this
+  prove blocks(candidates, number, to) == this + blocks(candidates, number + 1, to)
+}
