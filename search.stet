@@ -27,50 +27,156 @@ const touches_worth_a_pass = 64
 // Samples in time order. If they have a sketch, they're its samples from `start` on.
 pub data Stretch { samples: [Event], sketch: read Sketch? = none, start: Size = 0 }
 
+pub spec fn Stretch.is_valid(self) -> Bool {
+  if @sketch is some(sketch) { sketch.has(@samples, @start) } else { true }
+}
+
+pub spec fn samples_of(stretches: [Stretch]) -> [Event] {
+  stretches.flat_map(stretch => stretch.samples)
+}
+
 // Finds the samples that are within both limits of each touch. The samples are in time order, both
 // within a stretch and from one to the next.
 pub fn find_pairs(touches: [Event], stretches: [Stretch], limits: Limits) -> Findings {
+  spec all = samples_of(stretches)
+  spec is_sound = in_order(touches)
+    and in_order(all)
+    and every stretch in stretches { stretch.is_valid() }
+
+  // Each touch gets every sample that's within both limits, once and in order, and no other.
+  claim if is_sound {
+    result.is_settled() and result.lists == [[]] + lists_for(touches, all, limits)
+  }
+
   var found = Findings.new(), scratch = Scratch {}, start: Size = 0, passed: Size = 0
   while start < touches.size {
+    invariant start <= touches.size and passed <= stretches.size
+    invariant if is_sound {
+      found.is_settled() and found.lists == [[]] + lists_for(touches[..start], all, limits)
+    }
+
+    invariant if is_sound and start < touches.size {
+      all_before(stretches[..passed], touches[start].time - limits.time)
+    }
+
+    spec done = touches[..start]
     spell = first_spell(touches[start..], limits)
     start += spell.touches.size
 
     earliest = earliest_match(spell.touches[0], limits)
     latest = latest_match(touches[start - 1], limits)
     while stretches.get(passed) is some(stretch) and ends_before(stretch.samples, earliest) {
+      invariant passed <= stretches.size
+      invariant if is_sound {
+        all_before(stretches[..passed], touches[done.size].time - limits.time)
+      }
+
+      proof locate(stretches, passed)
       passed += 1
     }
 
+    spec before = found
     first_candidate = found.candidates.size
-    for stretch in stretches[passed..] {
-      samples = stretch.samples
-      if samples.first() is some(sample) and sample.time > latest { break }
-
-      edit candidates = found.candidates
-      if stretch.sketch is some(sketch) {
-        sketch.pick(
-          samples,
-          stretch.start,
-          earliest,
-          latest,
-          spell.area,
-          edit scratch.places,
-          edit candidates,
-        )
-      } else {
-        pick(samples, earliest, latest, spell.area, edit candidates)
-      }
+    pick_from_all(
+      stretches,
+      passed,
+      earliest,
+      latest,
+      spell.area,
+      edit scratch.places,
+      edit found.candidates,
+    )
+    proof findings.adds_candidates(before, found)
+    prove touches[..start] == done + spell.touches
+    proof if is_sound {
+      serves_a_spell(
+        spell.touches,
+        Sought { earliest, latest, area: spell.area },
+        found.candidates[first_candidate..],
+        all,
+        limits,
+      )
     }
 
     if found.candidates.size > first_candidate {
       test_candidates(spell, first_candidate, limits, edit found, edit scratch)
     } else {
-      _ = found.start_over()
-      for _ in spell.touches { found.end_touch() }
+      pair_with_nothing(spell.touches, limits, edit found)
     }
   }
 
   found
+}
+
+// Appends a spell's candidates. The first `passed` stretches are too early to have any.
+inline fn pick_from_all(
+  stretches: [Stretch],
+  passed: Size,
+  earliest: Int,
+  latest: Int,
+  area: Area,
+  edit places: List<Size>,
+  edit candidates: List<Event>,
+) {
+  require passed <= stretches.size
+  spec all = samples_of(stretches)
+  spec sought = Sought { earliest, latest, area }
+  spec base = old candidates.size
+  spec is_sound = in_order(all)
+    and all_before(stretches[..passed], earliest)
+    and every stretch in stretches { stretch.is_valid() }
+
+  claim (old candidates).is_prefix_of(candidates)
+  claim if is_sound { sought.is_met(candidates[base..], all) }
+
+  proof picks.none_yet(sought)
+  proof picks.pass_over(
+    sought,
+    [],
+    samples_of(stretches[..passed]),
+    0,
+    samples_of(stretches[..passed]).size,
+  )
+  for index in passed..stretches.size {
+    spec seen = samples_of(stretches[..index])
+
+    invariant (old candidates).is_prefix_of(candidates)
+    invariant if is_sound { sought.is_met(candidates[base..], seen) }
+
+    stretch = stretches[index]
+    samples = stretch.samples
+    proof locate(stretches, index)
+    proof picks.pass_over(sought, candidates[base..], all, seen.size, all.size)
+    if samples.first() is some(sample) and sample.time > latest { return }
+
+    spec before = candidates
+    if stretch.sketch is some(sketch) {
+      sketch.pick(samples, stretch.start, earliest, latest, area, edit places, edit candidates)
+    } else {
+      pick(samples, earliest, latest, area, edit candidates)
+    }
+
+    proof picks.join(sought, before[base..], seen, candidates[before.size..], samples)
+    prove candidates[base..] == before[base..] + candidates[before.size..]
+  }
+}
+
+inline fn pair_with_nothing(touches: [Event], _limits: Limits, edit found: Findings) {
+  claim if (old found).is_settled() and touches.size > 0 {
+    found.is_settled() and found.lists == old found.lists + lists_for(touches, [], _limits)
+  }
+
+  _ = found.start_over()
+  for index, _ in touches {
+    invariant if (old found).is_settled() {
+      (index == 0 or found.is_settled())
+        and found.has_made([], found.last_list().size)
+        and found.lists == old found.lists + lists_for(touches[..index], [], _limits)
+    }
+
+    found.end_touch()
+    proof findings.starts_a_touch(found)
+  }
 }
 
 // No sample's time is outside an Int, so these can stop at its ends.
@@ -210,26 +316,57 @@ simd fn test_candidates(
   edit found: Findings,
   edit scratch: Scratch,
 ) {
+  spec picked = (old found.candidates)[min(first, old found.candidates.size)..]
+
+  claim if (old found).is_settled()
+      and spell.touches.size > 0
+      and in_order(spell.touches)
+      and in_order(picked)
+      and every touch in spell.touches { surrounds(spell.area, touch, limits.distance) } {
+    found.is_settled() and found.lists == old found.lists + lists_for(spell.touches, picked, limits)
+  }
+
   candidates = found.candidates[first..]
   padded = candidates.size.round_up(block)
   if spell.area.is_small() {
     edit offsets = scratch.offsets
     offsets.grow_to(2 * padded, 0)
     for at, candidate in candidates {
+      invariant offsets.size >= 2 * padded
+      invariant every k in 0..at {
+        offsets[2 * k] == picked[k].x - spell.area.x.low
+          and offsets[2 * k + 1] == picked[k].y - spell.area.y.low
+      }
+
       (offsets[2 * at], offsets[2 * at + 1]) = spell.area.offsets_of(candidate)
     }
 
+    prove every touch in spell.touches {
+      every number in 0..picked.size.ceil_div(block) {
+        if surrounds(spell.area, touch, limits.distance) {
+          tells_distance(
+            near_in_area(offsets, number * block, spell.area, touch, limits),
+            touch,
+            picked,
+            number,
+            limits,
+          )
+        }
+      }
+    }
+
     follow(spell.touches, first, limits, edit found, edit scratch.pairs, (touch, start) => {
-      near_by_offsets(
-        offsets[2 * start..2 * start + 2 * block],
-        spell.area.offsets_of(touch),
-        limits.distance,
-      )
+      near_in_area(offsets, start, spell.area, touch, limits)
     })
   } else {
     scratch.xs.grow_to(padded, 0)
     scratch.ys.grow_to(padded, 0)
     for at, candidate in candidates {
+      invariant scratch.xs.size >= padded and scratch.ys.size >= padded
+      invariant every k in 0..at {
+        scratch.xs[k] == picked[k].x and scratch.ys[k] == picked[k].y
+      }
+
       (scratch.xs[at], scratch.ys[at]) = (candidate.x, candidate.y)
     }
 
@@ -242,6 +379,29 @@ simd fn test_candidates(
       )
     })
   }
+}
+
+// Tests the block of candidates from `start`, by their offsets in a small area around the touch.
+inline fn near_in_area(
+  offsets: [Offset],
+  start: Size,
+  area: Area,
+  touch: Event,
+  limits: Limits,
+) -> u64 {
+  claim every k in 0..block {
+    has_bit(result, k) == is_within(
+      area.x.low + offsets[2 * (start + k)] - touch.x,
+      area.y.low + offsets[2 * (start + k) + 1] - touch.y,
+      limits.distance,
+    )
+  }
+
+  near_by_offsets(
+    offsets[2 * start..2 * start + 2 * block],
+    area.offsets_of(touch),
+    limits.distance,
+  )
 }
 
 // The difference between two offsets.

@@ -118,3 +118,66 @@ proof fn one_block(
   prove blocks(candidates, from, number + 1) == blocks(candidates, from, number) + this
   prove blocks(candidates, number, to) == this + blocks(candidates, number + 1, to)
 }
+
+spec fn all_before(stretches: [Stretch], time: Int) -> Bool {
+  every sample in samples_of(stretches) { sample.time < time }
+}
+
+proof fn locate(stretches: [Stretch], index: Int) {
+  require 0 <= index < stretches.size
+
+  spec all = samples_of(stretches)
+  spec seen = samples_of(stretches[..index])
+  spec next = stretches[index].samples
+
+  claim samples_of(stretches[..index + 1]) == seen + next
+  claim (seen + next).is_prefix_of(all) and seen.is_prefix_of(all)
+  claim if next.size > 0 { all[seen.size] == next[0] }
+  claim if in_order(all) { in_order(seen + next) and in_order(next) }
+
+  prove stretches[..index + 1] == stretches[..index] + [stretches[index]]
+  prove stretches == stretches[..index + 1] + stretches[index + 1..]
+  pairs.split_order(seen + next, samples_of(stretches[index + 1..]))
+  pairs.split_order(seen, next)
+}
+
+// What's picked for a spell has all of its touches' pairs.
+proof fn serves_a_spell(
+  touches: [Event],
+  sought: Sought,
+  picked: [Event],
+  samples: [Event],
+  limits: Limits,
+) {
+  require sought.is_met(picked, samples)
+  require every touch in touches {
+    surrounds(sought.area, touch, limits.distance)
+      and sought.earliest <= max(touch.time - limits.time, Int.min_value())
+      and sought.latest >= min(touch.time + limits.time, Int.max_value())
+  }
+
+  claim in_order(picked)
+    and lists_for(touches, picked, limits) == lists_for(touches, samples, limits)
+
+  unfold sought.is_met(picked, samples)
+  prove every touch in touches {
+    paired(touch, picked, limits) == paired(touch, samples, limits)
+  } by {
+    has_all_pairs(touch, sought, picked, limits)
+    has_all_pairs(touch, sought, samples, limits)
+  }
+}
+
+proof fn has_all_pairs(touch: Event, sought: Sought, samples: [Event], limits: Limits) {
+  require surrounds(sought.area, touch, limits.distance)
+  require sought.earliest <= max(touch.time - limits.time, Int.min_value())
+  require sought.latest >= min(touch.time + limits.time, Int.max_value())
+  decreases samples.size
+  claim paired(touch, sought.among(samples), limits) == paired(touch, samples, limits)
+
+  if samples.last() is some(sample) {
+    has_all_pairs(touch, sought, samples[..samples.size - 1], limits)
+    pairs.is_within_square(sample.x - touch.x, sample.y - touch.y, limits.distance)
+    prove samples == samples[..samples.size - 1] + [sample]
+  }
+}
