@@ -1,6 +1,9 @@
 // The batches that travel along the chain.
 
-import ./findings { Findings }
+part proofs/batches
+
+import ./findings { Findings, list_before }
+import ./pairs { in_order, is_between, paired, start_of }
 import ./rules { Event, Frontier, Limits }
 import ./search { Stretch }
 import ./sketch { Sketch }
@@ -16,7 +19,23 @@ pub type TouchBatch {
   findings: List<Findings> = [],
 }
 
+// The samples that have been found for the touch at `index`.
+pub spec fn TouchBatch.found(self, index: Int) -> [Event] { list_before(@findings, index + 1) }
+
+pub spec fn TouchBatch.is_valid(self) -> Bool {
+  every each in @findings { each.is_valid() and each.lists.size == @touches.size + 1 }
+}
+
+// Whether each touch has all of its pairs among `samples`, and nothing else.
+pub spec fn TouchBatch.has_met(self, samples: [Event], limits: Limits) -> Bool {
+  @is_valid() and every index, touch in @touches { @found(index) == paired(touch, samples, limits) }
+}
+
 pub fn TouchBatch.new(take touches: List<Event>, until: Frontier) -> TouchBatch {
+  claim result.touches == old touches and result.until == until
+  claim result.is_valid()
+    and every index in 0..result.touches.size { result.found(index).is_empty() }
+
   TouchBatch { touches, until }
 }
 
@@ -24,12 +43,30 @@ pub fn TouchBatch.new(take touches: List<Event>, until: Frontier) -> TouchBatch 
 // recording that `join` was given, which every thread can read where it is.
 pub type Block = listed(List<Event>) | sketched(List<Event>, Sketch) | recorded(Part)
 
+pub spec fn Block.events(self) -> [Event] {
+  match self {
+    :listed(samples) | :sketched(samples, _) => samples
+    :recorded(span) => span.sketch.samples
+  }
+}
+
+// Whether any sketch that it has is of its own samples.
+pub spec fn Block.is_valid(self, recording: [Event]) -> Bool {
+  match self {
+    :listed(_) => true
+    :sketched(samples, sketch) => sketch.samples == samples
+    :recorded(span) => span.is_of(recording)
+  }
+}
+
 const fewest_to_sketch = 512
 const passes_worth_a_sketch = 16
 
 // Under a time limit that's far longer than some samples last, many spells will pass over them, and
 // that pays for a sketch.
 pub fn block_of(take samples: List<Event>, limits: Limits) -> Block {
+  claim result.events() == old samples and result is not :recorded(_) and result.is_valid([])
+
   if samples.size < fewest_to_sketch { return :listed(samples) }
 
   span = i128(samples[samples.size - 1].time) - samples[0].time
@@ -42,7 +79,13 @@ pub fn block_of(take samples: List<Event>, limits: Limits) -> Block {
 // The samples `start..end` of a recording.
 pub data Part { start: Size, end: Size, sketch: Sketch }
 
+pub spec fn Part.is_of(self, recording: [Event]) -> Bool {
+  @start <= @end <= recording.size and @sketch.samples == recording[@start..@end]
+}
+
 fn Block.samples(self, recording: [Event]) -> [Event] {
+  claim if @is_valid(recording) { result == @events() }
+
   match self {
     :listed(samples) | :sketched(samples, _) => samples
     :recorded(part) => recording[part.start..part.end]
@@ -53,6 +96,32 @@ fn Block.samples(self, recording: [Event]) -> [Event] {
 // behind them.
 pub type SampleBatch { block: Frozen<Block>, start: Size, end: Size, pub readonly until: Frontier }
 
+pub spec fn SampleBatch.events(self) -> [Event] {
+  if @start <= @end <= @block.events().size { @block.events()[@start..@end] } else { [] }
+}
+
+// Nothing in the batch or behind it is before this time.
+pub spec fn SampleBatch.since(self) -> Int { start_of(@events(), @until) }
+
+pub spec fn SampleBatch.is_valid(self, recording: [Event]) -> Bool {
+  opaque
+
+  claim if result { is_between(@since(), @events(), @until) }
+
+  @block.is_valid(recording) and is_between(@since(), @events(), @until)
+}
+
+pub spec fn samples_in(batches: [SampleBatch]) -> [Event] {
+  batches.flat_map(batch => batch.events())
+}
+
+// Whether the batches are in time order, and each one's frontier is true of all that follow it.
+pub spec fn is_stream(batches: [SampleBatch], recording: [Event]) -> Bool {
+  every j in 0..batches.size {
+    batches[j].is_valid(recording) and every i in 0..j { batches[i].until <= batches[j].since() }
+  }
+}
+
 // Cuts samples into batches without copying them. There's at least one batch, to carry `until`.
 pub fn cut_samples(
   take whole: Block,
@@ -61,14 +130,43 @@ pub fn cut_samples(
   recording: [Event] = [],
 ) -> List<SampleBatch> {
   require max_size > 0
+  spec events = (old whole).events()
+  spec since = start_of(events, until)
+
+  claim result.size > 0
+  claim if (old whole).is_valid(recording) and is_between(since, events, until) {
+    samples_in(result) == events
+      and is_stream(result, recording)
+      and result[result.size - 1].until == until
+      and every batch in result { batch.since() >= since }
+  }
 
   block = Frozen.of(whole)
   samples = block.samples(recording)
-  List.filled_by(max(1, samples.size.ceil_div(max_size)), index => {
-    start = index * max_size
+  var batches = List<SampleBatch>(), start: Size = 0
+  batches.reserve_exact(max(1, samples.size.ceil_div(max_size)))
+  loop {
+    invariant start <= samples.size
+    invariant if block.is_valid(recording) and is_between(since, events, until) {
+      samples_in(batches) == events[..start]
+        and is_stream(batches, recording)
+        and every batch in batches {
+          since <= batch.since() and batch.until <= start_of(events[start..], until)
+        }
+    }
+
     end = min(start + max_size, samples.size)
-    SampleBatch { block, start, end, until: samples.get(end)?.time else until }
-  })
+    batch = SampleBatch { block, start, end, until: samples.get(end)?.time else until }
+    prove if block.is_valid(recording) and is_between(since, events, until) {
+      batch.is_valid(recording)
+    } by {
+      unfold batch.is_valid(recording)
+    }
+
+    batches.push(batch)
+    if end == samples.size { return batches }
+    start = end
+  }
 }
 
 // Finds the samples that are within both limits of each touch. The samples have to be in time
@@ -79,29 +177,67 @@ pub fn TouchBatch.compare(
   limits: Limits,
   recording: [Event] = [],
 ) {
+  spec held = samples.items()
+
+  claim @touches == old @touches and @until == old @until
+  claim if (old self).is_valid() and in_order(@touches) and is_stream(held, recording) {
+    @is_valid() and every index, touch in @touches {
+      @found(index) == (old self).found(index) + paired(touch, samples_in(held), limits)
+    }
+  }
+
   if @touches.is_empty() { return }
 
   var stretches = List<Stretch>()
-  for batch in samples {
-    events = batch.block.samples(recording)[batch.start..batch.end]
-    stretches.push(match batch.block {
-      :listed(_) => Stretch { samples: events }
-      :sketched(_, sketch) => Stretch { samples: events, sketch, start: batch.start }
-      :recorded(part) => Stretch { samples: events, sketch: part.sketch, start: batch.start }
-    })
+  for index, batch in samples {
+    invariant if is_stream(held, recording) {
+      search.samples_of(stretches) == samples_in(held[..index])
+        and every stretch in stretches { stretch.is_valid() }
+    }
+
+    prove held[..index + 1] == held[..index] + [batch]
+    stretches.push(batch.stretch(recording))
   }
 
+  proof is_in_order(held, recording)
   found = search.find_pairs(@touches, stretches, limits)
   if not found.is_empty() { @findings.push(found) }
+}
+
+inline fn SampleBatch.stretch(self, recording: [Event]) -> Stretch {
+  claim if @is_valid(recording) { result.is_valid() and result.samples == @events() }
+
+  proof unfold @is_valid(recording)
+  events = @block.samples(recording)[@start..@end]
+  match @block {
+    :listed(_) => Stretch { samples: events }
+    :sketched(_, sketch) => Stretch { samples: events, sketch, start: @start }
+    :recorded(part) => Stretch { samples: events, sketch: part.sketch, start: @start }
+  }
 }
 
 // Calls `visit` with each touch's pairing, in order. A touch met older samples further left, so the
 // findings are already in time order.
 pub fn TouchBatch.each_pairing<E>(self, visit: fn(Pairing) fails E) fails E {
+  claim before hand_over(pairing, _) {
+    hand_over.calls.size < @touches.size
+      and pairing.touch == @touches[hand_over.calls.size]
+      and if @is_valid() { pairing.samples == @found(hand_over.calls.size) } else { true }
+  }
+
+  claim if succeeds { hand_over.calls.size == @touches.size }
+
   var pairing = Pairing { touch: @touches.first() else return }
+  proof findings.start_empty(@findings)
   for index, touch in @touches {
+    invariant hand_over.calls.size == index
+    invariant if @is_valid() { pairing.samples == list_before(@findings, index) }
+
     pairing.touch = touch
     findings.update(edit pairing.samples, @findings, index)
-    visit(pairing)
+    hand_over(pairing, visit)
   }
 }
+
+// A claim can name this function's calls, but not a closure's.
+inline fn hand_over<E>(pairing: Pairing, visit: fn(Pairing) fails E) fails E { visit(pairing) }

@@ -34,3 +34,13 @@ pub spec fn in_order(events: [Event]) -> Bool {
 pub spec fn lists_for(touches: [Event], samples: [Event], limits: Limits) -> [List<Event>] {
   touches.map(touch => paired(touch, samples, limits))
 }
+
+// Whether some events are in order, and could come between two frontiers of their stream.
+pub spec fn is_between(since: Int, events: [Event], until: Int) -> Bool {
+  since <= until and in_order(events) and every event in events { since <= event.time <= until }
+}
+
+// The frontier in front of some events, if `until` is the one behind them.
+pub spec fn start_of(events: [Event], until: Int) -> Int {
+  if events.is_empty() { until } else { events[0].time }
+}

@@ -243,3 +243,10 @@ proof fn finds_part(parts: [Findings], touch: Size, index: Int) {
   prove all_edits(parts[..index + 1], touch)
     == all_edits(parts[..index], touch) + shifted(this.edits_for(touch), offset)
 }
+
+pub proof fn start_empty(parts: [Findings]) {
+  decreases parts.size
+  claim if every each in parts { each.is_valid() } { list_before(parts, 0).is_empty() }
+
+  if parts.size > 0 { start_empty(parts[..parts.size - 1]) }
+}
