@@ -4,7 +4,7 @@
 import random
 import ./batches { Pairing, Part }
 import ./feeder { Feeder, Options }
-import ./links { Message }
+import ./links { Message, Outbox }
 import ./model { Game }
 import ./pieces { Checker, Chunk }
 import ./rules { Event, Frontier, Limits, start_of_time }
@@ -53,15 +53,15 @@ fn Chain.give(edit self, chunk: Chunk) { @feeder.add(@checker.check(chunk)) }
 
 // Lets one station take a step, and returns whether it sent anything.
 fn Chain.step(edit self, station: Size) -> Bool {
-  var outbox = List<Message>()
+  var outbox = Outbox.new()
   if station == 0 {
     @feeder.step(edit outbox)
   } else {
     @workers[station - 1].step(edit outbox, @recording)
   }
 
-  for message in outbox { @post(station, message) }
-  not outbox.is_empty()
+  for message in outbox.messages { @post(station, message) }
+  not outbox.messages.is_empty()
 }
 
 fn Chain.post(edit self, sender: Size, message: Message) {
@@ -113,9 +113,9 @@ fn Chain.deliver(edit self, sender: Int, destination: Int) {
 }
 
 fn is_idle(worker: Worker, recording: [Event]) -> Bool {
-  var trial = copy worker, outbox = List<Message>()
+  var trial = copy worker, outbox = Outbox.new()
   trial.step(edit outbox, recording)
-  outbox.is_empty()
+  outbox.messages.is_empty()
 }
 
 // Gives a turn to some stations and wires. Returns false if none of them has anything left to do.

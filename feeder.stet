@@ -1,7 +1,7 @@
 // Cuts the two streams into batches, and sends those into the ends of the chain.
 
 import ./batches { Block, Part, SampleBatch, TouchBatch, block_of, cut_samples }
-import ./links { Link, Message }
+import ./links { Link, Message, Outbox }
 import ./pieces { Piece }
 import ./rules { Event, Frontier, Limits, end_of_time, start_of_time }
 
@@ -87,7 +87,7 @@ pub fn Feeder.receive(edit self, message: Message) {
 }
 
 // Sends all that the chain has room for.
-pub fn Feeder.step(edit self, edit outbox: List<Message>) {
+pub fn Feeder.step(edit self, edit outbox: Outbox) {
   while @to_last_worker.has_room() and take @samples.pop_front() is some(batch) {
     @samples_sent = batch.until
     @to_last_worker.send(:samples(batch), edit outbox)

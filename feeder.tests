@@ -18,9 +18,9 @@ fn Feeder.give(edit self, chunk: Chunk) {
 }
 
 fn Feeder.sends(edit self) -> List<Text> {
-  var outbox = List<Message>()
+  var outbox = Outbox.new()
   @step(edit outbox)
-  outbox.map(message => match message {
+  outbox.messages.map(message => match message {
     :touches(batch) => "touches {batch.touches.map(touch => touch.time)} until {batch.until}"
     :samples(batch) => "samples until {batch.until}"
     :touches_done | :samples_taken => panic("a feeder has nothing to acknowledge")

@@ -8,7 +8,7 @@ import tasks
 import ./batches
 import ./feeder { Feeder }
 import ./intake { Intake, Sender, Tray }
-import ./links { Message }
+import ./links { Outbox }
 import ./mail { Address, Awaited, Bells, Mail, fail_if_canceled }
 import ./pieces { Checker }
 import ./rules
@@ -156,7 +156,7 @@ fn read_source<E>(take new_sender: Sender, next: fn() -> Chunk? fails E)
 
 fn feed<E>(take new_feeder: Feeder, address: Address, refill: fn(edit Feeder) fails E)
     fails E | tasks.CancelReason {
-  var feeder = new_feeder, outbox = List<Message>()
+  var feeder = new_feeder, outbox = Outbox.new()
   while not feeder.has_ended() {
     refill(edit feeder)
 
@@ -172,7 +172,7 @@ fn feed<E>(take new_feeder: Feeder, address: Address, refill: fn(edit Feeder) fa
 }
 
 fn work(take new_worker: Worker, address: Address, recording: [Event]) fails tasks.CancelReason {
-  var worker = new_worker, outbox = List<Message>(), is_idle = true
+  var worker = new_worker, outbox = Outbox.new(), is_idle = true
   while not worker.is_finished() {
     awaited: Awaited = if worker.needs_room() { :any_message } else { :batch }
     messages = if is_idle { address.wait(awaited) } else { address.poll() }
@@ -183,7 +183,7 @@ fn work(take new_worker: Worker, address: Address, recording: [Event]) fails tas
 }
 
 fn report<E>(address: Address, add: fn(Pairing) fails E) fails E | tasks.CancelReason {
-  var outbox = List<Message>()
+  var outbox = Outbox.new()
   loop {
     for message in take address.wait() {
       :touches(batch) = take message else panic("only touches reach the reporter")
@@ -192,7 +192,7 @@ fn report<E>(address: Address, add: fn(Pairing) fails E) fails E | tasks.CancelR
       // An `add` that was interrupted may have done only part of its work.
       fail_if_canceled()
       if batch.until == rules.end_of_time { return }
-      outbox.push(:touches_done)
+      outbox.acknowledge_touches()
       _ = address.send_all(edit outbox)
     }
   }

@@ -24,6 +24,30 @@ pub fn Message.destination(self, sender: Size, workers: Size) -> Int {
   }
 }
 
+// The messages that a station has yet to post. A batch can only get in by `Link.send`, and the mail
+// only takes messages from here.
+pub type Outbox { pub readonly messages: List<Message> = [] }
+
+pub fn Outbox.new() -> Outbox { Outbox {} }
+
+pub fn Outbox.acknowledge_touches(edit self) {
+  claim @messages == old @messages + [:touches_done]
+
+  @messages.push(:touches_done)
+}
+
+pub fn Outbox.acknowledge_samples(edit self) {
+  claim @messages == old @messages + [:samples_taken]
+
+  @messages.push(:samples_taken)
+}
+
+pub fn Outbox.take_all(edit self) -> List<Message> {
+  claim result == old @messages and @messages.is_empty()
+
+  @messages.take()
+}
+
 // The sending end of one stream's way to a neighbor, which has `room` for that many batches.
 pub type Link { pub readonly room: Size, pub readonly unacknowledged: Size = 0 }
   claim @unacknowledged <= @room
@@ -32,12 +56,13 @@ pub fn Link.new(room: Size) -> Link { Link { room } }
 
 pub fn Link.has_room(self) -> Bool { @unacknowledged < @room }
 
-pub fn Link.send(edit self, take batch: Message, edit outbox: List<Message>) {
+pub fn Link.send(edit self, take batch: Message, edit outbox: Outbox) {
   proved require @unacknowledged < @room
   claim @unacknowledged == old @unacknowledged + 1 and @room == old @room
+  claim outbox.messages == old outbox.messages + [old batch]
 
   @unacknowledged += 1
-  outbox.push(batch)
+  outbox.messages.push(batch)
 }
 
 pub fn Link.acknowledge(edit self) {

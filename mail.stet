@@ -2,7 +2,7 @@
 // which only it and its two neighbors take. Batches pass through by pointer.
 
 import tasks
-import ./links { Message }
+import ./links { Message, Outbox }
 
 // The first argument of each operation picks the station's mailbox from a list.
 pub locked port Mail = Mailbox { put, take_all }
@@ -44,11 +44,11 @@ pub fn addresses(workers: Size) -> List<Address> {
 pub fn Address.new_mailbox(self) -> Mailbox { Mailbox { bell: @bell } }
 
 // Empties `outbox`, and returns whether there was anything in it.
-pub fn Address.send_all(self, edit outbox: List<Message>) -> Bool {
-  if outbox.is_empty() { return false }
+pub fn Address.send_all(self, edit outbox: Outbox) -> Bool {
+  if outbox.messages.is_empty() { return false }
 
   var bells = List<tasks.Notify>()
-  for message in take outbox.take() {
+  for message in take outbox.take_all() {
     if Mail.put(message.destination(@station, @workers), message) is some(bell) { bells.push(bell) }
   }
 

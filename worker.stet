@@ -9,7 +9,7 @@
 // there, and meet them here. Touches that are behind it have met them already.
 
 import ./batches { SampleBatch, TouchBatch }
-import ./links { Link, Message }
+import ./links { Link, Message, Outbox }
 import ./rules { Event, Frontier, Limits, end_of_time, start_of_time }
 
 type FromLeft = touches(TouchBatch) | samples_taken
@@ -52,15 +52,15 @@ pub fn Worker.receive(edit self, take message: Message) {
 }
 
 // Does the next piece of work. If it adds nothing to `outbox`, there's none until a message comes.
-pub fn Worker.step(edit self, edit outbox: List<Message>, recording: [Event] = []) {
-  already_sent = outbox.size
+pub fn Worker.step(edit self, edit outbox: Outbox, recording: [Event] = []) {
+  already_sent = outbox.messages.size
   @release_samples()
   @accept_samples(edit outbox)
   @expire_samples()
   @pass_samples(edit outbox)
 
   // A neighbor may be waiting for those messages, so they go out before the slow part.
-  if outbox.size == already_sent { @pass_touches(edit outbox, recording) }
+  if outbox.messages.size == already_sent { @pass_touches(edit outbox, recording) }
 }
 
 // Drops the samples that the left neighbor has taken, once the touches that crossed them are gone.
@@ -74,11 +74,11 @@ fn Worker.release_samples(edit self) {
 
 // Accepts the samples that the next touches should meet here. Later ones stay with the right
 // neighbor, which is what spreads the comparisons along the chain.
-fn Worker.accept_samples(edit self, edit outbox: List<Message>) {
+fn Worker.accept_samples(edit self, edit outbox: Outbox) {
   while not @has_its_share() and take @from_right.pop_front() is some(batch) {
     @samples_accepted = batch.until
     @held.push_back(batch)
-    outbox.push(:samples_taken)
+    outbox.acknowledge_samples()
   }
 }
 
@@ -106,7 +106,7 @@ fn Worker.expire_samples(edit self) {
   }
 }
 
-fn Worker.pass_samples(edit self, edit outbox: List<Message>) {
+fn Worker.pass_samples(edit self, edit outbox: Outbox) {
   if @position == 1 { return }
 
   while @to_left.has_room() and @to_left.unacknowledged < @held.size {
@@ -114,7 +114,7 @@ fn Worker.pass_samples(edit self, edit outbox: List<Message>) {
   }
 }
 
-fn Worker.pass_touches(edit self, edit outbox: List<Message>, recording: [Event]) {
+fn Worker.pass_touches(edit self, edit outbox: Outbox, recording: [Event]) {
   if not (@next_touches() is some(next) and @may_pass(next) and @to_right.has_room()) { return }
   :touches(arrived) = take @from_left.pop_front() else panic("touches are first in the line")
 
@@ -122,7 +122,7 @@ fn Worker.pass_touches(edit self, edit outbox: List<Message>, recording: [Event]
   batch.compare(@held, @limits, recording)
   @touches_passed = batch.until
   @to_right.send(:touches(batch), edit outbox)
-  outbox.push(:touches_done)
+  outbox.acknowledge_touches()
 }
 
 fn Worker.may_pass(self, batch: TouchBatch) -> Bool {

@@ -18,13 +18,13 @@ fn sample(time: Int, until: Frontier) -> Message {
 fn Worker.answer(edit self, messages: [Message]) -> List<Text> {
   for message in messages { @receive(message) }
 
-  var outbox = List<Message>(), sent = -1
-  while outbox.size > sent {
-    sent = outbox.size
+  var outbox = Outbox.new(), sent = -1
+  while outbox.messages.size > sent {
+    sent = outbox.messages.size
     @step(edit outbox)
   }
 
-  outbox.filter_map(message => match message {
+  outbox.messages.filter_map(message => match message {
     :touches(batch) => model.pairings_of(batch).first().map(pairing => {
       "touch {pairing.touch.time} with {pairing.samples.map(near => near.time)}"
     })
