@@ -22,7 +22,6 @@ type Wire {
 
 type Chain {
   options: Options,
-  recording: List<Event>,
   checker: Checker = Checker.new(),
   feeder: Feeder,
   workers: List<Worker>,
@@ -38,10 +37,9 @@ fn Chain.new(limits: Limits, options: Options, seed: Int, recording: [Event] = [
   speeds = List.filled_by(options.workers + 1, _ => [1, 1, 2, 9][rng.below(4)])
   Chain {
     options,
-    recording,
-    feeder: Feeder.new(limits, options),
+    feeder: Feeder.new(limits, options, recording),
     workers: List.filled_by(options.workers, k => {
-      Worker.new(limits, k + 1, options.workers, options.room)
+      Worker.new(limits, k + 1, options.workers, options.room, recording)
     }),
     pairs_passed: List.filled(options.workers + 1, 0),
     rng,
@@ -54,11 +52,7 @@ fn Chain.give(edit self, chunk: Chunk) { @feeder.add(@checker.check(chunk)) }
 // Lets one station take a step, and returns whether it sent anything.
 fn Chain.step(edit self, station: Size) -> Bool {
   var outbox = Outbox.new()
-  if station == 0 {
-    @feeder.step(edit outbox)
-  } else {
-    @workers[station - 1].step(edit outbox, @recording)
-  }
+  if station == 0 { @feeder.step(edit outbox) } else { @workers[station - 1].step(edit outbox) }
 
   for message in outbox.messages { @post(station, message) }
   not outbox.messages.is_empty()
@@ -101,20 +95,19 @@ fn Chain.deliver(edit self, sender: Int, destination: Int) {
   } else if destination <= @options.workers {
     // A worker's thread sleeps through the acknowledgments that it says it has no use for.
     edit worker = @workers[destination - 1]
-    could_sleep = message is :touches_done | :samples_taken
-      and not worker.needs_room()
-      and is_idle(worker, @recording)
+    could_sleep =
+      message is :touches_done | :samples_taken and not worker.needs_room() and is_idle(worker)
     worker.receive(message)
-    if could_sleep { expect is_idle(worker, @recording) }
+    if could_sleep { expect is_idle(worker) }
   } else if message is :touches(batch) {
     @reported.extend(model.pairings_of(batch))
     @post(destination, :touches_done)
   }
 }
 
-fn is_idle(worker: Worker, recording: [Event]) -> Bool {
+fn is_idle(worker: Worker) -> Bool {
   var trial = copy worker, outbox = Outbox.new()
-  trial.step(edit outbox, recording)
+  trial.step(edit outbox)
   outbox.messages.is_empty()
 }
 
@@ -215,7 +208,7 @@ fn play_recording(game: Game, edit rng: random.Rng) {
   while not chain.feeder.has_ended() {
     end = min(start + rng.between(1, 8), game.samples.size)
     sketch = Sketch.of(game.samples[start..end], game.limits.distance) else panic("it's in order")
-    chain.feeder.add_part(Part { start, end, sketch }, game.touches, game.samples)
+    chain.feeder.add_part(Part { start, end, sketch }, game.touches)
     chain.catch_up()
     if rng.chance(0.3) { chain.run_until_idle() }
     start = end

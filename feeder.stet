@@ -19,6 +19,7 @@ pub data Options {
 pub type Feeder {
   limits: Limits,
   options: Options,
+  recording: [Event],  // The samples that `join` was given, or none for a feed.
 
   touches_given: Frontier = start_of_time,
   samples_given: Frontier = start_of_time,
@@ -33,10 +34,11 @@ pub type Feeder {
   samples_sent: Frontier = start_of_time,
 }
 
-pub fn Feeder.new(limits: Limits, options: Options) -> Feeder {
+pub fn Feeder.new(limits: Limits, options: Options, recording: [Event] = []) -> Feeder {
   Feeder {
     limits,
     options,
+    recording,
     to_first_worker: Link.new(options.room),
     to_last_worker: Link.new(options.room),
   }
@@ -46,15 +48,15 @@ pub fn Feeder.add(edit self, take piece: Piece) {
   for touch in piece.touches { @touches.push_back(touch) }
 
   if not piece.samples.is_empty() or piece.samples_until > @samples_given {
-    @queue_samples(block_of(take piece.samples, @limits), piece.samples_until, recording: [])
+    @queue_samples(block_of(take piece.samples, @limits), piece.samples_until)
   }
 
   @touches_given = piece.touches_until
 }
 
 // Queues the next part of a recording's samples, and the touches that come before its next sample.
-pub fn Feeder.add_part(edit self, take part: Part, touches: [Event], samples: [Event]) {
-  until: Frontier = samples.get(part.end)?.time else end_of_time
+pub fn Feeder.add_part(edit self, take part: Part, touches: [Event]) {
+  until: Frontier = @recording.get(part.end)?.time else end_of_time
   first = touches.partition_point(touch => touch.time < @samples_given)
   end = touches.partition_point(touch => touch.time < until)
   @touches.reserve(end - first)
@@ -66,11 +68,11 @@ pub fn Feeder.add_part(edit self, take part: Part, touches: [Event], samples: [E
     touches.get(end)?.time else Int.max_value()
   }
 
-  @queue_samples(:recorded(part), until, samples)
+  @queue_samples(:recorded(part), until)
 }
 
-fn Feeder.queue_samples(edit self, take block: Block, until: Frontier, recording: [Event]) {
-  batches = cut_samples(block, until, @options.sample_batch, recording)
+fn Feeder.queue_samples(edit self, take block: Block, until: Frontier) {
+  batches = cut_samples(block, until, @options.sample_batch, @recording)
   for batch in take batches { @samples.push_back(batch) }
   @samples_given = until
 }

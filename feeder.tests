@@ -3,8 +3,12 @@ import ./sketch { Sketch }
 
 fn at(times: [Int]) -> List<Event> { times.map(time => Event { time, id: 0, x: 0, y: 0 }) }
 
-fn small_feeder(room: Size) -> Feeder {
-  Feeder.new(Limits { time: 10, distance: 0 }, Options { room, touch_batch: 2, sample_batch: 2 })
+fn small_feeder(room: Size, recording: [Event] = []) -> Feeder {
+  Feeder.new(
+    Limits { time: 10, distance: 0 },
+    Options { room, touch_batch: 2, sample_batch: 2 },
+    recording,
+  )
 }
 
 fn Feeder.give(edit self, chunk: Chunk) {
@@ -75,7 +79,7 @@ test "a short batch of touches waits for more, but only while the first worker h
 test "a part promises no touch before the next one that's still to come" {
   (touches, samples) = (at([50, 70]), at([1, 2]))
   sketch = Sketch.of(samples[..1], distance: 0) else panic("the samples are in order")
-  var feeder = small_feeder(room: 8)
-  feeder.add_part(Part { start: 0, end: 1, sketch }, touches, samples)
+  var feeder = small_feeder(room: 8, recording: samples)
+  feeder.add_part(Part { start: 0, end: 1, sketch }, touches)
   expect feeder.sends() == ["samples until 2", "touches [] until 50"]
 }

@@ -48,7 +48,7 @@ pub fn join(
       readers: shelf.reader_count(samples.size, cores.count()),
       read: () => shelf.read_parts(bells, touches, samples, limits),
       refill: (edit feeder) => {
-        for part in take shelf.receive(bells) { feeder.add_part(part, touches, samples) }
+        for part in take shelf.receive(bells) { feeder.add_part(part, touches) }
       },
       initial: List<Pairing>(),
       add: (edit pairings, pairing) => {
@@ -114,18 +114,17 @@ fn run_chain<Total: Copy + Owned, E: Copy>(
       if station == 1 {
         // The feeder has little to do, so it shares a thread with the worker that it talks to most.
         _ = tasks.all(
-          () => work(Worker.new(limits, 1, options.workers, options.room), addresses[1], recording),
+          () => work(Worker.new(limits, 1, options.workers, options.room, recording), addresses[1]),
           () => feed(
-            Feeder.new(limits, options),
+            Feeder.new(limits, options, recording),
             addresses[0],
             (edit feeder) => refill(edit feeder),
           ),
         )
       } else if 1 < station <= options.workers {
         work(
-          Worker.new(limits, station, options.workers, options.room),
+          Worker.new(limits, station, options.workers, options.room, recording),
           addresses[station],
-          recording,
         )
       } else if station == options.workers + 1 {
         var total = copy initial
@@ -171,13 +170,13 @@ fn feed<E>(take new_feeder: Feeder, address: Address, refill: fn(edit Feeder) fa
   }
 }
 
-fn work(take new_worker: Worker, address: Address, recording: [Event]) fails tasks.CancelReason {
+fn work(take new_worker: Worker, address: Address) fails tasks.CancelReason {
   var worker = new_worker, outbox = Outbox.new(), is_idle = true
   while not worker.is_finished() {
     awaited: Awaited = if worker.needs_room() { :any_message } else { :batch }
     messages = if is_idle { address.wait(awaited) } else { address.poll() }
     for message in take messages { worker.receive(message) }
-    worker.step(edit outbox, recording)
+    worker.step(edit outbox)
     is_idle = not address.send_all(edit outbox)
   }
 }

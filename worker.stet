@@ -18,6 +18,7 @@ pub type Worker {
   limits: Limits,
   position: Size,  // It counts from 1, at the left.
   workers: Size,
+  recording: [Event],  // The samples that `join` was given, or none for a feed.
 
   from_left: Deque<FromLeft> = Deque(),
   from_right: Deque<SampleBatch> = Deque(),  // These haven't been accepted yet.
@@ -31,10 +32,16 @@ pub type Worker {
   samples_accepted: Frontier = start_of_time,
 } where 1 <= position <= workers
 
-pub fn Worker.new(limits: Limits, position: Size, workers: Size, room: Size) -> Worker {
+pub fn Worker.new(
+  limits: Limits,
+  position: Size,
+  workers: Size,
+  room: Size,
+  recording: [Event] = [],
+) -> Worker {
   require 1 <= position <= workers
 
-  Worker { limits, position, workers, to_left: Link.new(room), to_right: Link.new(room) }
+  Worker { limits, position, workers, recording, to_left: Link.new(room), to_right: Link.new(room) }
 }
 
 pub fn Worker.is_finished(self) -> Bool { @touches_passed == end_of_time }
@@ -52,7 +59,7 @@ pub fn Worker.receive(edit self, take message: Message) {
 }
 
 // Does the next piece of work. If it adds nothing to `outbox`, there's none until a message comes.
-pub fn Worker.step(edit self, edit outbox: Outbox, recording: [Event] = []) {
+pub fn Worker.step(edit self, edit outbox: Outbox) {
   already_sent = outbox.messages.size
   @release_samples()
   @accept_samples(edit outbox)
@@ -60,7 +67,7 @@ pub fn Worker.step(edit self, edit outbox: Outbox, recording: [Event] = []) {
   @pass_samples(edit outbox)
 
   // A neighbor may be waiting for those messages, so they go out before the slow part.
-  if outbox.messages.size == already_sent { @pass_touches(edit outbox, recording) }
+  if outbox.messages.size == already_sent { @pass_touches(edit outbox) }
 }
 
 // Drops the samples that the left neighbor has taken, once the touches that crossed them are gone.
@@ -114,12 +121,12 @@ fn Worker.pass_samples(edit self, edit outbox: Outbox) {
   }
 }
 
-fn Worker.pass_touches(edit self, edit outbox: Outbox, recording: [Event]) {
+fn Worker.pass_touches(edit self, edit outbox: Outbox) {
   if not (@next_touches() is some(next) and @may_pass(next) and @to_right.has_room()) { return }
   :touches(arrived) = take @from_left.pop_front() else panic("touches are first in the line")
 
   var batch = arrived
-  batch.compare(@held, @limits, recording)
+  batch.compare(@held, @limits, @recording)
   @touches_passed = batch.until
   @to_right.send(:touches(batch), edit outbox)
   outbox.acknowledge_touches()
