@@ -1,9 +1,16 @@
 // Cuts the two streams into batches, and sends those into the ends of the chain.
 
-import ./batches { Block, Part, SampleBatch, TouchBatch, block_of, cut_samples }
+import ./batches {
+  Block, Part, SampleBatch, TouchBatch, block_of, cut_samples, is_stream, samples_in,
+}
 import ./links { Link, Message, Outbox }
+import ./pairs { in_order, is_between, start_of }
 import ./pieces { Piece }
 import ./rules { Event, Frontier, Limits, end_of_time, start_of_time }
+import ./traffic {
+  batch_count, begins, done_count, is_line, is_recorded, line_of, sample_batches, samples_reached,
+  taken_count, touches_in, touches_reached,
+}
 
 // A chain can have 256 threads, and the feeder and the reporter take one each.
 pub type WorkerCount = Int where 1 <= it <= 254
@@ -17,12 +24,12 @@ pub data Options {
 }
 
 pub type Feeder {
-  limits: Limits,
-  options: Options,
-  recording: [Event],  // The samples that `join` was given, or none for a feed.
+  pub readonly limits: Limits,
+  pub readonly options: Options,
+  pub readonly recording: [Event],  // The samples that `join` was given, or none for a feed.
 
-  touches_given: Frontier = start_of_time,
-  samples_given: Frontier = start_of_time,
+  pub readonly touches_given: Frontier = start_of_time,
+  pub readonly samples_given: Frontier = start_of_time,
 
   // What has been given and not yet sent.
   touches: Deque<Event> = Deque(),
@@ -32,9 +39,53 @@ pub type Feeder {
   to_last_worker: Link,
   touches_sent: Frontier = start_of_time,
   samples_sent: Frontier = start_of_time,
+
+  // All the messages that it has received and sent.
+  pub readonly heard: ProofOnly<List<Message>> = proof_only([]),
+  pub readonly said: ProofOnly<List<Message>> = proof_only([]),
+}
+  // Its links count every batch that it sends, so neither end of the chain is overfilled.
+  claim @to_first_worker.room == @options.room and @to_last_worker.room == @options.room
+  claim batch_count(line_of(@said)) - done_count(@heard) == @to_first_worker.unacknowledged
+  claim sample_batches(@said).size - taken_count(line_of(@heard)) == @to_last_worker.unacknowledged
+
+  // Only new input could put it out of order, and nothing else adds or drops an event.
+  claim every pub method except [add, add_part] { @keeps_up_with(old self) }
+
+// What it has been given, whether or not that has been sent.
+pub spec fn Feeder.all_touches(self) -> [Event] { touches_in(line_of(@said)) + @touches.items() }
+pub spec fn Feeder.all_batches(self) -> [SampleBatch] { sample_batches(@said) + @samples.items() }
+pub spec fn Feeder.all_samples(self) -> [Event] { samples_in(@all_batches()) }
+
+// Whether every frontier that it has sent is true of all that it has been given since.
+pub spec fn Feeder.is_sound(self) -> Bool {
+  is_line(line_of(@said), [], @limits)
+    and @touches_sent == touches_reached(line_of(@said))
+    and is_between(@touches_sent, @touches.items(), @touches_given)
+    and is_stream(@all_batches(), @recording)
+    and samples_reached(@all_batches()) == @samples_given
+}
+
+// Whether it has been given the start of two streams, and its frontiers are true of the rest.
+pub spec fn Feeder.has_begun(self, touches: [Event], samples: [Event]) -> Bool {
+  @is_sound()
+    and begins(touches, @all_touches(), @touches_given)
+    and begins(samples, @all_samples(), @samples_given)
+}
+
+// Whether it has been given its recording's first `count` samples, and the touches before the next.
+pub spec fn Feeder.has_read(self, touches: [Event], count: Size) -> Bool {
+  @has_begun(touches, @recording)
+    and @all_samples().size == count
+    and (every touch in @all_touches() { touch.time < @samples_given })
+    and (@samples_given <= @touches_given <= Int.max_value())
 }
 
 pub fn Feeder.new(limits: Limits, options: Options, recording: [Event] = []) -> Feeder {
+  claim result.limits == limits and result.options == options and result.recording == recording
+  claim result.said.is_empty() and result.heard.is_empty()
+  claim every touches: List<Event> { result.has_read(touches, 0) }
+
   Feeder {
     limits,
     options,
@@ -45,42 +96,98 @@ pub fn Feeder.new(limits: Limits, options: Options, recording: [Event] = []) -> 
 }
 
 pub fn Feeder.add(edit self, take piece: Piece) {
-  for touch in piece.touches { @touches.push_back(touch) }
+  claim @said == old @said and @heard == old @heard
+  claim if (old self).is_sound() and (old piece).follows(old @touches_given, old @samples_given) {
+    @is_sound()
+      and @all_touches() == (old self).all_touches() + old piece.touches
+      and @all_samples() == (old self).all_samples() + old piece.samples
+      and @touches_given == old piece.touches_until
+      and @samples_given == old piece.samples_until
+  }
 
+  @queue_touches(piece.touches, piece.touches_until)
   if not piece.samples.is_empty() or piece.samples_until > @samples_given {
     @queue_samples(block_of(take piece.samples, @limits), piece.samples_until)
   }
-
-  @touches_given = piece.touches_until
 }
 
 // Queues the next part of a recording's samples, and the touches that come before its next sample.
 pub fn Feeder.add_part(edit self, take part: Part, touches: [Event]) {
+  spec is_next = in_order(touches)
+    and in_order(old @recording)
+    and (old part).is_of(old @recording)
+    and (old self).has_read(touches, old part.start)
+
+  claim @said == old @said and @heard == old @heard
+
+  // No event is skipped or repeated, and both frontiers are true of the events still to come.
+  claim if is_next {
+    if old part.end < @recording.size {
+      @has_read(touches, old part.end)
+    } else {
+      @has_begun(touches, @recording) and @has_ended() and @samples_given == end_of_time
+    }
+  }
+
   until: Frontier = @recording.get(part.end)?.time else end_of_time
   first = touches.partition_point(touch => touch.time < @samples_given)
   end = touches.partition_point(touch => touch.time < until)
-  @touches.reserve(end - first)
-  for touch in touches[first..end] { @touches.push_back(touch) }
-
-  @touches_given = if until == end_of_time {
+  touches_until = if until == end_of_time {
     until
   } else {
     touches.get(end)?.time else Int.max_value()
   }
 
+  prove if is_next { first == @all_touches().size }
+  @touches.reserve(end - first)
+  @queue_touches(touches[first..end], touches_until)
   @queue_samples(:recorded(part), until)
 }
 
+inline fn Feeder.queue_touches(edit self, touches: [Event], until: Frontier) {
+  claim @all_touches() == (old self).all_touches() + touches and @touches_given == until
+  claim if (old self).is_sound() and is_between(old @touches_given, touches, until) { @is_sound() }
+
+  proof pairs.split_order(@touches.items(), touches)
+  for index, touch in touches {
+    invariant @touches.items() == (old @touches).items() + touches[..index]
+
+    @touches.push_back(touch)
+  }
+
+  @touches_given = until
+}
+
 fn Feeder.queue_samples(edit self, take block: Block, until: Frontier) {
+  spec events = (old block).events()
+
+  claim if (old self).is_sound()
+      and (old block).is_valid(@recording)
+      and is_between(old @samples_given, events, until) {
+    @is_sound() and @all_samples() == (old self).all_samples() + events
+  }
+
   batches = cut_samples(block, until, @options.sample_batch, @recording)
-  for batch in take batches { @samples.push_back(batch) }
+  spec (earlier, added) = (@all_batches(), batches)
+  for index, batch in take batches {
+    invariant @samples.items() == (old @samples).items() + added[..index]
+
+    @samples.push_back(batch)
+  }
+
   @samples_given = until
+  prove @all_batches() == earlier + added
+  proof traffic.join_streams(earlier, added, @recording)
 }
 
 // Whether it has been given the end of both streams.
 pub fn Feeder.has_ended(self) -> Bool { @touches_given == end_of_time }
 
 pub fn Feeder.receive(edit self, message: Message) {
+  claim @heard == old @heard + [message] and @said == old @said
+
+  proof traffic.adds(@heard, message)
+  @heard = proof_only(@heard + [message])
   match message {
     :touches_done => @to_first_worker.acknowledge()
     :samples_taken => @to_last_worker.acknowledge()
@@ -90,16 +197,58 @@ pub fn Feeder.receive(edit self, message: Message) {
 
 // Sends all that the chain has room for.
 pub fn Feeder.step(edit self, edit outbox: Outbox) {
-  while @to_last_worker.has_room() and take @samples.pop_front() is some(batch) {
-    @samples_sent = batch.until
-    @to_last_worker.send(:samples(batch), edit outbox)
+  claim is_recorded(old @said, @said, old outbox.messages, outbox.messages) and @heard == old @heard
+
+  while @to_last_worker.has_room() and not @samples.is_empty() {
+    invariant is_recorded(old @said, @said, old outbox.messages, outbox.messages)
+    invariant @keeps_up_with(old self)
+
+    @send_samples(edit outbox)
   }
 
   while @to_first_worker.has_room() and @has_news_of_touches() and not @should_fill_batch() {
-    touches = @take_touches()
-    @touches_sent = @unsent_touches()
-    @to_first_worker.send(:touches(TouchBatch.new(touches, @touches_sent)), edit outbox)
+    invariant is_recorded(old @said, @said, old outbox.messages, outbox.messages)
+    invariant @keeps_up_with(old self)
+
+    @send_touches(edit outbox)
   }
+}
+
+// Whether it has the same events as before, and is no less sound.
+spec fn Feeder.keeps_up_with(self, before: Feeder) -> Bool {
+  (@is_sound() or not before.is_sound())
+    and @all_touches() == before.all_touches()
+    and @all_batches() == before.all_batches()
+    and @touches_given == before.touches_given
+    and @samples_given == before.samples_given
+}
+
+inline fn Feeder.send_samples(edit self, edit outbox: Outbox) {
+  proved require @to_last_worker.has_room()
+  claim is_recorded(old @said, @said, old outbox.messages, outbox.messages)
+    and @keeps_up_with(old self)
+
+  batch = @samples.pop_front() else panic("there are samples to send")
+  @samples_sent = batch.until
+  proof traffic.adds(@said, :samples(batch))
+  @said = proof_only(@said + [:samples(batch)])
+  @to_last_worker.send(:samples(batch), edit outbox)
+  prove @all_batches() == (old self).all_batches()
+}
+
+inline fn Feeder.send_touches(edit self, edit outbox: Outbox) {
+  proved require @to_first_worker.has_room()
+  claim is_recorded(old @said, @said, old outbox.messages, outbox.messages)
+    and @keeps_up_with(old self)
+
+  touches = @take_touches()
+  @touches_sent = @unsent_touches()
+  batch = TouchBatch.new(touches, @touches_sent)
+  proof traffic.adds(@said, :touches(batch))
+  proof traffic.extends(line_of(@said), :touches(batch))
+  proof pairs.split_order(batch.touches, @touches.items())
+  @said = proof_only(@said + [:touches(batch)])
+  @to_first_worker.send(:touches(batch), edit outbox)
 }
 
 // Whether there's more to send once the chain has room, with no need for more input. The caller
@@ -134,8 +283,12 @@ fn Feeder.is_ready(self, index: Size) -> Bool {
 }
 
 fn Feeder.take_touches(edit self) -> List<Event> {
+  claim result + @touches.items() == (old @touches).items()
+
   var touches = List<Event>()
   while touches.size < @options.touch_batch and @is_ready(0) {
+    invariant touches + @touches.items() == (old @touches).items()
+
     touches.push(@touches.pop_front() else panic("a touch is ready"))
   }
 

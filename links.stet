@@ -14,6 +14,9 @@ import ./batches { SampleBatch, TouchBatch }
 // - `samples_taken` goes right, and says that the oldest batch of samples has been accepted.
 pub type Message = touches(TouchBatch) | touches_done | samples(SampleBatch) | samples_taken
 
+// The messages that a worker gets from its left, and handles in order.
+pub type FromLeft = touches(TouchBatch) | samples_taken
+
 // Returns the station that a message from `sender` is for.
 pub fn Message.destination(self, sender: Size, workers: Size) -> Int {
   match self {

@@ -1,5 +1,6 @@
 // Checks that the caller's chunks are in time order, which makes them pieces that the chain trusts.
 
+import ./pairs { in_order, is_between }
 import ./rules { Event, Frontier, end_of_time }
 
 // The next events of either stream or both, each in time order. A stream that has gone quiet can
@@ -26,17 +27,32 @@ pub OutOfOrder is Shown {
 // How far the caller has got with one stream.
 type Progress { stream: Stream, count: Int = 0, reached: Int = Int.min_value() }
 
+spec fn Progress.accepts(self, events: [Event]) -> Bool {
+  in_order(events) and every event in events { event.time >= @reached }
+}
+
 inline fn Progress.after(self, events: [Event], promise: Int?) -> Progress fails OutOfOrder {
+  spec latest = events.last()?.time else @reached
+
+  claim succeeds == @accepts(events)
+  claim if succeeds { result.reached == max(latest, promise else latest) }
+
   var reached = @reached, at: Size = 0
 
   // This is most of what the source's thread has to do, so it goes four at a time while it can.
   while at + 4 <= events.size {
+    invariant at <= events.size
+      and @accepts(events[..at])
+      and reached == (events[..at].last()?.time else @reached)
+
     (a, b, c, d) = (events[at].time, events[at + 1].time, events[at + 2].time, events[at + 3].time)
     if not (reached <= a <= b <= c <= d) { break }
     (reached, at) = (d, at + 4)
   }
 
   for index in at..events.size {
+    invariant @accepts(events[..index]) and reached == (events[..index].last()?.time else @reached)
+
     time = events[index].time
     if time < reached {
       fail OutOfOrder { stream: @stream, index: @count + index, time, earliest: reached }
@@ -57,8 +73,16 @@ pub data Piece {
   samples_until: Frontier,
 }
 
+// Whether a piece keeps the promises of the frontiers in front of it, and its own are no earlier.
+pub spec fn Piece.follows(self, touches_since: Frontier, samples_since: Frontier) -> Bool {
+  is_between(touches_since, @touches, @touches_until)
+    and is_between(samples_since, @samples, @samples_until)
+}
+
 // Returns the piece that ends both streams.
 pub fn last_piece() -> Piece {
+  claim every touches: Frontier, samples: Frontier { result.follows(touches, samples) }
+
   Piece { touches_until: end_of_time, samples_until: end_of_time }
 }
 
@@ -73,6 +97,18 @@ pub inline fn Piece.can_gather(self, next: Piece) -> Bool {
 }
 
 pub inline fn Piece.gather(edit self, next: Piece) {
+  claim @touches == old @touches + next.touches and @samples == old @samples + next.samples
+  claim every touches: Frontier, samples: Frontier {
+    if (old self).follows(touches, samples)
+        and next.follows(old @touches_until, old @samples_until) {
+      @follows(touches, samples)
+    }
+  }
+
+  claim @touches_until == next.touches_until and @samples_until == next.samples_until
+
+  proof pairs.split_order(@touches, next.touches)
+  proof pairs.split_order(@samples, next.samples)
   for touch in next.touches { @touches.push(touch) }
   @samples.extend(next.samples)
   (@touches_until, @samples_until) = (next.touches_until, next.samples_until)
@@ -97,6 +133,16 @@ pub fn Checker.new() -> Checker { Checker {} }
 
 // If any of the chunk is out of order, all of it is refused.
 pub inline fn Checker.check(edit self, take chunk: Chunk) -> Piece fails OutOfOrder {
+  claim succeeds
+    == ((old @touches).accepts(old chunk.touches) and (old @samples).accepts(old chunk.samples))
+  claim if succeeds {
+    result.touches == old chunk.touches
+      and result.samples == old chunk.samples
+      and result.follows(old @touches.reached, old @samples.reached)
+      and result.touches_until == @touches.reached
+      and result.samples_until == @samples.reached
+  }
+
   touches = @touches.after(chunk.touches, chunk.no_touch_before)
   samples = @samples.after(chunk.samples, chunk.no_sample_before)
   (@touches, @samples) = (touches, samples)

@@ -9,10 +9,8 @@
 // there, and meet them here. Touches that are behind it have met them already.
 
 import ./batches { SampleBatch, TouchBatch }
-import ./links { Link, Message, Outbox }
+import ./links { FromLeft, Link, Message, Outbox }
 import ./rules { Event, Frontier, Limits, end_of_time, start_of_time }
-
-type FromLeft = touches(TouchBatch) | samples_taken
 
 pub type Worker {
   limits: Limits,
