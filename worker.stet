@@ -11,24 +11,67 @@
 import ./batches { SampleBatch, TouchBatch }
 import ./links { FromLeft, Link, Message, Outbox }
 import ./rules { Event, Frontier, Limits, end_of_time, start_of_time }
+import ./traffic {
+  batch_count, done_count, is_recorded, line_of, sample_batches, samples_reached, taken_count,
+  touches_in, touches_reached,
+}
 
 pub type Worker {
-  limits: Limits,
-  position: Size,  // It counts from 1, at the left.
-  workers: Size,
-  recording: [Event],  // The samples that `join` was given, or none for a feed.
+  pub readonly limits: Limits,
+  pub readonly position: Size,  // It counts from 1, at the left.
+  pub readonly workers: Size,
+  pub readonly recording: [Event],  // The samples that `join` was given, or none for a feed.
 
   from_left: Deque<FromLeft> = Deque(),
   from_right: Deque<SampleBatch> = Deque(),  // These haven't been accepted yet.
 
   // The samples that it holds, oldest first. The first `to_left.unacknowledged` have been sent.
   held: Deque<SampleBatch> = Deque(),
-  to_left: Link,
-  to_right: Link,
+  pub readonly to_left: Link,
+  pub readonly to_right: Link,
 
   touches_passed: Frontier = start_of_time,
   samples_accepted: Frontier = start_of_time,
+
+  // All the messages that it has received and sent.
+  pub readonly heard: ProofOnly<List<Message>> = proof_only([]),
+  pub readonly said: ProofOnly<List<Message>> = proof_only([]),
+
+  // All that it has taken from the front of `from_left`, `from_right` and `held`.
+  handled: ProofOnly<List<FromLeft>> = proof_only([]),
+  accepted: ProofOnly<List<SampleBatch>> = proof_only([]),
+  released: ProofOnly<List<SampleBatch>> = proof_only([]),
 } where 1 <= position <= workers
+  // It deals with messages in the order they came, and skips none.
+  claim line_of(@heard) == @handled + @from_left.items()
+  claim sample_batches(@heard) == @accepted + @from_right.items()
+  claim @touches_passed == touches_reached(@handled)
+    and @samples_accepted == samples_reached(@accepted)
+
+  // It passes on each touch that it has dealt with, and their frontier.
+  claim touches_in(line_of(@said)) == touches_in(@handled)
+  claim touches_reached(line_of(@said)) == @touches_passed
+
+  // It acknowledges just the batches that it has passed on or accepted.
+  claim done_count(@said) == batch_count(@handled)
+    and batch_count(line_of(@said)) == batch_count(@handled)
+  claim taken_count(line_of(@said)) == @accepted.size
+
+  // It keeps each batch of samples that it has sent until its neighbor has taken it.
+  claim @to_left.unacknowledged <= @held.size and @released.size == taken_count(@handled)
+  claim sample_batches(@said) == @released + @held.items()[..@to_left.unacknowledged]
+
+  // With that, its links count every batch that it sends.
+  claim batch_count(line_of(@said)) - done_count(@heard) == @to_right.unacknowledged
+  claim every pub method {
+    @to_left.room == old @to_left.room and @to_right.room == old @to_right.room
+  }
+
+// It never has more batches on their way to a neighbor than that has room for.
+pub proof fn keeps_to_room(worker: Worker) {
+  claim batch_count(line_of(worker.said)) - done_count(worker.heard) <= worker.to_right.room
+  claim sample_batches(worker.said).size - taken_count(line_of(worker.heard)) <= worker.to_left.room
+}
 
 pub fn Worker.new(
   limits: Limits,
@@ -38,6 +81,8 @@ pub fn Worker.new(
   recording: [Event] = [],
 ) -> Worker {
   require 1 <= position <= workers
+  claim result.to_left.room == room and result.to_right.room == room
+  claim result.said.is_empty() and result.heard.is_empty()
 
   Worker { limits, position, workers, recording, to_left: Link.new(room), to_right: Link.new(room) }
 }
@@ -48,6 +93,10 @@ pub fn Worker.is_finished(self) -> Bool { @touches_passed == end_of_time }
 pub fn Worker.needs_room(self) -> Bool { not (@to_left.has_room() and @to_right.has_room()) }
 
 pub fn Worker.receive(edit self, take message: Message) {
+  claim @heard == old @heard + [old message] and @said == old @said
+
+  proof traffic.adds(@heard, message)
+  @heard = proof_only(@heard + [message])
   match take message {
     :touches(batch) => @from_left.push_back(:touches(batch))
     :samples_taken => @from_left.push_back(:samples_taken)
@@ -58,6 +107,8 @@ pub fn Worker.receive(edit self, take message: Message) {
 
 // Does the next piece of work. If it adds nothing to `outbox`, there's none until a message comes.
 pub fn Worker.step(edit self, edit outbox: Outbox) {
+  claim is_recorded(old @said, @said, old outbox.messages, outbox.messages) and @heard == old @heard
+
   already_sent = outbox.messages.size
   @release_samples()
   @accept_samples(edit outbox)
@@ -70,21 +121,43 @@ pub fn Worker.step(edit self, edit outbox: Outbox) {
 
 // Drops the samples that the left neighbor has taken, once the touches that crossed them are gone.
 fn Worker.release_samples(edit self) {
-  while @from_left.first() is some(:samples_taken) {
-    @from_left.pop_front()
-    @to_left.acknowledge()
-    @held.pop_front()
-  }
+  while @from_left.first() is some(:samples_taken) { @release_oldest() }
+}
+
+inline fn Worker.release_oldest(edit self) {
+  proved require @from_left.first() is some(:samples_taken)
+
+  proof traffic.extends(@handled, :samples_taken)
+  @from_left.pop_front()
+  @to_left.acknowledge()
+  @handled = proof_only(@handled + [:samples_taken])
+  @released = proof_only(@released + [@held[0]])
+  @held.pop_front()
 }
 
 // Accepts the samples that the next touches should meet here. Later ones stay with the right
 // neighbor, which is what spreads the comparisons along the chain.
 fn Worker.accept_samples(edit self, edit outbox: Outbox) {
-  while not @has_its_share() and take @from_right.pop_front() is some(batch) {
-    @samples_accepted = batch.until
-    @held.push_back(batch)
-    outbox.acknowledge_samples()
+  claim is_recorded(old @said, @said, old outbox.messages, outbox.messages)
+
+  while not @from_right.is_empty() and not @has_its_share() {
+    invariant is_recorded(old @said, @said, old outbox.messages, outbox.messages)
+
+    @accept_next(edit outbox)
   }
+}
+
+inline fn Worker.accept_next(edit self, edit outbox: Outbox) {
+  claim is_recorded(old @said, @said, old outbox.messages, outbox.messages)
+
+  batch = @from_right.pop_front() else panic("samples have come")
+  proof traffic.adds(@said, :samples_taken)
+  proof traffic.extends(line_of(@said), :samples_taken)
+  @accepted = proof_only(@accepted + [batch])
+  @said = proof_only(@said + [:samples_taken])
+  @samples_accepted = batch.until
+  @held.push_back(batch)
+  outbox.acknowledge_samples()
 }
 
 // Whether it has accepted all the samples that the next touches should meet here.
@@ -105,27 +178,58 @@ fn Worker.next_touches(self) -> read TouchBatch? {
 // Drops the unsent samples that no touch can match any more. It goes by a batch's frontier and not
 // its last time, so that it never drops news that the left neighbor is waiting for.
 fn Worker.expire_samples(edit self) {
-  oldest = @to_left.unacknowledged
-  while @held.get(oldest) is some(batch) and @limits.is_expired(batch.until, @touches_passed) {
-    @held.remove(oldest)
-  }
+  while @can_expire() { @expire_oldest() }
+}
+
+inline fn Worker.can_expire(self) -> Bool {
+  @held.get(@to_left.unacknowledged) is some(batch)
+    and @limits.is_expired(batch.until, @touches_passed)
+}
+
+inline fn Worker.expire_oldest(edit self) {
+  proved require @can_expire()
+
+  @held.remove(@to_left.unacknowledged)
 }
 
 fn Worker.pass_samples(edit self, edit outbox: Outbox) {
+  claim is_recorded(old @said, @said, old outbox.messages, outbox.messages)
+
   if @position == 1 { return }
 
   while @to_left.has_room() and @to_left.unacknowledged < @held.size {
-    @to_left.send(:samples(@held[@to_left.unacknowledged]), edit outbox)
+    invariant is_recorded(old @said, @said, old outbox.messages, outbox.messages)
+
+    @pass_next(edit outbox)
   }
 }
 
+inline fn Worker.pass_next(edit self, edit outbox: Outbox) {
+  proved require @to_left.has_room()
+  claim is_recorded(old @said, @said, old outbox.messages, outbox.messages)
+
+  message: Message = :samples(@held[@to_left.unacknowledged])
+  proof traffic.adds(@said, message)
+  @said = proof_only(@said + [message])
+  @to_left.send(message, edit outbox)
+}
+
 fn Worker.pass_touches(edit self, edit outbox: Outbox) {
+  claim is_recorded(old @said, @said, old outbox.messages, outbox.messages)
+
   if not (@next_touches() is some(next) and @may_pass(next) and @to_right.has_room()) { return }
   :touches(arrived) = take @from_left.pop_front() else panic("touches are first in the line")
 
+  proof traffic.extends(@handled, :touches(arrived))
+  @handled = proof_only(@handled + [:touches(arrived)])
   var batch = arrived
   batch.compare(@held, @limits, @recording)
   @touches_passed = batch.until
+
+  proof traffic.adds(@said, :touches(batch))
+  proof traffic.adds(@said + [:touches(batch)], :touches_done)
+  proof traffic.extends(line_of(@said), :touches(batch))
+  @said = proof_only(@said + [:touches(batch)] + [:touches_done])
   @to_right.send(:touches(batch), edit outbox)
   outbox.acknowledge_touches()
 }
