@@ -2,9 +2,9 @@
 
 part proofs/traffic
 
-import ./batches { SampleBatch, is_stream, samples_in }
+import ./batches { SampleBatch, TouchBatch, is_stream, samples_in }
 import ./links { FromLeft, Message }
-import ./pairs { is_between }
+import ./pairs { in_order, is_between, is_pair, paired }
 import ./rules { Event, Limits, start_of_time }
 
 // The batches of samples among some messages.
@@ -75,4 +75,23 @@ pub spec fn is_recorded(
   outbox: [Message],
 ) -> Bool {
   old_outbox.is_prefix_of(outbox) and said == old_said + outbox[old_outbox.size..]
+}
+
+// The batches that a touch from `frontier` on could still match.
+pub spec fn unexpired(batches: [SampleBatch], frontier: Int, limits: Limits) -> [SampleBatch] {
+  batches.filter(batch => frontier - batch.until <= limits.time)
+}
+
+// Whether each touch in a line has met all of `batches`, and no later sample could match it.
+pub spec fn is_final(line: [FromLeft], batches: [SampleBatch], limits: Limits) -> Bool {
+  every item in line {
+    if item is :touches(batch) {
+      batch.has_met(samples_in(batches), limits)
+        and is_behind(batch, samples_reached(batches), limits)
+    }
+  }
+}
+
+pub spec fn is_behind(batch: TouchBatch, frontier: Int, limits: Limits) -> Bool {
+  every touch in batch.touches { frontier - touch.time > limits.time }
 }

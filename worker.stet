@@ -8,12 +8,12 @@
 // touches from that neighbor. Touches that are ahead of it in the line left before the samples got
 // there, and meet them here. Touches that are behind it have met them already.
 
-import ./batches { SampleBatch, TouchBatch }
+import ./batches { SampleBatch, TouchBatch, is_stream }
 import ./links { FromLeft, Link, Message, Outbox }
 import ./rules { Event, Frontier, Limits, end_of_time, start_of_time }
 import ./traffic {
-  batch_count, done_count, is_recorded, line_of, sample_batches, samples_reached, taken_count,
-  touches_in, touches_reached,
+  batch_count, done_count, is_final, is_line, unexpired, is_recorded, line_of, sample_batches,
+  samples_reached, taken_count, touches_in, touches_reached,
 }
 
 pub type Worker {
@@ -66,6 +66,30 @@ pub type Worker {
   claim every pub method {
     @to_left.room == old @to_left.room and @to_right.room == old @to_right.room
   }
+
+  // The samples that it keeps are in the order they came.
+  claim if is_stream(@accepted, @recording) {
+    is_stream(@released + @held.items(), @recording)
+      and every batch in @released + @held.items() { batch.until <= @samples_accepted }
+  }
+
+  // It has dropped no batch, unless that has expired or its neighbor has taken it.
+  claim if is_line(@handled, @released, @limits) {
+    unexpired(@released + @held.items(), @touches_passed, @limits)
+      == unexpired(@accepted, @touches_passed, @limits)
+  }
+
+  // If its neighbors have kept the handshake's rule, so has it.
+  claim if is_stream(@accepted, @recording) and is_line(@handled, @released, @limits) {
+    is_line(line_of(@said), @accepted, @limits)
+  }
+
+  // No touch has left the chain while a sample that's still to come could match it.
+  claim if is_stream(@accepted, @recording)
+      and is_line(@handled, @released, @limits)
+      and @position == @workers {
+        is_final(line_of(@said), @accepted, @limits)
+      }
 
 // It never has more batches on their way to a neighbor than that has room for.
 pub proof fn keeps_to_room(worker: Worker) {
@@ -128,11 +152,19 @@ inline fn Worker.release_oldest(edit self) {
   proved require @from_left.first() is some(:samples_taken)
 
   proof traffic.extends(@handled, :samples_taken)
+  proof traffic.shares_start(
+    @handled,
+    @released + @held.items()[..min(1, @held.size)],
+    @handled,
+    @released,
+    @limits,
+  )
   @from_left.pop_front()
   @to_left.acknowledge()
   @handled = proof_only(@handled + [:samples_taken])
   @released = proof_only(@released + [@held[0]])
   @held.pop_front()
+  prove @released + @held.items() == old @released + (old @held).items()
 }
 
 // Accepts the samples that the next touches should meet here. Later ones stay with the right
@@ -153,11 +185,20 @@ inline fn Worker.accept_next(edit self, edit outbox: Outbox) {
   batch = @from_right.pop_front() else panic("samples have come")
   proof traffic.adds(@said, :samples_taken)
   proof traffic.extends(line_of(@said), :samples_taken)
+  proof traffic.accepts(
+    line_of(@said),
+    @accepted,
+    @released + @held.items(),
+    batch,
+    @limits,
+    @recording,
+  )
   @accepted = proof_only(@accepted + [batch])
   @said = proof_only(@said + [:samples_taken])
   @samples_accepted = batch.until
   @held.push_back(batch)
   outbox.acknowledge_samples()
+  prove @released + @held.items() == old @released + (old @held).items() + [(old @from_right)[0]]
 }
 
 // Whether it has accepted all the samples that the next touches should meet here.
@@ -189,7 +230,10 @@ inline fn Worker.can_expire(self) -> Bool {
 inline fn Worker.expire_oldest(edit self) {
   proved require @can_expire()
 
+  spec (kept, at) = (@released + @held.items(), @released.size + @to_left.unacknowledged)
+  proof traffic.expires(kept, at, @touches_passed, @limits, @recording)
   @held.remove(@to_left.unacknowledged)
+  prove @released + @held.items() == kept[..at] + kept[at + 1..]
 }
 
 fn Worker.pass_samples(edit self, edit outbox: Outbox) {
@@ -222,8 +266,20 @@ fn Worker.pass_touches(edit self, edit outbox: Outbox) {
 
   proof traffic.extends(@handled, :touches(arrived))
   @handled = proof_only(@handled + [:touches(arrived)])
+  spec before = arrived
   var batch = arrived
   batch.compare(@held, @limits, @recording)
+  proof traffic.passes(
+    line_of(@said),
+    old @handled,
+    before,
+    batch,
+    @released,
+    @held.items(),
+    @accepted,
+    @limits,
+    @recording,
+  )
   @touches_passed = batch.until
 
   proof traffic.adds(@said, :touches(batch))
