@@ -81,6 +81,12 @@ pub spec fn Feeder.has_read(self, touches: [Event], count: Size) -> Bool {
     and (@samples_given <= @touches_given <= Int.max_value())
 }
 
+// The last frontier that it has sent is true of every touch that it hasn't.
+pub proof fn sends_true_frontiers(feeder: Feeder, touches: [Event]) {
+  require feeder.is_sound(), begins(touches, feeder.all_touches(), feeder.touches_given)
+  claim begins(touches, touches_in(line_of(feeder.said)), touches_reached(line_of(feeder.said)))
+}
+
 pub fn Feeder.new(limits: Limits, options: Options, recording: [Event] = []) -> Feeder {
   claim result.limits == limits and result.options == options and result.recording == recording
   claim result.said.is_empty() and result.heard.is_empty()

@@ -33,6 +33,10 @@ pub spec fn taken_count(line: [FromLeft]) -> Int { line.count(item => item is :s
 
 pub spec fn batch_count(line: [FromLeft]) -> Int { line.count(item => item is :touches(_)) }
 
+pub spec fn touch_batches(line: [FromLeft]) -> [TouchBatch] {
+  line.flat_map(item => if item is :touches(batch) { [batch] } else { [] })
+}
+
 pub spec fn touches_in(line: [FromLeft]) -> [Event] {
   line.flat_map(item => if item is :touches(batch) { batch.touches } else { [] })
 }

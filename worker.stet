@@ -12,8 +12,8 @@ import ./batches { SampleBatch, TouchBatch, is_stream }
 import ./links { FromLeft, Link, Message, Outbox }
 import ./rules { Event, Frontier, Limits, end_of_time, start_of_time }
 import ./traffic {
-  batch_count, done_count, is_final, is_line, unexpired, is_recorded, line_of, sample_batches,
-  samples_reached, taken_count, touches_in, touches_reached,
+  begins, batch_count, done_count, is_final, is_line, unexpired, is_recorded, line_of,
+  sample_batches, samples_reached, taken_count, touches_in, touches_reached,
 }
 
 pub type Worker {
@@ -95,6 +95,47 @@ pub type Worker {
 pub proof fn keeps_to_room(worker: Worker) {
   claim batch_count(line_of(worker.said)) - done_count(worker.heard) <= worker.to_right.room
   claim sample_batches(worker.said).size - taken_count(line_of(worker.heard)) <= worker.to_left.room
+}
+
+// If the samples that it has heard are in order, with true frontiers, so are those that it has
+// sent.
+pub proof fn passes_samples(worker: Worker) {
+  require is_stream(sample_batches(worker.heard), worker.recording)
+  claim is_stream(sample_batches(worker.said), worker.recording)
+
+  traffic.samples_begin(sample_batches(worker.heard), worker.accepted, worker.recording)
+  traffic.samples_begin(
+    worker.released + worker.held.items(),
+    sample_batches(worker.said),
+    worker.recording,
+  )
+}
+
+// If its left neighbor has kept the handshake's rule too, so has it.
+pub proof fn passes_touches(worker: Worker, touches: [Event]) {
+  spec heard = line_of(worker.heard)
+  spec said = line_of(worker.said)
+  spec samples = sample_batches(worker.heard)
+
+  require is_stream(samples, worker.recording)
+  require is_line(heard, sample_batches(worker.said), worker.limits)
+  require begins(touches, touches_in(heard), touches_reached(heard))
+
+  claim is_line(said, samples, worker.limits)
+  claim begins(touches, touches_in(said), touches_reached(said))
+  claim if worker.position == worker.workers { is_final(said, samples, worker.limits) }
+
+  traffic.samples_begin(samples, worker.accepted, worker.recording)
+  traffic.shares_start(
+    heard,
+    sample_batches(worker.said),
+    worker.handled,
+    worker.released,
+    worker.limits,
+  )
+  traffic.shares_start(said, worker.accepted, said, samples, worker.limits)
+  traffic.touches_begin(heard, sample_batches(worker.said), worker.handled, touches, worker.limits)
+  traffic.stays_final(said, worker.accepted, samples, worker.limits, worker.recording)
 }
 
 pub fn Worker.new(

@@ -19,3 +19,21 @@ pub proof fn split_order(first: [Event], second: [Event]) {
   prove every i in 0..first.size { (first + second)[i] == first[i] }
   prove every i in 0..second.size { (first + second)[first.size + i] == second[i] }
 }
+
+pub proof fn keeps_order(touch: Event, samples: [Event], sample: Event, limits: Limits) {
+  spec found = paired(touch, samples, limits)
+
+  decreases samples.size
+
+  claim found.count_of(sample)
+    == if is_pair(touch, sample, limits) { samples.count_of(sample) } else { 0 }
+  claim if in_order(samples) { in_order(found) }
+
+  if samples.last() is some(last) {
+    earlier = samples[..samples.size - 1]
+    keeps_order(touch, earlier, sample, limits)
+    prove samples == earlier + [last]
+    split_order(earlier, [last])
+    split_order(paired(touch, earlier, limits), [last])
+  }
+}

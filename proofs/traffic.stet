@@ -287,3 +287,69 @@ pub proof fn passes(
     expiry_loses_no_pair(touch, accepted, frontier, limits, recording)
   }
 }
+
+// A frontier is true of all the touches after it.
+pub proof fn touches_begin(
+  line: [FromLeft],
+  batches: [SampleBatch],
+  start: [FromLeft],
+  touches: [Event],
+  limits: Limits,
+) {
+  require is_line(line, batches, limits), start.is_prefix_of(line)
+  require begins(touches, touches_in(line), touches_reached(line))
+  decreases line.size
+  claim begins(touches, touches_in(start), touches_reached(start))
+
+  if start.size < line.size {
+    earlier = line[..line.size - 1]
+    prove line == earlier + [line[line.size - 1]]
+    extends(earlier, line[line.size - 1])
+    touches_begin(earlier, batches, start, touches, limits)
+  } else {
+    prove start == line
+  }
+}
+
+// The same, for the reporter, which doesn't hear the acknowledgments.
+pub proof fn reporter_begins(
+  line: [FromLeft],
+  batches: [SampleBatch],
+  reported: [TouchBatch],
+  touches: [Event],
+  limits: Limits,
+) {
+  require is_line(line, batches, limits), reported.is_prefix_of(touch_batches(line))
+  require begins(touches, touches_in(line), touches_reached(line))
+  decreases line.size
+  claim begins(
+    touches,
+    reported.flat_map(batch => batch.touches),
+    reported.last()?.until else start_of_time,
+  )
+
+  has_its_batches(line)
+  if reported.size < touch_batches(line).size {
+    earlier = line[..line.size - 1]
+    prove line == earlier + [line[line.size - 1]]
+    touches_begin(line, batches, earlier, touches, limits)
+    reporter_begins(earlier, batches, reported, touches, limits)
+  } else {
+    prove reported == touch_batches(line)
+  }
+}
+
+pub proof fn has_its_batches(line: [FromLeft]) {
+  spec batches = touch_batches(line)
+
+  decreases line.size
+
+  claim batches.flat_map(batch => batch.touches) == touches_in(line)
+  claim touches_reached(line) == (batches.last()?.until else start_of_time)
+  claim every batch in batches { line.has(:touches(batch)) }
+
+  if line.last() is some(last) {
+    has_its_batches(line[..line.size - 1])
+    prove line == line[..line.size - 1] + [last]
+  }
+}
