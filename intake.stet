@@ -9,7 +9,7 @@ import tasks
 import ./feeder { Options }
 import ./mail { Bells, cancel_reason, fail_if_canceled }
 import ./pieces { Piece, last_piece }
-import ./rules { Limits, end_of_time }
+import ./rules { Event, Limits, end_of_time }
 
 // The longest that the feeder lets pieces collect.
 const patience = 1ms
@@ -53,7 +53,17 @@ pub fn Tray.new(bells: Bells, options: Options) -> Tray {
 // What the source learns as it leaves a piece. It rings the bell once it has let go of the lock.
 data Put { was_empty: Bool, is_full: Bool, should_wake: Bool }
 
+spec fn touches_of(pieces: [Piece]) -> [Event] { pieces.flat_map(piece => piece.touches) }
+spec fn samples_of(pieces: [Piece]) -> [Event] { pieces.flat_map(piece => piece.samples) }
+
 fn Tray.put(edit self, take piece: Piece) -> Put {
+  // Gathering loses no event and moves none, and leaves the newest frontiers at the end.
+  claim touches_of(@pieces) == touches_of(old @pieces) + old piece.touches
+  claim samples_of(@pieces) == samples_of(old @pieces) + old piece.samples
+  claim @pieces.last() is some(last)
+    and last.touches_until == old piece.touches_until
+    and last.samples_until == old piece.samples_until
+
   @puts += 1
   @waiting.touches += piece.touches.size
   @waiting.samples += piece.samples.size
@@ -100,6 +110,8 @@ fn Tray.is_worth_taking(edit self) -> Bool {
 }
 
 fn Tray.take_all(edit self) -> List<Piece>? {
+  claim (result else []) == old @pieces and @pieces.is_empty()
+
   @release()
   @awaited = if @pieces.is_empty() { :anything } else { :nothing }
   if @pieces.is_empty() { return none }

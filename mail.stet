@@ -15,6 +15,8 @@ pub type Awaited = nothing | batch | any_message
 
 // Returns a bell to ring. A station that woke while this held the lock would only spin on it.
 fn Mailbox.put(edit self, _station: Int, take message: Message) -> tasks.Notify? {
+  claim @messages == old @messages + [old message]
+
   is_awaited = match @awaited {
     :nothing => false
     :batch => message is :touches(_) | :samples(_)
@@ -29,6 +31,8 @@ fn Mailbox.put(edit self, _station: Int, take message: Message) -> tasks.Notify?
 }
 
 fn Mailbox.take_all(edit self, _station: Int, awaited: Awaited) -> List<Message> {
+  claim result == old @messages and @messages.is_empty()
+
   @awaited = if @messages.is_empty() { awaited } else { :nothing }
   @messages.take()
 }
@@ -45,10 +49,21 @@ pub fn Address.new_mailbox(self) -> Mailbox { Mailbox { bell: @bell } }
 
 // Empties `outbox`, and returns whether there was anything in it.
 pub fn Address.send_all(self, edit outbox: Outbox) -> Bool {
+  spec messages = old outbox.messages
+
+  // Each message is posted once, in order, to the station that it's for.
+  claim Mail.put.calls.size == messages.size and outbox.messages.is_empty()
+  claim before Mail.put(station, message) {
+    messages.get(Mail.put.calls.size) == message
+      and station == message.destination(@station, @workers)
+  }
+
   if outbox.messages.is_empty() { return false }
 
   var bells = List<tasks.Notify>()
-  for message in take outbox.take_all() {
+  for index, message in take outbox.take_all() {
+    invariant Mail.put.calls.size == index
+
     if Mail.put(message.destination(@station, @workers), message) is some(bell) { bells.push(bell) }
   }
 

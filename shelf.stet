@@ -4,6 +4,7 @@
 import tasks
 import ./batches { Part }
 import ./mail { Bells, cancel_reason, fail_if_canceled }
+import ./pairs { in_order }
 import ./pieces { Checker, Chunk, OutOfOrder }
 import ./rules { Event, Limits }
 import ./sketch { Sketch }
@@ -76,6 +77,18 @@ fn Parts.take_ready(edit self) -> List<Part>? {
 // Reads parts until there are none left.
 pub fn read_parts(bells: Bells, touches: [Event], samples: [Event], limits: Limits)
     fails OutOfOrder | tasks.CancelReason {
+  // The parts meet end to end, and each has the sketch of its own samples.
+  claim before Shelf.put(number, span) {
+    span.start == number * part_size
+      and span.end == min(span.start + part_size, samples.size)
+      and span.is_of(samples)
+  }
+
+  // It's in order as far as the sample that gives it its frontier.
+  claim before Shelf.put(_, span) {
+    in_order(samples[span.start..min(span.end + 1, samples.size)])
+  }
+
   loop {
     fail_if_canceled()
     :ok(job) = bells.source.wait_for_item(() => Shelf.begin()) else fail cancel_reason()

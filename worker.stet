@@ -146,6 +146,8 @@ pub fn Worker.new(
   recording: [Event] = [],
 ) -> Worker {
   require 1 <= position <= workers
+  claim result.limits == limits and result.recording == recording
+  claim result.position == position and result.workers == workers
   claim result.to_left.room == room and result.to_right.room == room
   claim result.said.is_empty() and result.heard.is_empty()
 
