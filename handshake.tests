@@ -121,6 +121,77 @@ test "events that come one at a time give the plain join's pairs" (seed: u32) {
   expect simulate(only: [], () => joined(chunks, game.limits, options)) == game.pairings()
 }
 
+// A chunk, and whether the source waits for an hour once it has given it.
+data Turn { chunk: Chunk, pauses: Bool }
+
+// Cuts a game into chunks of a few events, in which either stream may run ahead.
+fn turns_of(game: model.Game, edit rng: random.Rng) -> List<Turn> {
+  var turns = List<Turn>(), touches = game.touches[..], samples = game.samples[..]
+  while not (touches.is_empty() and samples.is_empty()) {
+    var chunk = Chunk {
+      touches: touches.first_items([0, 0, 1, 3][rng.below(4)]),
+      samples: samples.first_items(rng.below(4)),
+    }
+
+    (touches, samples) = (touches[chunk.touches.size..], samples[chunk.samples.size..])
+    if rng.chance(0.5) {
+      chunk.no_touch_before = touches.first()?.time else Int.max_value()
+    }
+
+    turns.push(Turn { chunk, pauses: rng.chance(0.3) })
+  }
+
+  turns
+}
+
+// Returns the hour in which each touch has been given, and the samples have passed its time limit.
+fn due_hours(turns: [Turn], within: Limits) -> List<Int> {
+  var hours = List<Int>(), waiting = Deque<Event>(), hour = 0, reached = Int.min_value()
+  for turn in turns {
+    for touch in turn.chunk.touches { waiting.push_back(touch) }
+    reached = turn.chunk.samples.last()?.time else reached
+    while waiting.first() is some(touch) and touch.time + within.time < reached {
+      waiting.pop_front()
+      hours.push(hour)
+    }
+
+    if turn.pauses { hour += 1 }
+  }
+
+  hours + List.filled(waiting.size, hour)
+}
+
+test "wherever a source pauses, just the touches that are due have been reported" (seed: u32) {
+  sim.set_max_delay(0ms)
+  var rng = random.new(seed)
+  game = model.crowded_game(edit rng, 40)
+  turns = turns_of(game, edit rng)
+  start = Clock.monotonic()
+  reports = fold(
+    game.limits,
+    open: () => 0,
+    next: (edit given) => {
+      if turns.get(given - 1)?.pauses == true { _ = tasks.sleep(1h) }
+      given += 1
+      turns.get(given - 1)?.chunk
+    },
+    initial: List<(Pairing, Int)>(),
+    add: (edit all, pairing) => all.push((pairing, (Clock.monotonic() - start).seconds() / 3600)),
+    options: Options { workers: rng.between(1, 3) },
+  )
+
+  expect reports.map(((pairing, _)) => pairing) == game.pairings()
+  expect reports.map(((_, hour)) => hour) == due_hours(turns, game.limits)
+}
+
+test "the latest time isn't taken for the end of the streams" {
+  events = List.filled_by(3, id => Event { ..at(Int.max_value()), id })
+  options = Options { workers: each(1, 2), touch_batch: 1 }
+  expected = model.plain_join(events, events, limits)
+  expect join(events, events, limits, options) == expected
+  expect joined([Chunk { touches: events }, Chunk { samples: events }], limits, options) == expected
+}
+
 locked port Drawn = Counter { add_one, count }
 
 type Counter { total: Int = 0 }
@@ -203,6 +274,19 @@ test "a deadline isn't taken for the end of the streams" {
   expect outcome == "timed_out"
 }
 
+test "a total isn't returned if a deadline cut its last pairing short" {
+  expect tasks.limit_waits(
+    1s,
+    () => fold(
+      limits,
+      open: () => Deque.of([beat(1)]),
+      next: (edit rest) => rest.pop_front(),
+      initial: 0,
+      add: (edit count, _) => if tasks.sleep(1h) is :woke { count += 1 },
+    ),
+  ) fails tasks.CancelReason.timed_out
+}
+
 test "two lists give the plain join's pairs" (game: model.Game) {
   (touches, samples) = (model.in_time_order(game.touches), model.in_time_order(game.samples))
   expect join(touches, samples, game.limits) == model.plain_join(touches, samples, game.limits)
@@ -213,6 +297,13 @@ test "lists that are longer than a part lose nothing where they're cut" {
   short = [-11, shelf.part_size, 2 * shelf.part_size + 10].map(time => at(time))
   expect join(long, short, limits) == model.plain_join(long, short, limits)
   expect join(short, long, limits) == model.plain_join(short, long, limits)
+}
+
+test "a lone touch gets all its pairs, after more parts than the readers may be ahead by" {
+  samples = List.filled_by(14 * shelf.part_size, time => at(time))
+  touch = at(12 * shelf.part_size + 4)
+  near = samples[touch.time - 10..touch.time + 11]
+  expect join([touch], samples, limits) == [Pairing { touch, samples: near }]
 }
 
 test "a list is refused if it goes back in time, even between two chunks or parts" {

@@ -59,7 +59,7 @@ test "a touch doesn't leave the chain while a sample could still match it" {
 }
 
 test "a sample is kept while a touch could still match it, and no longer" {
-  var worker = Worker.new(limits, position: 1, workers: 1, room: 4)
+  var worker = Worker.new(limits, position: 1, workers: each(1, 2), room: 4)
   _ = worker.answer([no_touch_before(110), sample(100, until: 100)])
   expect worker.held.size == 1
   _ = worker.answer([no_touch_before(111)])
