@@ -274,6 +274,18 @@ test "a deadline isn't taken for the end of the streams" {
   expect outcome == "timed_out"
 }
 
+test "a chunk that a deadline may have cut short isn't passed on" {
+  bells = Bells.new()
+  with Intake = Tray.new(bells, Options {}) {
+    expect tasks.limit_waits(1s, () => read_source(Sender.new(bells, limits), () => {
+      _ = tasks.sleep(1h)
+      beat(1)
+    })) fails tasks.CancelReason.timed_out
+
+    expect Intake.take_all() is none
+  }
+}
+
 test "a total isn't returned if a deadline cut its last pairing short" {
   expect tasks.limit_waits(
     1s,
@@ -299,7 +311,7 @@ test "lists that are longer than a part lose nothing where they're cut" {
   expect join(short, long, limits) == model.plain_join(short, long, limits)
 }
 
-test "a lone touch gets all its pairs, after more parts than the readers may be ahead by" {
+test "a lone touch gets all its pairs, though many parts before it have no touches" {
   samples = List.filled_by(14 * shelf.part_size, time => at(time))
   touch = at(12 * shelf.part_size + 4)
   near = samples[touch.time - 10..touch.time + 11]

@@ -1,5 +1,5 @@
 import random
-import ./rules { Event }
+import ./rules { Frontier }
 
 // A touch and `samples` samples, all at `time`.
 fn frame(time: Int, samples: Size) -> Piece {
@@ -10,6 +10,14 @@ fn frame(time: Int, samples: Size) -> Piece {
     touches_until: time,
     samples_until: time,
   }
+}
+
+// Returns a stream's next events, and moves its frontier up to the last of them.
+fn next_events(count: Size, edit reached: Frontier, edit rng: random.Rng) -> List<Event> {
+  List.filled_by(count, id => {
+    reached += rng.below(5)
+    Event { time: Int(reached), id, x: 0, y: 0 }
+  })
 }
 
 test "small pieces are gathered, and nothing is lost or moved" (seed: u32) {
@@ -51,4 +59,30 @@ test "pieces keep their room until the feeder asks for more" {
   expect not tray.has_room()
   expect tray.take_all() is none
   expect tray.has_room()
+}
+
+test "a source in a hurry keeps back nothing that a touch is waiting for" (seed: u32) {
+  var rng = random.new(seed), touches = List<Event>(), samples = List<Event>()
+  (bells, limits) = (Bells.new(), Limits { time: rng.below(6), distance: 0 })
+  with Intake = Tray.new(bells, Options {}) {
+    var sender = Sender.new(bells, limits), piece = Piece { touches_until: 0, samples_until: 0 }
+    for _ in 0..rng.between(1, 30) {
+      piece.touches = next_events([0, 0, 0, 2][rng.below(4)], edit piece.touches_until, edit rng)
+      piece.samples = next_events(rng.below(3), edit piece.samples_until, edit rng)
+      piece.touches_until += rng.below(4)
+      touches.extend(piece.touches)
+      samples.extend(piece.samples)
+      sender.send(piece)
+    }
+
+    // The source now stalls, and the feeder can get only what's in the tray.
+    left = Intake.take_all() else []
+    expect left.flat_map(each_piece => each_piece.touches) == touches
+    sent = left.flat_map(each_piece => each_piece.samples)
+    expect sent == samples.first_items(sent.size)
+
+    reached = left[left.size - 1].samples_until
+    expect reached == piece.samples_until
+      or touches.all(touch => reached > touch.time + limits.time)
+  }
 }

@@ -29,3 +29,23 @@ test "readers wait while the feeder is far behind" {
   expect parts.ready_numbers().size == most_parts
   expect parts.begin() == :read_part(most_parts)
 }
+
+test "readers that have had to wait go on once the feeder has taken some parts" {
+  count = most_parts + 2
+  samples = List.filled(count * part_size, Event { time: 0, id: 0, x: 0, y: 0 })
+  (bells, limits) = (Bells.new(), Limits { time: 0, distance: 0 })
+  with Shelf = Parts.new(samples.size) {
+    (_, _, starts) = tasks.all(
+      () => read_parts(bells, [], samples, limits),
+      () => read_parts(bells, [], samples, limits),
+      () => {
+        _ = tasks.sleep(1m)
+        var taken = List<Size>()
+        while taken.size < count { taken.extend(receive(bells).map(part => part.start)) }
+        taken
+      },
+    )
+
+    expect starts == List.filled_by(count, number => number * part_size)
+  }
+}
