@@ -146,7 +146,6 @@ pub fn cut_samples(
   var batches = List<SampleBatch>(), start: Size = 0
   batches.reserve_exact(max(1, samples.size.ceil_div(max_size)))
   loop {
-    invariant start <= samples.size
     invariant if block.is_valid(recording) and is_between(since, events, until) {
       samples_in(batches) == events[..start]
         and is_stream(batches, recording)
@@ -159,8 +158,6 @@ pub fn cut_samples(
     batch = SampleBatch { block, start, end, until: samples.get(end)?.time else until }
     prove if block.is_valid(recording) and is_between(since, events, until) {
       batch.is_valid(recording)
-    } by {
-      unfold batch.is_valid(recording)
     }
 
     batches.push(batch)
@@ -195,7 +192,6 @@ pub fn TouchBatch.compare(
         and every stretch in stretches { stretch.is_valid() }
     }
 
-    prove held[..index + 1] == held[..index] + [batch]
     stretches.push(batch.stretch(recording))
   }
 
@@ -207,7 +203,6 @@ pub fn TouchBatch.compare(
 inline fn SampleBatch.stretch(self, recording: [Event]) -> Stretch {
   claim if @is_valid(recording) { result.is_valid() and result.samples == @events() }
 
-  proof unfold @is_valid(recording)
   events = @block.samples(recording)[@start..@end]
   match @block {
     :listed(_) => Stretch { samples: events }
@@ -228,7 +223,6 @@ pub fn TouchBatch.each_pairing<E>(self, visit: fn(Pairing) fails E) fails E {
   claim if succeeds { hand_over.calls.size == @touches.size }
 
   var pairing = Pairing { touch: @touches.first() else return }
-  proof findings.start_empty(@findings)
   for index, touch in @touches {
     invariant hand_over.calls.size == index
     invariant if @is_valid() { pairing.samples == list_before(@findings, index) }

@@ -107,14 +107,7 @@ pub proof fn join(first: [Event], early: [Edit], second: [Event], late: [Edit]) 
   }
 
   if late.last() is some(last) {
-    if fit(late, second.size) {
-      join(first, early, second[..last.at], late[..late.size - 1])
-      prove both[..both.size - 1] == early + shifted(late[..late.size - 1], first.size)
-      prove (first + second)[..first.size + last.at] == first + second[..last.at]
-    }
-  } else {
-    keep_the_rest(first + second, early, first.size)
-    prove both == early
+    if fit(late, second.size) { join(first, early, second[..last.at], late[..late.size - 1]) }
   }
 }
 
@@ -172,20 +165,8 @@ pub proof fn goes_out(
     to + run + next.inserted.size,
   )
 
-  unfold is_going_out(before, list, edits, done, from, to)
   first_ones_fit(edits, list.size, done)
   parks_a_run(before, after, list, edits[..done], next.at)
-  prove edits[..done + 1][..done] == edits[..done]
-  prove new_end(edits[..done + 1]) == to + run + next.inserted.size
-  prove is_parked(after, list, edits[..done + 1], next.at + next.removed)
-  unfold is_going_out(
-    after,
-    list,
-    edits,
-    done + 1,
-    next.at + next.removed,
-    to + run + next.inserted.size,
-  )
 }
 
 proof fn parks_a_run(before: [Event], after: [Event], list: [Event], edits: [Edit], until: Int) {
@@ -238,10 +219,7 @@ pub proof fn turns_round(
   claim is_coming_back(after, list, edits, edits.size, list.size, size)
   claim edited(list, edits).size == size
 
-  unfold is_going_out(before, list, edits, edits.size, from, to)
-  prove edits[..edits.size] == edits and list[..list.size] == list
   parks_a_run(before, after, list, edits, list.size)
-  unfold is_coming_back(after, list, edits, edits.size, list.size, size)
 }
 
 pub proof fn comes_back(
@@ -268,26 +246,6 @@ pub proof fn comes_back(
 
   claim is_coming_back(after, list, edits, done - 1, last.at, place)
 
-  unfold is_coming_back(before, list, edits, done, from, to)
-  whole = edited(list, edits)
   earlier = edits[..done - 1]
-  prove edits[..done][..done - 1] == earlier
-  prove fit(earlier, last.at) and 0 <= last.at <= from and run >= 0
-  prove list[..from][..last.at] == list[..last.at]
-  front = edited(list[..last.at], earlier)
-  prove whole[..to] == front + last.inserted + list[from - run..from]
-  prove front.size == place and new_end(edits[..done]) == to - run
-  prove whole[..place] == front
-  prove every i in to - run..to { between[i] == list[i - to + from] }
-  prove every i in to - run..to { whole[i] == list[i - to + from] }
-  prove every i in place..to - run { whole[i] == last.inserted[i - place] }
   stays_parked(before, after, list, earlier, last.at)
-  unfold is_coming_back(after, list, edits, done - 1, last.at, place)
-}
-
-pub proof fn is_home(memory: [Event], list: [Event], edits: [Edit], from: Int, to: Int) {
-  require is_coming_back(memory, list, edits, 0, from, to)
-  claim edited(list, edits).is_prefix_of(memory)
-
-  unfold is_coming_back(memory, list, edits, 0, from, to)
 }

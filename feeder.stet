@@ -155,11 +155,7 @@ inline fn Feeder.queue_touches(edit self, touches: [Event], until: Frontier) {
   claim if (old self).is_sound() and is_between(old @touches_given, touches, until) { @is_sound() }
 
   proof pairs.split_order(@touches.items(), touches)
-  for index, touch in touches {
-    invariant @touches.items() == (old @touches).items() + touches[..index]
-
-    @touches.push_back(touch)
-  }
+  for touch in touches { @touches.push_back(touch) }
 
   @touches_given = until
 }
@@ -182,7 +178,6 @@ fn Feeder.queue_samples(edit self, take block: Block, until: Frontier) {
   }
 
   @samples_given = until
-  prove @all_batches() == earlier + added
   proof traffic.join_streams(earlier, added, @recording)
 }
 
@@ -192,7 +187,6 @@ pub fn Feeder.has_ended(self) -> Bool { @touches_given == end_of_time }
 pub fn Feeder.receive(edit self, message: Message) {
   claim @heard == old @heard + [message] and @said == old @said
 
-  proof traffic.adds(@heard, message)
   @heard = proof_only(@heard + [message])
   match message {
     :touches_done => @to_first_worker.acknowledge()
@@ -205,17 +199,9 @@ pub fn Feeder.receive(edit self, message: Message) {
 pub fn Feeder.step(edit self, edit outbox: Outbox) {
   claim is_recorded(old @said, @said, old outbox.messages, outbox.messages) and @heard == old @heard
 
-  while @to_last_worker.has_room() and not @samples.is_empty() {
-    invariant is_recorded(old @said, @said, old outbox.messages, outbox.messages)
-    invariant @keeps_up_with(old self)
-
-    @send_samples(edit outbox)
-  }
+  while @to_last_worker.has_room() and not @samples.is_empty() { @send_samples(edit outbox) }
 
   while @to_first_worker.has_room() and @has_news_of_touches() and not @should_fill_batch() {
-    invariant is_recorded(old @said, @said, old outbox.messages, outbox.messages)
-    invariant @keeps_up_with(old self)
-
     @send_touches(edit outbox)
   }
 }
@@ -236,10 +222,8 @@ inline fn Feeder.send_samples(edit self, edit outbox: Outbox) {
 
   batch = @samples.pop_front() else panic("there are samples to send")
   @samples_sent = batch.until
-  proof traffic.adds(@said, :samples(batch))
   @said = proof_only(@said + [:samples(batch)])
   @to_last_worker.send(:samples(batch), edit outbox)
-  prove @all_batches() == (old self).all_batches()
 }
 
 inline fn Feeder.send_touches(edit self, edit outbox: Outbox) {
@@ -293,8 +277,6 @@ fn Feeder.take_touches(edit self) -> List<Event> {
 
   var touches = List<Event>()
   while touches.size < @options.touch_batch and @is_ready(0) {
-    invariant touches + @touches.items() == (old @touches).items()
-
     touches.push(@touches.pop_front() else panic("a touch is ready"))
   }
 

@@ -95,7 +95,6 @@ pub fn Findings.is_empty(self) -> Bool {
     every list in @lists { list.is_empty() }
   }
 
-  proof stays_empty(self, @lists.size)
   @changes.is_empty()
 }
 
@@ -173,10 +172,8 @@ pub inline fn Findings.end_touch(edit self) {
   claim @candidates == old @candidates and @lists == old @lists + [done]
   claim if (old self).has_made(done, end) { @is_settled() }
 
-  proof unfold @has_made(done, end)
   @lists = proof_only(@lists + [edited(@last_list(), @pending())])
   @steps.push(Step { end: @changes.size, size: @size })
-  proof ends_a_touch(old self, self)
 }
 
 inline fn Findings.changes_for(self, touch: Size) -> [Change] {
@@ -202,7 +199,6 @@ pub simd fn update(edit samples: List<Event>, parts: [Findings], touch: Size) {
   old_size = samples.size
   var part_start: Size = 0, from: Size = 0, to: Size = 0
   for index, part in parts {
-    invariant samples.size == old_size
     invariant if is_sound {
       done == all_edits(parts[..index], touch).size
         and part_start == list_before(parts[..index], touch).size
@@ -214,10 +210,6 @@ pub simd fn update(edit samples: List<Event>, parts: [Findings], touch: Size) {
     for number, change in part.changes_for(touch) {
       invariant samples.size == old_size and done == first + number
       invariant if is_sound { edits.is_going_out(samples, list, all, done, from, to) }
-
-      prove if is_sound {
-        done < all.size and all[done] == change.as_edit_from(part_start)
-      }
 
       spec before = samples
       run = part_start + change.at - from
@@ -239,7 +231,6 @@ pub simd fn update(edit samples: List<Event>, parts: [Findings], touch: Size) {
     samples.grow_to(new_size, Event { time: 0, id: 0, x: 0, y: 0 })
   }
 
-  prove parts[..parts.size] == parts
   proof if is_sound { edits.turns_round(moved, samples, list, all, from, to) }
 
   // From here on, those are the ends of a run.
@@ -280,7 +271,6 @@ pub simd fn update(edit samples: List<Event>, parts: [Findings], touch: Size) {
     }
   }
 
-  proof if is_sound { edits.is_home(samples, list, all, from, to) }
   samples.truncate(new_size)
 }
 

@@ -61,12 +61,9 @@ pub proof fn is_filter(events: [Event], mask: u64, from: Int, passes: fn(Event) 
   claim marked(events, mask) == events[from..min(events.size, 64)].filter(passes)
 
   end = min(events.size, 64)
-  if from == end {
-    prove not has_bit(mask, masks.first_set_bit(mask))
-  } else {
+  if from == end {} else {
     prove events[from..end] == [events[from]] + events[from + 1..end]
     if passes(events[from]) {
-      prove has_bit(mask, from)
       prove masks.first_set_bit(mask) == from
       is_filter(events, masks.clear_first_set_bit(mask), from + 1, passes)
     } else {

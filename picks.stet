@@ -25,12 +25,6 @@ pub spec fn Sought.is_met(self, picked: [Event], samples: [Event]) -> Bool {
     and every sample in picked { @area.has(sample.x, sample.y) and samples.has(sample) }
 }
 
-pub proof fn none_yet(sought: Sought) {
-  claim sought.is_met([], [])
-
-  unfold sought.is_met([], [])
-}
-
 pub proof fn join(
   sought: Sought,
   picked: [Event],
@@ -43,12 +37,6 @@ pub proof fn join(
       and in_order(samples + later) {
     sought.is_met(picked + more, samples + later)
   }
-
-  unfold sought.is_met(picked, samples)
-  unfold sought.is_met(more, later)
-  unfold sought.is_met(picked + more, samples + later)
-  pairs.split_order(samples, later)
-  pairs.split_order(picked, more)
 }
 
 // A pass may go on from `from` to `to`, if none of those samples is sought.
@@ -57,13 +45,6 @@ pub proof fn pass_over(sought: Sought, picked: [Event], samples: [Event], from: 
   claim if sought.is_met(picked, samples[..from])
       and (every i in from..to { not sought.has(samples[i]) }) {
     sought.is_met(picked, samples[..to])
-  }
-
-  unfold sought.is_met(picked, samples[..from])
-  unfold sought.is_met(picked, samples[..to])
-  prove samples[..to] == samples[..from] + samples[from..to]
-  if every i in from..to { not sought.has(samples[i]) } {
-    filter_none(samples[from..to], sample => sought.has(sample))
   }
 }
 
@@ -77,9 +58,4 @@ pub proof fn look_at(sought: Sought, picked: [Event], samples: [Event], at: Int)
   claim if in_order(samples) and sought.is_met(picked, samples[..at]) {
     sought.is_met(kept, samples[..at + 1])
   }
-
-  pass_over(sought, picked, samples, at, at + 1)
-  unfold sought.is_met([sample], [sample])
-  prove samples[..at + 1] == samples[..at] + [sample]
-  join(sought, picked, samples[..at], [sample], [sample])
 }

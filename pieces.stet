@@ -41,10 +41,6 @@ inline fn Progress.after(self, events: [Event], promise: Int?) -> Progress fails
 
   // This is most of what the source's thread has to do, so it goes four at a time while it can.
   while at + 4 <= events.size {
-    invariant at <= events.size
-      and @accepts(events[..at])
-      and reached == (events[..at].last()?.time else @reached)
-
     (a, b, c, d) = (events[at].time, events[at + 1].time, events[at + 2].time, events[at + 3].time)
     if not (reached <= a <= b <= c <= d) { break }
     (reached, at) = (d, at + 4)
@@ -107,8 +103,6 @@ pub inline fn Piece.gather(edit self, next: Piece) {
 
   claim @touches_until == next.touches_until and @samples_until == next.samples_until
 
-  proof pairs.split_order(@touches, next.touches)
-  proof pairs.split_order(@samples, next.samples)
   for touch in next.touches { @touches.push(touch) }
   @samples.extend(next.samples)
   (@touches_until, @samples_until) = (next.touches_until, next.samples_until)

@@ -30,7 +30,9 @@ pub spec fn is_wired(feeder: Feeder, workers: [Worker], reported: [TouchBatch]) 
 }
 
 // `touches` and `samples` are the whole streams, of which the feeder may have had only the start.
-// `reported` is what has reached the reporter.
+// For `join`, `Feeder.add_part` claims that of the two lists. For `fold`, it's true of all that a
+// sound feeder has been given, and of whatever may follow that. `reported` is what has reached the
+// reporter.
 pub proof fn reports_each_pair_once(
   feeder: Feeder,
   workers: [Worker],
@@ -51,14 +53,13 @@ pub proof fn reports_each_pair_once(
   // Each has every sample that's within both limits, once and in order, and no other.
   claim every batch in reported { batch.has_met(samples, feeder.limits) }
 
+  // The last worker has heard good samples and good touches, so what it says is final.
   last = workers[workers.size - 1]
   line = line_of(last.said)
   heard = sample_batches(last.heard)
-  samples_flow(feeder, workers, reported, workers.size - 1)
   touches_flow(feeder, workers, reported, touches, workers.size - 1)
   worker.passes_touches(last, touches)
   traffic.reporter_begins(line, heard, reported, touches, feeder.limits)
-  prove if so_far.size < touches.size { touches[so_far.size].time < end_of_time }
 
   traffic.stays_final(line, heard, feeder.all_batches(), feeder.limits, feeder.recording)
   traffic.has_its_batches(line)
@@ -91,10 +92,10 @@ proof fn samples_flow(feeder: Feeder, workers: [Worker], reported: [TouchBatch],
   claim is_stream(sample_batches(workers[k].heard), feeder.recording)
 
   heard = sample_batches(workers[k].heard)
-  if k + 1 == workers.size {
-    traffic.samples_begin(feeder.all_batches(), heard, feeder.recording)
-  } else {
+  if k + 1 < workers.size {
     samples_flow(feeder, workers, reported, k + 1)
+
+    // The right neighbor has sent some of what it heard, in the same order.
     worker.passes_samples(workers[k + 1])
     traffic.samples_begin(sample_batches(workers[k + 1].said), heard, feeder.recording)
   }
@@ -129,12 +130,5 @@ proof fn touches_flow(
     samples_flow(feeder, workers, reported, k - 1)
     worker.passes_touches(left, touches)
     traffic.shares_start(line_of(left.said), sample_batches(left.heard), heard, sent, feeder.limits)
-    traffic.touches_begin(
-      line_of(left.said),
-      sample_batches(left.heard),
-      heard,
-      touches,
-      feeder.limits,
-    )
   }
 }

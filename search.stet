@@ -50,7 +50,6 @@ pub fn find_pairs(touches: [Event], stretches: [Stretch], limits: Limits) -> Fin
 
   var found = Findings.new(), scratch = Scratch {}, start: Size = 0, passed: Size = 0
   while start < touches.size {
-    invariant start <= touches.size and passed <= stretches.size
     invariant if is_sound {
       found.is_settled() and found.lists == [[]] + lists_for(touches[..start], all, limits)
     }
@@ -66,12 +65,10 @@ pub fn find_pairs(touches: [Event], stretches: [Stretch], limits: Limits) -> Fin
     earliest = earliest_match(spell.touches[0], limits)
     latest = latest_match(touches[start - 1], limits)
     while stretches.get(passed) is some(stretch) and ends_before(stretch.samples, earliest) {
-      invariant passed <= stretches.size
       invariant if is_sound {
         all_before(stretches[..passed], touches[done.size].time - limits.time)
       }
 
-      proof locate(stretches, passed)
       passed += 1
     }
 
@@ -87,7 +84,6 @@ pub fn find_pairs(touches: [Event], stretches: [Stretch], limits: Limits) -> Fin
       edit found.candidates,
     )
     proof findings.adds_candidates(before, found)
-    prove touches[..start] == done + spell.touches
     proof if is_sound {
       serves_a_spell(
         spell.touches,
@@ -129,18 +125,9 @@ inline fn pick_from_all(
   claim (old candidates).is_prefix_of(candidates)
   claim if is_sound { sought.is_met(candidates[base..], all) }
 
-  proof picks.none_yet(sought)
-  proof picks.pass_over(
-    sought,
-    [],
-    samples_of(stretches[..passed]),
-    0,
-    samples_of(stretches[..passed]).size,
-  )
   for index in passed..stretches.size {
     spec seen = samples_of(stretches[..index])
 
-    invariant (old candidates).is_prefix_of(candidates)
     invariant if is_sound { sought.is_met(candidates[base..], seen) }
 
     stretch = stretches[index]
@@ -157,7 +144,6 @@ inline fn pick_from_all(
     }
 
     proof picks.join(sought, before[base..], seen, candidates[before.size..], samples)
-    prove candidates[base..] == before[base..] + candidates[before.size..]
   }
 }
 
@@ -208,8 +194,6 @@ fn first_spell(touches: [Event], limits: Limits) -> Spell {
 
   var bounds = Bounds.of(touches[0])
   for at in 1..touches.size {
-    invariant every touch in touches[..at] { bounds.covers(touch) }
-
     (last, next) = (touches[at - 1], touches[at])
     has_paused = next.time > latest_match(last, limits)
     has_jumped =
@@ -240,8 +224,6 @@ fn skip_to(samples: [Event], time: Int) -> Size {
   start = i128(samples[low].time)
   var look = Int((time - start) * high / (samples[high].time - start)), leap = stride
   while high - low > stride {
-    invariant low < high < samples.size and samples[low].time < time
-
     if not (low < look < high) { look = (low + high) / 2 }
     if samples[look].time < time {
       (low, look) = (look, look + leap)
@@ -264,10 +246,7 @@ fn pick(samples: [Event], earliest: Int, latest: Int, area: Area, edit candidate
   claim if in_order(samples) { sought.is_met(candidates[base..], samples) }
 
   var start = skip_to(samples, earliest)
-  proof picks.none_yet(sought)
-  proof picks.pass_over(sought, [], samples, 0, start)
   while start + stride <= samples.size {
-    invariant start <= samples.size and (old candidates).is_prefix_of(candidates)
     invariant if in_order(samples) { sought.is_met(candidates[base..], samples[..start]) }
 
     row = samples[start..start + stride]
@@ -276,7 +255,6 @@ fn pick(samples: [Event], earliest: Int, latest: Int, area: Area, edit candidate
 
     for ahead in 0..stride by 3 { samples.prefetch(start + 8 * stride + ahead) }
     for k in 0..stride {
-      invariant (old candidates).is_prefix_of(candidates)
       invariant if in_order(samples) { sought.is_met(candidates[base..], samples[..start + k]) }
 
       proof picks.look_at(sought, candidates[base..], samples, start + k)
@@ -287,7 +265,6 @@ fn pick(samples: [Event], earliest: Int, latest: Int, area: Area, edit candidate
   }
 
   for k, sample in samples[start..] {
-    invariant (old candidates).is_prefix_of(candidates)
     invariant if in_order(samples) { sought.is_met(candidates[base..], samples[..start + k]) }
 
     proof picks.look_at(sought, candidates[base..], samples, start + k)
@@ -332,27 +309,12 @@ simd fn test_candidates(
     edit offsets = scratch.offsets
     offsets.grow_to(2 * padded, 0)
     for at, candidate in candidates {
-      invariant offsets.size >= 2 * padded
       invariant every k in 0..at {
         offsets[2 * k] == picked[k].x - spell.area.x.low
           and offsets[2 * k + 1] == picked[k].y - spell.area.y.low
       }
 
       (offsets[2 * at], offsets[2 * at + 1]) = spell.area.offsets_of(candidate)
-    }
-
-    prove every touch in spell.touches {
-      every number in 0..picked.size.ceil_div(block) {
-        if surrounds(spell.area, touch, limits.distance) {
-          tells_distance(
-            near_in_area(offsets, number * block, spell.area, touch, limits),
-            touch,
-            picked,
-            number,
-            limits,
-          )
-        }
-      }
     }
 
     follow(spell.touches, first, limits, edit found, edit scratch.pairs, (touch, start) => {
@@ -362,11 +324,6 @@ simd fn test_candidates(
     scratch.xs.grow_to(padded, 0)
     scratch.ys.grow_to(padded, 0)
     for at, candidate in candidates {
-      invariant scratch.xs.size >= padded and scratch.ys.size >= padded
-      invariant every k in 0..at {
-        scratch.xs[k] == picked[k].x and scratch.ys[k] == picked[k].y
-      }
-
       (scratch.xs[at], scratch.ys[at]) = (candidate.x, candidate.y)
     }
 
@@ -552,7 +509,6 @@ inline fn follow(
       }
     }
 
-    spec was = bits.before
     record_changes(
       edit found,
       edit bits.before[..end_block],
@@ -593,14 +549,9 @@ inline fn mark_window(
   }
 
   first_block = first / block
-  for number in oldest_block..first_block {
-    invariant every done in oldest_block..number { after[done] == 0 }
-
-    after[number] = 0
-  }
+  for number in oldest_block..first_block { after[number] = 0 }
 
   for number in first_block..after.size {
-    invariant every done in oldest_block..first_block { after[done] == 0 }
     invariant every done in first_block..number { after[done] == near(done * block) }
 
     after[number] = near(number * block)
@@ -647,12 +598,6 @@ inline fn record_changes(
 
   var at = first_place
   for number in oldest_block..before.size {
-    invariant found.candidates == old found.candidates and found.lists == old found.lists
-    invariant every other in 0..before.size {
-      before[other]
-        == if oldest_block <= other < number { after[other] } else { (old before)[other] }
-    }
-
     invariant if is_sound {
       found.has_made(paired(step.touch, blocks(candidates, oldest_block, number), step.limits), at)
         and found.last_list()[at..]

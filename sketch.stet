@@ -77,13 +77,11 @@ pub simd fn Sketch.of(samples: [Event], distance: u32) -> Sketch? {
     if start + row_size <= samples.size {
       for eighth in 0..row_size / 8 {
         invariant row.shows(samples, start, 8 * eighth, shift)
-        invariant has_reached(samples, start + 8 * eighth, reached)
 
         first = 8 * eighth
         fetch_ahead(samples, start + first)
         eight = samples[start + first..start + first + 8]
         for k in 0..8 {
-          invariant row.shows(samples, start, first + k, shift)
           invariant has_reached(samples, start + first + k, reached)
 
           if eight[k].time < replace(edit reached, eight[k].time) { return none }
@@ -92,7 +90,6 @@ pub simd fn Sketch.of(samples: [Event], distance: u32) -> Sketch? {
       }
     } else {
       for at, sample in samples[start..] {
-        invariant row.shows(samples, start, at, shift)
         invariant has_reached(samples, start + at, reached)
 
         if sample.time < replace(edit reached, sample.time) { return none }
@@ -158,9 +155,7 @@ pub simd fn Sketch.pick(
   @find_places(samples, start, earliest, latest, area, edit places)
 
   spec var done = 0
-  proof picks.none_yet(sought)
   for index, place in places {
-    invariant (old candidates).is_prefix_of(candidates)
     invariant done == if index == 0 { 0 } else { places[index - 1] + 1 }
     invariant if @has(samples, start) { sought.is_met(candidates[base..], samples[..done]) }
 
@@ -194,7 +189,6 @@ inline fn Sketch.find_places(
 
   places.clear()
   for number in first_row + max(early_rows - 1, 0)..end_row {
-    invariant rises(places, min(number * row_size - start, samples.size))
     invariant if @has(samples, start) {
       misses_none(places, samples, sought, number * row_size - start)
     }

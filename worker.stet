@@ -8,12 +8,14 @@
 // touches from that neighbor. Touches that are ahead of it in the line left before the samples got
 // there, and meet them here. Touches that are behind it have met them already.
 
+part proofs/worker
+
 import ./batches { SampleBatch, TouchBatch, is_stream }
 import ./links { FromLeft, Link, Message, Outbox }
 import ./rules { Event, Frontier, Limits, end_of_time, start_of_time }
 import ./traffic {
-  begins, batch_count, done_count, is_final, is_line, unexpired, is_recorded, line_of,
-  sample_batches, samples_reached, taken_count, touches_in, touches_reached,
+  begins, batch_count, done_count, is_final, is_line, is_recorded, line_of, sample_batches,
+  samples_reached, taken_count, touches_in, touches_reached, unexpired,
 }
 
 pub type Worker {
@@ -97,47 +99,6 @@ pub proof fn keeps_to_room(worker: Worker) {
   claim sample_batches(worker.said).size - taken_count(line_of(worker.heard)) <= worker.to_left.room
 }
 
-// If the samples that it has heard are in order, with true frontiers, so are those that it has
-// sent.
-pub proof fn passes_samples(worker: Worker) {
-  require is_stream(sample_batches(worker.heard), worker.recording)
-  claim is_stream(sample_batches(worker.said), worker.recording)
-
-  traffic.samples_begin(sample_batches(worker.heard), worker.accepted, worker.recording)
-  traffic.samples_begin(
-    worker.released + worker.held.items(),
-    sample_batches(worker.said),
-    worker.recording,
-  )
-}
-
-// If its left neighbor has kept the handshake's rule too, so has it.
-pub proof fn passes_touches(worker: Worker, touches: [Event]) {
-  spec heard = line_of(worker.heard)
-  spec said = line_of(worker.said)
-  spec samples = sample_batches(worker.heard)
-
-  require is_stream(samples, worker.recording)
-  require is_line(heard, sample_batches(worker.said), worker.limits)
-  require begins(touches, touches_in(heard), touches_reached(heard))
-
-  claim is_line(said, samples, worker.limits)
-  claim begins(touches, touches_in(said), touches_reached(said))
-  claim if worker.position == worker.workers { is_final(said, samples, worker.limits) }
-
-  traffic.samples_begin(samples, worker.accepted, worker.recording)
-  traffic.shares_start(
-    heard,
-    sample_batches(worker.said),
-    worker.handled,
-    worker.released,
-    worker.limits,
-  )
-  traffic.shares_start(said, worker.accepted, said, samples, worker.limits)
-  traffic.touches_begin(heard, sample_batches(worker.said), worker.handled, touches, worker.limits)
-  traffic.stays_final(said, worker.accepted, samples, worker.limits, worker.recording)
-}
-
 pub fn Worker.new(
   limits: Limits,
   position: Size,
@@ -162,7 +123,6 @@ pub fn Worker.needs_room(self) -> Bool { not (@to_left.has_room() and @to_right.
 pub fn Worker.receive(edit self, take message: Message) {
   claim @heard == old @heard + [old message] and @said == old @said
 
-  proof traffic.adds(@heard, message)
   @heard = proof_only(@heard + [message])
   match take message {
     :touches(batch) => @from_left.push_back(:touches(batch))
@@ -215,11 +175,7 @@ inline fn Worker.release_oldest(edit self) {
 fn Worker.accept_samples(edit self, edit outbox: Outbox) {
   claim is_recorded(old @said, @said, old outbox.messages, outbox.messages)
 
-  while not @from_right.is_empty() and not @has_its_share() {
-    invariant is_recorded(old @said, @said, old outbox.messages, outbox.messages)
-
-    @accept_next(edit outbox)
-  }
+  while not @from_right.is_empty() and not @has_its_share() { @accept_next(edit outbox) }
 }
 
 inline fn Worker.accept_next(edit self, edit outbox: Outbox) {
@@ -276,7 +232,6 @@ inline fn Worker.expire_oldest(edit self) {
   spec (kept, at) = (@released + @held.items(), @released.size + @to_left.unacknowledged)
   proof traffic.expires(kept, at, @touches_passed, @limits, @recording)
   @held.remove(@to_left.unacknowledged)
-  prove @released + @held.items() == kept[..at] + kept[at + 1..]
 }
 
 fn Worker.pass_samples(edit self, edit outbox: Outbox) {
@@ -284,11 +239,7 @@ fn Worker.pass_samples(edit self, edit outbox: Outbox) {
 
   if @position == 1 { return }
 
-  while @to_left.has_room() and @to_left.unacknowledged < @held.size {
-    invariant is_recorded(old @said, @said, old outbox.messages, outbox.messages)
-
-    @pass_next(edit outbox)
-  }
+  while @to_left.has_room() and @to_left.unacknowledged < @held.size { @pass_next(edit outbox) }
 }
 
 inline fn Worker.pass_next(edit self, edit outbox: Outbox) {

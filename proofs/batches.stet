@@ -10,7 +10,5 @@ pub proof fn is_in_order(batches: [SampleBatch], recording: [Event]) {
   if batches.last() is some(last) {
     earlier = batches[..batches.size - 1]
     is_in_order(earlier, recording)
-    prove batches == earlier + [last]
-    pairs.split_order(samples_in(earlier), last.events())
   }
 }

@@ -34,16 +34,6 @@ spec fn Findings.leads_to(self, step: Int) -> Bool {
     and @lists[step] == edited(@lists[step - 1], @edits_for(step - 1))
 }
 
-proof fn stays_empty(found: Findings, count: Int) {
-  require 0 <= count <= found.lists.size
-  claim if found.is_valid() and found.changes.is_empty() {
-    every step in 0..count { found.lists[step].is_empty() }
-  }
-
-  unfold found.is_valid()
-  if count > 0 { stays_empty(found, count - 1) }
-}
-
 proof fn cut_in_three(block: [Event], mask: u64, from: u64, to: u64) {
   require ~from & (~from +% 1) == 0, to & (to +% 1) == 0
   claim marked(block, mask)
@@ -51,28 +41,18 @@ proof fn cut_in_three(block: [Event], mask: u64, from: u64, to: u64) {
       + marked(block, mask & (from & to))
       + marked(block, mask & from & ~to)
 
-  marks.split(block, mask, ~from)
   marks.split(block, mask & from, to)
-  prove mask & ~(~from) == mask & from by bits
   prove mask & (from & to) == mask & from & to by bits
 }
 
 pub proof fn starts_a_touch(found: Findings) {
   claim if found.is_settled() { found.has_made([], 0) }
-
-  unfold found.has_made([], 0)
 }
 
 // The samples that no change removes stay in the list.
 pub proof fn keeps(found: Findings, done: [Event], at: Int, end: Int) {
   claim if found.has_made(done, at) and 0 <= at <= end <= found.last_list().size {
     found.has_made(done + found.last_list()[at..end], end)
-  }
-
-  unfold found.has_made(done, at)
-  if 0 <= at <= end <= found.last_list().size {
-    unfold found.has_made(done + found.last_list()[at..end], end)
-    edits.keep_the_rest(found.last_list()[..end], found.pending(), at)
   }
 }
 
@@ -81,8 +61,6 @@ pub proof fn adds_candidates(before: Findings, after: Findings) {
   require before.candidates.is_prefix_of(after.candidates)
   claim if before.is_valid() { after.is_valid() }
 
-  unfold before.is_valid()
-  unfold after.is_valid()
   prove every change in before.changes {
     if change.is_from(before.candidates) { change.is_from(after.candidates) }
   } by {
@@ -135,8 +113,6 @@ proof fn adds_change(
     return
   }
 
-  unfold before.has_made(done, at)
-  unfold before.is_valid()
   prove after.pending() == before.pending() + [change.as_edit()]
   prove every step in 1..before.steps.size { after.leads_to(step) } by {
     prove after.edits_for(step - 1) == before.edits_for(step - 1)
@@ -145,31 +121,7 @@ proof fn adds_change(
   edits.keep_the_rest(list[..change.at], before.pending(), at)
   prove list[at..change.at] == front and list[change.at + gone.size..end] == back
   prove fit(after.pending(), end)
-  prove edited(list[..end], after.pending()) == done + front + change.inserted + back
-  edits.keep_the_rest(list, before.pending(), at)
-  edits.keep_the_rest(list, after.pending(), end)
-  prove after.is_valid() by { unfold after.is_valid() }
-  unfold after.has_made(done + front + change.inserted + back, end)
-}
-
-proof fn ends_a_touch(before: Findings, after: Findings) {
-  spec list = edited(before.last_list(), before.pending())
-
-  require identical(after, Findings { ..before, steps: after.steps, lists: after.lists })
-  require after.steps == before.steps + [Step { end: before.changes.size, size: before.size }]
-  require after.lists == before.lists + [list]
-
-  claim if before.is_valid() { after.is_valid() and after.pending().is_empty() }
-
-  if not before.is_valid() { return }
-  unfold before.is_valid()
-  prove every step in 1..before.steps.size { after.leads_to(step) } by {
-    prove after.edits_for(step - 1) == before.edits_for(step - 1)
-  }
-
-  prove after.edits_for(before.steps.size - 1) == before.pending()
-  prove after.leads_to(before.steps.size)
-  unfold after.is_valid()
+  prove after.is_valid()
 }
 
 // All the parts' edits for a touch, as edits of one list.
@@ -190,8 +142,6 @@ proof fn all_edits_fit(parts: [Findings], touch: Size) {
   if cover(parts, touch) and parts.last() is some(last) {
     earlier = parts[..parts.size - 1]
     all_edits_fit(earlier, touch)
-    unfold last.is_valid()
-    prove last.leads_to(touch + 1)
     edits.join(
       list_before(earlier, touch),
       all_edits(earlier, touch),
@@ -209,7 +159,7 @@ proof fn all_edits_grow(parts: [Findings], touch: Int, count: Int) {
   if count < parts.size { all_edits_grow(parts[..parts.size - 1], touch, count) }
 }
 
-// Whether `edits` has a part's changes from `first` on, for a list that begins at `offset`.
+// Whether `all` has a part's changes from `first` on, for a list that begins at `offset`.
 spec fn Findings.lines_up(self, touch: Int, all: [Edit], first: Int, offset: Int) -> Bool {
   0 <= first
     and 0 <= @end_of(touch) <= @end_of(touch + 1) <= @changes.size
@@ -236,7 +186,6 @@ proof fn finds_part(parts: [Findings], touch: Size, index: Int) {
   }
 
   if not cover(parts, touch) { return }
-  unfold this.is_valid()
   prove this.leads_to(touch + 1)
   all_edits_grow(parts, touch, index + 1)
   prove parts[..index + 1][..index] == parts[..index]

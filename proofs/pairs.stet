@@ -6,8 +6,6 @@ pub proof fn is_within_square(across: Int, along: Int, distance: Int) {
   claim if is_within(across, along, distance) {
     -distance <= across <= distance and -distance <= along <= distance
   }
-
-  unfold is_within(across, along, distance)
 }
 
 pub proof fn split_order(first: [Event], second: [Event]) {
@@ -15,9 +13,6 @@ pub proof fn split_order(first: [Event], second: [Event]) {
     == (in_order(first) and in_order(second) and every a in first {
       every b in second { a.time <= b.time }
     })
-
-  prove every i in 0..first.size { (first + second)[i] == first[i] }
-  prove every i in 0..second.size { (first + second)[first.size + i] == second[i] }
 }
 
 pub proof fn keeps_order(touch: Event, samples: [Event], sample: Event, limits: Limits) {

@@ -79,9 +79,7 @@ proof fn is_outside(
 
   if touch is some(center) {
     (start, stop) = (min(from * block, candidates.size), min(to * block, candidates.size))
-    prove candidates == candidates[..start] + candidates[start..stop] + candidates[stop..]
     filter_none(candidates[..start], sample => is_pair(center, sample, limits))
-    filter_none(candidates[stop..], sample => is_pair(center, sample, limits))
   }
 }
 
@@ -134,11 +132,6 @@ proof fn locate(stretches: [Stretch], index: Int) {
   claim (seen + next).is_prefix_of(all) and seen.is_prefix_of(all)
   claim if next.size > 0 { all[seen.size] == next[0] }
   claim if in_order(all) { in_order(seen + next) and in_order(next) }
-
-  prove stretches[..index + 1] == stretches[..index] + [stretches[index]]
-  prove stretches == stretches[..index + 1] + stretches[index + 1..]
-  pairs.split_order(seen + next, samples_of(stretches[index + 1..]))
-  pairs.split_order(seen, next)
 }
 
 // What's picked for a spell has all of its touches' pairs.
@@ -159,12 +152,10 @@ proof fn serves_a_spell(
   claim in_order(picked)
     and lists_for(touches, picked, limits) == lists_for(touches, samples, limits)
 
-  unfold sought.is_met(picked, samples)
   prove every touch in touches {
     paired(touch, picked, limits) == paired(touch, samples, limits)
   } by {
     has_all_pairs(touch, sought, picked, limits)
-    has_all_pairs(touch, sought, samples, limits)
   }
 }
 
@@ -178,6 +169,5 @@ proof fn has_all_pairs(touch: Event, sought: Sought, samples: [Event], limits: L
   if samples.last() is some(sample) {
     has_all_pairs(touch, sought, samples[..samples.size - 1], limits)
     pairs.is_within_square(sample.x - touch.x, sample.y - touch.y, limits.distance)
-    prove samples == samples[..samples.size - 1] + [sample]
   }
 }

@@ -56,17 +56,10 @@ pub proof fn shares_start(
 
   if line.size > 0 and start.is_prefix_of(line) and is_line(line, batches, limits) {
     earlier = line[..line.size - 1]
-    extends(earlier, line[line.size - 1])
-    prove line == earlier + [line[line.size - 1]]
     if start.size < line.size {
       shares_start(earlier, batches, start, others, limits)
     } else {
-      prove start == line
       shares_start(earlier, batches, earlier, others, limits)
-      prove if batches.is_prefix_of(others)
-          or count <= others.size and others.is_prefix_of(batches) {
-        others[..taken_count(earlier)] == batches[..taken_count(earlier)]
-      }
     }
   }
 }
@@ -84,15 +77,6 @@ pub proof fn stays_met(
       and begins(more, samples, frontier) {
     batch.has_met(more, limits)
   }
-
-  if is_behind(batch, frontier, limits) and begins(more, samples, frontier) {
-    prove more == samples + more[samples.size..]
-    prove every touch in batch.touches {
-      paired(touch, more, limits) == paired(touch, samples, limits)
-    } by {
-      filter_none(more[samples.size..], sample => is_pair(touch, sample, limits))
-    }
-  }
 }
 
 // A frontier is true of all the batches after it.
@@ -106,9 +90,6 @@ pub proof fn samples_begin(batches: [SampleBatch], start: [SampleBatch], recordi
   if is_stream(batches, recording) and start.is_prefix_of(batches) {
     rest = batches[start.size..]
     prove batches == start + rest
-    prove every batch in rest {
-      every sample in batch.events() { sample.time >= samples_reached(start) }
-    }
 
     prove every sample in samples_in(rest) { sample.time >= samples_reached(start) }
   }
@@ -167,11 +148,7 @@ pub proof fn accepts(
     is_final(said + [:samples_taken], more, limits)
   }
 
-  samples_begin(more, accepted, recording)
-  extends(said, :samples_taken)
-  shares_start(said, accepted, said, more, limits)
   stays_final(said, accepted, more, limits, recording)
-  prove more[accepted.size] == batch
 }
 
 // A worker drops a batch of samples.
@@ -188,8 +165,6 @@ pub proof fn expires(
 
   claim if is_stream(kept, recording) { is_stream(rest, recording) }
   claim unexpired(rest, frontier, limits) == unexpired(kept, frontier, limits)
-
-  prove kept == kept[..at] + [kept[at]] + kept[at + 1..]
 }
 
 proof fn expires_later(batches: [SampleBatch], frontier: Int, later: Int, limits: Limits) {
@@ -200,7 +175,6 @@ proof fn expires_later(batches: [SampleBatch], frontier: Int, later: Int, limits
 
   if batches.last() is some(last) {
     expires_later(batches[..batches.size - 1], frontier, later, limits)
-    prove batches == batches[..batches.size - 1] + [last]
   }
 }
 
@@ -219,7 +193,6 @@ proof fn expiry_loses_no_pair(
 
   if batches.last() is some(last) {
     expiry_loses_no_pair(touch, batches[..batches.size - 1], frontier, limits, recording)
-    prove batches == batches[..batches.size - 1] + [last]
     if frontier - last.until > limits.time {
       filter_none(last.events(), sample => is_pair(touch, sample, limits))
     }
@@ -269,16 +242,10 @@ pub proof fn passes(
       and is_line(said + [:touches(leaving)], accepted, limits)
   }
 
-  extends(handled, :touches(arrived))
-  extends(said, :touches(leaving))
   if not (is_fair and is_whole) { return }
   expires_later(kept, frontier, arrived.until, limits)
   expires_later(accepted, frontier, arrived.until, limits)
   if not (is_stream(kept, recording) and is_stream(accepted, recording)) { return }
-  prove held == kept[released.size..]
-  prove is_stream(held, recording)
-  prove released[..released.size] == released and accepted[..accepted.size] == accepted
-  prove arrived.has_met(samples_in(released), limits)
   prove every touch in arrived.touches {
     paired(touch, samples_in(accepted), limits)
       == paired(touch, samples_in(released), limits) + paired(touch, samples_in(held), limits)
@@ -303,11 +270,7 @@ pub proof fn touches_begin(
 
   if start.size < line.size {
     earlier = line[..line.size - 1]
-    prove line == earlier + [line[line.size - 1]]
-    extends(earlier, line[line.size - 1])
     touches_begin(earlier, batches, start, touches, limits)
-  } else {
-    prove start == line
   }
 }
 
@@ -331,11 +294,7 @@ pub proof fn reporter_begins(
   has_its_batches(line)
   if reported.size < touch_batches(line).size {
     earlier = line[..line.size - 1]
-    prove line == earlier + [line[line.size - 1]]
-    touches_begin(line, batches, earlier, touches, limits)
     reporter_begins(earlier, batches, reported, touches, limits)
-  } else {
-    prove reported == touch_batches(line)
   }
 }
 
@@ -348,8 +307,5 @@ pub proof fn has_its_batches(line: [FromLeft]) {
   claim touches_reached(line) == (batches.last()?.until else start_of_time)
   claim every batch in batches { line.has(:touches(batch)) }
 
-  if line.last() is some(last) {
-    has_its_batches(line[..line.size - 1])
-    prove line == line[..line.size - 1] + [last]
-  }
+  if line.last() is some(last) { has_its_batches(line[..line.size - 1]) }
 }
