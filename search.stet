@@ -317,6 +317,15 @@ simd fn test_candidates(
       (offsets[2 * at], offsets[2 * at + 1]) = spell.area.offsets_of(candidate)
     }
 
+    // `follow`'s claim asks about blocks that it may not test, and assumes that those tests return.
+    prove every touch in spell.touches {
+      every number in 0..picked.size.ceil_div(block) {
+        if surrounds(spell.area, touch, limits.distance) {
+          near_in_area(offsets, number * block, spell.area, touch, limits) returns _
+        }
+      }
+    }
+
     follow(spell.touches, first, limits, edit found, edit scratch.pairs, (touch, start) => {
       near_in_area(offsets, start, spell.area, touch, limits)
     })
@@ -327,13 +336,15 @@ simd fn test_candidates(
       (scratch.xs[at], scratch.ys[at]) = (candidate.x, candidate.y)
     }
 
+    // The same goes here.
+    prove every touch in spell.touches {
+      every number in 0..picked.size.ceil_div(block) {
+        near_by_coordinates(scratch.xs, scratch.ys, number * block, touch, limits) returns _
+      }
+    }
+
     follow(spell.touches, first, limits, edit found, edit scratch.pairs, (touch, start) => {
-      near_by_coordinates(
-        scratch.xs[start..start + block],
-        scratch.ys[start..start + block],
-        touch,
-        limits,
-      )
+      near_by_coordinates(scratch.xs, scratch.ys, start, touch, limits)
     })
   }
 }
@@ -346,6 +357,12 @@ inline fn near_in_area(
   touch: Event,
   limits: Limits,
 ) -> u64 {
+  require 2 * (start + block) <= offsets.size,
+    area.is_small(),
+    area.has(touch.x, touch.y),
+    limits.distance <= 32_767
+  claim never panics
+  claim terminates
   claim every k in 0..block {
     has_bit(result, k) == is_within(
       area.x.low + offsets[2 * (start + k)] - touch.x,
@@ -392,11 +409,22 @@ inline fn near_by_offsets(offsets: [Offset], center: (Offset, Offset), distance:
 }
 
 // The same, for any coordinates.
-inline fn near_by_coordinates(xs: [i32], ys: [i32], touch: Event, limits: Limits) -> u64 {
-  require xs.size == block, ys.size == block
+inline fn near_by_coordinates(
+  all_xs: [i32],
+  all_ys: [i32],
+  start: Size,
+  touch: Event,
+  limits: Limits,
+) -> u64 {
+  require start + block <= all_xs.size, start + block <= all_ys.size
+  claim never panics
+  claim terminates
   claim every k in 0..block {
-    has_bit(result, k) == is_within(xs[k] - touch.x, ys[k] - touch.y, limits.distance)
+    has_bit(result, k)
+      == is_within(all_xs[start + k] - touch.x, all_ys[start + k] - touch.y, limits.distance)
   }
+
+  (xs, ys) = (all_xs[start..start + block], all_ys[start..start + block])
 
   // The circle's test takes lanes of 64 bits, so the square's is several times cheaper. If that
   // leaves only a few, they're quicker to test singly.
