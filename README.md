@@ -91,13 +91,31 @@ Each of those has a mailbox that only it and its two neighbors lock. Stet gives 
 - **Room.** At most `Options.room` batches of a stream are unacknowledged between two neighbors.
 
 ## What's proved
-- The test for expiry is true exactly when the other stream has promised to bring nothing more within the time limit.
-- The earliest and latest times that are worked out for a touch take in exactly the times within its limit.
-- The general test for distance is exact for all coordinates and limits. So is the vector test that replaces it in an area up to 32,767 units across, for the offsets that it's given. Working out those offsets is only tested.
-- The quick test before those accepts exactly the coordinates within the limit of a given range.
-- A link's count of unacknowledged batches never exceeds its room, and nothing sends on a link that's full.
+The proofs are about the code that ships, for all times, positions, limits and options. They say that what's reported is right, but not that anything is: a chain that stalled or panicked would satisfy them. pairs.stet says what the right answer is, and proved.stet states the main rule.
+
+**Every pair exactly once, in time order.** Take any number of workers that run in any order, with messages that may be delayed for any time. The touches reach the reporter in the order they were given, with none skipped or repeated, and all have come by the batch that ends the join. Each has every sample that's within both limits, once and in order, and no other. That rests on these, which are proved too:
+- **Frontiers.** Each promise that's sent down the chain is true of all the events still to come, both for a feed and for the parts of a recording.
+- **The handshake.** A touch has met just the samples that were acknowledged ahead of it, and doesn't leave the chain while a later one could match it.
+- **The search.** It finds just the pairs that trying every sample would. That takes in the sketches, the skip to a time, the offsets, and the tests for distance in both small and wide areas.
+- **The reporter's list.** Editing one touch's list gives exactly the next one's, and each touch of a batch is handed over once, in turn.
+
+That proof stops at the threads. It takes as given that the stations are set up alike, that the feeder gets the input in order, and that each station hears its neighbors' messages in the order they were sent. Some steps of that are proved separately: each message is posted once to the mailbox that it's addressed to, a mailbox keeps its messages in order, gathering chunks loses and moves no event, and each part of a recording has the sketch of its own samples. Putting those together is only tested.
+
+**Expiry.** A worker drops a batch of samples only if its neighbor has acknowledged it, or no touch that's still to come could match it. It never drops a touch.
+
+**Room.** The feeder and each worker never have more batches of a stream unacknowledged than their room, counting every batch that they send. A worker acknowledges only the batches that it has accepted or passed on. A batch can get into a station's outbox only by a link.
+
+**Order of the input.** `fold`'s check accepts a chunk exactly when it's in time order and keeps the earlier promises. `join` passes on a part of the samples only if it's in order, up to and including the next part's first.
+
+`stet prove` lists one assumption, that `test_candidates` returns. It's about that function's tests of a block of candidates, and two steps there prove that they do.
 
 ## What's only tested
-That the chain applies those tests to the right records, and sends every batch by a link, is only tested. So are the sketches, the other vector loops, the editing of the list, the handshake, the order and that it never gets stuck. So "every pair exactly once" is tested and not proved. The tests compare the package with a plain join, in chains of 1 to 6 workers under random schedules and on simulated threads, and count the batches on every link. test/real_threads.stet does that comparison on real threads, with up to 254 workers.
+- The code that runs the stations on threads, which is handshake.stet, the addressing of messages, and the rest of the way from the source to the feeder in intake.stet and shelf.stet.
+- That the chain never gets stuck or panics, and that a touch comes out as soon as it's due.
+- That expired samples are really dropped, and that a slow `add` holds `next` back.
+- What happens at a failure or a cancel, that `join` refuses touches that are out of order, and which event an `OutOfOrder` names.
 
-That each stream is in time order is checked as it's read.
+The tests compare the package with a plain join, in chains of 1 to 6 workers under random schedules and on simulated threads. They count the batches on every link, and pause a source at random to see that just the touches that are due have come out. test/real_threads.stet does the comparison on real threads, with up to 254 workers.
+
+## What's checked as it runs
+Each stream's order is checked as it's read. An acknowledgment of a batch that wasn't sent is a panic, and so is an index or a sum that's out of range.
