@@ -107,7 +107,7 @@ That proof stops at the threads. It takes as given that the stations are set up 
 
 **Order of the input.** `fold`'s check accepts a chunk exactly when it's in time order and keeps the earlier promises. `join` passes on a part of the samples only if it's in order, up to and including the next part's first.
 
-`stet prove` lists one assumption, that `test_candidates` returns. It's about that function's tests of a block of candidates, and two steps there prove that they do.
+`stet prove` lists one assumption, that `test_candidates` and `follow` return. It's about their tests of a block of candidates, and two steps in `test_candidates` prove that those do return.
 
 ## What's only tested
 - The code that runs the stations on threads, which is handshake.stet, the addressing of messages, and the rest of the way from the source to the feeder in intake.stet and shelf.stet.

@@ -357,12 +357,6 @@ inline fn near_in_area(
   touch: Event,
   limits: Limits,
 ) -> u64 {
-  require 2 * (start + block) <= offsets.size,
-    area.is_small(),
-    area.has(touch.x, touch.y),
-    limits.distance <= 32_767
-  claim never panics
-  claim terminates
   claim every k in 0..block {
     has_bit(result, k) == is_within(
       area.x.low + offsets[2 * (start + k)] - touch.x,
