@@ -299,6 +299,27 @@ test "a total isn't returned if a deadline cut its last pairing short" {
   ) fails tasks.CancelReason.timed_out
 }
 
+test "a reader that a deadline has cut short isn't given the rest of its batch" {
+  sim.set_max_delay(0ms)
+  with Drawn = Counter {} {
+    expect tasks.limit_waits(
+      2500ms,
+      () => fold(
+        limits,
+        open: () => Deque.of([Chunk { touches: List.filled(100, at(1)), no_sample_before: 99 }]),
+        next: (edit rest) => rest.pop_front(),
+        initial: 0,
+        add: (_, _) => {
+          Drawn.add_one()
+          _ = tasks.sleep(1s)
+        },
+      ),
+    ) fails tasks.CancelReason.timed_out
+
+    expect Drawn.count() == 3
+  }
+}
+
 test "two lists give the plain join's pairs" (game: model.Game) {
   (touches, samples) = (model.in_time_order(game.touches), model.in_time_order(game.samples))
   expect join(touches, samples, game.limits) == model.plain_join(touches, samples, game.limits)
