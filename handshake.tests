@@ -320,6 +320,80 @@ test "a reader that a deadline has cut short isn't given the rest of its batch" 
   }
 }
 
+type Stop = deadline | cancel | failure | late_event
+
+// The pairings that `add` has finished, and how many of its calls were cut short.
+data Reading { pairings: List<Pairing> = [], cut_short: Int = 0 }
+
+locked port Read = Reading { note, so_far }
+
+fn Reading.note(edit self, take pairing: Pairing, is_whole: Bool) {
+  if is_whole { @pairings.push(pairing) } else { @cut_short += 1 }
+}
+
+fn Reading.so_far(self) -> Reading { self }
+
+// Gives a whole game at once to a reader that takes a second for each pairing, and then stops it.
+fn stopped(game: model.Game, options: Options, stop: Stop, after: Duration) {
+  whole = Chunk { touches: game.touches, samples: game.samples, no_sample_before: Int.max_value() }
+  tasks.limit_waits(
+    if stop is :deadline { after } else { 1h },
+    () => tasks.cancel_when(
+      () => {
+        _ = fold(
+          game.limits,
+          open: () => true,
+          next: (edit is_first) => {
+            if replace(edit is_first, false) { return whole }
+            _ = tasks.sleep(if stop is :failure | :late_event { after } else { 1h })
+            if stop is :failure { fail Unplugged {} }
+            Chunk { samples: [at(0)] }
+          },
+          initial: 0,
+          add: (_, pairing) => Read.note(pairing, tasks.sleep(1s) is :woke),
+          options,
+        )
+      },
+      () => {
+        _ = tasks.sleep(if stop is :cancel { after } else { 1h })
+      },
+    ),
+  )
+}
+
+test "however a join is stopped, `add` has had its first pairings and is cut short at most once" (
+  seed: u32,
+  stop: Stop,
+) {
+  var rng = random.new(seed)
+  game = model.crowded_game(edit rng, 20)
+  options = Options {
+    workers: rng.between(1, 3),
+    room: rng.between(1, 16),
+    touch_batch: rng.between(1, 20),
+  }
+
+  after = Duration.from_ms(rng.below(10_000))
+  with Read = Reading {} {
+    outcome = simulate(only: [], () => {
+      stopped(game, options, stop, after) catch e {
+        return match e {
+          tasks.CancelReason(:timed_out) => Stop.deadline
+          tasks.CancelReason(_) => Stop.cancel
+          Unplugged(_) => Stop.failure
+          OutOfOrder(_) => Stop.late_event
+        }
+      }
+
+      panic("the source has no end")
+    })
+
+    reading = Read.so_far()
+    expect outcome == stop and reading.cut_short <= 1
+    expect reading.pairings == game.pairings().first_items(reading.pairings.size)
+  }
+}
+
 test "two lists give the plain join's pairs" (game: model.Game) {
   (touches, samples) = (model.in_time_order(game.touches), model.in_time_order(game.samples))
   expect join(touches, samples, game.limits) == model.plain_join(touches, samples, game.limits)

@@ -1,21 +1,28 @@
 // Stops joins whose threads are busy and never wait. The tests can't, since their time stands still
 // while code runs.
 
-import handshake { Event, Limits, Options }
+import handshake { Chunk, Event, Limits, Options }
 import random
 import tasks
 
-// Any of these joins would take many times this long to finish what it has in hand.
+// The part of the join that has far more to do than `patience` allows.
+type Busy = source | workers | reader
+type Stop = deadline | cancel | failure
+
+const delay = 200ms
 const patience = 3s
 
-data TooSlow { what: Text, took: Duration }
+data Unplugged {}
+data Mismatch { what: Text }
 
-// Every touch is compared with every sample, though none is near, and there's room for all of them
-// in the chain.
-fn busy_workers() {
-  (touches, samples) = (scattered(200_000, odd: 0), scattered(500_000, odd: 1))
-  options = Options { room: 10_000, touch_batch: 64 }
-  _ = handshake.join(touches, samples, Limits { time: 0, distance: 0 }, options)
+// Every touch is compared with every sample, though none is near.
+fn first_chunk(busy: Busy) -> Chunk {
+  (touches, samples) = if busy is :workers { (200_000, 500_000) } else { (5000, 0) }
+  Chunk {
+    touches: scattered(touches, odd: 0),
+    samples: scattered(samples, odd: 1),
+    no_sample_before: 1,
+  }
 }
 
 fn scattered(count: Size, odd: Int) -> List<Event> {
@@ -25,9 +32,74 @@ fn scattered(count: Size, odd: Int) -> List<Event> {
   })
 }
 
-fn main() {
+fn compute(time: Duration) {
   start = Clock.monotonic()
-  tasks.limit_waits(200ms, busy_workers) catch tasks.CancelReason(_) {}
-  took = Clock.monotonic() - start
-  if took > patience { fail TooSlow { what: "a deadline stops busy workers", took } }
+  while Clock.monotonic() - start < time {}
+}
+
+// Whichever of the source and the reader isn't busy is the one to fail.
+fn run(busy: Busy, stop: Stop) {
+  _ = handshake.fold(
+    Limits { time: 0, distance: 0 },
+    open: () => 0,
+    next: (edit given) => {
+      given += 1
+      if given == 1 { return first_chunk(busy) }
+      if busy is :source {
+        // It begins in a hurry, which makes it look for a cancel less often.
+        if given > 1000 { compute(5ms) }
+      } else {
+        idle(stop)
+      }
+
+      Chunk {}
+    },
+    initial: 0,
+    add: (_, _) => match busy {
+      :source => idle(stop)
+      :workers => {}
+      :reader => compute(5ms)
+    },
+    options: Options { room: 10_000, touch_batch: if busy is :workers { 64 } else { 5000 } },
+  )
+}
+
+fn idle(stop: Stop) {
+  _ = tasks.sleep(if stop is :failure { delay } else { 1h })
+  if stop is :failure { fail Unplugged {} }
+}
+
+// Returns what ended the join.
+fn stopped(busy: Busy, stop: Stop) -> Stop {
+  tasks.limit_waits(
+    if stop is :deadline { delay } else { 1h },
+    () => tasks.cancel_when(
+      () => run(busy, stop),
+      () => {
+        _ = tasks.sleep(if stop is :cancel { delay } else { 1h })
+      },
+    ),
+  ) catch e {
+    match e {
+      tasks.CancelReason(:timed_out) => return :deadline
+      tasks.CancelReason(_) => return :cancel
+      Unplugged(_) => return :failure
+      handshake.OutOfOrder(_) => panic("every event has the same time")
+    }
+  }
+
+  panic("the source has no end")
+}
+
+fn main() {
+  for busy in Busy.all {
+    for stop in Stop.all {
+      start = Clock.monotonic()
+      outcome = stopped(busy, stop)
+      took = Clock.monotonic() - start
+      what = "a {stop.name} with the {busy.name} busy: ended by a {outcome.name} after {took}"
+      if outcome != stop or took > patience { fail Mismatch { what } }
+      Console.print("ok: {what}")
+    }
+  }
 }
