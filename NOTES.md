@@ -18,5 +18,6 @@
 - Distance is the straight line on the pitch, with no height.
 - A promise such as `no_touch_before` is about the events after its own chunk. One that's earlier than its stream has reached changes nothing.
 - If both lists given to `join` are out of order, it names the late event that it comes to first, reading 4,096 events at a time from whichever list is further behind.
-- A source that never waits, and has been giving chunks fast, may be asked for up to 32 more after a cancel or a failure.
+- `next` and `add` aren't called again once they've been interrupted, or a deadline has passed. But one that never waits is slower to hear of another cancel or a failure: it may be called about 64 more times, or for a few milliseconds if that's longer.
+- A worker that's stopped first finishes comparing its current batch of touches, and perhaps the next.
 - A join that fails or is canceled has reported some first part of its pairings, each of them whole. How many depends on the threads' timing.

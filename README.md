@@ -115,7 +115,7 @@ That proof stops at the threads. It takes as given that the stations are set up 
 - That expired samples are really dropped, and that a slow `add` holds `next` back.
 - What happens at a failure or a cancel, that `join` refuses touches that are out of order, and which event an `OutOfOrder` names.
 
-The tests compare the package with a plain join, in chains of 1 to 6 workers under random schedules and on simulated threads. They count the batches on every link, and pause a source at random to see that just the touches that are due have come out. test/real_threads.stet does the comparison on real threads, with up to 254 workers.
+The tests compare the package with a plain join, in chains of 1 to 6 workers under random schedules and on simulated threads. They count the batches on every link, pause a source at random to see that just the touches that are due have come out, and stop a join at random to see what `add` has had. test/real_threads.stet does the comparison on real threads, with up to 254 workers, and test/stopping.stet stops threads that are too busy to wait.
 
 ## What's checked as it runs
 Each stream's order is checked as it's read. An acknowledgment of a batch that wasn't sent is a panic, and so is an index or a sum that's out of range.

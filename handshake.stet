@@ -173,6 +173,9 @@ fn feed<E>(take new_feeder: Feeder, address: Address, refill: fn(edit Feeder) fa
 fn work(take new_worker: Worker, address: Address) fails tasks.CancelReason {
   var worker = new_worker, outbox = Outbox.new(), is_idle = true
   while not worker.is_finished() {
+    // It doesn't wait while it has a backlog, so this is how it hears of a cancel then.
+    fail_if_canceled()
+
     awaited: Awaited = if worker.needs_room() { :any_message } else { :batch }
     messages = if is_idle { address.wait(awaited) } else { address.poll() }
     for message in take messages { worker.receive(message) }
@@ -182,13 +185,18 @@ fn work(take new_worker: Worker, address: Address) fails tasks.CancelReason {
 }
 
 fn report<E>(address: Address, add: fn(Pairing) fails E) fails E | tasks.CancelReason {
-  var outbox = Outbox.new()
+  var outbox = Outbox.new(), calls = 0
   loop {
     for message in take address.wait() {
       :touches(batch) = take message else panic("only touches reach the reporter")
-      batch.each_pairing(add)
+      batch.each_pairing(pairing => {
+        add(pairing)
+        calls += 1
 
-      // An `add` that was interrupted may have done only part of its work.
+        // An `add` that was interrupted may have done only part of its work.
+        if tasks.is_canceled() or calls % mail.calls_per_yield == 0 { fail_if_canceled() }
+      })
+
       fail_if_canceled()
       if batch.until == rules.end_of_time { return }
       outbox.acknowledge_touches()

@@ -14,10 +14,6 @@ import ./rules { Event, Limits, end_of_time }
 // The longest that the feeder lets pieces collect.
 const patience = 1ms
 
-// A yield takes as long as a small chunk does, so a source in a hurry only yields once in this
-// many.
-const pieces_per_yield = 32
-
 // The source waits once this many samples are in the tray, even if `Options` allows more.
 const most_samples = 65_536
 
@@ -155,7 +151,7 @@ pub inline fn Sender.send(edit self, take piece: Piece) fails tasks.CancelReason
   }
 
   @since_yield += 1
-  if not @is_hurried or @since_yield == pieces_per_yield {
+  if not @is_hurried or @since_yield == mail.calls_per_yield {
     @since_yield = 0
     fail_if_canceled()
   }
