@@ -43,6 +43,23 @@ test "areas on either side of the largest small one give the plain join's pairs"
     == model.plain_join(touches, samples, limits)
 }
 
+test "touches that are all over the pitch don't carry off the samples that they missed" {
+  samples = List.filled_by(5000, k => at(0, i32(k % 100 * 10), i32(k / 100 * 10)))
+  limits = Limits { time: 0, distance: 0 }
+
+  // Each spell spans the pitch, and ends with a jump to a touch that's off it.
+  touches = List.filled_by(1024, k => match k % 64 {
+    0 => at(0, i32(-5 - k), -5)
+    1 => at(0, 995, 495)
+    2 => samples[k]
+    else => at(0, 5, 5)
+  })
+
+  stretches = [Stretch { samples }]
+  expect searched(touches, stretches, limits) == model.plain_join(touches, samples, limits)
+  expect find_pairs(touches, stretches, limits).candidates.size <= samples.size
+}
+
 test "a pause or a jump ends a spell, once it has paid for its pass" {
   limits = Limits { time: 10, distance: 5 }
   expect first_spell([at(0), at(10), at(21)], limits).touches.size == 2
