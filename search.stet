@@ -48,6 +48,9 @@ pub fn find_pairs(touches: [Event], stretches: [Stretch], limits: Limits) -> Fin
     result.is_settled() and result.lists == [[]] + lists_for(touches, all, limits)
   }
 
+  // What it carries to the reporter grows with the pairs, and not with the samples that it tried.
+  claim if is_sound { result.candidates.size <= 2 * result.lists.sum(list => list.size) }
+
   var found = Findings.new(), scratch = Scratch {}, start: Size = 0, passed: Size = 0
   while start < touches.size {
     invariant if is_sound {
