@@ -86,7 +86,7 @@ One worker keeps up with all of those. The pace is set by the caller's `next` at
 Each of those has a mailbox that only it and its two neighbors lock. Stet gives two mailboxes the same lock only in a chain of over 126 workers. Each has a thread too, except that the feeder shares the first worker's.
 - **Reading the input.** `fold` calls `next` on a thread of its own, which checks each chunk's order and gathers small ones for the feeder. `join` reads its lists where they are. All the cores but one, up to 12, check the samples' order, and sketch where each is in two bytes, so that a worker fetches only those that may be near a touch.
 - **Sharing the work.** The samples around a touch are spread along the chain, oldest at the left. A batch of touches sets out once all the samples that it could match have. It's compared with each worker's share in turn, by vector instructions, and carries what it finds to the reporter. So nothing has to be sorted or merged.
-- **Neighboring touches.** They're near nearly the same samples. So a worker picks candidates once for a spell of touches, and records only how each touch's pairs differ from the last one's. The reporter edits one list in place.
+- **Neighboring touches.** They're near nearly the same samples. So a worker picks candidates once for a spell of touches, and records only how each touch's pairs differ from the last one's. The reporter edits one list in place. If most candidates turn out not to be in any pair, the worker drops those.
 - **The handshake.** A worker keeps the samples that it has sent until they're acknowledged. Touches that arrive before the acknowledgment crossed them on the way, and meet them there.
 - **Room.** At most `Options.room` batches of a stream are unacknowledged between two neighbors.
 
@@ -104,6 +104,8 @@ That proof stops at the threads. It takes as given that the stations are set up 
 **Expiry.** A worker drops a batch of samples only if its neighbor has acknowledged it, or no touch that's still to come could match it. It never drops a touch.
 
 **Room.** The feeder and each worker never have more batches of a stream unacknowledged than their room, counting every batch that they send. A worker acknowledges only the batches that it has accepted or passed on. A batch can get into a station's outbox only by a link.
+
+**Memory.** A search carries off at most two copies of samples for each pair that it finds, however many samples it tried. That counts the copies, and not the spare capacity of their list or the other memory that a join uses.
 
 **Order of the input.** `fold`'s check accepts a chunk exactly when it's in time order and keeps the earlier promises. `join` passes on a part of the samples only if it's in order, up to and including the next part's first.
 

@@ -95,6 +95,13 @@ pub proof fn keep_the_rest(list: [Event], edits: [Edit], at: Int) {
   }
 }
 
+pub proof fn keep_what_they_insert(edits: [Edit], size: Int) {
+  decreases edits.size
+  claim if fit(edits, size) { edits.sum(each => each.inserted.size) <= new_end(edits) }
+
+  if edits.last() is some(last) { keep_what_they_insert(edits[..edits.size - 1], last.at) }
+}
+
 // Two lists that are edited separately can be edited as one.
 pub proof fn join(first: [Event], early: [Edit], second: [Event], late: [Edit]) {
   spec both = early + shifted(late, first.size)

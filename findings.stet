@@ -13,16 +13,19 @@ import ./rules { Event }
 
 // What one worker found for a batch of touches, which is its part of each touch's list.
 pub type Findings {
-  pub candidates: List<Event> = [],  // The samples that changes can insert, in time order.
+  pub candidates: List<Event> = [],  // The samples that changes can insert.
   changes: List<Change> = [],
   size: Size = 0,  // How many samples those leave in the list.
 
   // Touch i has the changes from `steps[i].end` to `steps[i + 1].end`.
   steps: List<Step> = [Step { end: 0, size: 0 }],
+  pairs: Int = 0,  // How many samples all those touches have.
 
   // The list as it is before each touch's changes.
   pub readonly lists: ProofOnly<List<List<Event>>> = proof_only([[]]),
 }
+  claim @steps.size > 0 and @steps[0].end == 0
+  claim @pairs == @steps.sum(step => step.size)
 
 // Replaces the `removed` samples from `at` in the last touch's list with the candidate at
 // `start + k`, for each bit k of `added`.
@@ -174,6 +177,55 @@ pub inline fn Findings.end_touch(edit self) {
 
   @lists = proof_only(@lists + [edited(@last_list(), @pending())])
   @steps.push(Step { end: @changes.size, size: @size })
+  @pairs += @size
+}
+
+// Keeps just the candidates that are inserted, if there are far more than pairs. Each spell that's
+// all over the pitch has copied every sample within its time limit.
+pub inline fn Findings.trim(edit self) {
+  claim @lists == old @lists
+  claim if (old self).is_settled() {
+    @is_settled() and @candidates.size <= 2 * @lists.sum(list => list.size)
+  }
+
+  proof counts_pairs(self)
+  if @candidates.size <= 2 * @pairs { return }
+
+  @candidates = pack(edit @changes, @candidates)
+  proof moves_candidates(old self, self)
+}
+
+// Returns the samples that the changes insert, end to end, and points each change at its own.
+fn pack(edit changes: [Change], candidates: [Event]) -> List<Event> {
+  spec is_sound = every change in old changes { change.is_from(candidates) }
+
+  claim every index, change in changes { change.as_edit() == (old changes)[index].as_edit() }
+  claim if is_sound {
+    result.size == (old changes).sum(change => change.inserted.size)
+      and every change in changes { change.is_from(result) }
+  }
+
+  var packed = List<Event>()
+  for index in 0..changes.size {
+    invariant every k in 0..index { changes[k].as_edit() == (old changes)[k].as_edit() }
+    invariant every k in index..changes.size { identical(changes[k], (old changes)[k]) }
+    invariant if is_sound {
+      packed.size == (old changes)[..index].sum(change => change.inserted.size)
+        and every k in 0..index { changes[k].is_from(packed) }
+    }
+
+    spec before = packed
+    edit change = changes[index]
+    (start, count) = (packed.size, change.added.count_ones())
+    packed.grow_by(count, Event { time: 0, id: 0, x: 0, y: 0 })
+    copy_marked(edit packed[start..], candidates[change.start..], change.added)
+    change.start = start
+    change.added = if count == 64 { u64.max_value() } else { (u64(1) << count) - 1 }
+    proof marks.is_filter(packed[start..], change.added, 0, _ => true)
+    proof stay_from(changes[..index], before, packed)
+  }
+
+  packed
 }
 
 inline fn Findings.changes_for(self, touch: Size) -> [Change] {

@@ -31,6 +31,10 @@ test "each touch gets just the samples whose bits are set, whatever the last one
       samples.extend(marked)
     }
 
+    // A spell with no pairs may leave so many candidates that the others are packed.
+    part.candidates.grow_by([0, 5000][rng.below(2)], Event { time: 0, id: -1, x: 0, y: 0 })
+    part.trim()
+    expect part.candidates.size <= 64 * blocks.size * expected.size
     parts.push(part)
   }
 

@@ -49,12 +49,18 @@ pub fn find_pairs(touches: [Event], stretches: [Stretch], limits: Limits) -> Fin
   }
 
   // What it carries to the reporter grows with the pairs, and not with the samples that it tried.
-  claim if is_sound { result.candidates.size <= 2 * result.lists.sum(list => list.size) }
+  claim if is_sound {
+    result.candidates.size <= 2 * result.lists.sum(list => list.size)
+  }
 
   var found = Findings.new(), scratch = Scratch {}, start: Size = 0, passed: Size = 0
   while start < touches.size {
     invariant if is_sound {
       found.is_settled() and found.lists == [[]] + lists_for(touches[..start], all, limits)
+    }
+
+    invariant if is_sound {
+      found.candidates.size <= 2 * found.lists.sum(list => list.size)
     }
 
     invariant if is_sound and start < touches.size {
@@ -102,6 +108,8 @@ pub fn find_pairs(touches: [Event], stretches: [Stretch], limits: Limits) -> Fin
     } else {
       pair_with_nothing(spell.touches, limits, edit found)
     }
+
+    found.trim()
   }
 
   found

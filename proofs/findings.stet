@@ -61,14 +61,70 @@ pub proof fn adds_candidates(before: Findings, after: Findings) {
   require before.candidates.is_prefix_of(after.candidates)
   claim if before.is_valid() { after.is_valid() }
 
-  prove every change in before.changes {
-    if change.is_from(before.candidates) { change.is_from(after.candidates) }
+  stay_from(before.changes, before.candidates, after.candidates)
+}
+
+proof fn stay_from(changes: [Change], candidates: [Event], longer: [Event]) {
+  require candidates.is_prefix_of(longer)
+  claim every change in changes {
+    if change.is_from(candidates) { change.is_from(longer) }
   } by {
-    marks.ignores_later_events(
-      before.candidates[change.start..],
-      after.candidates[change.start..],
-      change.added,
-    )
+    marks.ignores_later_events(candidates[change.start..], longer[change.start..], change.added)
+  }
+}
+
+// It doesn't matter where the changes get their samples from.
+proof fn moves_candidates(before: Findings, after: Findings) {
+  require identical(after, Findings {
+    ..before,
+    candidates: after.candidates,
+    changes: after.changes,
+  })
+
+  require after.changes.size == before.changes.size
+  require every index, change in after.changes {
+    change.as_edit() == before.changes[index].as_edit()
+  }
+
+  claim if before.is_settled()
+      and every change in after.changes { change.is_from(after.candidates) } {
+    after.is_settled()
+  }
+
+  if not before.is_settled() { return }
+  prove after.pending() == before.pending()
+  prove every step in 1..before.steps.size { after.leads_to(step) } by {
+    prove after.edits_for(step - 1) == before.edits_for(step - 1)
+  }
+}
+
+// Each sample that a change inserts is one of its touch's pairs.
+proof fn counts_pairs(found: Findings) {
+  claim if found.is_settled() {
+    found.pairs == found.lists.sum(list => list.size)
+      and found.changes.sum(change => change.inserted.size) <= found.pairs
+      and every change in found.changes { change.is_from(found.candidates) }
+  }
+
+  if found.is_settled() { counts_pairs_until(found, found.steps.size - 1) }
+}
+
+proof fn counts_pairs_until(found: Findings, step: Int) {
+  require found.is_valid(), 0 <= step < found.steps.size
+  decreases step
+
+  spec pairs = found.steps[..step + 1].sum(each => each.size)
+
+  claim pairs == found.lists[..step + 1].sum(list => list.size)
+  claim found.changes[..found.end_of(step)].sum(change => change.inserted.size) <= pairs
+
+  if step > 0 {
+    counts_pairs_until(found, step - 1)
+    prove found.leads_to(step)
+    edits.keep_what_they_insert(found.edits_for(step - 1), found.lists[step - 1].size)
+    prove found.changes[..found.end_of(step)]
+      == found.changes[..found.end_of(step - 1)]
+        + found.changes[found.end_of(step - 1)..found.end_of(step)]
   }
 }
 
