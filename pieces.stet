@@ -31,11 +31,14 @@ spec fn Progress.accepts(self, events: [Event]) -> Bool {
   in_order(events) and every event in events { event.time >= @reached }
 }
 
-inline fn Progress.after(self, events: [Event], promise: Int?) -> Progress fails OutOfOrder {
-  spec latest = events.last()?.time else @reached
+spec fn Progress.is_after(self, before: Progress, events: [Event], promise: Int?) -> Bool {
+  latest = events.last()?.time else before.reached
+  @reached == max(latest, promise else latest)
+}
 
+inline fn Progress.after(self, events: [Event], promise: Int?) -> Progress fails OutOfOrder {
   claim succeeds == @accepts(events)
-  claim if succeeds { result.reached == max(latest, promise else latest) }
+  claim if succeeds { result.is_after(self, events, promise) }
 
   var reached = @reached, at: Size = 0
 
@@ -123,7 +126,12 @@ pub type Checker {
   samples: Progress = Progress { stream: :samples },
 }
 
-pub fn Checker.new() -> Checker { Checker {} }
+pub fn Checker.new() -> Checker {
+  // A stream may begin at any time.
+  claim result.touches.reached == Int.min_value() and result.samples.reached == Int.min_value()
+
+  Checker {}
+}
 
 // If any of the chunk is out of order, all of it is refused.
 pub inline fn Checker.check(edit self, take chunk: Chunk) -> Piece fails OutOfOrder {
@@ -135,6 +143,12 @@ pub inline fn Checker.check(edit self, take chunk: Chunk) -> Piece fails OutOfOr
       and result.follows(old @touches.reached, old @samples.reached)
       and result.touches_until == @touches.reached
       and result.samples_until == @samples.reached
+  }
+
+  // Later chunks are held to just what this one has said of each stream, and the earlier ones did.
+  claim if succeeds {
+    @touches.is_after(old @touches, old chunk.touches, old chunk.no_touch_before)
+      and @samples.is_after(old @samples, old chunk.samples, old chunk.no_sample_before)
   }
 
   touches = @touches.after(chunk.touches, chunk.no_touch_before)
