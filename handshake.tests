@@ -201,6 +201,7 @@ fn Counter.add_one(edit self) { @total += 1 }
 fn Counter.count(self) -> Int { @total }
 
 test "a slow reader holds the source back" {
+  workers = each(1, 2, 3)
   with Drawn = Counter {} {
     _ = fold(
       limits,
@@ -213,11 +214,11 @@ test "a slow reader holds the source back" {
       add: (edit read, _) => {
         _ = tasks.sleep(1m)
 
-        // Each of the three links has one touch, and the feeder has one that's ready and the next.
-        expect Drawn.count() - read <= 5
+        // Each link has one touch, and the feeder has one that's ready and the next.
+        expect Drawn.count() - read <= (workers + 1) + 2
         read += 1
       },
-      options: Options { workers: 2, room: 1, touch_batch: 1 },
+      options: Options { workers, room: 1, touch_batch: 1 },
     )
   }
 }
