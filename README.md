@@ -51,6 +51,7 @@ For feeds that are live, or too long to keep, `fold` reads chunks on one thread 
 
 - A touch comes out as soon as the samples have passed its time limit, even while `next` waits. While chunks are coming fast, they're left to collect for about a millisecond at most. If `add` is slow, `next` is held back.
 - Events are kept until the other stream has passed them. So while a stream is quiet, say so with `no_touch_before` or `no_sample_before`, or the other one piles up in memory.
+- While `add` is slow, the pairs of up to `room` batches of `touch_batch` touches wait for it, and as many again between each two workers. If touches have thousands of pairs each and few in common, make those two options smaller to save memory.
 - Chunks of a few thousand events are fastest, but a frame at a time isn't far behind.
 
 ## The demo
@@ -97,7 +98,7 @@ The proofs are about the code that ships, for all times, positions, limits and o
 - **Frontiers.** Each promise that's sent down the chain is true of all the events still to come, both for a feed and for the parts of a recording.
 - **The handshake.** A touch has met just the samples that were acknowledged ahead of it, and doesn't leave the chain while a later one could match it.
 - **The search.** It finds just the pairs that trying every sample would. That takes in the sketches, the skip to a time, the offsets, and the tests for distance in both small and wide areas.
-- **The reporter's list.** Editing one touch's list gives exactly the next one's, and each touch of a batch is handed over once, in turn.
+- **The reporter's list.** Editing one touch's list gives exactly the next one's, and each touch of a batch is passed to `hand_over` once, in turn. That this one-line helper then calls `add` is only tested.
 
 That proof stops at the threads. It takes as given that the stations are set up alike, that the feeder gets the input in order, and that each station hears its neighbors' messages in the order they were sent. Some steps of that are proved separately: each message is posted once to the mailbox that it's addressed to, a mailbox keeps its messages in order, gathering chunks loses and moves no event, and each part of a recording has the sketch of its own samples. Putting those together is only tested.
 
