@@ -161,10 +161,7 @@ pub fn Findings.start_over(edit self) -> Size {
   }
 
   size = replace(edit @size, 0)
-  proof starts_a_touch(old self)
   proof if size > 0 { adds_change(old self, self, [], 0, [], @last_list(), []) }
-  proof unfold (old self).is_valid()
-  proof unfold @has_made([], size)
   size
 }
 
@@ -207,6 +204,7 @@ fn pack(edit changes: [Change], candidates: [Event]) -> List<Event> {
 
   var packed = List<Event>()
   for index in 0..changes.size {
+    // The changes that have been moved make the same edits, and the others are untouched.
     invariant every k in 0..index { changes[k].as_edit() == (old changes)[k].as_edit() }
     invariant every k in index..changes.size { identical(changes[k], (old changes)[k]) }
     invariant if is_sound {

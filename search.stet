@@ -59,10 +59,6 @@ pub fn find_pairs(touches: [Event], stretches: [Stretch], limits: Limits) -> Fin
       found.is_settled() and found.lists == [[]] + lists_for(touches[..start], all, limits)
     }
 
-    invariant if is_sound {
-      found.candidates.size <= 2 * found.lists.sum(list => list.size)
-    }
-
     invariant if is_sound and start < touches.size {
       all_before(stretches[..passed], touches[start].time - limits.time)
     }
@@ -172,7 +168,6 @@ inline fn pair_with_nothing(touches: [Event], _limits: Limits, edit found: Findi
     }
 
     found.end_touch()
-    proof findings.starts_a_touch(found)
   }
 }
 

@@ -92,7 +92,6 @@ proof fn moves_candidates(before: Findings, after: Findings) {
   }
 
   if not before.is_settled() { return }
-  prove after.pending() == before.pending()
   prove every step in 1..before.steps.size { after.leads_to(step) } by {
     prove after.edits_for(step - 1) == before.edits_for(step - 1)
   }
@@ -207,14 +206,6 @@ proof fn all_edits_fit(parts: [Findings], touch: Size) {
   }
 }
 
-proof fn all_edits_grow(parts: [Findings], touch: Int, count: Int) {
-  require 0 <= count <= parts.size
-  decreases parts.size
-  claim all_edits(parts[..count], touch).is_prefix_of(all_edits(parts, touch))
-
-  if count < parts.size { all_edits_grow(parts[..parts.size - 1], touch, count) }
-}
-
 // Whether `all` has a part's changes from `first` on, for a list that begins at `offset`.
 spec fn Findings.lines_up(self, touch: Int, all: [Edit], first: Int, offset: Int) -> Bool {
   0 <= first
@@ -240,13 +231,6 @@ proof fn finds_part(parts: [Findings], touch: Size, index: Int) {
         == first + this.end_of(touch + 1) - this.end_of(touch)
       and list_before(parts[..index + 1], touch).size == offset + this.steps[touch].size
   }
-
-  if not cover(parts, touch) { return }
-  prove this.leads_to(touch + 1)
-  all_edits_grow(parts, touch, index + 1)
-  prove parts[..index + 1][..index] == parts[..index]
-  prove all_edits(parts[..index + 1], touch)
-    == all_edits(parts[..index], touch) + shifted(this.edits_for(touch), offset)
 }
 
 pub proof fn start_empty(parts: [Findings]) {
