@@ -2,6 +2,8 @@
 
 import random
 import ./batches { Pairing, TouchBatch }
+import ./players { Entry }
+import ./reports { Listing, Report, Whom }
 import ./rules { Event, Limits }
 
 // Tries every touch against every sample.
@@ -17,9 +19,74 @@ fn is_pair(touch: Event, sample: Event, limits: Limits) -> Bool {
   -i128(limits.time) <= delay <= i128(limits.time) and dx * dx + dy * dy <= radius * radius
 }
 
+// Makes each entry from all of that player's pairs at once.
+pub fn plain_report(pairing: Pairing, listing: Listing) -> Report {
+  touch = pairing.touch
+  var entries = List<Entry>()
+  for id, own in pairing.samples.group_by(sample => sample.id) {
+    if not is_listed(id, touch.id, listing) { continue }
+
+    // The sort is stable, so a tie goes to the one that was given first.
+    closest = own.sorted_by(sample => (square(touch, sample), (sample.time - touch.time).abs()))[0]
+    times = own.map(sample => sample.time).sorted()
+    entries.push(Entry {
+      closest,
+      squared_distance: u64(square(touch, closest)),
+      first_time: times[0],
+      last_time: times[times.size - 1],
+      count: own.size,
+    })
+  }
+
+  entries.sort_by(entry => entry.closest.id)
+  entries.sort_by(entry => entry.squared_distance)
+  total = entries.size
+  Report { touch, entries: entries.first_items(listing.at_most else total), total }
+}
+
+fn square(touch: Event, sample: Event) -> i128 {
+  (dx, dy) = (i128(sample.x) - i128(touch.x), i128(sample.y) - i128(touch.y))
+  dx * dx + dy * dy
+}
+
+fn is_listed(id: Int, toucher: Int, listing: Listing) -> Bool {
+  if listing.whom is :everyone { return true }
+  if id == toucher { return false }
+  if listing.whom is :others { return true }
+  if not (listing.teams.has(id) and listing.teams.has(toucher)) { return false }
+  (listing.teams[id] == listing.teams[toucher]) == (listing.whom is :teammates)
+}
+
+// Puts most of the ids that `among_players` gives out in one of three teams.
+pub fn some_listing(edit rng: random.Rng) -> Listing {
+  var listing = Listing { whom: Whom.all[rng.below(4)] }
+  for id in -3..40 {
+    if rng.chance(0.8) { listing.teams[id] = rng.between(-1, 1) }
+  }
+
+  if rng.chance(0.5) { listing.at_most = rng.between(1, 3) }
+  listing
+}
+
 pub data Game { touches: List<Event>, samples: List<Event>, limits: Limits }
 
 pub fn Game.pairings(self) -> List<Pairing> { plain_join(@touches, @samples, @limits) }
+
+pub fn Game.reports(self, listing: Listing) -> List<Report> {
+  @pairings().map(pairing => plain_report(pairing, listing))
+}
+
+// Shares most of the events among a few players, and leaves the others their own ids.
+pub fn Game.among_players(take self, edit rng: random.Rng) -> Game {
+  (players, share) = ([1, 2, 3, 6][rng.below(4)], [0.5, 0.9, 1.0][rng.below(3)])
+  var game = self
+  for edit touch in game.touches { touch.id = rng.below(players + 1) - 3 }
+  for edit sample in game.samples {
+    if rng.chance(share) { sample.id = rng.below(players) - 3 }
+  }
+
+  game
+}
 
 // Returns a game on a tiny pitch, so that many events are right at a limit.
 pub fn crowded_game(edit rng: random.Rng, max_events: Size) -> Game {

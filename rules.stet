@@ -2,8 +2,8 @@
 
 must only panic explicitly
 
-// A ball touch, or a sample of a player's position. The units are the caller's, and the join only
-// passes `id` through.
+// A ball touch, or a sample of a player's position. The units are the caller's. Pairings only pass
+// `id` through, and reports take it to be a player.
 pub data Event { time: Int, id: Int, x: i32, y: i32 }
 
 // How far apart a touch and a sample may be and still make a pair. Both limits are inclusive.
@@ -46,6 +46,11 @@ internal inline fn Limits.is_near(self, event: Event, x: i32, y: i32) -> Bool {
 
   // The sum of the two might not fit in 64 bits. If the difference wraps, the first test is false.
   (across <= limit) & (along <= limit -% across)
+}
+
+// It stops at the largest u64, which is beyond any limit.
+internal inline fn squared_distance(event: Event, x: i32, y: i32) -> u64 {
+  squared_gap(x, event.x).saturating_add(squared_gap(y, event.y))
 }
 
 inline fn squared_gap(a: i32, b: i32) -> u64 {
