@@ -4,26 +4,42 @@ part proofs/batches
 
 import ./findings { Findings, list_before }
 import ./pairs { in_order, is_between, paired, start_of }
+import ./players { Nearby }
+import ./reports { Listing, Report }
 import ./rules { Event, Frontier, Limits }
 import ./search { Stretch }
 import ./sketch { Sketch }
+import ./tracks
 
 // A touch, and the samples that are within both limits of it, in the order they were given.
 pub data Pairing { touch: Event, samples: List<Event> = [] }
+
+// What a join finds for each touch.
+pub type Form = pairs | players
+
+// For pairs, it's each worker's findings. For players, it's one `Nearby` for each touch, which
+// every worker adds to, so the pairs never leave the worker that found them.
+type Collected = pairs(List<Findings>) | players(List<Nearby>)
 
 // Touches in time order, which collect each worker's findings as they travel. `until` is their
 // stream's frontier behind them, so a batch with no touches still brings news.
 pub type TouchBatch {
   pub readonly touches: List<Event>,
   pub readonly until: Frontier,
-  findings: List<Findings> = [],
+  collected: Collected,
 }
 
 // The samples that have been found for the touch at `index`.
-pub spec fn TouchBatch.found(self, index: Int) -> [Event] { list_before(@findings, index + 1) }
+pub spec fn TouchBatch.found(self, index: Int) -> [Event] {
+  match @collected {
+    :pairs(parts) => list_before(parts, index + 1)
+    :players(_) => []
+  }
+}
 
 pub spec fn TouchBatch.is_valid(self) -> Bool {
-  every each in @findings { each.is_valid() and each.lists.size == @touches.size + 1 }
+  @collected is :pairs(parts)
+    and every each in parts { each.is_valid() and each.lists.size == @touches.size + 1 }
 }
 
 // Whether each touch has all of its pairs among `samples`, and nothing else.
@@ -31,12 +47,21 @@ pub spec fn TouchBatch.has_met(self, samples: [Event], limits: Limits) -> Bool {
   @is_valid() and every index, touch in @touches { @found(index) == paired(touch, samples, limits) }
 }
 
-pub fn TouchBatch.new(take touches: List<Event>, until: Frontier) -> TouchBatch {
+pub fn TouchBatch.new(
+  take touches: List<Event>,
+  until: Frontier,
+  form: Form = :pairs,
+) -> TouchBatch {
   claim result.touches == old touches and result.until == until
   claim result.is_valid()
     and every index in 0..result.touches.size { result.found(index).is_empty() }
 
-  TouchBatch { touches, until }
+  collected: Collected = match form {
+    :pairs => :pairs([])
+    :players => :players(touches.map(Nearby.new))
+  }
+
+  TouchBatch { touches, until, collected }
 }
 
 // Samples that several batches share. They're either a caller's own list, or a part of the
@@ -196,8 +221,13 @@ pub fn TouchBatch.compare(
   }
 
   proof is_in_order(held, recording)
-  found = search.find_pairs(@touches, stretches, limits)
-  if not found.is_empty() { @findings.push(found) }
+  match edit @collected {
+    :pairs(parts) => {
+      found = search.find_pairs(@touches, stretches, limits)
+      if not found.is_empty() { parts.push(found) }
+    }
+    :players(nearby) => tracks.find_players(@touches, stretches, limits, edit nearby)
+  }
 }
 
 inline fn SampleBatch.stretch(self, recording: [Event]) -> Stretch {
@@ -222,15 +252,22 @@ pub fn TouchBatch.each_pairing<E>(self, visit: fn(Pairing) fails E) fails E {
 
   claim if succeeds { hand_over.calls.size == @touches.size }
 
+  :pairs(parts) = @collected else panic("the batch collects pairs")
   var pairing = Pairing { touch: @touches.first() else return }
   for index, touch in @touches {
     invariant hand_over.calls.size == index
-    invariant if @is_valid() { pairing.samples == list_before(@findings, index) }
+    invariant if @is_valid() { pairing.samples == list_before(parts, index) }
 
     pairing.touch = touch
-    findings.update(edit pairing.samples, @findings, index)
+    findings.update(edit pairing.samples, parts, index)
     hand_over(pairing, visit)
   }
+}
+
+// Calls `visit` with each touch's report, in order.
+pub fn TouchBatch.each_report<E>(self, listing: Listing, visit: fn(Report) fails E) fails E {
+  :players(all) = @collected else panic("the batch collects players")
+  for nearby in all { visit(listing.report(nearby)) }
 }
 
 // A claim can name this function's calls, but not a closure's.

@@ -2,11 +2,12 @@
 // arrives, so batches cross in transit far more often than they do between real threads.
 
 import random
-import ./batches { Pairing, Part }
+import ./batches { Form, Pairing, Part }
 import ./feeder { Feeder, Options }
 import ./links { Message, Outbox }
 import ./model { Game }
 import ./pieces { Checker, Chunk }
+import ./reports { Listing, Report }
 import ./rules { Event, Frontier, Limits, start_of_time }
 import ./sketch { Sketch }
 import ./worker { Worker }
@@ -20,24 +21,42 @@ type Wire {
   promised: Frontier = start_of_time,  // The frontier of the last batch of touches.
 }
 
+// What a chain has reported. It only has the list for its own form.
+data Answers { pairings: List<Pairing> = [], reports: List<Report> = [] }
+
+fn answers(game: Game, form: Form) -> Answers {
+  match form {
+    :pairs => Answers { pairings: game.pairings() }
+    :players => Answers { reports: game.reports(Listing {}) }
+  }
+}
+
 type Chain {
   options: Options,
+  form: Form,
   checker: Checker = Checker.new(),
   feeder: Feeder,
   workers: List<Worker>,
   wires: Map<(Int, Int), Wire> = Map(),
-  reported: List<Pairing> = [],
+  reported: Answers = Answers {},
   pairs_passed: List<Int>,  // How many pairs each station has passed to its right.
   rng: random.Rng,
   speeds: List<Int>,  // How many steps each station takes in a turn, so that some run far ahead.
 }
 
-fn Chain.new(limits: Limits, options: Options, seed: Int, recording: [Event] = []) -> Chain {
+fn Chain.new(
+  limits: Limits,
+  options: Options,
+  seed: Int,
+  form: Form,
+  recording: [Event] = [],
+) -> Chain {
   var rng = random.new(seed)
   speeds = List.filled_by(options.workers + 1, _ => [1, 1, 2, 9][rng.below(4)])
   Chain {
     options,
-    feeder: Feeder.new(limits, options, recording),
+    form,
+    feeder: Feeder.new(limits, options, recording, form),
     workers: List.filled_by(options.workers, k => {
       Worker.new(limits, k + 1, options.workers, options.room, recording)
     }),
@@ -61,7 +80,11 @@ fn Chain.step(edit self, station: Size) -> Bool {
 fn Chain.post(edit self, sender: Size, message: Message) {
   destination = message.destination(sender, @options.workers)
   if message is :touches(batch) {
-    @pairs_passed[sender] += model.pairings_of(batch).sum(pairing => pairing.samples.size)
+    @pairs_passed[sender] += match @form {
+      :pairs => model.pairings_of(batch).sum(pairing => pairing.samples.size)
+      :players =>
+        model.reports_of(batch, Listing {}).sum(report => report.entries.sum(entry => entry.count))
+    }
   }
 
   // The feeder sends both streams to a lone worker, and each has its own room.
@@ -100,7 +123,11 @@ fn Chain.deliver(edit self, sender: Int, destination: Int) {
     worker.receive(message)
     if could_sleep { expect is_idle(worker) }
   } else if message is :touches(batch) {
-    @reported.extend(model.pairings_of(batch))
+    match @form {
+      :pairs => @reported.pairings.extend(model.pairings_of(batch))
+      :players => @reported.reports.extend(model.reports_of(batch, Listing {}))
+    }
+
     @post(destination, :touches_done)
   }
 }
@@ -166,9 +193,8 @@ fn small_options(edit rng: random.Rng) -> Options {
   }
 }
 
-fn play(game: Game, edit rng: random.Rng) {
-  expected = game.pairings()
-  var chain = Chain.new(game.limits, small_options(edit rng), rng.below(1 << 32))
+fn play(game: Game, edit rng: random.Rng, form: Form = :pairs) {
+  var chain = Chain.new(game.limits, small_options(edit rng), rng.below(1 << 32), form)
   var touches = copy game.touches, samples = copy game.samples
   var samples_reached = Int.min_value()
   while not (touches.is_empty() and samples.is_empty()) {
@@ -190,20 +216,20 @@ fn play(game: Game, edit rng: random.Rng) {
     // If the source pauses here, exactly the touches that no later sample could match come out.
     if rng.chance(0.3) {
       chain.run_until_idle()
-      given = expected[..game.touches.size - touches.size]
-      expect chain.reported == given.filter(pairing => {
-        i128(samples_reached) - pairing.touch.time > game.limits.time
-      })
+      given = game.touches[..game.touches.size - touches.size]
+      due = given.filter(touch => i128(samples_reached) - touch.time > game.limits.time)
+      expect chain.reported == answers(Game { ..game, touches: due }, form)
     }
   }
 
   chain.finish()
-  expect chain.reported == expected
+  expect chain.reported == answers(game, form)
 }
 
 // Gives the samples as `join` does, but in parts so short that most touches are near a cut.
-fn play_recording(game: Game, edit rng: random.Rng) {
-  var chain = Chain.new(game.limits, small_options(edit rng), rng.below(1 << 32), game.samples)
+fn play_recording(game: Game, edit rng: random.Rng, form: Form = :pairs) {
+  var chain =
+    Chain.new(game.limits, small_options(edit rng), rng.below(1 << 32), form, game.samples)
   var start: Size = 0
   while not chain.feeder.has_ended() {
     end = min(start + rng.between(1, 8), game.samples.size)
@@ -215,7 +241,7 @@ fn play_recording(game: Game, edit rng: random.Rng) {
   }
 
   chain.finish()
-  expect chain.reported == game.pairings()
+  expect chain.reported == answers(game, form)
 }
 
 test "any chain, on any schedule, reports each pair once and in order" (seed: u32) {
@@ -227,8 +253,10 @@ test "any chain, on any schedule, reports each pair once and in order" (seed: u3
 test "so it does for any times, positions and limits" (game: Game, seed: u32) {
   (touches, samples) = (model.in_time_order(game.touches), model.in_time_order(game.samples))
   var rng = random.new(seed)
-  play(Game { touches, samples, limits: game.limits }, edit rng)
-  play_recording(Game { touches, samples, limits: game.limits }, edit rng)
+  for form in Form.all {
+    play(Game { touches, samples, limits: game.limits }, edit rng, form)
+    play_recording(Game { touches, samples, limits: game.limits }, edit rng, form)
+  }
 }
 
 test "so it does at both ends of time" {
@@ -236,8 +264,10 @@ test "so it does at both ends of time" {
   events = times.map(time => Event { time, id: 0, x: 0, y: 0 })
   limits = Limits { time: each(0, 1, Int.max_value()), distance: 0 }
   var rng = random.new(each(0..10))
-  play(Game { touches: events, samples: events, limits }, edit rng)
-  play_recording(Game { touches: events, samples: events, limits }, edit rng)
+  for form in Form.all {
+    play(Game { touches: events, samples: events, limits }, edit rng, form)
+    play_recording(Game { touches: events, samples: events, limits }, edit rng, form)
+  }
 }
 
 test "so it does for a recording, however few touches it has" (seed: u32) {
@@ -247,10 +277,17 @@ test "so it does for a recording, however few touches it has" (seed: u32) {
   play_recording(game, edit rng)
 }
 
+test "any chain, on any schedule, counts each of a player's pairs once" (seed: u32) {
+  var rng = random.new(seed)
+  game = model.crowded_game(edit rng, 60).among_players(edit rng)
+  play(game, edit rng, :players)
+  play_recording(game, edit rng, :players)
+}
+
 test "each worker finds about as many pairs as the others" {
   events = List.filled_by(1000, time => Event { time, id: 0, x: 0, y: 0 })
   options = Options { workers: 4, room: 8, touch_batch: 4, sample_batch: 4 }
-  var chain = Chain.new(Limits { time: 80, distance: 0 }, options, each(0..3))
+  var chain = Chain.new(Limits { time: 80, distance: 0 }, options, each(0..3), each(Form.all))
   chain.give(Chunk { touches: events, samples: events })
   chain.finish()
 

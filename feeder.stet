@@ -1,7 +1,7 @@
 // Cuts the two streams into batches, and sends those into the ends of the chain.
 
 import ./batches {
-  Block, Part, SampleBatch, TouchBatch, block_of, cut_samples, is_stream, samples_in,
+  Block, Form, Part, SampleBatch, TouchBatch, block_of, cut_samples, is_stream, samples_in,
 }
 import ./links { Link, Message, Outbox }
 import ./pairs { in_order, is_between, start_of }
@@ -27,6 +27,7 @@ pub type Feeder {
   pub readonly limits: Limits,
   pub readonly options: Options,
   pub readonly recording: [Event],  // The samples that `join` was given, or none for a feed.
+  form: Form,
 
   pub readonly touches_given: Frontier = start_of_time,
   pub readonly samples_given: Frontier = start_of_time,
@@ -87,7 +88,12 @@ pub proof fn sends_true_frontiers(feeder: Feeder, touches: [Event]) {
   claim begins(touches, touches_in(line_of(feeder.said)), touches_reached(line_of(feeder.said)))
 }
 
-pub fn Feeder.new(limits: Limits, options: Options, recording: [Event] = []) -> Feeder {
+pub fn Feeder.new(
+  limits: Limits,
+  options: Options,
+  recording: [Event] = [],
+  form: Form = :pairs,
+) -> Feeder {
   claim result.limits == limits and result.options == options and result.recording == recording
   claim result.said.is_empty() and result.heard.is_empty()
   claim every touches: List<Event> { result.has_read(touches, 0) }
@@ -96,6 +102,7 @@ pub fn Feeder.new(limits: Limits, options: Options, recording: [Event] = []) -> 
     limits,
     options,
     recording,
+    form,
     to_first_worker: Link.new(options.room),
     to_last_worker: Link.new(options.room),
   }
@@ -233,7 +240,7 @@ inline fn Feeder.send_touches(edit self, edit outbox: Outbox) {
 
   touches = @take_touches()
   @touches_sent = @unsent_touches()
-  batch = TouchBatch.new(touches, @touches_sent)
+  batch = TouchBatch.new(touches, @touches_sent, @form)
   proof traffic.adds(@said, :touches(batch))
   proof traffic.extends(line_of(@said), :touches(batch))
   proof pairs.split_order(batch.touches, @touches.items())

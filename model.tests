@@ -153,3 +153,9 @@ pub fn pairings_of(batch: TouchBatch) -> List<Pairing> {
   batch.each_pairing(pairing => pairings.push(pairing))
   pairings
 }
+
+pub fn reports_of(batch: TouchBatch, listing: Listing) -> List<Report> {
+  var reports = List<Report>()
+  batch.each_report(listing, report => reports.push(report))
+  reports
+}
