@@ -1,16 +1,19 @@
-// Pairs ball touches with the player samples that are close to them in time and position. The two
-// streams pass each other along a chain of threads, which worker.stet describes.
+// Pairs ball touches with the player samples that are close to them in time and position, or
+// reports the players that those belong to. The two streams pass each other along a chain of
+// threads, which worker.stet describes.
 
 pub module
 
 import cores
 import tasks
-import ./batches
+import ./batches { Form, TouchBatch }
 import ./feeder { Feeder }
 import ./intake { Intake, Sender, Tray }
 import ./links { Outbox }
 import ./mail { Address, Awaited, Bells, Mail, fail_if_canceled }
 import ./pieces { Checker }
+import ./players
+import ./reports
 import ./rules
 import ./shelf { Parts, Shelf }
 import ./worker { Worker }
@@ -18,6 +21,11 @@ import ./worker { Worker }
 pub type Event = rules.Event
 pub type Limits = rules.Limits
 pub type Pairing = batches.Pairing
+pub type Report = reports.Report
+pub type Entry = players.Entry
+pub type Listing = reports.Listing
+pub type Whom = reports.Whom
+pub type EntryLimit = reports.EntryLimit
 pub type Chunk = pieces.Chunk
 pub type Options = feeder.Options
 pub type WorkerCount = feeder.WorkerCount
@@ -35,28 +43,10 @@ pub fn join(
   limits: Limits,
   options: Options = Options {},
 ) -> List<Pairing> fails OutOfOrder | tasks.CancelReason uses tasks {
-  if not touches.is_sorted_by(touch => touch.time) {
-    fail shelf.first_out_of_order(touches, samples)
-  }
-
-  bells = Bells.new()
-  with Shelf = Parts.new(samples.size) {
-    run_chain(
-      limits,
-      options,
-      recording: samples,
-      readers: shelf.reader_count(samples.size, cores.count()),
-      read: () => shelf.read_parts(bells, touches, samples, limits),
-      refill: (edit feeder) => {
-        for part in take shelf.receive(bells) { feeder.add_part(part, touches) }
-      },
-      initial: List<Pairing>(),
-      add: (edit pairings, pairing) => {
-        if pairings.is_empty() { pairings.reserve_exact(touches.size) }
-        pairings.push(pairing)
-      },
-    )
-  }
+  run_lists(touches, samples, limits, options, form: :pairs, add: (edit pairings, batch) => {
+    if pairings.is_empty() { pairings.reserve_exact(touches.size) }
+    read_pairings(batch, pairing => pairings.push(pairing))
+  })
 }
 
 // Joins two streams of any length, and returns the total that `add` has built from `initial`.
@@ -76,11 +66,98 @@ pub fn fold<Source: Owned, Total: Copy + Owned, E: Copy>(
   add: concurrent fn(edit Total, Pairing) fails E,
   options: Options = Options {},
 ) -> Total fails E | OutOfOrder | tasks.CancelReason uses tasks {
+  run_feed(
+    limits,
+    open,
+    next,
+    options,
+    form: :pairs,
+    initial,
+    add: (edit total, batch) => read_pairings(batch, pairing => add(edit total, pairing)),
+  )
+}
+
+// Returns a report for each touch, in order, of the players who have a sample that `join` would
+// pair with it. It's far faster than reading those pairs.
+pub fn join_players(
+  touches: [Event],
+  samples: [Event],
+  limits: Limits,
+  options: Options = Options {},
+  listing: Listing = Listing {},
+) -> List<Report> fails OutOfOrder | tasks.CancelReason uses tasks {
+  run_lists(touches, samples, limits, options, form: :players, add: (edit all, batch) => {
+    if all.is_empty() { all.reserve_exact(touches.size) }
+    read_reports(batch, listing, report => all.push(report))
+  })
+}
+
+// It's `fold`, except that `add` gets each touch's report in place of its pairing.
+pub fn fold_players<Source: Owned, Total: Copy + Owned, E: Copy>(
+  limits: Limits,
+  open: concurrent fn() -> Source fails E,
+  next: concurrent fn(edit Source) -> Chunk? fails E,
+  initial: Total,
+  add: concurrent fn(edit Total, Report) fails E,
+  options: Options = Options {},
+  listing: Listing = Listing {},
+) -> Total fails E | OutOfOrder | tasks.CancelReason uses tasks {
+  run_feed(
+    limits,
+    open,
+    next,
+    options,
+    form: :players,
+    initial,
+    add: (edit total, batch) => read_reports(batch, listing, report => add(edit total, report)),
+  )
+}
+
+fn run_lists<Item: Copy + Owned>(
+  touches: [Event],
+  samples: [Event],
+  limits: Limits,
+  options: Options,
+  form: Form,
+  add: concurrent fn(edit List<Item>, TouchBatch) fails tasks.CancelReason,
+) -> List<Item> fails OutOfOrder | tasks.CancelReason {
+  if not touches.is_sorted_by(touch => touch.time) {
+    fail shelf.first_out_of_order(touches, samples)
+  }
+
+  bells = Bells.new()
+  with Shelf = Parts.new(samples.size) {
+    run_chain(
+      limits,
+      options,
+      form,
+      recording: samples,
+      readers: shelf.reader_count(samples.size, cores.count()),
+      read: () => shelf.read_parts(bells, touches, samples, limits),
+      refill: (edit feeder) => {
+        for part in take shelf.receive(bells) { feeder.add_part(part, touches) }
+      },
+      initial: List<Item>(),
+      add,
+    )
+  }
+}
+
+fn run_feed<Source: Owned, Total: Copy + Owned, E: Copy>(
+  limits: Limits,
+  open: concurrent fn() -> Source fails E,
+  next: concurrent fn(edit Source) -> Chunk? fails E,
+  options: Options,
+  form: Form,
+  initial: Total,
+  add: concurrent fn(edit Total, TouchBatch) fails E,
+) -> Total fails E | OutOfOrder | tasks.CancelReason {
   bells = Bells.new()
   with Intake = Tray.new(bells, options) {
     run_chain(
       limits,
       options,
+      form,
       recording: [],
       readers: 1,
       read: () => {
@@ -101,12 +178,13 @@ pub fn fold<Source: Owned, Total: Copy + Owned, E: Copy>(
 fn run_chain<Total: Copy + Owned, E: Copy>(
   limits: Limits,
   options: Options,
+  form: Form,
   recording: [Event],
   readers: Size,
   read: concurrent fn() fails E,
   refill: concurrent fn(edit Feeder) fails E,
   initial: Total,
-  add: concurrent fn(edit Total, Pairing) fails E,
+  add: concurrent fn(edit Total, TouchBatch) fails E,
 ) -> Total fails E | tasks.CancelReason {
   addresses = mail.addresses(options.workers)
   with Mail = addresses.map(Address.new_mailbox), Outcome = Slot<Total> {} {
@@ -116,7 +194,7 @@ fn run_chain<Total: Copy + Owned, E: Copy>(
         _ = tasks.all(
           () => work(Worker.new(limits, 1, options.workers, options.room, recording), addresses[1]),
           () => feed(
-            Feeder.new(limits, options, recording),
+            Feeder.new(limits, options, recording, form),
             addresses[0],
             (edit feeder) => refill(edit feeder),
           ),
@@ -128,7 +206,7 @@ fn run_chain<Total: Copy + Owned, E: Copy>(
         )
       } else if station == options.workers + 1 {
         var total = copy initial
-        report(addresses[station], pairing => add(edit total, pairing))
+        run_reporter(addresses[station], batch => add(edit total, batch))
         Outcome<Total>.put(total)
       } else {
         read()
@@ -184,25 +262,41 @@ fn work(take new_worker: Worker, address: Address) fails tasks.CancelReason {
   }
 }
 
-fn report<E>(address: Address, add: fn(Pairing) fails E) fails E | tasks.CancelReason {
-  var outbox = Outbox.new(), calls = 0
+fn run_reporter<E>(address: Address, add: fn(TouchBatch) fails E) fails E | tasks.CancelReason {
+  var outbox = Outbox.new()
   loop {
     for message in take address.wait() {
       :touches(batch) = take message else panic("only touches reach the reporter")
-      batch.each_pairing(pairing => {
-        add(pairing)
-        calls += 1
-
-        // An `add` that was interrupted may have done only part of its work.
-        if tasks.is_canceled() or calls % mail.calls_per_yield == 0 { fail_if_canceled() }
-      })
-
+      add(batch)
       fail_if_canceled()
       if batch.until == rules.end_of_time { return }
       outbox.acknowledge_touches()
       _ = address.send_all(edit outbox)
     }
   }
+}
+
+fn read_pairings<E>(batch: TouchBatch, add: fn(Pairing) fails E) fails E | tasks.CancelReason {
+  var calls = 0
+  batch.each_pairing(pairing => {
+    add(pairing)
+    after_add(edit calls)
+  })
+}
+
+fn read_reports<E>(batch: TouchBatch, listing: Listing, add: fn(Report) fails E)
+    fails E | tasks.CancelReason {
+  var calls = 0
+  batch.each_report(listing, report => {
+    add(report)
+    after_add(edit calls)
+  })
+}
+
+// An `add` that was interrupted may have done only part of its work.
+inline fn after_add(edit calls: Int) fails tasks.CancelReason {
+  calls += 1
+  if tasks.is_canceled() or calls % mail.calls_per_yield == 0 { fail_if_canceled() }
 }
 
 // Brings the total back from the reporter's thread.

@@ -13,7 +13,7 @@ pub data Entry {
 }
 
 // Returns the entry for one sample, which has to be paired with the touch.
-pub inline fn Entry.of(touch: Event, sample: Event) -> Entry {
+internal inline fn Entry.of(touch: Event, sample: Event) -> Entry {
   Entry {
     closest: sample,
     squared_distance: rules.squared_distance(touch, sample.x, sample.y),

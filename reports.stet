@@ -35,7 +35,7 @@ fn Listing.are_on_one_side(self, one: Int, other: Int) -> Bool? {
   (try @teams.get(one)) == (try @teams.get(other))
 }
 
-pub fn Listing.report(self, nearby: Nearby) -> Report {
+internal fn Listing.report(self, nearby: Nearby) -> Report {
   var entries = nearby.entries.values()
   entries.retain(entry => @lists(nearby.touch.id, entry.closest.id))
   entries.sort_with(ranks_before)
