@@ -323,38 +323,60 @@ test "a reader that a deadline has cut short isn't given the rest of its batch" 
 
 type Stop = deadline | cancel | failure | late_event
 
-// The pairings that `add` has finished, and how many of its calls were cut short.
-data Reading { pairings: List<Pairing> = [], cut_short: Int = 0 }
+// What `add` has finished, and how many of its calls were cut short.
+data Reading { pairings: List<Pairing> = [], reports: List<Report> = [], cut_short: Int = 0 }
 
-locked port Read = Reading { note, so_far }
+locked port Read = Reading { note, note_report, so_far }
 
 fn Reading.note(edit self, take pairing: Pairing, is_whole: Bool) {
   if is_whole { @pairings.push(pairing) } else { @cut_short += 1 }
 }
 
+fn Reading.note_report(edit self, take report: Report, is_whole: Bool) {
+  if is_whole { @reports.push(report) } else { @cut_short += 1 }
+}
+
 fn Reading.so_far(self) -> Reading { self }
 
-// Gives a whole game at once to a reader that takes a second for each pairing, and then stops it.
-fn stopped(game: model.Game, options: Options, stop: Stop, after: Duration) {
+// Its reader takes a second for each touch.
+fn read_slowly<E: Copy>(
+  within: Limits,
+  options: Options,
+  form: Form,
+  next: concurrent fn(edit Bool) -> Chunk? fails E,
+) fails E | OutOfOrder | tasks.CancelReason {
+  _ = match form {
+    :pairs => fold(
+      within,
+      open: () => true,
+      next,
+      initial: 0,
+      add: (_, pairing) => Read.note(pairing, tasks.sleep(1s) is :woke),
+      options,
+    )
+    :players => fold_players(
+      within,
+      open: () => true,
+      next,
+      initial: 0,
+      add: (_, report) => Read.note_report(report, tasks.sleep(1s) is :woke),
+      options,
+    )
+  }
+}
+
+// Gives a whole game at once to a slow reader, and then stops it.
+fn stopped(game: model.Game, options: Options, form: Form, stop: Stop, after: Duration) {
   whole = Chunk { touches: game.touches, samples: game.samples, no_sample_before: Int.max_value() }
   tasks.limit_waits(
     if stop is :deadline { after } else { 1h },
     () => tasks.cancel_when(
-      () => {
-        _ = fold(
-          game.limits,
-          open: () => true,
-          next: (edit is_first) => {
-            if replace(edit is_first, false) { return whole }
-            _ = tasks.sleep(if stop is :failure | :late_event { after } else { 1h })
-            if stop is :failure { fail Unplugged {} }
-            Chunk { samples: [at(0)] }
-          },
-          initial: 0,
-          add: (_, pairing) => Read.note(pairing, tasks.sleep(1s) is :woke),
-          options,
-        )
-      },
+      () => read_slowly(game.limits, options, form, (edit is_first) => {
+        if replace(edit is_first, false) { return whole }
+        _ = tasks.sleep(if stop is :failure | :late_event { after } else { 1h })
+        if stop is :failure { fail Unplugged {} }
+        Chunk { samples: [at(0)] }
+      }),
       () => {
         _ = tasks.sleep(if stop is :cancel { after } else { 1h })
       },
@@ -362,12 +384,7 @@ fn stopped(game: model.Game, options: Options, stop: Stop, after: Duration) {
   )
 }
 
-test "however a join is stopped, `add` has had its first pairings and is cut short at most once" (
-  seed: u32,
-  stop: Stop,
-) {
-  var rng = random.new(seed)
-  game = model.crowded_game(edit rng, 20)
+fn check_stop(game: model.Game, form: Form, stop: Stop, edit rng: random.Rng) {
   options = Options {
     workers: rng.between(1, 3),
     room: rng.between(1, 16),
@@ -377,7 +394,7 @@ test "however a join is stopped, `add` has had its first pairings and is cut sho
   after = Duration.from_ms(rng.below(10_000))
   with Read = Reading {} {
     outcome = simulate(only: [], () => {
-      stopped(game, options, stop, after) catch e {
+      stopped(game, options, form, stop, after) catch e {
         return match e {
           tasks.CancelReason(:timed_out) => Stop.deadline
           tasks.CancelReason(_) => Stop.cancel
@@ -392,7 +409,23 @@ test "however a join is stopped, `add` has had its first pairings and is cut sho
     reading = Read.so_far()
     expect outcome == stop and reading.cut_short <= 1
     expect reading.pairings == game.pairings().first_items(reading.pairings.size)
+    expect reading.reports == game.reports(Listing {}).first_items(reading.reports.size)
   }
+}
+
+test "however a join is stopped, `add` has had its first pairings and is cut short at most once" (
+  seed: u32,
+  stop: Stop,
+) {
+  var rng = random.new(seed)
+  game = model.crowded_game(edit rng, 20)
+  check_stop(game, :pairs, stop, edit rng)
+}
+
+test "so it is with reports" (seed: u32, stop: Stop) {
+  var rng = random.new(seed)
+  game = model.crowded_game(edit rng, 20).among_players(edit rng)
+  check_stop(game, :players, stop, edit rng)
 }
 
 test "two lists give the plain join's pairs" (game: model.Game) {
@@ -601,4 +634,67 @@ test "threads that run in any order give the plain reports, whatever the chunks"
 
   expect simulate(only: [], () => fed_reports(chunks, game.limits, options, listing))
     == game.reports(listing)
+}
+
+test "a live feed's report comes out while the source waits, and a late sample then ends it" {
+  touch = event(1000, 9, 0, 0)
+  report = Report { touch, entries: [entry(event(1000, 4, 6, 8), 100, 1000, 1000, 1)], total: 1 }
+  with Read = Reading {} {
+    expect fold_players(
+      usual_limits,
+      open: () => true,
+      next: (edit is_first) => {
+        if replace(edit is_first, false) {
+          return Chunk { touches: [touch], samples: [event(1000, 4, 6, 8), event(1101, 4, 0, 0)] }
+        }
+
+        _ = tasks.sleep(1s)
+        expect Read.so_far().reports == [report]
+        Chunk { samples: [event(1100, 4, 0, 0)] }
+      },
+      initial: 0,
+      add: (_, given) => Read.note_report(given, true),
+    ) fails OutOfOrder { stream: :samples, index: 2, time: 1100, earliest: 1101 }
+  }
+}
+
+test "lists that go back in time get no reports" {
+  events = [at(5), at(4)]
+  expect join_players([], events, limits) fails OutOfOrder { stream: :samples, index: 1, .. }
+  expect join_players(events, [], limits) fails OutOfOrder { stream: :touches, index: 1, .. }
+}
+
+test "a slow reader of reports holds the source back" {
+  workers = each(1, 2, 3)
+  with Drawn = Counter {} {
+    _ = fold_players(
+      limits,
+      open: () => 0,
+      next: (edit number) => {
+        Drawn.add_one()
+        if number < 50 { next_beat(edit number) } else { none }
+      },
+      initial: 0,
+      add: (edit read, _) => {
+        _ = tasks.sleep(1m)
+        expect Drawn.count() - read <= (workers + 1) + 2
+        read += 1
+      },
+      options: Options { workers, room: 1, touch_batch: 1 },
+    )
+  }
+}
+
+test "a failure of the reader of reports stops a source that has no end" {
+  expect simulate(
+    only: [],
+    () => fold_players(
+      limits,
+      open: () => 0,
+      next: (edit number) => next_beat(edit number),
+      initial: 0,
+      add: (edit count, _) => if count < 3 { count += 1 } else { fail Unplugged {} },
+      options: Options { room: 1, touch_batch: 1 },
+    ),
+  ) fails Unplugged {}
 }
