@@ -1,25 +1,29 @@
 // Times the package as an ordinary caller uses it. bench/all.sh runs every load.
 
 import cli
-import handshake { Chunk, Event, Limits, Options, Pairing, WorkerCount }
+import handshake { Chunk, Event, Limits, Options, Pairing, Report, WorkerCount }
 import random
 import tasks
 import ../demo/tracking { Match, frames_in_a_chunk }
 
 // - `chunks` and `frames` give a dense match to `fold`, a few thousand events or 22 at a time.
+// - `minutes` gives five recorded minutes of a crowded one to `fold`, with a touch in every frame.
 // - `season` gives 380 recorded matches to `join`.
 // - `tiny` gives a few events to `join`, 2,000 times.
 // - `noise` gives `join` events that are all over the pitch, so that no two touches are alike.
-type Load = chunks | frames | season | tiny | noise
+type Load = chunks | frames | minutes | season | tiny | noise
 
-// Joins one of the loads, reads every pair, and prints a checksum and the time.
+type Form = pairs | players
+
+// Joins one of the loads, reads every pair or entry, and prints a checksum and the time.
 data Settings {
   load: Load = :chunks,      // what to join
+  form: Form = :pairs,       // what to ask for
   time_ms: u32 = 250,        // the time limit
   workers: WorkerCount = 2,  // the number of worker threads
 }
 
-Settings is cli.Cli { load as "--load" }
+Settings is cli.Cli { load as "--load", form as "--form" }
 
 data Tally { touches: Int = 0, pairs: Int = 0, checksum: Int = 0 }
 
@@ -32,24 +36,76 @@ fn Tally.add(edit self, pairing: Pairing) {
   @checksum = @checksum *% 31 +% sum
 }
 
-fn dense_match(frames: Size, limits: Limits, options: Options) -> Tally {
-  handshake.fold(
-    limits,
-    open: () => Match.new(seconds: 5400, rate: 500, seed: 1),
-    next: (edit game) => game.next_frames(frames),
-    initial: Tally {},
-    add: Tally.add,
-    options,
+fn Tally.add_report(edit self, report: Report) {
+  @touches += 1
+  for entry in report.entries {
+    @pairs += entry.count
+    times = entry.closest.time ^ entry.first_time ^ entry.last_time
+    @checksum = @checksum *% 31 +% (times ^ entry.closest.id)
+  }
+}
+
+// What a load is joined with.
+data Job { form: Form, limits: Limits, options: Options }
+
+fn Job.fed<Source: Owned>(
+  self,
+  open: concurrent fn() -> Source,
+  next: concurrent fn(edit Source) -> Chunk?,
+) -> Tally {
+  match @form {
+    :pairs => handshake.fold(@limits, open, next, Tally {}, Tally.add, @options)
+    :players => handshake.fold_players(@limits, open, next, Tally {}, Tally.add_report, @options)
+  }
+}
+
+fn Job.dense_match(self, frames: Size) -> Tally {
+  @fed(() => Match.new(seconds: 5400, rate: 500, seed: 1), (edit game) => game.next_frames(frames))
+}
+
+// While the ball is in the air, the last touch is repeated. The pitch is shrunk to crowd it.
+fn five_busy_minutes() -> List<Chunk> {
+  var game = Match.new(seconds: 300, rate: 500, seed: 1), frames = List<Chunk>()
+  var touch = Event { time: 0, id: 0, x: 0, y: 0 }
+  while take game.next_frames(1) is some(frame) {
+    touch = Event { ..(frame.touches.first() else touch), time: frame.samples[0].time }
+    frames.push(Chunk { touches: [touch], samples: frame.samples })
+  }
+
+  frames.chunks(frames_in_a_chunk).map(some_frames => Chunk {
+    touches: some_frames.flat_map(frame => frame.touches.map(shrunk)),
+    samples: some_frames.flat_map(frame => frame.samples.map(shrunk)),
+  })
+}
+
+fn shrunk(event: Event) -> Event { Event { ..event, x: event.x / 5, y: event.y / 5 } }
+
+fn Job.replayed(self, chunks: [Chunk]) -> Tally {
+  @fed(
+    () => 0,
+    (edit given) => {
+      given += 1
+      chunks.get(given - 1)
+    },
   )
 }
 
 // Joins the recordings in rotation, `count` times in all.
-fn recorded(recordings: [Chunk], count: Size, limits: Limits, options: Options) -> Tally {
+fn Job.recorded(self, recordings: [Chunk], count: Size) -> Tally {
   var tally = Tally {}
   for number in 0..count {
     feeds = recordings[number % recordings.size]
-    for pairing in handshake.join(feeds.touches, feeds.samples, limits, options) {
-      tally.add(pairing)
+    match @form {
+      :pairs => {
+        for pairing in handshake.join(feeds.touches, feeds.samples, @limits, @options) {
+          tally.add(pairing)
+        }
+      }
+      :players => {
+        for report in handshake.join_players(feeds.touches, feeds.samples, @limits, @options) {
+          tally.add_report(report)
+        }
+      }
     }
   }
 
@@ -81,23 +137,27 @@ fn timed(run: fn() -> Tally fails handshake.OutOfOrder | tasks.CancelReason) {
 fn main() -> u8 {
   settings = cli.read<Settings>("bench") catch e { return cli.report(e) }
   limits = Limits { time: Int(settings.time_ms) * 1000, distance: 300 }
-  options = Options { workers: settings.workers }
+  job = Job { form: settings.form, limits, options: Options { workers: settings.workers } }
 
   match settings.load {
-    :chunks => timed(() => dense_match(frames_in_a_chunk, limits, options))
-    :frames => timed(() => dense_match(1, limits, options))
+    :chunks => timed(() => job.dense_match(frames_in_a_chunk))
+    :frames => timed(() => job.dense_match(1))
+    :minutes => {
+      chunks = five_busy_minutes()
+      timed(() => job.replayed(chunks))
+    }
     :season => {
       // A whole season would take 27 GB. Eight matches are enough to be out of every cache.
       matches = List.filled_by(8, seed => sparse_match(5400, seed))
-      timed(() => recorded(matches, 380, limits, options))
+      timed(() => job.recorded(matches, 380))
     }
     :tiny => {
       feeds = sparse_match(4, seed: 1)
-      timed(() => recorded([feeds], 2000, limits, options))
+      timed(() => job.recorded([feeds], 2000))
     }
     :noise => {
       feeds = Chunk { touches: scattered(500_000, seed: 1), samples: scattered(500_000, seed: 2) }
-      timed(() => recorded([feeds], 2, limits, options))
+      timed(() => job.recorded([feeds], 2))
     }
   }
 
