@@ -53,51 +53,21 @@ pub fn find_pairs(touches: [Event], stretches: [Stretch], limits: Limits) -> Fin
     result.candidates.size <= 2 * result.lists.sum(list => list.size)
   }
 
-  var found = Findings.new(), scratch = Scratch {}, start: Size = 0, passed: Size = 0
+  var found = Findings.new(), scratch = Scratch {}, pass = Pass {}, start: Size = 0
   while start < touches.size {
     invariant if is_sound {
       found.is_settled() and found.lists == [[]] + lists_for(touches[..start], all, limits)
     }
 
     invariant if is_sound and start < touches.size {
-      all_before(stretches[..passed], touches[start].time - limits.time)
-    }
-
-    spec done = touches[..start]
-    spell = first_spell(touches[start..], limits)
-    start += spell.touches.size
-
-    earliest = earliest_match(spell.touches[0], limits)
-    latest = latest_match(touches[start - 1], limits)
-    while stretches.get(passed) is some(stretch) and ends_before(stretch.samples, earliest) {
-      invariant if is_sound {
-        all_before(stretches[..passed], touches[done.size].time - limits.time)
-      }
-
-      passed += 1
+      pass.is_before(stretches, touches[start].time - limits.time)
     }
 
     spec before = found
     first_candidate = found.candidates.size
-    pick_from_all(
-      stretches,
-      passed,
-      earliest,
-      latest,
-      spell.area,
-      edit scratch.places,
-      edit found.candidates,
-    )
+    spell = next_spell(touches[start..], stretches, limits, edit pass, edit found.candidates)
+    start += spell.touches.size
     proof findings.adds_candidates(before, found)
-    proof if is_sound {
-      serves_a_spell(
-        spell.touches,
-        Sought { earliest, latest, area: spell.area },
-        found.candidates[first_candidate..],
-        all,
-        limits,
-      )
-    }
 
     if found.candidates.size > first_candidate {
       test_candidates(spell, first_candidate, limits, edit found, edit scratch)
@@ -109,6 +79,41 @@ pub fn find_pairs(touches: [Event], stretches: [Stretch], limits: Limits) -> Fin
   }
 
   found
+}
+
+// What one spell's pass over the samples leaves for the next. It has `passed` the stretches that
+// are too early for any more touches.
+pub data Pass { passed: Size = 0, places: List<Size> = [] }
+
+pub spec fn Pass.is_before(self, stretches: [Stretch], time: Int) -> Bool {
+  @passed <= stretches.size and all_before(stretches[..@passed], time)
+}
+
+// Returns the first spell of some touches, and appends its candidates.
+pub inline fn next_spell(
+  touches: [Event],
+  stretches: [Stretch],
+  limits: Limits,
+  edit pass: Pass,
+  edit candidates: List<Event>,
+) -> Spell {
+  spell = first_spell(touches, limits)
+  earliest = earliest_match(spell.touches[0], limits)
+  latest = latest_match(spell.touches[spell.touches.size - 1], limits)
+  while stretches.get(pass.passed) is some(stretch) and ends_before(stretch.samples, earliest) {
+    pass.passed += 1
+  }
+
+  pick_from_all(
+    stretches,
+    pass.passed,
+    earliest,
+    latest,
+    spell.area,
+    edit pass.places,
+    edit candidates,
+  )
+  spell
 }
 
 // Appends a spell's candidates. The first `passed` stretches are too early to have any.
@@ -172,13 +177,13 @@ inline fn pair_with_nothing(touches: [Event], _limits: Limits, edit found: Findi
 }
 
 // No sample's time is outside an Int, so these can stop at its ends.
-inline fn earliest_match(touch: Event, limits: Limits) -> Int {
+pub inline fn earliest_match(touch: Event, limits: Limits) -> Int {
   claim every time: Int { (time >= result) == (touch.time - time <= limits.time) }
 
   touch.time.saturating_sub(limits.time)
 }
 
-inline fn latest_match(touch: Event, limits: Limits) -> Int {
+pub inline fn latest_match(touch: Event, limits: Limits) -> Int {
   claim every time: Int { (time <= result) == (time - touch.time <= limits.time) }
 
   touch.time.saturating_add(limits.time)
@@ -189,7 +194,7 @@ inline fn ends_before(samples: [Event], time: Int) -> Bool {
 }
 
 // Touches that share a pass over the samples. No position outside `area` is near any of them.
-type Spell { touches: [Event], area: Area }
+pub data Spell { touches: [Event], area: Area }
 
 // Returns the first touches that should share a pass. A pause ends them, since the next touch has
 // little to share, and so does a jump of the ball, which would make many more candidates.
@@ -280,7 +285,6 @@ fn pick(samples: [Event], earliest: Int, latest: Int, area: Area, edit candidate
 
 // The lists that each spell fills anew. Those of positions are padded to a whole block.
 type Scratch {
-  places: List<Size> = [],
   offsets: List<Offset> = [],  // Each candidate's x, and then its y.
   xs: List<i32> = [],
   ys: List<i32> = [],
@@ -379,7 +383,7 @@ inline fn near_in_area(
 }
 
 // The difference between two offsets.
-type Gap = i16 where it > i16.min_value()
+pub type Gap = i16 where it > i16.min_value()
 
 // Returns a bit for each position in a block, which is set if it's within `distance` of `center`.
 // It's laid out so that one instruction squares and adds 16 pairs of differences.
