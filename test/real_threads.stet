@@ -1,12 +1,20 @@
 // Runs the built package on real threads and real vector instructions, which the tests only
 // imitate.
 
-import handshake { Chunk, Event, Limits, Options, OutOfOrder, Pairing }
+import handshake { Chunk, Entry, Event, Limits, Options, OutOfOrder, Pairing, Report }
 import random
 import tasks
 import ../demo/tracking { Match }
 
 const demo_limits = Limits { time: 250_000, distance: 300 }
+
+const arrangements = [
+  Options { workers: 1 },
+  Options { workers: 2 },
+  Options { workers: 3, room: 1, touch_batch: 7, sample_batch: 100 },
+  Options { workers: 8, room: 4, touch_batch: 16, sample_batch: 65 },
+  Options { workers: 254 },
+]
 
 // Any pair that's missing, repeated or out of place changes the hash.
 data Digest { touches: Int = 0, pairs: Int = 0, hash: u64 = 0 }
@@ -57,13 +65,7 @@ fn compare_with_plain(name: Str, feeds: Chunk, limits: Limits) {
   expected = plain_digest(feeds, limits)
   verify(expected.pairs > 0, "{name} has {expected.pairs} pairs")
 
-  for options in [
-    Options { workers: 1 },
-    Options { workers: 2 },
-    Options { workers: 3, room: 1, touch_batch: 7, sample_batch: 100 },
-    Options { workers: 8, room: 4, touch_batch: 16, sample_batch: 65 },
-    Options { workers: 254 },
-  ] {
+  for options in arrangements {
     var digest = Digest {}
     for pairing in handshake.join(feeds.touches, feeds.samples, limits, options) {
       digest.add(pairing)
@@ -89,6 +91,65 @@ fn compare_fed(name: Str, seconds: Size, limits: Limits) {
 
       verify(digest == expected, "{name}, {frames} frames at a time, with {workers} workers")
     }
+  }
+}
+
+// The loop that a caller would write over a touch's pairs.
+fn plain_report(pairing: Pairing) -> Report {
+  touch = pairing.touch
+  var players = Map<Int, Entry>()
+  for sample in pairing.samples {
+    (dx, dy) = (Int(sample.x) - touch.x, Int(sample.y) - touch.y)
+    square = u64(dx * dx + dy * dy)
+    edit entry = players.get_or_insert(sample.id, Entry {
+      closest: sample,
+      squared_distance: square,
+      first_time: sample.time,
+      last_time: sample.time,
+      count: 0,
+    })
+
+    (entry.last_time, entry.count) = (sample.time, entry.count + 1)
+    if (square, (sample.time - touch.time).abs())
+        < (entry.squared_distance, (entry.closest.time - touch.time).abs()) {
+      (entry.closest, entry.squared_distance) = (sample, square)
+    }
+  }
+
+  entries = players.values().sorted_by(entry => (entry.squared_distance, entry.closest.id))
+  Report { touch, entries, total: entries.size }
+}
+
+fn compare_reports(name: Str, feeds: Chunk, limits: Limits) {
+  expected = handshake.fold(
+    limits,
+    open: () => Deque.of([feeds]),
+    next: (edit rest) => rest.pop_front(),
+    initial: List<Report>(),
+    add: (edit all, pairing) => all.push(plain_report(pairing)),
+  )
+
+  verify(expected.any(report => report.total > 1), "{name} has several players near a touch")
+  for options in arrangements {
+    recorded = handshake.join_players(feeds.touches, feeds.samples, limits, options)
+    live = handshake.fold_players(
+      limits,
+      open: () => Deque.of([feeds]),
+      next: (edit rest) => rest.pop_front(),
+      initial: List<Report>(),
+      add: (edit all, report) => all.push(report),
+      options,
+    )
+
+    verify(recorded == expected and live == expected, "the reports of {name} with {options}")
+  }
+}
+
+// Changes the unit of distance. A coarse one makes many ties, and a fine one makes every area wide.
+fn rescaled(feeds: Chunk, scale: fn(i32) -> i32) -> Chunk {
+  Chunk {
+    touches: feeds.touches.map(event => Event { ..event, x: scale(event.x), y: scale(event.y) }),
+    samples: feeds.samples.map(event => Event { ..event, x: scale(event.x), y: scale(event.y) }),
   }
 }
 
@@ -165,6 +226,20 @@ fn main() {
 
   noise = Chunk { touches: scattered(30_000, seed: 1), samples: scattered(30_000, seed: 2) }
   compare_with_plain("noise", noise, Limits { time: 2000, distance: 400 })
+
+  play = Match.new(30, rate: 500, seed: 1).recording()
+  compare_reports("some play", play, Limits { time: 2_000_000, distance: 800 })
+  compare_reports("play in meters", rescaled(play, at => at / 100), Limits {
+    time: 250_000,
+    distance: 8,
+  })
+
+  compare_reports("play in microns", rescaled(play, at => at * 10_000), Limits {
+    time: 250_000,
+    distance: 8_000_000,
+  })
+
+  compare_reports("noise", noise, Limits { time: 2000, distance: 400 })
 
   // The touch is just after the cut between two parts, and comes after many parts that have none.
   still = List.filled_by(400_000, time => Event { time, id: 0, x: 0, y: 0 })

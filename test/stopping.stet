@@ -7,6 +7,7 @@ import tasks
 
 // The part of the join that has far more to do than `patience` allows.
 type Busy = source | workers | reader
+type Form = pairs | players
 type Stop = deadline | cancel | failure
 
 const delay = 200ms
@@ -38,30 +39,48 @@ fn compute(time: Duration) {
 }
 
 // Whichever of the source and the reader isn't busy is the one to fail.
-fn run(busy: Busy, stop: Stop) {
-  _ = handshake.fold(
-    Limits { time: 0, distance: 0 },
-    open: () => 0,
-    next: (edit given) => {
-      given += 1
-      if given == 1 { return first_chunk(busy) }
-      if busy is :source {
-        // It begins in a hurry, which makes it look for a cancel less often.
-        if given > 1000 { compute(5ms) }
-      } else {
-        idle(stop)
-      }
+fn run(form: Form, busy: Busy, stop: Stop) {
+  limits = Limits { time: 0, distance: 0 }
+  options = Options { room: 10_000, touch_batch: if busy is :workers { 64 } else { 5000 } }
+  _ = match form {
+    :pairs => handshake.fold(
+      limits,
+      open: () => 0,
+      next: (edit given) => next_chunk(edit given, busy, stop),
+      initial: 0,
+      add: (_, _) => read_touch(busy, stop),
+      options,
+    )
+    :players => handshake.fold_players(
+      limits,
+      open: () => 0,
+      next: (edit given) => next_chunk(edit given, busy, stop),
+      initial: 0,
+      add: (_, _) => read_touch(busy, stop),
+      options,
+    )
+  }
+}
 
-      Chunk {}
-    },
-    initial: 0,
-    add: (_, _) => match busy {
-      :source => idle(stop)
-      :workers => {}
-      :reader => compute(5ms)
-    },
-    options: Options { room: 10_000, touch_batch: if busy is :workers { 64 } else { 5000 } },
-  )
+fn next_chunk(edit given: Int, busy: Busy, stop: Stop) -> Chunk {
+  given += 1
+  if given == 1 { return first_chunk(busy) }
+  if busy is :source {
+    // It begins in a hurry, which makes it look for a cancel less often.
+    if given > 1000 { compute(5ms) }
+  } else {
+    idle(stop)
+  }
+
+  Chunk {}
+}
+
+fn read_touch(busy: Busy, stop: Stop) {
+  match busy {
+    :source => idle(stop)
+    :workers => {}
+    :reader => compute(5ms)
+  }
 }
 
 fn idle(stop: Stop) {
@@ -70,11 +89,11 @@ fn idle(stop: Stop) {
 }
 
 // Returns what ended the join.
-fn stopped(busy: Busy, stop: Stop) -> Stop {
+fn stopped(form: Form, busy: Busy, stop: Stop) -> Stop {
   tasks.limit_waits(
     if stop is :deadline { delay } else { 1h },
     () => tasks.cancel_when(
-      () => run(busy, stop),
+      () => run(form, busy, stop),
       () => {
         _ = tasks.sleep(if stop is :cancel { delay } else { 1h })
       },
@@ -91,15 +110,19 @@ fn stopped(busy: Busy, stop: Stop) -> Stop {
   panic("the source has no end")
 }
 
+fn check(form: Form, busy: Busy, stop: Stop) {
+  start = Clock.monotonic()
+  outcome = stopped(form, busy, stop)
+  took = Clock.monotonic() - start
+  what = "a {stop.name} with the {busy.name} busy: ended by a {outcome.name} after {took}"
+  if outcome != stop or took > patience { fail Mismatch { what: "{form.name}, {what}" } }
+  Console.print("ok: {form.name}, {what}")
+}
+
 fn main() {
-  for busy in Busy.all {
-    for stop in Stop.all {
-      start = Clock.monotonic()
-      outcome = stopped(busy, stop)
-      took = Clock.monotonic() - start
-      what = "a {stop.name} with the {busy.name} busy: ended by a {outcome.name} after {took}"
-      if outcome != stop or took > patience { fail Mismatch { what } }
-      Console.print("ok: {what}")
+  for form in Form.all {
+    for busy in Busy.all {
+      for stop in Stop.all { check(form, busy, stop) }
     }
   }
 }
