@@ -3,8 +3,8 @@
 part proofs/batches
 
 import ./findings { Findings, list_before }
-import ./pairs { in_order, is_between, paired, start_of }
-import ./players { Nearby }
+import ./pairs { in_order, is_between, lists_for, paired, start_of }
+import ./players { Nearby, keeps_summing_up }
 import ./reports { Listing, Report }
 import ./rules { Event, Frontier, Limits }
 import ./search { Stretch }
@@ -18,8 +18,9 @@ pub data Pairing { touch: Event, samples: List<Event> = [] }
 pub type Form = pairs | players
 
 // For pairs, it's each worker's findings. For players, it's one `Nearby` for each touch, which
-// every worker adds to, so the pairs never leave the worker that found them.
-type Collected = pairs(List<Findings>) | players(List<Nearby>)
+// every worker adds to, so the pairs never leave the worker that found them. Only proofs have
+// their lists.
+type Collected = pairs(List<Findings>) | players(List<Nearby>, ProofOnly<List<List<Event>>>)
 
 // Touches in time order, which collect each worker's findings as they travel. `until` is their
 // stream's frontier behind them, so a batch with no touches still brings news.
@@ -33,13 +34,35 @@ pub type TouchBatch {
 pub spec fn TouchBatch.found(self, index: Int) -> [Event] {
   match @collected {
     :pairs(parts) => list_before(parts, index + 1)
-    :players(_) => []
+    :players(_, lists) => lists.get(index) else []
   }
 }
 
 pub spec fn TouchBatch.is_valid(self) -> Bool {
-  @collected is :pairs(parts)
-    and every each in parts { each.is_valid() and each.lists.size == @touches.size + 1 }
+  match @collected {
+    :pairs(parts) => every each in parts {
+      each.is_valid() and each.lists.size == @touches.size + 1
+    }
+    :players(nearby, lists) => sum_up(nearby, @touches, lists)
+  }
+}
+
+spec fn sum_up(nearby: [Nearby], touches: [Event], lists: [List<Event>]) -> Bool {
+  nearby.size == touches.size and lists.size == touches.size and every index, touch in touches {
+    nearby[index].touch == touch and nearby[index].sums_up(lists[index])
+  }
+}
+
+pub spec fn TouchBatch.nearby(self, index: Int) -> Nearby? {
+  if @collected is :players(all, _) { all.get(index) } else { none }
+}
+
+// Whether a report is the right one for the pairs that have been found for the touch at `index`.
+pub spec fn TouchBatch.is_reported(self, index: Int, report: Report, listing: Listing) -> Bool {
+  @nearby(index) is some(nearby)
+    and @touches.get(index) == nearby.touch
+    and nearby.sums_up(@found(index))
+    and listing.is_kept_by(report, nearby)
 }
 
 // Whether each touch has all of its pairs among `samples`, and nothing else.
@@ -58,7 +81,7 @@ pub fn TouchBatch.new(
 
   collected: Collected = match form {
     :pairs => :pairs([])
-    :players => :players(touches.map(Nearby.new))
+    :players => :players(touches.map(Nearby.new), proof_only(touches.map(_ => List<Event>())))
   }
 
   TouchBatch { touches, until, collected }
@@ -226,7 +249,13 @@ pub fn TouchBatch.compare(
       found = search.find_pairs(@touches, stretches, limits)
       if not found.is_empty() { parts.push(found) }
     }
-    :players(nearby) => tracks.find_players(@touches, stretches, limits, edit nearby)
+    :players(nearby, lists) => {
+      spec (before, earlier) = (nearby, lists)
+      spec more = lists_for(@touches, samples_in(held), limits)
+      tracks.find_players(@touches, stretches, limits, edit nearby)
+      lists = proof_only(end_to_end(earlier, more))
+      proof sum_up_more(before, nearby, @touches, earlier, more)
+    }
   }
 }
 
@@ -266,9 +295,21 @@ pub fn TouchBatch.each_pairing<E>(self, visit: fn(Pairing) fails E) fails E {
 
 // Calls `visit` with each touch's report, in order.
 pub fn TouchBatch.each_report<E>(self, listing: Listing, visit: fn(Report) fails E) fails E {
-  :players(all) = @collected else panic("the batch collects players")
-  for nearby in all { visit(listing.report(nearby)) }
+  claim before hand_over_report(report, _) {
+    if @is_valid() { @is_reported(hand_over_report.calls.size, report, listing) }
+  }
+
+  claim if succeeds and @is_valid() { hand_over_report.calls.size == @touches.size }
+
+  :players(all, _) = @collected else panic("the batch collects players")
+  for index, nearby in all {
+    invariant hand_over_report.calls.size == index
+
+    hand_over_report(listing.report(nearby), visit)
+  }
 }
 
-// A claim can name this function's calls, but not a closure's.
+// A claim can name these functions' calls, but not a closure's.
 inline fn hand_over<E>(pairing: Pairing, visit: fn(Pairing) fails E) fails E { visit(pairing) }
+
+inline fn hand_over_report<E>(report: Report, visit: fn(Report) fails E) fails E { visit(report) }

@@ -109,7 +109,7 @@ pub fn Feeder.new(
 }
 
 pub fn Feeder.add(edit self, take piece: Piece) {
-  claim @said == old @said and @heard == old @heard
+  claim identical(@said, old @said) and identical(@heard, old @heard)
   claim if (old self).is_sound() and (old piece).follows(old @touches_given, old @samples_given) {
     @is_sound()
       and @all_touches() == (old self).all_touches() + old piece.touches
@@ -131,7 +131,7 @@ pub fn Feeder.add_part(edit self, take part: Part, touches: [Event]) {
     and (old part).is_of(old @recording)
     and (old self).has_read(touches, old part.start)
 
-  claim @said == old @said and @heard == old @heard
+  claim identical(@said, old @said) and identical(@heard, old @heard)
 
   // No event is skipped or repeated, and both frontiers are true of the events still to come.
   claim if is_next {
@@ -192,7 +192,7 @@ fn Feeder.queue_samples(edit self, take block: Block, until: Frontier) {
 pub fn Feeder.has_ended(self) -> Bool { @touches_given == end_of_time }
 
 pub fn Feeder.receive(edit self, message: Message) {
-  claim @heard == old @heard + [message] and @said == old @said
+  claim identical(@heard, old @heard + [message]) and identical(@said, old @said)
 
   @heard = proof_only(@heard + [message])
   match message {
@@ -204,7 +204,8 @@ pub fn Feeder.receive(edit self, message: Message) {
 
 // Sends all that the chain has room for.
 pub fn Feeder.step(edit self, edit outbox: Outbox) {
-  claim is_recorded(old @said, @said, old outbox.messages, outbox.messages) and @heard == old @heard
+  claim is_recorded(old @said, @said, old outbox.messages, outbox.messages)
+    and identical(@heard, old @heard)
 
   while @to_last_worker.has_room() and not @samples.is_empty() { @send_samples(edit outbox) }
 

@@ -34,19 +34,19 @@ pub type Outbox { pub readonly messages: List<Message> = [] }
 pub fn Outbox.new() -> Outbox { Outbox {} }
 
 pub fn Outbox.acknowledge_touches(edit self) {
-  claim @messages == old @messages + [:touches_done]
+  claim identical(@messages, old @messages + [:touches_done])
 
   @messages.push(:touches_done)
 }
 
 pub fn Outbox.acknowledge_samples(edit self) {
-  claim @messages == old @messages + [:samples_taken]
+  claim identical(@messages, old @messages + [:samples_taken])
 
   @messages.push(:samples_taken)
 }
 
 pub fn Outbox.take_all(edit self) -> List<Message> {
-  claim result == old @messages and @messages.is_empty()
+  claim identical(result, old @messages) and @messages.is_empty()
 
   @messages.take()
 }
@@ -62,7 +62,7 @@ pub fn Link.has_room(self) -> Bool { @unacknowledged < @room }
 pub fn Link.send(edit self, take batch: Message, edit outbox: Outbox) {
   proved require @unacknowledged < @room
   claim @unacknowledged == old @unacknowledged + 1 and @room == old @room
-  claim outbox.messages == old outbox.messages + [old batch]
+  claim identical(outbox.messages, old outbox.messages + [old batch])
 
   @unacknowledged += 1
   outbox.messages.push(batch)

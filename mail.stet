@@ -15,7 +15,7 @@ pub type Awaited = nothing | batch | any_message
 
 // Returns a bell to ring. A station that woke while this held the lock would only spin on it.
 fn Mailbox.put(edit self, _station: Int, take message: Message) -> tasks.Notify? {
-  claim @messages == old @messages + [old message]
+  claim identical(@messages, old @messages + [old message])
 
   is_awaited = match @awaited {
     :nothing => false
@@ -31,7 +31,7 @@ fn Mailbox.put(edit self, _station: Int, take message: Message) -> tasks.Notify?
 }
 
 fn Mailbox.take_all(edit self, _station: Int, awaited: Awaited) -> List<Message> {
-  claim result == old @messages and @messages.is_empty()
+  claim identical(result, old @messages) and @messages.is_empty()
 
   @awaited = if @messages.is_empty() { awaited } else { :nothing }
   @messages.take()
@@ -54,7 +54,7 @@ pub fn Address.send_all(self, edit outbox: Outbox) -> Bool {
   // Each message is posted once, in order, to the station that it's for.
   claim Mail.put.calls.size == messages.size and outbox.messages.is_empty()
   claim before Mail.put(station, message) {
-    messages.get(Mail.put.calls.size) == message
+    identical(messages.get(Mail.put.calls.size), some(message))
       and station == message.destination(@station, @workers)
   }
 

@@ -5,8 +5,11 @@
 
 import ./batches { TouchBatch, is_stream }
 import ./feeder as feeding { Feeder, sends_true_frontiers }
-import ./pairs { in_order, is_pair }
+import ./pairs { in_order, is_pair, paired }
+import ./players { Entry, Nearby }
+import ./reports { Listing, Report }
 import ./rules { Event, Limits, end_of_time }
+import ./summaries { own, square }
 import ./traffic {
   begins, is_line, line_of, sample_batches, touch_batches, touches_in, touches_reached,
 }
@@ -83,6 +86,61 @@ pub proof fn loses_and_repeats_nothing(
   claim if in_order(samples) { in_order(batch.found(index)) }
 
   pairs.keeps_order(batch.touches[index], samples, sample, limits)
+}
+
+// What a report means for an analyst, in terms of all the samples. `each_report` claims
+// `is_reported` of each one that it hands over.
+pub proof fn misses_and_repeats_nobody(
+  batch: TouchBatch,
+  index: Int,
+  report: Report,
+  listing: Listing,
+  samples: [Event],
+  limits: Limits,
+) {
+  require batch.has_met(samples, limits), batch.is_reported(index, report, listing)
+
+  spec touch = report.touch
+  spec found = paired(touch, samples, limits)
+  spec listed = report.entries
+
+  // Nobody is listed twice, and each of a player's pairs is counted once.
+  claim listed.all_distinct(entry => entry.closest.id)
+  claim every entry in listed { entry.count == own(found, entry.closest.id).size }
+
+  // His closest sample is one of his pairs, and he never came closer than it says.
+  claim every entry in listed {
+    found.has(entry.closest) and entry.squared_distance == square(touch, entry.closest)
+  }
+
+  claim every entry in listed {
+    every sample in own(found, entry.closest.id) { square(touch, sample) >= entry.squared_distance }
+  }
+
+  // A player who is wanted is only left out of a full report, of players who came at least as
+  // close.
+  claim every sample in found {
+    if listing.wants(touch.id, sample.id)
+        and not listed.any(entry => entry.closest.id == sample.id) {
+      listing.at_most == listed.size
+        and every entry in listed { entry.squared_distance <= square(touch, sample) }
+    }
+  }
+
+  nearby = batch.nearby(index) else return
+  prove nearby.touch == touch and nearby.sums_up(found)
+  prove every entry in listed {
+    entry.as_summary() == summaries.summary_for(entry.closest.id, touch, found)
+  } by {
+    prove nearby.summary(entry.closest.id) == entry.as_summary()
+  }
+
+  prove every sample in found {
+    nearby.entries.get(sample.id) is some(entry) and entry.squared_distance <= square(touch, sample)
+  } by {
+    prove nearby.summary(sample.id) == summaries.summary_for(sample.id, touch, found)
+    prove own(found, sample.id).has(sample)
+  }
 }
 
 // Going left from the feeder, each worker hears samples whose frontiers are true.

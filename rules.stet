@@ -50,6 +50,9 @@ internal inline fn Limits.is_near(self, event: Event, x: i32, y: i32) -> Bool {
 
 // It stops at the largest u64, which is beyond any limit.
 internal inline fn squared_distance(event: Event, x: i32, y: i32) -> u64 {
+  claim result
+    == min((x - event.x) * (x - event.x) + (y - event.y) * (y - event.y), u64.max_value())
+
   squared_gap(x, event.x).saturating_add(squared_gap(y, event.y))
 }
 

@@ -97,10 +97,32 @@ pub inline fn next_spell(
   edit pass: Pass,
   edit candidates: List<Event>,
 ) -> Spell {
+  require touches.size > 0
+  spec all = samples_of(stretches)
+  spec base = old candidates.size
+  spec is_sound = in_order(touches)
+    and in_order(all)
+    and (old pass).is_before(stretches, touches[0].time - limits.time)
+    and every stretch in stretches { stretch.is_valid() }
+
+  claim result.touches.size > 0 and result.touches.is_prefix_of(touches)
+  claim every touch in result.touches { surrounds(result.area, touch, limits.distance) }
+  claim (old candidates).is_prefix_of(candidates)
+  claim if is_sound { pass.is_before(stretches, touches[0].time - limits.time) }
+
+  // The candidates have all of the spell's pairs.
+  claim if is_sound {
+    in_order(candidates[base..])
+      and lists_for(result.touches, candidates[base..], limits)
+        == lists_for(result.touches, all, limits)
+  }
+
   spell = first_spell(touches, limits)
   earliest = earliest_match(spell.touches[0], limits)
   latest = latest_match(spell.touches[spell.touches.size - 1], limits)
   while stretches.get(pass.passed) is some(stretch) and ends_before(stretch.samples, earliest) {
+    invariant if is_sound { pass.is_before(stretches, touches[0].time - limits.time) }
+
     pass.passed += 1
   }
 
@@ -113,6 +135,16 @@ pub inline fn next_spell(
     edit pass.places,
     edit candidates,
   )
+  proof if is_sound {
+    serves_a_spell(
+      spell.touches,
+      Sought { earliest, latest, area: spell.area },
+      candidates[base..],
+      all,
+      limits,
+    )
+  }
+
   spell
 }
 

@@ -4,12 +4,16 @@
 // from a whole stretch of a track in vector lanes, and gets his entry without listing his pairs.
 // The strays, whose players have too few candidates for that, are searched for pairs as usual.
 
+part proofs/tracks
+
 import masks
 import ./areas { Area, Offset }
 import ./findings
+import ./pairs { in_order, is_close, is_pair, lists_for, paired }
 import ./players { Entry, Nearby, time_between }
 import ./rules { Event, Limits }
-import ./search { Gap, Pass, Spell, Stretch, earliest_match, latest_match }
+import ./search { Gap, Pass, Spell, Stretch, earliest_match, latest_match, samples_of }
+import ./summaries { delay, is_closer, own, square, sum_of_squares, summary_for, summary_of }
 
 // A player with fewer candidates than this would leave most lanes empty.
 const shortest_track = 32
@@ -23,11 +27,49 @@ const longest_spell = 1024
 // The number of distances that one instruction measures in a small area.
 const lanes = 16
 
+// Whether some touches are in order, and each has its own item of `nearby`.
+pub spec fn are_for(nearby: [Nearby], touches: [Event]) -> Bool {
+  in_order(touches)
+    and nearby.size == touches.size
+    and every k in 0..nearby.size { nearby[k].touch == touches[k] }
+}
+
+// Whether each touch has taken in its pairs among some samples.
+pub spec fn have_added(
+  after: [Nearby],
+  before: [Nearby],
+  samples: [Event],
+  limits: Limits,
+) -> Bool {
+  after.size == before.size and every k in 0..after.size {
+    after[k].has_added(before[k], paired(before[k].touch, samples, limits))
+  }
+}
+
 // Adds each touch's pairs to its item of `nearby`. The samples have to be in time order, and later
 // than any that have been added.
 pub fn find_players(touches: [Event], stretches: [Stretch], limits: Limits, edit nearby: [Nearby]) {
+  spec all = samples_of(stretches)
+  spec is_sound = are_for(old nearby, touches)
+    and in_order(all)
+    and every stretch in stretches { stretch.is_valid() }
+
+  // Each pair is counted once, in its own player's entry, and nothing else is.
+  claim if is_sound { have_added(nearby, old nearby, all, limits) }
+
   var pass = Pass {}, candidates = List<Event>(), start: Size = 0
   while start < touches.size {
+    invariant start <= touches.size
+    invariant if is_sound {
+      (every k in 0..start {
+        nearby[k].has_added((old nearby)[k], paired(touches[k], all, limits))
+      }) and every k in start..nearby.size { identical(nearby[k], (old nearby)[k]) }
+    }
+
+    invariant if is_sound and start < touches.size {
+      pass.is_before(stretches, touches[start].time - limits.time)
+    }
+
     candidates.clear()
     next = touches[start..].first_items(longest_spell)
     spell = search.next_spell(next, stretches, limits, edit pass, edit candidates)
@@ -37,28 +79,79 @@ pub fn find_players(touches: [Event], stretches: [Stretch], limits: Limits, edit
 }
 
 fn add_candidates(spell: Spell, candidates: [Event], limits: Limits, edit nearby: [Nearby]) {
+  spec is_sound = are_for(old nearby, spell.touches) and in_order(candidates)
+
+  claim if is_sound { have_added(nearby, old nearby, candidates, limits) }
+
   if spell.touches.size < shortest_spell {
     add_singly(spell.touches, candidates, limits, edit nearby)
     return
   }
 
   tracks = candidates.group_by(sample => sample.id)
-  for _, track in tracks {
+  for id, track in tracks {
+    invariant if is_sound {
+      nearby.size == (old nearby).size and every k in 0..nearby.size {
+        nearby[k].touch == (old nearby)[k].touch and every other: Int {
+          nearby[k].summary(other)
+            == if is_tracked(candidates, other) and not _rest.has(other) {
+              with_track((old nearby)[k], other, candidates, limits)
+            } else {
+              (old nearby)[k].summary(other)
+            }
+        }
+      }
+    }
+
+    prove track == own(candidates, id)
+    proof keeps_order(candidates, id)
     if track.size >= shortest_track { add_track(spell, track, limits, edit nearby) }
   }
 
+  spec tracked = nearby
+  prove if is_sound { have_tracks(tracked, old nearby, candidates, limits) }
+
   if tracks.any((_, track) => track.size < shortest_track) {
     strays = candidates.filter(sample => tracks[sample.id].size < shortest_track)
+    proof filter_same(
+      candidates,
+      sample => tracks[sample.id].size < shortest_track,
+      sample => not is_tracked(candidates, sample.id),
+    )
+    prove strays == strays_in(candidates)
+    proof keeps_order(candidates, 0)
     add_singly(spell.touches, strays, limits, edit nearby)
+    proof if is_sound {
+      adds_the_rest(old nearby, tracked, nearby, candidates, limits)
+    }
+  } else {
+    proof filter_none(candidates, sample => not is_tracked(candidates, sample.id))
+    proof if is_sound {
+      adds_the_rest(old nearby, tracked, nearby, candidates, limits)
+    }
   }
 }
 
 // Finds the pairs as `join` does, and adds them one at a time.
 fn add_singly(touches: [Event], samples: [Event], limits: Limits, edit nearby: [Nearby]) {
+  spec is_sound = are_for(old nearby, touches) and in_order(samples)
+
+  claim if is_sound { have_added(nearby, old nearby, samples, limits) }
+
   parts = [search.find_pairs(touches, [Stretch { samples }], limits)]
   var found = List<Event>()
   for index in 0..touches.size {
+    invariant if is_sound {
+      found == parts[0].lists[index]
+        and (every k in 0..index {
+          nearby[k].has_added((old nearby)[k], paired(touches[k], samples, limits))
+        })
+        and every k in index..nearby.size { identical(nearby[k], (old nearby)[k]) }
+    }
+
     findings.update(edit found, parts, index)
+    prove if is_sound { found == paired(touches[index], samples, limits) }
+    proof are_in_reach(touches[index], samples, limits)
     nearby[index].add_pairs(found)
   }
 }
@@ -66,24 +159,52 @@ fn add_singly(touches: [Event], samples: [Event], limits: Limits, edit nearby: [
 // Adds one player's entry for each of a spell's touches. Positions in a small area fit in 16 bits,
 // and their squared distances in 32.
 simd fn add_track(spell: Spell, track: [Event], limits: Limits, edit nearby: [Nearby]) {
+  spec is_sound = are_for(old nearby, spell.touches) and is_track(track)
+
+  claim if is_sound {
+    have_followed(nearby, old nearby, nearby.size, track, limits)
+  }
+
   var window = Window {}
   if spell.area.is_small() {
     offsets = padded_offsets(track, spell.area)
     limit = i32(limits.distance * limits.distance)
     var squares = List<i32>.filled(track.size + lanes, 0)
     for index, touch in spell.touches {
+      invariant if is_sound {
+        have_followed(nearby, old nearby, index, track, limits)
+          and window.is_behind(spell.touches.get(index), track, limits)
+      }
+
       window.slide_to(touch, track, limits)
       measure_offsets(offsets, window, spell.area.offsets_of(touch), edit squares)
-      add_window(track, window, squares, limit, edit nearby[index])
+      prove if is_sound {
+        every k in 0..window.end - window.first {
+          squares[k] == square(touch, track[window.first + k])
+        }
+      }
+
+      add_window(track, window, squares, limit, edit nearby[index], proof_only(limits))
     }
   } else {
     (xs, ys) = (track.map(sample => sample.x), track.map(sample => sample.y))
     limit = u64(limits.distance) * u64(limits.distance)
     var squares = List<u64>.filled(track.size, 0)
     for index, touch in spell.touches {
+      invariant if is_sound {
+        have_followed(nearby, old nearby, index, track, limits)
+          and window.is_behind(spell.touches.get(index), track, limits)
+      }
+
       window.slide_to(touch, track, limits)
       measure_coordinates(xs, ys, window, touch, edit squares)
-      add_window(track, window, squares, limit, edit nearby[index])
+      prove if is_sound {
+        every k in 0..window.end - window.first {
+          squares[k] == min(square(touch, track[window.first + k]), u64.max_value())
+        }
+      }
+
+      add_window(track, window, squares, limit, edit nearby[index], proof_only(limits))
     }
   }
 }
@@ -96,6 +217,10 @@ inline fn Window.size(self) -> Size { @end - @first }
 
 // The touches are in time order, so it only slides forward.
 inline fn Window.slide_to(edit self, touch: Event, track: [Event], limits: Limits) {
+  claim if in_order(track) and (old self).is_behind(touch, track, limits) {
+    @fits(touch, track, limits)
+  }
+
   while @first < track.size and track[@first].time < earliest_match(touch, limits) { @first += 1 }
   while @middle < track.size and track[@middle].time < touch.time { @middle += 1 }
   while @end < track.size and track[@end].time <= latest_match(touch, limits) { @end += 1 }
@@ -103,8 +228,17 @@ inline fn Window.slide_to(edit self, touch: Event, track: [Event], limits: Limit
 
 // Returns each sample's x and then its y, with room for a whole row from any of them.
 inline fn padded_offsets(track: [Event], area: Area) -> List<Offset> {
+  claim result.size == 2 * (track.size + lanes)
+  claim every k, sample in track {
+    result[2 * k] == sample.x - area.x.low and result[2 * k + 1] == sample.y - area.y.low
+  }
+
   var offsets = List<Offset>.filled(2 * (track.size + lanes), 0)
   for at, sample in track {
+    invariant every k in 0..at {
+      offsets[2 * k] == track[k].x - area.x.low and offsets[2 * k + 1] == track[k].y - area.y.low
+    }
+
     (offsets[2 * at], offsets[2 * at + 1]) = area.offsets_of(sample)
   }
 
@@ -119,10 +253,18 @@ inline fn measure_offsets(
   center: (Offset, Offset),
   edit squares: [i32],
 ) {
+  claim every k in 0..window.end - window.first {
+    squares[k] == offset_square(offsets, window.first + k, center)
+  }
+
   var centers = [Offset(0); 2 * lanes]
   for k in 0..lanes { (centers[2 * k], centers[2 * k + 1]) = center }
 
   for number in 0..window.size().ceil_div(lanes) {
+    invariant every k in 0..lanes * number {
+      squares[k] == offset_square(offsets, window.first + k, center)
+    }
+
     start = window.first + lanes * number
     row = offsets[2 * start..2 * start + 2 * lanes]
     var gaps = [Gap(0); 2 * lanes], sums = [i32(0); lanes]
@@ -132,6 +274,7 @@ inline fn measure_offsets(
       sums[k] = across * across + along * along
     }
 
+    prove every k in 0..lanes { sums[k] == offset_square(offsets, start + k, center) }
     squares[lanes * number..lanes * number + lanes].copy_from(sums)
   }
 }
@@ -144,6 +287,13 @@ inline fn measure_coordinates(
   touch: Event,
   edit squares: [u64],
 ) {
+  claim every k in 0..window.end - window.first {
+    squares[k] == min(
+      sum_of_squares(all_xs[window.first + k] - touch.x, all_ys[window.first + k] - touch.y),
+      u64.max_value(),
+    )
+  }
+
   (xs, ys) = (all_xs[window.first..window.end], all_ys[window.first..window.end])
   edit front = squares[..xs.size]
   for k in 0..xs.size { front[k] = rules.squared_distance(touch, xs[k], ys[k]) }
@@ -156,18 +306,63 @@ inline fn add_window<Square: Ordered + Copy>(
   all_squares: [Square],
   limit: Square,
   edit nearby: Nearby,
+  limits: ProofOnly<Limits>,
 ) {
+  spec touch = old nearby.touch
+  spec size = window.end - window.first
+
+  // The squares compare as the true ones do, wherever that matters.
+  spec is_sound = is_track(track)
+    and window.fits(touch, track, limits)
+    and size <= all_squares.size
+    and every k in 0..size {
+      (all_squares[k] <= limit) == is_close(touch, track[window.first + k], limits)
+        and every j in 0..size {
+          if all_squares[k] <= limit {
+            (all_squares[j] <= all_squares[k])
+              == (square(touch, track[window.first + j]) <= square(touch, track[window.first + k]))
+          }
+        }
+    }
+
+  claim if is_sound { has_followed(nearby, old nearby, track, limits) }
+
   (samples, squares) = (track[window.first..window.end], all_squares[..window.size()])
-  first = squares.find_where(square => square <= limit) else return
+  prove if is_sound {
+    every k in 0..size { (squares[k] <= limit) == is_pair(touch, samples[k], limits) }
+  }
+
+  proof if is_sound {
+    pairs.has_all_pairs_between(touch, track, limits, window.first, window.end)
+  }
+
+  first = squares.find_where(each => each <= limit) else {
+    proof if is_sound {
+      filter_none(samples, sample => is_pair(touch, sample, limits))
+    }
+
+    return
+  }
+
   last = find_last_within(squares, limit) else panic("the first is within it")
 
   var least = limit, count = 0
-  for square in squares[first..last + 1] {
-    least = min(least, square)
-    count += Int(square <= limit)
+  for at, each in squares[first..last + 1] {
+    invariant least <= limit and every k in first..first + at { least <= squares[k] }
+    invariant if is_sound {
+      count == paired(touch, samples[first..first + at], limits).size
+    }
+
+    least = min(least, each)
+    count += Int(each <= limit)
   }
 
   closest = nearest_in_time(nearby.touch, samples, window.middle - window.first, squares, least)
+  proof if is_sound {
+    summaries.tells_closeness(touch, samples[closest], limits)
+    summaries.reads_off(touch, samples, limits, first, last, closest)
+  }
+
   nearby.add(Entry {
     ..Entry.of(nearby.touch, samples[closest]),
     first_time: samples[first].time,
@@ -185,7 +380,20 @@ inline fn nearest_in_time<Square: Ordered + Copy>(
   squares: [Square],
   least: Square,
 ) -> Size {
-  after = squares[middle..].find_where(square => square <= least).map(at => middle + at)
+  spec is_sound = in_order(samples)
+    and squares.size == samples.size
+    and every k in 0..samples.size { (k < middle) == (samples[k].time < touch.time) }
+
+  claim result < squares.size and squares[result] <= least
+  claim if is_sound {
+    every k in 0..samples.size {
+      if squares[k] <= least {
+        (delay(touch, samples[result]), result) <= (delay(touch, samples[k]), k)
+      }
+    }
+  }
+
+  after = squares[middle..].find_where(each => each <= least).map(at => middle + at)
   before = find_last_within(squares[..middle], least) else {
     return after else panic("some square is the least")
   }
@@ -198,6 +406,10 @@ inline fn nearest_in_time<Square: Ordered + Copy>(
   // He may have been sampled more than once at that time.
   var closest = before
   for at in reverse 0..before {
+    invariant at <= closest <= before and squares[closest] <= least
+    invariant every k in at..closest { not squares[k] <= least }
+    invariant if is_sound { samples[closest].time == samples[before].time }
+
     if samples[at].time < samples[before].time { break }
     if squares[at] <= least { closest = at }
   }
@@ -207,10 +419,15 @@ inline fn nearest_in_time<Square: Ordered + Copy>(
 
 // The compiler only vectorizes a search that goes forward.
 inline fn find_last_within<Square: Ordered + Copy>(squares: [Square], limit: Square) -> Size? {
+  claim if result is some(at) { at < squares.size and squares[at] <= limit }
+  claim every k in (result else -1) + 1..squares.size { not squares[k] <= limit }
+
   var end: Size = squares.size
   while end >= lanes and masks.bitmask_x16(k => squares[end - lanes + k] <= limit) == 0 {
+    invariant end <= squares.size and every k in end..squares.size { not squares[k] <= limit }
+
     end -= lanes
   }
 
-  squares[..end].find_last_where(square => square <= limit)
+  squares[..end].find_last_where(each => each <= limit)
 }

@@ -78,7 +78,7 @@ pub spec fn is_recorded(
   old_outbox: [Message],
   outbox: [Message],
 ) -> Bool {
-  old_outbox.is_prefix_of(outbox) and said == old_said + outbox[old_outbox.size..]
+  old_outbox.is_prefix_of(outbox) and identical(said, old_said + outbox[old_outbox.size..])
 }
 
 // The batches that a touch from `frontier` on could still match.

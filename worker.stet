@@ -45,7 +45,7 @@ pub type Worker {
   released: ProofOnly<List<SampleBatch>> = proof_only([]),
 } where 1 <= position <= workers
   // It deals with messages in the order they came, and skips none.
-  claim line_of(@heard) == @handled + @from_left.items()
+  claim identical(line_of(@heard), @handled + @from_left.items())
   claim sample_batches(@heard) == @accepted + @from_right.items()
   claim @touches_passed == touches_reached(@handled)
     and @samples_accepted == samples_reached(@accepted)
@@ -121,7 +121,7 @@ pub fn Worker.is_finished(self) -> Bool { @touches_passed == end_of_time }
 pub fn Worker.needs_room(self) -> Bool { not (@to_left.has_room() and @to_right.has_room()) }
 
 pub fn Worker.receive(edit self, take message: Message) {
-  claim @heard == old @heard + [old message] and @said == old @said
+  claim identical(@heard, old @heard + [old message]) and identical(@said, old @said)
 
   @heard = proof_only(@heard + [message])
   match take message {
@@ -134,7 +134,8 @@ pub fn Worker.receive(edit self, take message: Message) {
 
 // Does the next piece of work. If it adds nothing to `outbox`, there's none until a message comes.
 pub fn Worker.step(edit self, edit outbox: Outbox) {
-  claim is_recorded(old @said, @said, old outbox.messages, outbox.messages) and @heard == old @heard
+  claim is_recorded(old @said, @said, old outbox.messages, outbox.messages)
+    and identical(@heard, old @heard)
 
   already_sent = outbox.messages.size
   @release_samples()

@@ -32,3 +32,23 @@ pub proof fn keeps_order(touch: Event, samples: [Event], sample: Event, limits: 
     split_order(paired(touch, earlier, limits), [last])
   }
 }
+
+pub proof fn has_all_pairs_between(
+  touch: Event,
+  samples: [Event],
+  limits: Limits,
+  first: Int,
+  end: Int,
+) {
+  require 0 <= first <= end <= samples.size
+  require every k in 0..samples.size {
+    if is_pair(touch, samples[k], limits) { first <= k < end }
+  }
+
+  claim paired(touch, samples[first..end], limits) == paired(touch, samples, limits)
+
+  prove samples == samples[..first] + samples[first..end] + samples[end..]
+
+  filter_none(samples[..first], sample => is_pair(touch, sample, limits))
+  filter_none(samples[end..], sample => is_pair(touch, sample, limits))
+}

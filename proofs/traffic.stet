@@ -6,14 +6,14 @@ pub proof fn adds(messages: [Message], message: Message) {
 
   claim sample_batches(more)
     == sample_batches(messages) + (if message is :samples(batch) { [batch] } else { [] })
-  claim line_of(more) == line_of(messages) + as_line(message)
+  claim identical(line_of(more), line_of(messages) + as_line(message))
   claim done_count(more) == done_count(messages) + Int(message is :touches_done)
 }
 
 pub proof fn extends(line: [FromLeft], item: FromLeft) {
   spec more = line + [item]
 
-  claim more[..line.size] == line
+  claim identical(more[..line.size], line)
   claim if item is :touches(batch) {
     touches_in(more) == touches_in(line) + batch.touches
       and touches_reached(more) == batch.until
@@ -305,7 +305,9 @@ pub proof fn has_its_batches(line: [FromLeft]) {
 
   claim batches.flat_map(batch => batch.touches) == touches_in(line)
   claim touches_reached(line) == (batches.last()?.until else start_of_time)
-  claim every batch in batches { line.has(:touches(batch)) }
+  claim every batch in batches {
+    any item in line { item is :touches(same) and identical(same, batch) }
+  }
 
   if line.last() is some(last) { has_its_batches(line[..line.size - 1]) }
 }
