@@ -130,16 +130,7 @@ proof fn adds_a_pair(
     after.summary(id)
       == merged(touch, start.summary(id), summary_for(id, touch, earlier + [sample]))
   } by {
-    prove before.summary(id) == merged(touch, start.summary(id), summary_for(id, touch, earlier))
-    prove summaries.own([sample], id) == if id == sample.id { [sample] } else { [] }
-    prove after.summary(id) == merged(touch, before.summary(id), summary_for(id, touch, [sample]))
     summaries.merges(touch, earlier, [sample], id)
-    summaries.regroups(
-      touch,
-      start.summary(id),
-      summary_for(id, touch, earlier),
-      summary_for(id, touch, [sample]),
-    )
   }
 }
 
@@ -167,8 +158,6 @@ pub fn Nearby.add_pairs(edit self, samples: [Event]) {
   claim if is_sound { @has_added(old self, samples) }
 
   for index, sample in samples {
-    invariant if is_sound { @has_added(old self, samples[..index]) }
-
     spec before = self
     @add(Entry.of(@touch, sample))
     proof if is_sound {

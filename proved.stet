@@ -131,8 +131,6 @@ pub proof fn misses_and_repeats_nobody(
   prove nearby.touch == touch and nearby.sums_up(found)
   prove every entry in listed {
     entry.as_summary() == summaries.summary_for(entry.closest.id, touch, found)
-  } by {
-    prove nearby.summary(entry.closest.id) == entry.as_summary()
   }
 
   prove every sample in found {

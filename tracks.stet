@@ -59,7 +59,6 @@ pub fn find_players(touches: [Event], stretches: [Stretch], limits: Limits, edit
 
   var pass = Pass {}, candidates = List<Event>(), start: Size = 0
   while start < touches.size {
-    invariant start <= touches.size
     invariant if is_sound {
       (every k in 0..start {
         nearby[k].has_added((old nearby)[k], paired(touches[k], all, limits))
@@ -150,7 +149,6 @@ fn add_singly(touches: [Event], samples: [Event], limits: Limits, edit nearby: [
     }
 
     findings.update(edit found, parts, index)
-    prove if is_sound { found == paired(touches[index], samples, limits) }
     proof are_in_reach(touches[index], samples, limits)
     nearby[index].add_pairs(found)
   }
@@ -235,10 +233,6 @@ inline fn padded_offsets(track: [Event], area: Area) -> List<Offset> {
 
   var offsets = List<Offset>.filled(2 * (track.size + lanes), 0)
   for at, sample in track {
-    invariant every k in 0..at {
-      offsets[2 * k] == track[k].x - area.x.low and offsets[2 * k + 1] == track[k].y - area.y.low
-    }
-
     (offsets[2 * at], offsets[2 * at + 1]) = area.offsets_of(sample)
   }
 
@@ -261,10 +255,6 @@ inline fn measure_offsets(
   for k in 0..lanes { (centers[2 * k], centers[2 * k + 1]) = center }
 
   for number in 0..window.size().ceil_div(lanes) {
-    invariant every k in 0..lanes * number {
-      squares[k] == offset_square(offsets, window.first + k, center)
-    }
-
     start = window.first + lanes * number
     row = offsets[2 * start..2 * start + 2 * lanes]
     var gaps = [Gap(0); 2 * lanes], sums = [i32(0); lanes]
@@ -336,13 +326,7 @@ inline fn add_window<Square: Ordered + Copy>(
     pairs.has_all_pairs_between(touch, track, limits, window.first, window.end)
   }
 
-  first = squares.find_where(each => each <= limit) else {
-    proof if is_sound {
-      filter_none(samples, sample => is_pair(touch, sample, limits))
-    }
-
-    return
-  }
+  first = squares.find_where(each => each <= limit) else return
 
   last = find_last_within(squares, limit) else panic("the first is within it")
 
@@ -407,7 +391,6 @@ inline fn nearest_in_time<Square: Ordered + Copy>(
   var closest = before
   for at in reverse 0..before {
     invariant at <= closest <= before and squares[closest] <= least
-    invariant every k in at..closest { not squares[k] <= least }
     invariant if is_sound { samples[closest].time == samples[before].time }
 
     if samples[at].time < samples[before].time { break }
@@ -424,8 +407,6 @@ inline fn find_last_within<Square: Ordered + Copy>(squares: [Square], limit: Squ
 
   var end: Size = squares.size
   while end >= lanes and masks.bitmask_x16(k => squares[end - lanes + k] <= limit) == 0 {
-    invariant end <= squares.size and every k in end..squares.size { not squares[k] <= limit }
-
     end -= lanes
   }
 

@@ -46,9 +46,4 @@ pub proof fn has_all_pairs_between(
   }
 
   claim paired(touch, samples[first..end], limits) == paired(touch, samples, limits)
-
-  prove samples == samples[..first] + samples[first..end] + samples[end..]
-
-  filter_none(samples[..first], sample => is_pair(touch, sample, limits))
-  filter_none(samples[end..], sample => is_pair(touch, sample, limits))
 }

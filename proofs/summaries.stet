@@ -11,10 +11,7 @@ proof fn closest_of_both(touch: Event, first: [Event], second: [Event]) {
     closest_of(touch, first + second) == if is_closer(touch, late, early) { late } else { early }
   }
 
-  if second.size > 0 {
-    closest_of_both(touch, first, second[..second.size - 1])
-    prove (first + second)[..first.size + second.size - 1] == first + second[..second.size - 1]
-  }
+  if second.size > 0 { closest_of_both(touch, first, second[..second.size - 1]) }
 }
 
 // It doesn't matter where a touch's pairs are cut.
@@ -22,13 +19,7 @@ pub proof fn merges(touch: Event, first: [Event], second: [Event], id: Int) {
   claim summary_for(id, touch, first + second)
     == merged(touch, summary_for(id, touch, first), summary_for(id, touch, second))
 
-  prove own(first + second, id) == own(first, id) + own(second, id)
-
   closest_of_both(touch, own(first, id), own(second, id))
-}
-
-pub proof fn regroups(touch: Event, a: Summary?, b: Summary?, c: Summary?) {
-  claim merged(touch, merged(touch, a, b), c) == merged(touch, a, merged(touch, b, c))
 }
 
 // A player's pairs can be found among his own samples, or any others that include those.
@@ -71,8 +62,6 @@ pub proof fn reads_off(
   cuts(touch, samples, limits, first)
   cuts(touch, samples, limits, last)
   cuts(touch, samples, limits, closest)
-  filter_none(samples[..first], sample => is_pair(touch, sample, limits))
-  filter_none(samples[last + 1..], sample => is_pair(touch, sample, limits))
   pairs.has_all_pairs_between(touch, samples, limits, first, last + 1)
   prove found[0] == samples[first] and found[found.size - 1] == samples[last]
 
@@ -90,6 +79,4 @@ proof fn cuts(touch: Event, samples: [Event], limits: Limits, at: Int) {
     == paired(touch, samples[..at], limits)
       + [samples[at]]
       + paired(touch, samples[at + 1..], limits)
-
-  prove samples == samples[..at] + [samples[at]] + samples[at + 1..]
 }

@@ -107,11 +107,7 @@ proof fn keeps_order(candidates: [Event], id: Int) {
 
 // A pair's squared distance fits in its entry.
 proof fn are_in_reach(touch: Event, samples: [Event], limits: Limits) {
-  claim every sample in paired(touch, samples, limits) {
-    square(touch, sample) <= u64.max_value()
-  } by {
-    summaries.tells_closeness(touch, sample, limits)
-  }
+  claim every sample in paired(touch, samples, limits) { square(touch, sample) <= u64.max_value() }
 }
 
 // The strays have all the candidates of the players who have no track.
@@ -149,7 +145,6 @@ proof fn adds_the_rest(
     }
   } by {
     own_strays(candidates, candidates.size, id)
-    summaries.pairs_own(before[k].touch, candidates, id, limits)
     summaries.pairs_own(before[k].touch, strays, id, limits)
     prove after[k].summary(id) == summaries.merged(
       before[k].touch,
