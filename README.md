@@ -1,5 +1,5 @@
 # handshake
-Pairs every ball touch with the player positions that are close to it in time and on the pitch. It's a *handshake join*: touches and position samples flow through a row of worker threads from opposite ends, and are compared where they pass each other. The pairs come out in time order, and are the same for any number of workers.
+Pairs every ball touch with the player positions that are close to it in time and on the pitch, or reports the players that those belong to. It's a *handshake join*: touches and position samples flow through a row of worker threads from opposite ends, and are compared where they pass each other. The pairs come out in time order, and are the same for any number of workers.
 
 ## Using it
 Add the package with `stet add DIR football/handshake`, and write `trusted` at the end of its line in package.stet. Stet asks that of any package that starts threads, and this one uses nothing else. Call it from main's own task.
@@ -54,6 +54,39 @@ For feeds that are live, or too long to keep, `fold` reads chunks on one thread 
 - While `add` is slow, the pairs of up to `room` batches of `touch_batch` touches wait for it, and as many again between each two workers. If touches have thousands of pairs each and few in common, make those two options smaller to save memory.
 - Chunks of a few thousand events are fastest, but a frame at a time isn't far behind.
 
+## Reporting players
+`join_players` and `fold_players` take the same arguments as `join` and `fold`, and then an optional `Listing`. They give each touch one `Report`, which has an `Entry` for each player near it. A player is a sample's id.
+
+    import football/handshake { Event, Limits, Listing }
+
+    fn main() {
+      touches = [Event { time: 1000, id: 9, x: 0, y: 0 }]
+      samples = [
+        Event { time: 900, id: 4, x: 30, y: 40 },
+        Event { time: 950, id: 9, x: 3, y: 4 },  // This is the toucher.
+        Event { time: 1000, id: 4, x: 6, y: 8 },
+        Event { time: 1000, id: 5, x: 0, y: 20 },
+      ]
+
+      limits = Limits { time: 100, distance: 50 }
+      teams = Map.of_pairs([(9, 1), (4, 2), (5, 2)])
+      listing = Listing { whom: :opponents, teams, at_most: 1 }
+      for report in handshake.join_players(touches, samples, limits, listing: listing) {
+        for entry in report.entries {
+          Console.print("{entry.closest.id} was the nearest of {report.total} opponents")
+          Console.print("{entry.count} samples, from {entry.first_time} to {entry.last_time}")
+        }
+      }
+    }
+
+That prints `4 was the nearest of 2 opponents`, and then `2 samples, from 900 to 1000`.
+
+- An entry is made from a player's paired samples alone. It has the `closest` one, its exact `squared_distance` from the touch, their `first_time` and `last_time`, and their `count`. Of equally close samples, the closest is the one nearest in time, and then the one given first.
+- Entries come nearest first, and then by id.
+- `whom` is `:everyone`, which is the default, or `:others`, `:teammates` or `:opponents`. Those three leave out the toucher, whose id the touch has. An id that isn't in `teams` is nobody's teammate or opponent, and has none.
+- `at_most` keeps the nearest few of those, and a report's `total` is how many there were before the cut.
+- Reports come out when pairings would, and a call ends in the same ways. What waits for a slow `add` is an entry for each player near each touch, listed or not, and none of their pairs. With 4,000 pairs for each of 22,000 touches, a stalled reader took 18 MB.
+
 ## The demo
 demo/main.stet makes up a match in which 22 players and the ball report 500 times a second. It prints who was near the first few players to get the ball, and counts the pairs. `--help` lists its settings.
 
@@ -61,10 +94,11 @@ demo/main.stet makes up a match in which 22 players and the ball report 500 time
     tmp/demo --workers 2
 
 ## Speed
-bench/main.stet is a caller that reads every pair, and bench/all.sh times it on each load.
+bench/main.stet is a caller that reads every pair or entry, and bench/all.sh times it on each load.
 
     stet build bench/main.stet -o tmp/bench
     bench/all.sh tmp/bench
+    bench/all.sh tmp/bench players
 
 A dense match is the demo's, with 59 million samples and 1.1 million touches, and its times include making it up. A season is 380 recorded matches of 3 million samples and 2,700 touches each. The distance limit is 3 m. These times are from a shared Xeon with 4 cores and AVX-512, and were up to 40% lower when it was quiet.
 
@@ -78,6 +112,18 @@ A dense match is the demo's, with 59 million samples and 1.1 million touches, an
 
 One worker keeps up with all of those. The pace is set by the caller's `next` at 0.25 s, by its `add` at 5 s, and mostly by reading the recordings from memory in the season. More workers help with much longer time limits: the demo with `--time-ms 30000 --distance-cm 30` takes 2.9 s with one and 1.9 s with three. Many more workers than cores make it much slower.
 
+These are the times for reports, on a quiet machine of that kind. The five minutes are recorded beforehand, with a touch in every frame and the pitch shrunk to crowd it. Just reading their pairs takes 1.9 s.
+
+| Load | Time limit | Pairs summed up | 1 worker | 2 workers | 4 workers | Memory |
+|-|-|-|-|-|-|-|
+| Five crowded minutes, to `fold_players` | 5 s | 2.5 billion | 0.47 s | 0.29 s | 0.19 s | 200 MB, with the recording |
+| A dense match, to `fold_players` in chunks | 5 s | 2.5 billion | 0.90 s | 0.61 s | 0.62 s | 21 to 26 MB |
+| The same, a frame at a time | 5 s | 2.5 billion | 0.92 s | 0.61 s | 0.72 s | 20 to 27 MB |
+| A dense match, to `fold_players` in chunks | 0.25 s | 321 million | 0.20 s | 0.19 s | 0.21 s | 14 to 22 MB |
+| A season, to `join_players` | 0.5 s | 29 million | 1.3 s | 1.4 s | 1.7 s | As for `join` |
+
+The workers do the summing up, so more of them help until the cores run out, and making up a dense match takes one. It's about three times slower where neighboring touches and the distance limit around them span more than 32,767 units, so prefer centimeters to finer ones. Players who have only a few samples each are summed up a pair at a time, which takes longer than just reading those pairs.
+
 ## How it works
                        touches -->
     feeder --> worker 1 <--> ... <--> worker n --> reporter
@@ -88,11 +134,12 @@ Each of those has a mailbox that only it and its two neighbors lock. Stet gives 
 - **Reading the input.** `fold` calls `next` on a thread of its own, which checks each chunk's order and gathers small ones for the feeder. `join` reads its lists where they are. All the cores but one, up to 12, check the samples' order, and sketch where each is in two bytes, so that a worker fetches only those that may be near a touch.
 - **Sharing the work.** The samples around a touch are spread along the chain, oldest at the left. A batch of touches sets out once all the samples that it could match have. It's compared with each worker's share in turn, by vector instructions, and carries what it finds to the reporter. So nothing has to be sorted or merged.
 - **Neighboring touches.** They're near nearly the same samples. So a worker picks candidates once for a spell of touches, and records only how each touch's pairs differ from the last one's. The reporter edits one list in place. If most candidates turn out not to be in any pair, the worker drops those.
+- **Players.** For reports, a worker sorts a spell's candidates into a track for each player. Each touch measures a stretch of each track by vector instructions, and merges the result into the entry that earlier workers have made. The reporter only chooses, ranks and cuts the entries.
 - **The handshake.** A worker keeps the samples that it has sent until they're acknowledged. Touches that arrive before the acknowledgment crossed them on the way, and meet them there.
 - **Room.** At most `Options.room` batches of a stream are unacknowledged between two neighbors.
 
 ## What's proved
-The proofs are about the code that ships, for all times, positions, limits and options. They say that what's reported is right, but not that anything is: a chain that stalled or panicked would satisfy them. pairs.stet says what the right answer is, and proved.stet states the main rule.
+The proofs are about the code that ships, for all times, positions, limits and options. They say that what's reported is right, but not that anything is: a chain that stalled or panicked would satisfy them. pairs.stet and summaries.stet say what the right answer is, and proved.stet states the main rules.
 
 **Every pair exactly once, in time order.** Take any number of workers that run in any order, with messages that may be delayed for any time. The touches reach the reporter in the order they were given, with none skipped or repeated, and all have come by the batch that ends the join. Each has every sample that's within both limits, once and in order, and no other. That rests on these, which are proved too:
 - **Frontiers.** Each promise that's sent down the chain is true of all the events still to come, both for a feed and for the parts of a recording.
@@ -100,7 +147,9 @@ The proofs are about the code that ships, for all times, positions, limits and o
 - **The search.** It finds just the pairs that trying every sample would. That takes in the sketches, the skip to a time, the offsets, and the tests for distance in both small and wide areas.
 - **The reporter's list.** Editing one touch's list gives exactly the next one's, and each touch of a batch is passed to `hand_over` once, in turn. That this one-line helper then calls `add` is only tested.
 
-That proof stops at the threads. It takes as given that the stations are set up alike, that the feeder gets the input in order, and that each station hears its neighbors' messages in the order they were sent. Some steps of that are proved separately: each message is posted once to the mailbox that it's addressed to, a mailbox keeps its messages in order, gathering chunks loses and moves no event, and each part of a recording has the sketch of its own samples. Putting those together is only tested.
+**A report says just what its touch's pairs say.** The same proof covers a chain that collects players. A touch reaches the reporter with one entry for each player who has a pair with it, and no other. Its closest sample, squared distance, times and count are those of just his pairs, with ties broken as above. The report lists the chosen players once each, in order, and is cut only at `at_most`, with the right total. Each touch's report is passed to `hand_over_report` once, in turn, and that this then calls `add` is only tested.
+
+Those proofs stop at the threads. They take as given that the stations are set up alike, that the feeder gets the input in order, and that each station hears its neighbors' messages in the order they were sent. Some steps of that are proved separately: each message is posted once to the mailbox that it's addressed to, a mailbox keeps its messages in order, gathering chunks loses and moves no event, and each part of a recording has the sketch of its own samples. Putting those together is only tested.
 
 **Expiry.** A worker drops a batch of samples only if its neighbor has acknowledged it, or no touch that's still to come could match it. It never drops a touch.
 
@@ -116,9 +165,10 @@ That proof stops at the threads. It takes as given that the stations are set up 
 - The code that runs the stations on threads, which is handshake.stet, the addressing of messages, and the rest of the way from the source to the feeder in intake.stet and shelf.stet.
 - That the chain never gets stuck or panics, and that a touch comes out as soon as it's due.
 - That expired samples are really dropped, and that a slow `add` holds `next` back.
+- That the memory that waits for a reader of reports doesn't grow with the pairs.
 - What happens at a failure or a cancel, that `join` refuses touches that are out of order, and which event an `OutOfOrder` names.
 
-The tests compare the package with a plain join, in chains of 1 to 6 workers under random schedules and on simulated threads. They count the batches on every link, pause a source at random to see that just the touches that are due have come out, and stop a join at random to see what `add` has had. test/real_threads.stet does the comparison on real threads, with up to 254 workers, and test/stopping.stet stops threads that are too busy to wait.
+The tests compare the package with a plain join and plain reports, in chains of 1 to 6 workers under random schedules and on simulated threads. They count the batches on every link, pause a source at random to see that just the touches that are due have come out, and stop a join at random to see what `add` has had. test/real_threads.stet does the comparison on real threads, with up to 254 workers, and test/stopping.stet stops threads that are too busy to wait. test/large_reports.stet reports a crowd of 100,000, and measures the memory behind a stalled reader.
 
 ## What's checked as it runs
 Each stream's order is checked as it's read. An acknowledgment of a batch that wasn't sent is a panic, and so is an index or a sum that's out of range.
