@@ -1,7 +1,8 @@
 # Notes
 
 ## Open questions about the spec
-There are none.
+- With an allowance, when have the samples "passed" a touch's time limit, in rule 6? I took it to be when no sample within that limit would still be accepted. So a live touch comes out later by the allowance, unless a promise comes first. Reporting it any sooner could lose a late sample's pair, against rules 1 and 4.
+- Should a refusal's message change? It still ends "but they had reached 991", so that callers with no allowance see what they did. With one, that number is the earliest time that would have been accepted, and the samples may have gone further.
 
 ## Rules that must always hold
 1. Every touch is paired with every sample that's within the time and distance limits, exactly once, however many workers there are.
@@ -9,10 +10,12 @@ There are none.
 3. Pairs come out in time order.
 4. A record expires only when no future arrival could match it.
 5. A worker passes records on only when its neighbor has room.
-6. The chain never gets stuck: a touch is reported once the samples have passed its time limit, with no need for more input. So a source never keeps back events that a touch is waiting for.
+6. The chain never gets stuck: a touch is reported once the samples have passed its time limit, with no need for more input. They've passed a time when a sample at that time would be refused. So a source never keeps back events that a touch is waiting for.
 7. A report says exactly what its touch's pairs say. Each listed player is there once, and each of his pairs is counted once, whatever the workers, options and chunks.
 8. The memory that waits for a slow reader of reports grows with the players near each touch, and not with their pairs.
 9. Callers who ask for pairs don't pay for reports, in speed or in changes to their code.
+10. A sample ends the join exactly when it's later than the allowance permits, or breaks a promise. Any other counts like one that came on time.
+11. Callers who give no allowance don't pay for it, in their answers, in speed or in changes to their code.
 
 ## Other rules
 - A pair is one touch and one position sample. A player who is sampled 200 times near a touch is in 200 pairs with it, and in one entry of its report.
@@ -21,12 +24,13 @@ There are none.
 - Room doesn't count pairs or players, so a batch can be any size. That includes the players that a report won't list.
 - A stream that's far ahead isn't refused. If the other is quiet and promises nothing, it piles up until memory runs out.
 - A player is a sample's id, and is near a touch if one of his samples is paired with it. His entry is made from those samples alone.
-- His closest sample is the one nearest on the pitch, then the one nearest in time, and then the one given first. Entries come nearest first, and then by id.
+- His closest sample is the one nearest on the pitch, then the one nearest in time, then the one with the earlier time, and then the one given first. Entries come nearest first, and then by id.
 - An id with no team is nobody's teammate or opponent, and has none.
 - A report is cut to its nearest few after choosing whom to list, and its total is counted before the cut.
 - The time limit applies both before and after the touch.
 - Distance is the straight line on the pitch, with no height.
-- A promise such as `no_touch_before` is about the events after its own chunk. One that's earlier than its stream has reached changes nothing.
+- A promise such as `no_touch_before` is about the events after its own chunk. It gets no allowance, and binds even if its stream is already past that time. A weaker one doesn't take it back.
+- The allowance is measured from the latest time of any sample given before, whoever's it was. Touches get none, and their times don't count toward it.
 - If both lists given to `join` are out of order, it names the late event that it comes to first, reading 4,096 events at a time from whichever list is further behind.
 - `next` and `add` aren't called again once a call has been interrupted, or has ended after a deadline. But one that never waits is slower to hear of another cancel or a failure: it may be called about 64 more times, or for a few milliseconds if that's longer.
 - A worker that's stopped first finishes comparing its current batch of touches, and perhaps the next.
