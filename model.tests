@@ -2,6 +2,7 @@
 
 import random
 import ./batches { Pairing, TouchBatch }
+import ./pieces { Chunk, OutOfOrder }
 import ./players { Entry }
 import ./reports { Listing, Report, Whom }
 import ./rules { Event, Limits }
@@ -66,6 +67,25 @@ pub fn some_listing(edit rng: random.Rng) -> Listing {
 
   if rng.chance(0.5) { listing.at_most = rng.between(1, 3) }
   listing
+}
+
+// Holds each sample against every sample and promise that came before it.
+pub fn first_late_sample(chunks: [Chunk], allowance: Int) -> OutOfOrder? {
+  var bounds = List<i128>(), index = 0
+  for chunk in chunks {
+    for sample in chunk.samples {
+      if bounds.max() is some(earliest) and sample.time < earliest {
+        return OutOfOrder { stream: :samples, index, time: sample.time, earliest: Int(earliest) }
+      }
+
+      bounds.push(i128(sample.time) - allowance)
+      index += 1
+    }
+
+    if chunk.no_sample_before is some(time) { bounds.push(time) }
+  }
+
+  none
 }
 
 pub data Game { touches: List<Event>, samples: List<Event>, limits: Limits }

@@ -35,6 +35,13 @@ pub spec fn lists_for(touches: [Event], samples: [Event], limits: Limits) -> [Li
   touches.map(touch => paired(touch, samples, limits))
 }
 
+// Whether no event is more than `allowance` behind any that comes before it.
+pub spec fn nearly_in_order(events: [Event], allowance: Int) -> Bool {
+  every j in 0..events.size {
+    every i in 0..j { events[i].time - events[j].time <= allowance }
+  }
+}
+
 // Whether some events are in order, and could come between two frontiers of their stream.
 pub spec fn is_between(since: Int, events: [Event], until: Int) -> Bool {
   since <= until and in_order(events) and every event in events { since <= event.time <= until }

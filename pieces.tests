@@ -1,3 +1,6 @@
+import random
+import ./model
+
 fn at(times: [Int]) -> List<Event> { times.map(time => Event { time, id: 0, x: 0, y: 0 }) }
 
 test "an event that goes back in time is refused, with the rest of its chunk" {
@@ -42,4 +45,38 @@ test "a late event is named wherever it is in a chunk" {
     time: index - 2,
     earliest: index - 1,
   }
+}
+
+test "the samples' frontier stays the allowance behind the latest, or moves up to a promise" {
+  var checker = Checker.new(allowance: 10)
+  expect checker.check(Chunk { samples: at([997, 998, 999, 1000, 990]) }).samples_until == 990
+  expect checker.check(Chunk { touches: at([5000]), no_sample_before: 998 }).samples_until == 998
+  expect checker.check(Chunk { samples: at([1005]), no_sample_before: 0 }).samples_until == 998
+  expect checker.check(Chunk { samples: at([1009]) }).samples_until == 999
+}
+
+fn first_refusal(chunks: [Chunk], allowance: Allowance) -> OutOfOrder? {
+  var checker = Checker.new(allowance)
+  for chunk in chunks {
+    _ = checker.check(chunk) catch late { return late }
+  }
+
+  none
+}
+
+test "a sample is refused exactly when it's too late or breaks a promise" (seed: u32) {
+  var rng = random.new(seed)
+  start = [Int.min_value(), -10, Int.max_value() - 20][rng.below(3)]
+  allowance = [0, 2, 4, 5, Int.max_value()][rng.below(5)]
+  chunks = List.filled_by(6, number => Chunk {
+    samples: at(List.filled_by(rng.below(7), _ => start + 3 * number + rng.below(6))),
+    no_sample_before: if rng.chance(0.3) { start + 3 * number + rng.below(6) } else { none },
+  })
+
+  expect first_refusal(chunks, allowance) == model.first_late_sample(chunks, allowance)
+}
+
+test "so it is for any times and allowance" (times: List<Int>, allowance: Allowance) {
+  chunks = [Chunk { samples: at(times) }]
+  expect first_refusal(chunks, allowance) == model.first_late_sample(chunks, allowance)
 }

@@ -9,6 +9,9 @@ pub data Event { time: Int, id: Int, x: i32, y: i32 }
 // How far apart a touch and a sample may be and still make a pair. Both limits are inclusive.
 pub data Limits { time: Int where it >= 0, distance: u32 }
 
+// How far a sample may be behind the latest one that was given before it, in the times' units.
+pub type Allowance = Int where it >= 0
+
 // A promise about a stream: every event that's still to come has this time or a later one. It's
 // wider than an Int, so that a limit can be added to any time.
 pub type Frontier = i128 where start_of_time <= it <= end_of_time
