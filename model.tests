@@ -108,6 +108,19 @@ pub fn Game.among_players(take self, edit rng: random.Rng) -> Game {
   game
 }
 
+pub fn some_allowance(edit rng: random.Rng) -> Int { [0, 1, 3, 10, 500][rng.below(5)] }
+
+// Has each sample arrive up to `lag` after it was taken, and often at one end of that range.
+pub fn Game.lagging(self, lag: Int, edit rng: random.Rng) -> Game {
+  var arrivals = @samples.map(sample => {
+    (sample.time + [0, lag, rng.between(0, lag)][rng.below(3)], sample)
+  })
+
+  rng.shuffle(edit arrivals)
+  arrivals.sort_by(((time, _)) => time)
+  Game { ..self, samples: arrivals.map(((_, sample)) => sample) }
+}
+
 // Returns a game on a tiny pitch, so that many events are right at a limit.
 pub fn crowded_game(edit rng: random.Rng, max_events: Size) -> Game {
   Game {

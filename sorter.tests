@@ -1,0 +1,34 @@
+import random
+import ./model
+import ./pieces { Checker, Chunk, last_piece }
+
+fn Sorter.sorted(edit self, take given: Piece) -> List<Event> {
+  var piece = given
+  @sort(edit piece)
+  piece.samples
+}
+
+test "each piece brings out just the samples that are due, with ties as they were given" (
+  seed: u32,
+) {
+  var rng = random.new(seed), given = List<Event>(), sent = List<Event>()
+  allowance = model.some_allowance(edit rng)
+  game = model.crowded_game(edit rng, 60).lagging(allowance, edit rng)
+
+  var checker = Checker.new(allowance), sorter = Sorter.new(allowance)
+  for samples in game.samples.chunks(rng.between(1, 20)) {
+    piece = checker.check(Chunk { samples })
+    given.extend(samples)
+    sent.extend(sorter.sorted(piece))
+    expect sent == model.in_time_order(given).filter(sample => sample.time <= piece.samples_until)
+  }
+
+  expect sent + sorter.sorted(last_piece()) == model.in_time_order(given)
+}
+
+test "a promise brings out samples that the allowance would hold" {
+  samples = [1000, 998, 995].map(time => Event { time, id: 0, x: 0, y: 0 })
+  var checker = Checker.new(allowance: 10), sorter = Sorter.new(allowance: 10)
+  expect sorter.sorted(checker.check(Chunk { samples })).is_empty()
+  expect sorter.sorted(checker.check(Chunk { no_sample_before: 998 })) == [samples[2], samples[1]]
+}
