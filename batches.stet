@@ -11,7 +11,8 @@ import ./search { Stretch }
 import ./sketch { Sketch }
 import ./tracks
 
-// A touch, and the samples that are within both limits of it, in the order they were given.
+// A touch, and the samples that are within both limits of it, in time order. Those with equal times
+// are in the order they were given.
 pub data Pairing { touch: Event, samples: List<Event> = [] }
 
 // What a join finds for each touch.

@@ -11,15 +11,17 @@ import ./feeder { Feeder }
 import ./intake { Intake, Sender, Tray }
 import ./links { Outbox }
 import ./mail { Address, Awaited, Bells, Mail, fail_if_canceled }
-import ./pieces { Checker }
+import ./pieces { Checker, last_piece }
 import ./players
 import ./reports
 import ./rules
 import ./shelf { Parts, Shelf }
+import ./sorter { Sorter }
 import ./worker { Worker }
 
 pub type Event = rules.Event
 pub type Limits = rules.Limits
+pub type Allowance = rules.Allowance
 pub type Pairing = batches.Pairing
 pub type Report = reports.Report
 pub type Entry = players.Entry
@@ -55,7 +57,10 @@ pub fn join(
 // another, `add` gets each touch's pairing, in order, even if it has no samples. A touch comes out
 // once the samples have passed its time limit, so `next` may wait for a live feed.
 //
-// It stops at the first failure, cancel or event that's out of order. `add` has then had some first
+// A sample may be up to `allowance` behind the latest one before it, unless that breaks a promise.
+// A touch then waits until the samples are that much further on, or are promised past its limit.
+//
+// It stops at the first failure, cancel or event that's too late. `add` has then had some first
 // part of the pairings, and each of those is whole. Like `cores.each`, this can only be called from
 // main's own task.
 pub fn fold<Source: Owned, Total: Copy + Owned, E: Copy>(
@@ -65,12 +70,14 @@ pub fn fold<Source: Owned, Total: Copy + Owned, E: Copy>(
   initial: Total,
   add: concurrent fn(edit Total, Pairing) fails E,
   options: Options = Options {},
+  allowance: Allowance = 0,
 ) -> Total fails E | OutOfOrder | tasks.CancelReason uses tasks {
   run_feed(
     limits,
     open,
     next,
     options,
+    allowance,
     form: :pairs,
     initial,
     add: (edit total, batch) => read_pairings(batch, pairing => add(edit total, pairing)),
@@ -101,12 +108,14 @@ pub fn fold_players<Source: Owned, Total: Copy + Owned, E: Copy>(
   add: concurrent fn(edit Total, Report) fails E,
   options: Options = Options {},
   listing: Listing = Listing {},
+  allowance: Allowance = 0,
 ) -> Total fails E | OutOfOrder | tasks.CancelReason uses tasks {
   run_feed(
     limits,
     open,
     next,
     options,
+    allowance,
     form: :players,
     initial,
     add: (edit total, batch) => read_reports(batch, listing, report => add(edit total, report)),
@@ -148,6 +157,7 @@ fn run_feed<Source: Owned, Total: Copy + Owned, E: Copy>(
   open: concurrent fn() -> Source fails E,
   next: concurrent fn(edit Source) -> Chunk? fails E,
   options: Options,
+  allowance: Allowance,
   form: Form,
   initial: Total,
   add: concurrent fn(edit Total, TouchBatch) fails E,
@@ -162,7 +172,7 @@ fn run_feed<Source: Owned, Total: Copy + Owned, E: Copy>(
       readers: 1,
       read: () => {
         var source = open()
-        read_source(Sender.new(bells, limits), () => next(edit source))
+        read_source(Sender.new(bells, limits), allowance, () => next(edit source))
       },
       refill: (edit feeder) => {
         for piece in take intake.receive(bells) { feeder.add(piece) }
@@ -217,18 +227,18 @@ fn run_chain<Total: Copy + Owned, E: Copy>(
   }
 }
 
-fn read_source<E>(take new_sender: Sender, next: fn() -> Chunk? fails E)
+fn read_source<E>(take new_sender: Sender, allowance: Allowance, next: fn() -> Chunk? fails E)
     fails E | OutOfOrder | tasks.CancelReason {
-  var sender = new_sender, checker = Checker.new()
+  var sender = new_sender, checker = Checker.new(allowance), sorter = Sorter.new(allowance)
   while take next() is some(chunk) {
     // A source that was interrupted may have returned only part of a chunk.
     if tasks.is_canceled() { fail_if_canceled() }
-    sender.send(checker.check(chunk))
+    sender.send(sorter.sort(checker.check(chunk)))
   }
 
   // Or it may have returned none without having ended.
   fail_if_canceled()
-  sender.end()
+  sender.end(sorter.sort(last_piece()))
 }
 
 fn feed<E>(take new_feeder: Feeder, address: Address, refill: fn(edit Feeder) fails E)

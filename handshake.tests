@@ -18,7 +18,12 @@ fn next_beat(edit number: Int) -> Chunk {
   beat(number)
 }
 
-fn joined(chunks: [Chunk], within: Limits, options: Options) -> List<Pairing> {
+fn joined(
+  chunks: [Chunk],
+  within: Limits,
+  options: Options,
+  allowance: Allowance = 0,
+) -> List<Pairing> {
   fold(
     within,
     open: () => Deque.of(chunks),
@@ -26,6 +31,7 @@ fn joined(chunks: [Chunk], within: Limits, options: Options) -> List<Pairing> {
     initial: List<Pairing>(),
     add: (edit all, pairing) => all.push(pairing),
     options,
+    allowance,
   )
 }
 
@@ -145,11 +151,12 @@ fn turns_of(game: model.Game, edit rng: random.Rng) -> List<Turn> {
 }
 
 // Returns the hour in which each touch has been given, and the samples have passed its time limit.
-fn due_hours(turns: [Turn], within: Limits) -> List<Int> {
+fn due_hours(turns: [Turn], within: Limits, allowance: Allowance) -> List<Int> {
   var hours = List<Int>(), waiting = Deque<Event>(), hour = 0, reached = Int.min_value()
   for turn in turns {
     for touch in turn.chunk.touches { waiting.push_back(touch) }
-    reached = turn.chunk.samples.last()?.time else reached
+    for sample in turn.chunk.samples { reached = max(reached, sample.time - allowance) }
+    if turn.chunk.no_sample_before is some(time) { reached = max(reached, time) }
     while waiting.first() is some(touch) and touch.time + within.time < reached {
       waiting.pop_front()
       hours.push(hour)
@@ -161,11 +168,8 @@ fn due_hours(turns: [Turn], within: Limits) -> List<Int> {
   hours + List.filled(waiting.size, hour)
 }
 
-test "wherever a source pauses, just the touches that are due have been reported" (seed: u32) {
+fn check_pauses(game: model.Game, turns: [Turn], allowance: Allowance, edit rng: random.Rng) {
   sim.set_max_delay(0ms)
-  var rng = random.new(seed)
-  game = model.crowded_game(edit rng, 40)
-  turns = turns_of(game, edit rng)
   start = Clock.monotonic()
   reports = fold(
     game.limits,
@@ -178,10 +182,35 @@ test "wherever a source pauses, just the touches that are due have been reported
     initial: List<(Pairing, Int)>(),
     add: (edit all, pairing) => all.push((pairing, (Clock.monotonic() - start).seconds() / 3600)),
     options: Options { workers: rng.between(1, 3) },
+    allowance,
   )
 
   expect reports.map(((pairing, _)) => pairing) == game.pairings()
-  expect reports.map(((_, hour)) => hour) == due_hours(turns, game.limits)
+  expect reports.map(((_, hour)) => hour) == due_hours(turns, game.limits, allowance)
+}
+
+test "wherever a source pauses, just the touches that are due have been reported" (seed: u32) {
+  var rng = random.new(seed)
+  game = model.crowded_game(edit rng, 40)
+  turns = turns_of(game, edit rng)
+  check_pauses(game, turns, allowance: 0, edit rng)
+}
+
+test "so it is with late samples, which a touch waits for only while they could come" (seed: u32) {
+  var rng = random.new(seed)
+  allowance = model.some_allowance(edit rng)
+  game = model.crowded_game(edit rng, 40).lagging(allowance, edit rng)
+
+  // Some chunks make the strongest promise that will be kept.
+  var turns = turns_of(game, edit rng), rest = game.samples[..]
+  for edit turn in turns {
+    rest = rest[turn.chunk.samples.size..]
+    if rng.chance(0.3) {
+      turn.chunk.no_sample_before = rest.map(sample => sample.time).min()
+    }
+  }
+
+  check_pauses(game, turns, allowance, edit rng)
 }
 
 test "the latest time isn't taken for the end of the streams" {
@@ -278,7 +307,7 @@ test "a deadline isn't taken for the end of the streams" {
 test "a chunk that a deadline may have cut short isn't passed on" {
   bells = Bells.new()
   with Intake = Tray.new(bells, Options {}) {
-    expect tasks.limit_waits(1s, () => read_source(Sender.new(bells, limits), () => {
+    expect tasks.limit_waits(1s, () => read_source(Sender.new(bells, limits), 0, () => {
       _ = tasks.sleep(1h)
       beat(1)
     })) fails tasks.CancelReason.timed_out
@@ -492,6 +521,7 @@ fn fed_reports(
   within: Limits,
   options: Options,
   listing: Listing,
+  allowance: Allowance = 0,
 ) -> List<Report> {
   fold_players(
     within,
@@ -501,6 +531,7 @@ fn fed_reports(
     add: (edit all, report) => all.push(report),
     options,
     listing,
+    allowance,
   )
 }
 
@@ -697,4 +728,46 @@ test "a failure of the reader of reports stops a source that has no end" {
       options: Options { room: 1, touch_batch: 1 },
     ),
   ) fails Unplugged {}
+}
+
+test "a feed's late samples count like any others, whatever the threads and chunks" (seed: u32) {
+  var rng = random.new(seed)
+  allowance = model.some_allowance(edit rng)
+  game = model.crowded_game(edit rng, 12).among_players(edit rng).lagging(allowance, edit rng)
+  listing = model.some_listing(edit rng)
+  chunks = turns_of(game, edit rng).map(turn => turn.chunk)
+  options = Options { workers: rng.between(1, 4), room: 1, sample_batch: rng.between(1, 3) }
+
+  simulate(only: [], () => {
+    expect joined(chunks, game.limits, options, allowance) == game.pairings()
+    expect fed_reports(chunks, game.limits, options, listing, allowance) == game.reports(listing)
+  })
+}
+
+test "a promise gets no allowance, even if the samples were already past it" {
+  chunks = [
+    Chunk { samples: [event(1000, 4, 0, 0)], no_sample_before: 998 },
+    Chunk { samples: [event(998, 5, 0, 0), event(997, 6, 0, 0)] },
+  ]
+
+  options = Options { workers: each(1, 2, 6) }
+  expect joined(chunks, usual_limits, options, allowance: 10) fails OutOfOrder {
+    stream: :samples,
+    index: 2,
+    time: 997,
+    earliest: 998,
+  }
+
+  expect fed_reports(chunks, usual_limits, options, Listing {}, allowance: 10) fails OutOfOrder {
+    stream: :samples,
+    index: 2,
+    time: 997,
+    earliest: 998,
+  }
+}
+
+test "a feed ends though the samples that it still holds are more than there's room for" {
+  chunks = [Chunk { touches: [at(2)], samples: [at(3), at(2), at(1)] }]
+  expect joined(chunks, limits, Options { room: 1, sample_batch: 1 }, allowance: 10)
+    == [Pairing { touch: at(2), samples: [at(1), at(2), at(3)] }]
 }

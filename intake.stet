@@ -8,7 +8,7 @@
 import tasks
 import ./feeder { Options }
 import ./mail { Bells, cancel_reason, fail_if_canceled }
-import ./pieces { Piece, last_piece }
+import ./pieces { Piece }
 import ./rules { Event, Limits, end_of_time }
 
 // The longest that the feeder lets pieces collect.
@@ -157,10 +157,12 @@ pub inline fn Sender.send(edit self, take piece: Piece) fails tasks.CancelReason
   }
 }
 
-// Ends both streams.
-pub fn Sender.end(edit self) fails tasks.CancelReason {
+// Passes on the piece that ends both streams.
+pub fn Sender.end(edit self, take last: Piece) fails tasks.CancelReason {
   @flush()
-  @put(last_piece())
+
+  // The feeder won't ask for more, so a wait for room might never end.
+  if Intake.put(last).should_wake { @bells.feeder.wake_all() }
 }
 
 inline fn Sender.flush(edit self) fails tasks.CancelReason {

@@ -9,7 +9,10 @@ import ./rules { Event, Limits }
 
 // Tries every touch against every sample.
 pub fn plain_join(touches: [Event], samples: [Event], limits: Limits) -> List<Pairing> {
-  touches.map(touch => Pairing { touch, samples: samples.filter(s => is_pair(touch, s, limits)) })
+  touches.map(touch => Pairing {
+    touch,
+    samples: in_time_order(samples.filter(s => is_pair(touch, s, limits))),
+  })
 }
 
 fn is_pair(touch: Event, sample: Event, limits: Limits) -> Bool {
@@ -28,7 +31,9 @@ pub fn plain_report(pairing: Pairing, listing: Listing) -> Report {
     if not is_listed(id, touch.id, listing) { continue }
 
     // The sort is stable, so a tie goes to the one that was given first.
-    closest = own.sorted_by(sample => (square(touch, sample), (sample.time - touch.time).abs()))[0]
+    closest = own.sorted_by(
+      sample => (square(touch, sample), (sample.time - touch.time).abs(), sample.time)
+    )[0]
     times = own.map(sample => sample.time).sorted()
     entries.push(Entry {
       closest,

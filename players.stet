@@ -5,7 +5,8 @@ import ./summaries { Summary, delay, merged, square, summary_for }
 
 // What one player's pairs with a touch amount to. His id is `closest.id`.
 pub data Entry {
-  // Of equally close samples, it's the one nearest in time, and of those, the one given first.
+  // Of equally close samples, it's the one nearest in time, then the earlier, and then the one
+  // given first.
   closest: Event,
   squared_distance: u64,
   first_time: Int,

@@ -22,10 +22,13 @@ pub type Sorter { allowance: Allowance, held: Heap<Held> = Heap(), count: Int = 
 pub fn Sorter.new(allowance: Allowance) -> Sorter { Sorter { allowance } }
 
 // Swaps a checked piece's samples for all those that its frontier has reached, in time order.
-pub inline fn Sorter.sort(edit self, edit piece: Piece) fails tasks.CancelReason {
+pub inline fn Sorter.sort(edit self, take checked: Piece) -> Piece fails tasks.CancelReason {
+  var piece = checked
   if @allowance > 0 {
     piece.samples = @exchange(piece.samples, piece.samples_until)
   }
+
+  piece
 }
 
 fn Sorter.exchange(edit self, samples: [Event], until: i128) -> List<Event>

@@ -2,11 +2,7 @@ import random
 import ./model
 import ./pieces { Checker, Chunk, last_piece }
 
-fn Sorter.sorted(edit self, take given: Piece) -> List<Event> {
-  var piece = given
-  @sort(edit piece)
-  piece.samples
-}
+fn Sorter.sorted(edit self, take piece: Piece) -> List<Event> { @sort(piece).samples }
 
 test "each piece brings out just the samples that are due, with ties as they were given" (
   seed: u32,
