@@ -15,7 +15,7 @@ import ./pieces { Checker, last_piece }
 import ./players
 import ./reports
 import ./rules
-import ./shelf { Parts, Shelf }
+import ./shelf { Cursor, Parts, Shelf }
 import ./sorter { Sorter }
 import ./worker { Worker }
 
@@ -37,18 +37,28 @@ pub type OutOfOrder = pieces.OutOfOrder
 // It's the most that `cores.each` can start.
 const most_threads = 256
 
-// Returns a pairing for each touch, in order. Both lists have to be in time order. It's `fold` for
-// events that are already in memory, and checks a long list's order on the spare cores.
+// Returns a pairing for each touch, in order. Both lists have to be in time order, except that a
+// sample may be up to `allowance` behind the latest one before it. It's `fold` for events that are
+// already in memory, and checks a long list's order on the spare cores.
 pub fn join(
   touches: [Event],
   samples: [Event],
   limits: Limits,
   options: Options = Options {},
+  allowance: Allowance = 0,
 ) -> List<Pairing> fails OutOfOrder | tasks.CancelReason uses tasks {
-  run_lists(touches, samples, limits, options, form: :pairs, add: (edit pairings, batch) => {
-    if pairings.is_empty() { pairings.reserve_exact(touches.size) }
-    read_pairings(batch, pairing => pairings.push(pairing))
-  })
+  run_lists(
+    touches,
+    samples,
+    limits,
+    options,
+    allowance,
+    form: :pairs,
+    add: (edit pairings, batch) => {
+      if pairings.is_empty() { pairings.reserve_exact(touches.size) }
+      read_pairings(batch, pairing => pairings.push(pairing))
+    },
+  )
 }
 
 // Joins two streams of any length, and returns the total that `add` has built from `initial`.
@@ -92,11 +102,20 @@ pub fn join_players(
   limits: Limits,
   options: Options = Options {},
   listing: Listing = Listing {},
+  allowance: Allowance = 0,
 ) -> List<Report> fails OutOfOrder | tasks.CancelReason uses tasks {
-  run_lists(touches, samples, limits, options, form: :players, add: (edit all, batch) => {
-    if all.is_empty() { all.reserve_exact(touches.size) }
-    read_reports(batch, listing, report => all.push(report))
-  })
+  run_lists(
+    touches,
+    samples,
+    limits,
+    options,
+    allowance,
+    form: :players,
+    add: (edit all, batch) => {
+      if all.is_empty() { all.reserve_exact(touches.size) }
+      read_reports(batch, listing, report => all.push(report))
+    },
+  )
 }
 
 // It's `fold`, except that `add` gets each touch's report in place of its pairing.
@@ -127,9 +146,25 @@ fn run_lists<Item: Copy + Owned>(
   samples: [Event],
   limits: Limits,
   options: Options,
+  allowance: Allowance,
   form: Form,
   add: concurrent fn(edit List<Item>, TouchBatch) fails tasks.CancelReason,
 ) -> List<Item> fails OutOfOrder | tasks.CancelReason {
+  // Late samples can't be read where they are, so such a recording is played as a feed.
+  needed = shelf.allowance_needed(samples, at_most: allowance)
+  if needed > 0 {
+    return run_feed(
+      limits,
+      open: Cursor.new,
+      next: (edit cursor) => cursor.next_chunk(touches, samples),
+      options,
+      allowance: needed,
+      form,
+      initial: List<Item>(),
+      add,
+    )
+  }
+
   if not touches.is_sorted_by(touch => touch.time) {
     fail shelf.first_out_of_order(touches, samples)
   }

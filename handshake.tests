@@ -771,3 +771,127 @@ test "a feed ends though the samples that it still holds are more than there's r
   expect joined(chunks, limits, Options { room: 1, sample_batch: 1 }, allowance: 10)
     == [Pairing { touch: at(2), samples: [at(1), at(2), at(3)] }]
 }
+
+type Answer = pairings(List<Pairing>) | reports(List<Report>) | refused(OutOfOrder)
+
+fn answer_of(run: fn() -> Answer fails OutOfOrder | tasks.CancelReason) -> Answer {
+  run() catch OutOfOrder(late) { :refused(late) }
+}
+
+// Returns the answer, which has to be the same recorded or live, with 1, 2 or 6 workers. Reports
+// are of the others.
+fn answer_for(touches: [Event], samples: [Event], form: Form, allowance: Allowance) -> Answer {
+  (chunks, listing) = ([Chunk { touches, samples }], Listing { whom: :others })
+  var answers = List<Answer>()
+  for workers in [1, 2, 6] {
+    options = Options { workers }
+    answers.push(answer_of(() => match form {
+      :pairs => :pairings(join(touches, samples, usual_limits, options, allowance))
+      :players =>
+        :reports(join_players(touches, samples, usual_limits, options, listing, allowance))
+    }))
+
+    answers.push(answer_of(() => match form {
+      :pairs => :pairings(joined(chunks, usual_limits, options, allowance))
+      :players => :reports(fed_reports(chunks, usual_limits, options, listing, allowance))
+    }))
+  }
+
+  expect answers.all(answer => answer == answers[0])
+  answers[0]
+}
+
+test "a sample that's just the allowance late is paired, and is refused with any less" {
+  (touch, samples) = (event(1000, 9, 0, 0), [event(1000, 4, 90, 0), event(990, 5, 3, 4)])
+  expect answer_for([touch], samples, :pairs, allowance: 10)
+    == :pairings([Pairing { touch, samples: [event(990, 5, 3, 4)] }])
+  expect answer_for([touch], samples, each(Form.all), allowance: 9)
+    == :refused(OutOfOrder { stream: :samples, index: 1, time: 990, earliest: 991 })
+}
+
+test "there's no allowance unless one is given" {
+  (touches, samples) = ([event(1000, 9, 0, 0)], [event(1000, 4, 90, 0), event(990, 5, 3, 4)])
+  feed: Chunk? = Chunk { touches, samples }
+  expect answer_for(touches, samples, each(Form.all), allowance: 0)
+    == :refused(OutOfOrder { stream: :samples, index: 1, time: 990, earliest: 1000 })
+  expect join(touches, samples, usual_limits) fails OutOfOrder { earliest: 1000, .. }
+  expect join_players(touches, samples, usual_limits) fails OutOfOrder { earliest: 1000, .. }
+  expect fold(
+    usual_limits,
+    () => feed,
+    (edit rest) => rest.take(),
+    0,
+    (_, _) => {},
+  ) fails OutOfOrder { earliest: 1000, .. }
+  expect fold_players(
+    usual_limits,
+    () => feed,
+    (edit rest) => rest.take(),
+    0,
+    (_, _) => {},
+  ) fails OutOfOrder { earliest: 1000, .. }
+}
+
+test "lateness doesn't add up" {
+  samples = [event(1000, 4, 0, 0), event(994, 5, 0, 0), event(988, 6, 0, 0)]
+  expect answer_for([], samples, each(Form.all), allowance: 10)
+    == :refused(OutOfOrder { stream: :samples, index: 2, time: 988, earliest: 990 })
+}
+
+test "late samples are reported like any others" {
+  touch = event(1000, 9, 0, 0)
+  samples = [event(1004, 4, 6, 8), event(1000, 5, 3, 4), event(996, 9, 0, 1)]
+  entries = [entry(samples[1], 25, 1000, 1000, 1), entry(samples[0], 100, 1004, 1004, 1)]
+  expect answer_for([touch], samples, :players, allowance: 10)
+    == :reports([Report { touch, entries, total: 2 }])
+}
+
+test "a tie for the closest goes to the earlier time, and then to the first given" {
+  touch = event(1000, 9, 0, 0)
+  samples = [event(1004, 4, 3, 4), event(996, 4, 5, 0), event(996, 4, 0, 5)]
+  expect answer_for([touch], samples, :players, allowance: 10)
+    == :reports([Report { touch, entries: [entry(samples[1], 25, 996, 1004, 3)], total: 1 }])
+}
+
+test "touches get no allowance, whether or not the samples use theirs" {
+  touches = [event(1000, 9, 0, 0), event(999, 8, 0, 0)]
+  samples = [at(1000), at(990)].first_items(each(0, 2))
+  expect answer_for(touches, samples, each(Form.all), allowance: 10)
+    == :refused(OutOfOrder { stream: :touches, index: 1, time: 999, earliest: 1000 })
+}
+
+test "the largest allowance is exact at the earliest time" {
+  (form, first, allowance) = (each(Form.all), Int.min_value(), Int.max_value())
+  nothing: Answer = if form is :pairs { :pairings([]) } else { :reports([]) }
+  expect answer_for([], [event(-2, 4, 0, 0), event(first, 5, 0, 0)], form, allowance) == nothing
+  expect answer_for([], [event(0, 4, 0, 0), event(first, 5, 0, 0)], form, allowance)
+    == :refused(OutOfOrder { stream: :samples, index: 1, time: first, earliest: first + 1 })
+}
+
+test "samples in any order give the plain join's pairs, or its refusal" (
+  game: model.Game,
+  allowance: Allowance,
+) {
+  touches = model.in_time_order(game.touches)
+  expected: Answer = match model.first_late_sample([Chunk { samples: game.samples }], allowance) {
+    some(late) => :refused(late)
+    none => :pairings(model.plain_join(touches, game.samples, game.limits))
+  }
+
+  expect answer_of(() => :pairings(join(touches, game.samples, game.limits, allowance: allowance)))
+    == expected
+}
+
+test "a recording's allowance holds where it's cut into chunks" {
+  index = each(4095, 4096, 4097)
+  var samples = List.filled_by(4100, time => at(time))
+  samples[index] = at(index - 11)
+  expect join([at(4090)], samples, limits, allowance: 10)
+    == model.plain_join([at(4090)], samples, limits)
+  expect join([at(4090)], samples, limits, allowance: 9) fails OutOfOrder {
+    stream: :samples,
+    index,
+    time: index - 11,
+    earliest: index - 10,
+  }
+}

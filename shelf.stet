@@ -4,9 +4,9 @@
 import tasks
 import ./batches { Part }
 import ./mail { Bells, cancel_reason, fail_if_canceled }
-import ./pairs { in_order }
+import ./pairs { in_order, nearly_in_order }
 import ./pieces { Checker, Chunk, OutOfOrder }
-import ./rules { Event, Limits }
+import ./rules { Allowance, Event, Limits }
 import ./sketch { Sketch }
 
 // The most samples in a part.
@@ -112,6 +112,21 @@ pub fn receive(bells: Bells) -> List<Part> fails tasks.CancelReason {
   parts
 }
 
+// Returns how much of an allowance some samples use. Any more would only hold them for longer.
+pub fn allowance_needed(samples: [Event], at_most: Allowance) -> Allowance {
+  claim result == at_most or result < at_most and nearly_in_order(samples, result)
+
+  var latest = Int.min_value(), needed: Allowance = 0
+  for sample in samples {
+    latest = max(latest, sample.time)
+    behind = i128(latest) - sample.time
+    if behind >= at_most { return at_most }
+    needed = max(needed, Int(behind))
+  }
+
+  needed
+}
+
 // Names an event that's out of order in lists that have one. It reads them as a feed would bring
 // them, so that the answer doesn't depend on which thread noticed.
 pub fn first_out_of_order(touches: [Event], samples: [Event]) -> OutOfOrder {
@@ -126,10 +141,12 @@ pub fn first_out_of_order(touches: [Event], samples: [Event]) -> OutOfOrder {
 const chunk_size = 4096
 
 // How many events of each list have been read.
-type Cursor { touches: Size = 0, samples: Size = 0 }
+pub type Cursor { touches: Size = 0, samples: Size = 0 }
 
-// Reads from the list that's further behind.
-fn Cursor.next_chunk(edit self, touches: [Event], samples: [Event]) -> Chunk? {
+pub fn Cursor.new() -> Cursor { Cursor {} }
+
+// Reads from the list that's further behind. It promises nothing of the samples, which may be late.
+pub fn Cursor.next_chunk(edit self, touches: [Event], samples: [Event]) -> Chunk? {
   (touches_left, samples_left) = (touches[@touches..], samples[@samples..])
   if touches_left.is_empty() and samples_left.is_empty() { return none }
 
@@ -143,7 +160,6 @@ fn Cursor.next_chunk(edit self, touches: [Event], samples: [Event]) -> Chunk? {
   @touches += chunk.touches.size
   @samples += chunk.samples.size
   chunk.no_touch_before = next_time(touches[@touches..])
-  chunk.no_sample_before = next_time(samples[@samples..])
   chunk
 }
 
