@@ -1,10 +1,10 @@
 // Times the package as an ordinary caller uses it. bench/all.sh runs every load.
 
 import cli
-import handshake { Chunk, Event, Limits, Options, Pairing, Report, WorkerCount }
+import handshake { Allowance, Chunk, Event, Limits, Options, Pairing, Report, WorkerCount }
 import random
 import tasks
-import ../demo/tracking { Match, frames_in_a_chunk }
+import ../demo/tracking { Match, frames_in_a_chunk, lagging }
 
 // - `chunks` and `frames` give a dense match to `fold`, a few thousand events or 22 at a time.
 // - `minutes` gives five recorded minutes of a crowded one to `fold`, with a touch in every frame.
@@ -20,6 +20,7 @@ data Settings {
   load: Load = :chunks,      // what to join
   form: Form = :pairs,       // what to ask for
   time_ms: u32 = 250,        // the time limit
+  lag_ms: u16 = 0,           // how late a dense match's samples may be
   workers: WorkerCount = 2,  // the number of worker threads
 }
 
@@ -46,21 +47,37 @@ fn Tally.add_report(edit self, report: Report) {
 }
 
 // What a load is joined with.
-data Job { form: Form, limits: Limits, options: Options }
+data Job { form: Form, limits: Limits, options: Options, lag: u32 }
 
 fn Job.fed<Source: Owned>(
   self,
   open: concurrent fn() -> Source,
   next: concurrent fn(edit Source) -> Chunk?,
+  allowance: Allowance = 0,
 ) -> Tally {
   match @form {
-    :pairs => handshake.fold(@limits, open, next, Tally {}, Tally.add, @options)
-    :players => handshake.fold_players(@limits, open, next, Tally {}, Tally.add_report, @options)
+    :pairs => handshake.fold(@limits, open, next, Tally {}, Tally.add, @options, allowance)
+    :players => handshake.fold_players(
+      @limits,
+      open,
+      next,
+      Tally {},
+      Tally.add_report,
+      @options,
+      allowance: allowance,
+    )
   }
 }
 
 fn Job.dense_match(self, frames: Size) -> Tally {
-  @fed(() => Match.new(seconds: 5400, rate: 500, seed: 1), (edit game) => game.next_frames(frames))
+  @fed(
+    () => Match.new(seconds: 5400, rate: 500, seed: 1),
+    (edit game) => {
+      if @lag == 0 { return game.next_frames(frames) }
+      lagging(try game.next_frames(frames), @lag)
+    },
+    allowance: @lag,
+  )
 }
 
 // While the ball is in the air, the last touch is repeated. The pitch is shrunk to crowd it.
@@ -137,7 +154,12 @@ fn timed(run: fn() -> Tally fails handshake.OutOfOrder | tasks.CancelReason) {
 fn main() -> u8 {
   settings = cli.read<Settings>("bench") catch e { return cli.report(e) }
   limits = Limits { time: Int(settings.time_ms) * 1000, distance: 300 }
-  job = Job { form: settings.form, limits, options: Options { workers: settings.workers } }
+  job = Job {
+    form: settings.form,
+    limits,
+    options: Options { workers: settings.workers },
+    lag: u32(settings.lag_ms) * 1000,
+  }
 
   match settings.load {
     :chunks => timed(() => job.dense_match(frames_in_a_chunk))

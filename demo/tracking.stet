@@ -106,6 +106,18 @@ pub fn Match.recording(take self) -> Chunk {
   game.next_frames(game.last_tick - game.tick) else Chunk {}
 }
 
+// Has each sample arrive up to `lag` after it was taken, by moving its time back. How far depends
+// only on the sample, so a match lags alike however it's cut into chunks.
+pub fn lagging(take chunk: Chunk, lag: u32) -> Chunk {
+  var late = chunk
+  for edit sample in late.samples {
+    fraction = (u64.wrap(sample.time * players + sample.id) *% 0x9e37_79b9_7f4a_7c15) >> 32
+    sample.time -= Int((fraction * (u64(lag) + 1)) >> 32)
+  }
+
+  late
+}
+
 fn Match.time(self) -> Int {
   @tick / @rate * micros_per_second + @tick % @rate * micros_per_second / @rate
 }
