@@ -207,7 +207,14 @@ fn run_feed<Source: Owned, Total: Copy + Owned, E: Copy>(
       readers: 1,
       read: () => {
         var source = open()
-        read_source(Sender.new(bells, limits), allowance, () => next(edit source))
+        sender = Sender.new(bells, limits)
+
+        // The literal gives callers with no allowance a loop that spends nothing on one.
+        if allowance == 0 {
+          read_source(sender, 0, () => next(edit source))
+        } else {
+          read_source(sender, allowance, () => next(edit source))
+        }
       },
       refill: (edit feeder) => {
         for piece in take intake.receive(bells) { feeder.add(piece) }
@@ -262,8 +269,11 @@ fn run_chain<Total: Copy + Owned, E: Copy>(
   }
 }
 
-fn read_source<E>(take new_sender: Sender, allowance: Allowance, next: fn() -> Chunk? fails E)
-    fails E | OutOfOrder | tasks.CancelReason {
+inline fn read_source<E>(
+  take new_sender: Sender,
+  allowance: Allowance,
+  next: fn() -> Chunk? fails E,
+) fails E | OutOfOrder | tasks.CancelReason {
   var sender = new_sender, checker = Checker.new(allowance), sorter = Sorter.new(allowance)
   while take next() is some(chunk) {
     // A source that was interrupted may have returned only part of a chunk.
