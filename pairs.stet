@@ -47,6 +47,13 @@ pub spec fn is_between(since: Int, events: [Event], until: Int) -> Bool {
   since <= until and in_order(events) and every event in events { since <= event.time <= until }
 }
 
+// The same, for events that have an allowance, and so may be that far ahead of their frontier.
+pub spec fn is_nearly_between(since: Int, events: [Event], until: Int, allowance: Int) -> Bool {
+  since <= until
+    and nearly_in_order(events, allowance)
+    and every event in events { since <= event.time <= until + allowance }
+}
+
 // The frontier in front of some events, if `until` is the one behind them.
 pub spec fn start_of(events: [Event], until: Int) -> Int {
   if events.is_empty() { until } else { events[0].time }

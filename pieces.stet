@@ -1,6 +1,6 @@
 // Checks that nothing in the caller's chunks is too late, which makes them pieces.
 
-import ./pairs { is_between, nearly_in_order }
+import ./pairs { is_between, is_nearly_between, nearly_in_order }
 import ./rules { Allowance, Event, Frontier, end_of_time }
 
 // The next events of either stream or both, each in time order, but for any allowance that the
@@ -49,12 +49,24 @@ spec fn Progress.earliest_after(self, events: [Event]) -> Int {
 
 spec fn Progress.is_after(self, before: Progress, events: [Event], promise: Int?) -> Bool {
   earliest = before.earliest_after(events)
-  @reached == max(earliest, promise else earliest) and @allowance == before.allowance
+  @reached == max(earliest, promise else earliest)
+    and @count == before.count + events.size
+    and @stream == before.stream
+    and @allowance == before.allowance
 }
 
 inline fn Progress.after(self, events: [Event], promise: Int?) -> Progress fails OutOfOrder {
   claim succeeds == @accepts(events)
   claim if succeeds { result.is_after(self, events, promise) }
+
+  // It names the first event that's too late, and the earliest time that would have done there.
+  claim if fails OutOfOrder { stream, index, time, earliest } {
+    stream == @stream
+      and events.get(index - @count)?.time == time
+      and @accepts(events[..index - @count])
+      and earliest == @earliest_after(events[..index - @count])
+      and time < earliest
+  }
 
   var reached = @reached, at: Size = 0
 
@@ -95,7 +107,7 @@ pub spec fn Piece.follows(self, touches_since: Frontier, samples_since: Frontier
     and is_between(samples_since, @samples, @samples_until)
 }
 
-// The same, for a piece whose samples have an allowance, and so may be ahead of their frontier.
+// The same, for a piece whose samples have an allowance.
 pub spec fn Piece.nearly_follows(
   self,
   touches_since: Frontier,
@@ -105,9 +117,7 @@ pub spec fn Piece.nearly_follows(
   claim if allowance == 0 { result == @follows(touches_since, samples_since) }
 
   is_between(touches_since, @touches, @touches_until)
-    and samples_since <= @samples_until
-    and nearly_in_order(@samples, allowance)
-    and every sample in @samples { samples_since <= sample.time <= @samples_until + allowance }
+    and is_nearly_between(samples_since, @samples, @samples_until, allowance)
 }
 
 // Returns the piece that ends both streams.
@@ -159,6 +169,7 @@ pub type Checker { touches: Progress = Progress { stream: :touches }, samples: P
 pub fn Checker.new(allowance: Allowance = 0) -> Checker {
   // A stream may begin at any time.
   claim result.touches.reached == Int.min_value() and result.samples.reached == Int.min_value()
+  claim result.touches.count == 0 and result.samples.count == 0
   claim result.samples.allowance == allowance
 
   Checker { samples: Progress { stream: :samples, allowance } }

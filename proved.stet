@@ -34,8 +34,8 @@ pub spec fn is_wired(feeder: Feeder, workers: [Worker], reported: [TouchBatch]) 
 
 // `touches` and `samples` are the whole streams, of which the feeder may have had only the start.
 // For `join`, `Feeder.add_part` claims that of the two lists. For `fold`, it's true of all that a
-// sound feeder has been given, and of whatever may follow that. `reported` is what has reached the
-// reporter.
+// sound feeder has been given, and of whatever may follow that. With an allowance, `samples` is
+// what the sorter sends. `reported` is what has reached the reporter.
 pub proof fn reports_each_pair_once(
   feeder: Feeder,
   workers: [Worker],

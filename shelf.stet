@@ -117,7 +117,10 @@ pub fn allowance_needed(samples: [Event], at_most: Allowance) -> Allowance {
   claim result == at_most or result < at_most and nearly_in_order(samples, result)
 
   var latest = Int.min_value(), needed: Allowance = 0
-  for sample in samples {
+  for index, sample in samples {
+    invariant nearly_in_order(samples[..index], needed)
+    invariant every earlier in samples[..index] { earlier.time <= latest }
+
     latest = max(latest, sample.time)
     behind = i128(latest) - sample.time
     if behind >= at_most { return at_most }
