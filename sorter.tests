@@ -28,3 +28,13 @@ test "a promise brings out samples that the allowance would hold" {
   expect sorter.sorted(checker.check(Chunk { samples })).is_empty()
   expect sorter.sorted(checker.check(Chunk { no_sample_before: 998 })) == [samples[2], samples[1]]
 }
+
+test "a deadline stops a sorter that has many samples to bring out" {
+  samples = List.filled(samples_per_yield + 1, Event { time: 0, id: 0, x: 0, y: 0 })
+  var checker = Checker.new(allowance: 1), sorter = Sorter.new(allowance: 1)
+  expect sorter.sorted(checker.check(Chunk { samples })).is_empty()
+  expect tasks.limit_waits(1s, () => {
+    _ = tasks.sleep(1h)
+    sorter.sorted(last_piece())
+  }) fails tasks.CancelReason.timed_out
+}
