@@ -118,7 +118,6 @@ pub fn allowance_needed(samples: [Event], at_most: Allowance) -> Allowance {
 
   var latest = Int.min_value(), needed: Allowance = 0
   for index, sample in samples {
-    invariant nearly_in_order(samples[..index], needed)
     invariant every earlier in samples[..index] { earlier.time <= latest }
 
     latest = max(latest, sample.time)

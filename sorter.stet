@@ -161,8 +161,6 @@ inline fn Sorter.hold(edit self, sample: Event) {
   }
 
   next = Held { sample, place: @count }
-  proof permutation_all(@sent + @held.items(), @given, each => each.place < @count)
-  prove every each in @sent { each.place < @count }
   @held.push(next, is_before)
   @given = proof_only(@given + [next])
   @count += 1

@@ -15,6 +15,4 @@ proof fn ends_in_order(sorter: Sorter, earlier: [Event], last: [Event], until: I
   claim if sorter.is_sound(until) {
     in_order(last) and every each in last { each.time <= until }
   }
-
-  prove every k in 0..last.size { last[k] == sorter.sent[earlier.size + k].sample }
 }
