@@ -19,7 +19,7 @@ Add the package with `stet add DIR football/handshake`, and write `trusted` at t
       }
     }
 
-That prints `9 is near [4]`. The units are yours, and both limits are inclusive. Each list has to be in time order, or the call fails with an `OutOfOrder` that names the event. Every touch gets one `Pairing`, even if nobody was near it.
+That prints `9 is near [4]`. The units are yours, and both limits are inclusive. Each list has to be in time order, unless you allow for [late samples](#late-samples), or the call fails with an `OutOfOrder` that names the event. Every touch gets one `Pairing`, even if nobody was near it.
 
 For feeds that are live, or too long to keep, `fold` reads chunks on one thread and hands you pairings on another:
 
@@ -81,11 +81,37 @@ For feeds that are live, or too long to keep, `fold` reads chunks on one thread 
 
 That prints `4 was the nearest of 2 opponents`, and then `2 samples, from 900 to 1000`.
 
-- An entry is made from a player's paired samples alone. It has the `closest` one, its exact `squared_distance` from the touch, their `first_time` and `last_time`, and their `count`. Of equally close samples, the closest is the one nearest in time, and then the one given first.
+- An entry is made from a player's paired samples alone. It has the `closest` one, its exact `squared_distance` from the touch, their `first_time` and `last_time`, and their `count`. Of equally close samples, the closest is the one nearest in time, then the one with the earlier time, and then the one given first.
 - Entries come nearest first, and then by id.
 - `whom` is `:everyone`, which is the default, or `:others`, `:teammates` or `:opponents`. Those three leave out the toucher, whose id the touch has. An id that isn't in `teams` is nobody's teammate or opponent, and has none.
 - `at_most` keeps the nearest few of those, and a report's `total` is how many there were before the cut.
 - Reports come out when pairings would, and a call ends in the same ways. What waits for a slow `add` is an entry for each player near each touch, listed or not, and none of their pairs. With 4,000 pairs for each of 22,000 touches, a stalled reader took 18 MB.
+
+## Late samples
+If sensors lag, pass an `allowance` as the last argument of any of the four calls. It's a whole number, 0 or more, in the times' units, and is 0 if you leave it out.
+
+    import football/handshake { Event, Limits }
+
+    fn main() {
+      touches = [Event { time: 1000, id: 9, x: 0, y: 0 }]
+      samples = [
+        Event { time: 1000, id: 4, x: 6, y: 8 },
+        Event { time: 990, id: 5, x: 3, y: 4 },  // This is 10 late.
+      ]
+
+      limits = Limits { time: 100, distance: 50 }
+      for pairing in handshake.join(touches, samples, limits, allowance: 10) {
+        Console.print("{pairing.touch.id} is near {pairing.samples.map(sample => sample.id)}")
+      }
+    }
+
+That prints `9 is near [5, 4]`.
+
+- A sample is accepted if it's at most the allowance behind the latest sample given before it. The answers are those of the same samples in time order, with equal times left as they were given.
+- Touches get no allowance, and nor does a `no_sample_before`, even if the samples were already past it.
+- An `OutOfOrder` has the event's `index` in the stream as it was given, its `time`, and the `earliest` time that would have been accepted there.
+- A live touch comes out once no sample within its time limit would be accepted. So it waits longer by the allowance, unless a `no_sample_before` settles it first.
+- A feed's samples are held in memory for the allowance, so don't give far more than you need. With the largest Int, all of a dense match is held until it ends, which took 22 s and 3.4 GB. A recording uses only as much of its allowance as it needs.
 
 ## The demo
 demo/main.stet makes up a match in which 22 players and the ball report 500 times a second. It prints who was near the first few players to get the ball, and counts the pairs. `--help` lists its settings.
@@ -124,6 +150,8 @@ These are the times for reports, on a quiet machine of that kind. The five minut
 
 The workers do the summing up, so more of them help until the cores run out, and making up a dense match takes one. It's about three times slower where neighboring touches and the distance limit around them span more than 32,767 units, so prefer centimeters to finer ones. Players who have only a few samples each are summed up a pair at a time, which takes longer than just reading those pairs.
 
+With sensors that lag by up to 20 ms (`tmp/bench --lag-ms 20`), a dense match takes 2.3 s in chunks and 2.5 s a frame at a time, in 13 to 21 MB. That's for pairs or reports at 0.25 s, with 1 to 4 workers, since the one thread that puts the samples in order sets the pace. Recorded, it takes 2.3 s in `join_players`.
+
 ## How it works
                        touches -->
     feeder --> worker 1 <--> ... <--> worker n --> reporter
@@ -132,6 +160,7 @@ The workers do the summing up, so more of them help until the cores run out, and
 
 Each of those has a mailbox that only it and its two neighbors lock. Stet gives two mailboxes the same lock only in a chain of over 126 workers. Each has a thread too, except that the feeder shares the first worker's.
 - **Reading the input.** `fold` calls `next` on a thread of its own, which checks each chunk's order and gathers small ones for the feeder. `join` reads its lists where they are. All the cores but one, up to 12, check the samples' order, and sketch where each is in two bytes, so that a worker fetches only those that may be near a touch.
+- **Late samples.** With an allowance, the source's thread keeps samples in a heap until no earlier one can come, so the chain still gets them in time order. A recording that has late samples is played as a feed.
 - **Sharing the work.** The samples around a touch are spread along the chain, oldest at the left. A batch of touches sets out once all the samples that it could match have. It's compared with each worker's share in turn, by vector instructions, and carries what it finds to the reporter. So nothing has to be sorted or merged.
 - **Neighboring touches.** They're near nearly the same samples. So a worker picks candidates once for a spell of touches, and records only how each touch's pairs differ from the last one's. The reporter edits one list in place. If most candidates turn out not to be in any pair, the worker drops those.
 - **Players.** For reports, a worker sorts a spell's candidates into a track for each player. Each touch measures a stretch of each track by vector instructions, and merges the result into the entry that earlier workers have made. The reporter only chooses, ranks and cuts the entries.
@@ -157,7 +186,9 @@ Those proofs stop at the threads. They take as given that the stations are set u
 
 **Memory.** A search carries off at most two copies of samples for each pair that it finds, however many samples it tried. That counts the copies, and not the spare capacity of their list or the other memory that a join uses.
 
-**Order of the input.** `fold`'s check accepts a chunk exactly when it's in time order and keeps the earlier promises. `join` passes on a part of the samples only if it's in order, up to and including the next part's first.
+**Order of the input.** `fold`'s check accepts a chunk exactly when its touches are in time order, no sample is more than the allowance behind one before it, and it keeps the earlier promises. The check of a stream names the first event that's too late, with its place, its time and the earliest that would have been accepted. When `join` reads the samples where they are, it passes on a part only if it's in order, up to and including the next part's first.
+
+**Late samples.** Given what that check has accepted, the sorter sends the samples in time order, with ties as they were given, and loses and repeats none. It keeps none that's due, and has sent all of them by the end. What it sends is the stream of samples that the chain's proofs are about. That the check and the sorter get the caller's allowance, and each chunk in turn, is only tested, and so is cutting a recording into chunks.
 
 `stet prove` lists one assumption, that `test_candidates` and `follow` return. It's about their tests of a block of candidates, and two steps in `test_candidates` prove that those do return.
 
@@ -166,9 +197,9 @@ Those proofs stop at the threads. They take as given that the stations are set u
 - That the chain never gets stuck or panics, and that a touch comes out as soon as it's due.
 - That expired samples are really dropped, and that a slow `add` holds `next` back.
 - That the memory that waits for a reader of reports doesn't grow with the pairs.
-- What happens at a failure or a cancel, that `join` refuses touches that are out of order, and which event an `OutOfOrder` names.
+- What happens at a failure or a cancel, that `join` refuses touches that are out of order, and that the `OutOfOrder` which reaches the caller is the check's.
 
-The tests compare the package with a plain join and plain reports, in chains of 1 to 6 workers under random schedules and on simulated threads. They count the batches on every link, pause a source at random to see that just the touches that are due have come out, and stop a join at random to see what `add` has had. test/real_threads.stet does the comparison on real threads, with up to 254 workers, and test/stopping.stet stops threads that are too busy to wait. test/large_reports.stet reports a crowd of 100,000, and measures the memory behind a stalled reader.
+The tests compare the package with a plain join and plain reports, in chains of 1 to 6 workers under random schedules and on simulated threads. They count the batches on every link, pause a source at random to see that just the touches that are due have come out, and stop a join at random to see what `add` has had. test/real_threads.stet does the comparison on real threads, with up to 254 workers, and test/stopping.stet stops threads that are too busy to wait. test/large_reports.stet reports a crowd of 100,000, and measures the memory behind a stalled reader. test/late_samples.stet compares a lagging match with the same one in order, and times a whole one.
 
 ## What's checked as it runs
-Each stream's order is checked as it's read. An acknowledgment of a batch that wasn't sent is a panic, and so is an index or a sum that's out of range.
+Each stream's order is checked as it's read. An acknowledgment of a batch that wasn't sent is a panic, and so is a negative allowance, or an index or a sum that's out of range.
