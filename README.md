@@ -168,36 +168,31 @@ Each of those has a mailbox that only it and its two neighbors lock. Stet gives 
 - **Room.** At most `Options.room` batches of a stream are unacknowledged between two neighbors.
 
 ## What's proved
-The proofs are about the code that ships, for all times, positions, limits and options. They say that what's reported is right, but not that anything is: a chain that stalled or panicked would satisfy them. pairs.stet and summaries.stet say what the right answer is, and proved.stet states the main rules.
+The proofs are about the code that ships, for all times, positions, limits and options. They cover each station of the chain, and any number of workers together, running in any order with any delay to their messages. They leave out the code that carries your input to the chain and its answers back to you, and they don't rule out a stall or a panic. Those are [only tested](#whats-only-tested).
 
-**Every pair exactly once, in time order.** Take any number of workers that run in any order, with messages that may be delayed for any time. The touches reach the reporter in the order they were given, with none skipped or repeated, and all have come by the batch that ends the join. Each has every sample that's within both limits, once and in order, and no other. That rests on these, which are proved too:
-- **Frontiers.** Each promise that's sent down the chain is true of all the events still to come, both for a feed and for the parts of a recording.
-- **The handshake.** A touch has met just the samples that were acknowledged ahead of it, and doesn't leave the chain while a later one could match it.
-- **The search.** It finds just the pairs that trying every sample would. That takes in the sketches, the skip to a time, the offsets, and the tests for distance in both small and wide areas.
-- **The reporter's list.** Editing one touch's list gives exactly the next one's, and each touch of a batch is passed to `hand_over` once, in turn. That this one-line helper then calls `add` is only tested.
+**Every pair exactly once, in time order.** The touches reach the reporter in the order they were given, with none skipped or repeated, and all have come by the end of the join. The reporter hands over one pairing for each, in turn. It has every sample that's within both limits, once and in order, and no other.
 
-**A report says just what its touch's pairs say.** The same proof covers a chain that collects players. A touch reaches the reporter with one entry for each player who has a pair with it, and no other. Its closest sample, squared distance, times and count are those of just his pairs, with ties broken as above. The report lists the chosen players once each, in order, and is cut only at `at_most`, with the right total. Each touch's report is passed to `hand_over_report` once, in turn, and that this then calls `add` is only tested.
-
-Those proofs stop at the threads. They take as given that the stations are set up alike, that the feeder gets the input in order, and that each station hears its neighbors' messages in the order they were sent. Some steps of that are proved separately: each message is posted once to the mailbox that it's addressed to, a mailbox keeps its messages in order, gathering chunks loses and moves no event, and each part of a recording has the sketch of its own samples. Putting those together is only tested.
+**A report says just what its touch's pairs say.** The reporter hands over one report for each touch, in turn. It lists each chosen player who has a pair with that touch, once and in order, and nobody else. His closest sample, squared distance, times and count come from just those pairs, with ties broken as above. The list is cut only at `at_most`, and has the right total.
 
 **Expiry.** A worker drops a batch of samples only if its neighbor has acknowledged it, or no touch that's still to come could match it. It never drops a touch.
 
-**Room.** The feeder and each worker never have more batches of a stream unacknowledged than their room, counting every batch that they send. A worker acknowledges only the batches that it has accepted or passed on. A batch can get into a station's outbox only by a link.
+**Room.** The feeder and each worker never have more unacknowledged batches of a stream than their room. A worker acknowledges only the batches that it has accepted or passed on.
 
-**Memory.** A search carries off at most two copies of samples for each pair that it finds, however many samples it tried. That counts the copies, and not the spare capacity of their list or the other memory that a join uses.
+**Memory.** A worker sends at most two copies of samples toward the reporter for each pair that it finds. That doesn't limit a list's spare capacity, the copies made while searching, or a join's total memory.
 
-**Order of the input.** `fold`'s check accepts a chunk exactly when its touches are in time order, no sample is more than the allowance behind one before it, and it keeps the earlier promises. The check of a stream names the first event that's too late, with its place, its time and the earliest that would have been accepted. When `join` reads the samples where they are, it passes on a part only if it's in order, up to and including the next part's first.
+**Order of the input.** A feed's check accepts a chunk exactly when its touches are in time order, no sample is more than the allowance behind one before it, and it keeps the earlier promises. A stream's check names the first event that's too late, with its place, its time and the earliest time that would have been accepted. A recording that isn't played as a feed is read in parts, and a part whose samples are out of order is never passed on.
 
-**Late samples.** Given what that check has accepted, the sorter sends the samples in time order, with ties as they were given, and loses and repeats none. It keeps none that's due, and has sent all of them by the end. What it sends is the stream of samples that the chain's proofs are about. That the check and the sorter get the caller's allowance, and each chunk in turn, is only tested, and so is cutting a recording into chunks.
+**Late samples.** The sorter puts the accepted samples in time order, with ties as they were given, and loses and repeats none. It holds a sample only while an earlier one could still come, and holds none once it's told that the feed has ended.
 
-`stet prove` lists one assumption, that `test_candidates` and `follow` return. It's about their tests of a block of candidates, and two steps in `test_candidates` prove that those do return.
+pairs.stet and summaries.stet say what the right answer is, and proved.stet states the main rules. `stet prove` lists one assumption, that the distance tests in `test_candidates` and `follow` return. Two steps in `test_candidates` prove that they do.
 
 ## What's only tested
-- The code that runs the stations on threads, which is handshake.stet, the addressing of messages, and the rest of the way from the source to the feeder in intake.stet and shelf.stet.
-- That the chain never gets stuck or panics, and that a touch comes out as soon as it's due.
-- That expired samples are really dropped, and that a slow `add` holds `next` back.
-- That the memory that waits for a reader of reports doesn't grow with the pairs.
-- What happens at a failure or a cancel, that `join` refuses touches that are out of order, and that the `OutOfOrder` which reaches the caller is the check's.
+- **The way in.** That your limits, options, listing and allowance reach the proved code. That every chunk, and the end of the feed, goes through to the sorter and the feeder, once and in order. That includes the small chunks that the source's thread holds back to gather, and cutting a recording into chunks or delivering its parts.
+- **The threads.** That each station hears just its neighbors' messages, in the order they were sent.
+- **The way out.** That what the reporter hands over reaches `add`, or the list that `join` or `join_players` returns.
+- **Progress.** That the chain never gets stuck or panics, and that a touch comes out as soon as it's due.
+- **Memory.** That expired samples are really dropped, that a slow `add` holds `next` back, and that what waits for a reader of reports doesn't grow with the pairs.
+- **Refusing and stopping.** Which recordings are refused, that the `OutOfOrder` you get is the one that the stream's check made, and what happens at a failure or a cancel.
 
 The tests compare the package with a plain join and plain reports, in chains of 1 to 6 workers under random schedules and on simulated threads. They count the batches on every link, pause a source at random to see that just the touches that are due have come out, and stop a join at random to see what `add` has had. test/real_threads.stet does the comparison on real threads, with up to 254 workers, and test/stopping.stet stops threads that are too busy to wait. test/large_reports.stet reports a crowd of 100,000, and measures the memory behind a stalled reader. test/late_samples.stet compares a lagging match with the same one in order, and times a whole one.
 
