@@ -895,3 +895,161 @@ test "a recording's allowance holds where it's cut into chunks" {
     earliest: index - 10,
   }
 }
+
+data Crashed {}
+
+type Ending = source_failed | refused(OutOfOrder) | reader_failed | canceled(tasks.CancelReason)
+
+// A feed whose source never waits, and fails once it has given its chunks.
+data BrokenFeed { chunks: List<Chunk>, limits: Limits = usual_limits, allowance: Allowance = 0 }
+
+// Returns what the reader was given and how the call ended. The reader calls `read` for each touch.
+fn BrokenFeed.outcome(
+  self,
+  form: Form,
+  options: Options,
+  read: concurrent fn() -> Bool fails Crashed,
+) -> (Reading, Ending) {
+  with Read = Reading {} {
+    _ = match form {
+      :pairs => fold(
+        @limits,
+        open: () => Deque.of(@chunks),
+        next: next_or_fail,
+        initial: 0,
+        add: (_, pairing) => {
+          Read.note(pairing, true)
+          _ = read()
+        },
+        options,
+        @allowance,
+      )
+      :players => fold_players(
+        @limits,
+        open: () => Deque.of(@chunks),
+        next: next_or_fail,
+        initial: 0,
+        add: (_, report) => {
+          Read.note_report(report, true)
+          _ = read()
+        },
+        options,
+        allowance: @allowance,
+      )
+    } catch e {
+      return (
+        Read.so_far(),
+        match e {
+          Unplugged(_) => :source_failed
+          OutOfOrder(late) => :refused(late)
+          Crashed(_) => :reader_failed
+          tasks.CancelReason(reason) => :canceled(reason)
+        },
+      )
+    }
+
+    panic("the feed has no end")
+  }
+}
+
+fn next_or_fail(edit rest: Deque<Chunk>) -> Chunk? { rest.pop_front() else fail Unplugged {} }
+
+fn reading_of(pairings: [Pairing], form: Form) -> Reading {
+  match form {
+    :pairs => Reading { pairings }
+    :players => Reading { reports: pairings.map(each => model.plain_report(each, Listing {})) }
+  }
+}
+
+// The outcome has to be the same in either form, in several chains, and at either speed of reading.
+fn BrokenFeed.check(self, due: [Pairing], ending: Ending) {
+  (form, options, waits) = (each(Form.all), Options { workers: each(1, 2, 6) }, each(false, true))
+  expect @outcome(form, options, () => waits and tasks.sleep(10ms) is :woke)
+    == (reading_of(due, form), ending)
+}
+
+const first_pairing = Pairing { touch: event(1000, 9, 0, 0), samples: [event(1000, 4, 3, 4)] }
+
+fn feed_with_a_late_sample(latest: Int, late: Int) -> BrokenFeed {
+  first = Chunk {
+    touches: [event(1000, 9, 0, 0), event(1100, 8, 0, 0)],
+    samples: [event(1000, 4, 3, 4), event(latest, 5, 6, 8)],
+  }
+
+  BrokenFeed { chunks: [first, Chunk { samples: [event(late, 6, 0, 0)] }], allowance: 10 }
+}
+
+test "a touch that was due comes out before a sample is refused" {
+  late = OutOfOrder { stream: :samples, index: 2, time: 1100, earliest: 1101 }
+  feed_with_a_late_sample(latest: 1111, late: 1100).check([first_pairing], :refused(late))
+}
+
+test "one that could still have had a late sample doesn't" {
+  late = OutOfOrder { stream: :samples, index: 2, time: 1099, earliest: 1100 }
+  feed_with_a_late_sample(latest: 1110, late: 1099).check([], :refused(late))
+}
+
+const feed_with_a_promise = BrokenFeed {
+  chunks: [
+    Chunk {
+      touches: [event(1000, 9, 0, 0), event(1050, 8, 0, 0), event(1100, 7, 0, 0)],
+      samples: [event(1000, 4, 3, 4)],
+      no_sample_before: 1151,
+    },
+  ],
+}
+
+test "the touches that a promise made due come out before the source's failure" {
+  second = Pairing { ..first_pairing, touch: event(1050, 8, 0, 0) }
+  feed_with_a_promise.check([first_pairing, second], :source_failed)
+}
+
+test "a reader that fails meanwhile ends the call with its own failure" {
+  (form, options) = (each(Form.all), Options { workers: each(1, 2, 6) })
+  expect feed_with_a_promise.outcome(form, options, () => fail Crashed {})
+    == (reading_of([first_pairing], form), :reader_failed)
+}
+
+test "a deadline that comes meanwhile ends the call at once" {
+  sim.set_max_delay(0ms)
+  (form, options) = (each(Form.all), Options { workers: each(1, 2, 6) })
+  start = Clock.monotonic()
+  outcome = tasks.limit_waits(1s, () => {
+    feed_with_a_promise.outcome(form, options, () => tasks.sleep(1h) is :woke)
+  })
+
+  expect outcome == (reading_of([first_pairing], form), :canceled(:timed_out))
+  expect Clock.monotonic() - start == 1s
+}
+
+test "a refused chunk makes no touch due, even by its events before the late one" {
+  chunks = [
+    Chunk { touches: [event(1000, 9, 0, 0)], samples: [event(1000, 4, 3, 4)] },
+    Chunk { samples: [event(1200, 5, 0, 0), event(1199, 6, 0, 0)] },
+  ]
+
+  late = OutOfOrder { stream: :samples, index: 2, time: 1199, earliest: 1200 }
+  BrokenFeed { chunks }.check([], :refused(late))
+}
+
+test "a touch that was due comes out before another is refused" {
+  chunks = [
+    Chunk { touches: [event(1000, 9, 0, 0)], samples: [1000, 1101].map(at => event(at, 4, 3, 4)) },
+    Chunk { touches: [event(999, 8, 0, 0)] },
+  ]
+
+  late = OutOfOrder { stream: :touches, index: 1, time: 999, earliest: 1000 }
+  BrokenFeed { chunks }.check([first_pairing], :refused(late))
+}
+
+test "a second of dense play gives its 183 due touches before the source's failure" {
+  chunks = List.filled_by(501, frame => Chunk {
+    touches: if frame % 2 == 0 { [at(2000 * frame)] } else { [] },
+    samples: List.filled_by(22, id => event(2000 * frame, id, i32(40 * id), 0)),
+  })
+
+  within = Limits { time: 250_000, distance: 50 }
+  touches = List.filled_by(183, number => at(4000 * number))
+  due = model.plain_join(touches, chunks.flat_map(chunk => chunk.samples), within)
+  BrokenFeed { chunks, limits: within, allowance: 20_000 }.check(due, :source_failed)
+}
