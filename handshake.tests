@@ -150,6 +150,19 @@ fn turns_of(game: model.Game, edit rng: random.Rng) -> List<Turn> {
   turns
 }
 
+// The same, but some chunks make the strongest promise of the samples that will be kept.
+fn promising_turns_of(game: model.Game, edit rng: random.Rng) -> List<Turn> {
+  var turns = turns_of(game, edit rng), rest = game.samples[..]
+  for edit turn in turns {
+    rest = rest[turn.chunk.samples.size..]
+    if rng.chance(0.3) {
+      turn.chunk.no_sample_before = rest.map(sample => sample.time).min()
+    }
+  }
+
+  turns
+}
+
 // Returns the hour in which each touch has been given, and the samples have passed its time limit.
 fn due_hours(turns: [Turn], within: Limits, allowance: Allowance) -> List<Int> {
   var hours = List<Int>(), waiting = Deque<Event>(), hour = 0, reached = Int.min_value()
@@ -200,16 +213,7 @@ test "so it is with late samples, which a touch waits for only while they could 
   var rng = random.new(seed)
   allowance = model.some_allowance(edit rng)
   game = model.crowded_game(edit rng, 40).lagging(allowance, edit rng)
-
-  // Some chunks make the strongest promise that will be kept.
-  var turns = turns_of(game, edit rng), rest = game.samples[..]
-  for edit turn in turns {
-    rest = rest[turn.chunk.samples.size..]
-    if rng.chance(0.3) {
-      turn.chunk.no_sample_before = rest.map(sample => sample.time).min()
-    }
-  }
-
+  turns = promising_turns_of(game, edit rng)
   check_pauses(game, turns, allowance, edit rng)
 }
 
@@ -1052,4 +1056,46 @@ test "a second of dense play gives its 183 due touches before the source's failu
   touches = List.filled_by(183, number => at(4000 * number))
   due = model.plain_join(touches, chunks.flat_map(chunk => chunk.samples), within)
   BrokenFeed { chunks, limits: within, allowance: 20_000 }.check(due, :source_failed)
+}
+
+test "wherever a feed goes wrong, the reader has had just the touches that were due" (
+  seed: u32,
+  form: Form,
+  late_stream: Stream?,
+) {
+  var rng = random.new(seed)
+  allowance = model.some_allowance(edit rng)
+  game = model.crowded_game(edit rng, 20).among_players(edit rng).lagging(allowance, edit rng)
+  var chunks = promising_turns_of(game, edit rng).map(turn => turn.chunk)
+  chunks.truncate(rng.between(0, chunks.size))
+
+  // A due touch is whole, so it has its pairs among the samples that never came too.
+  touches = model.due_touches(chunks, game.limits, allowance)
+  due = model.plain_join(touches, game.samples, game.limits)
+
+  // But for its last event, this chunk would make every touch due.
+  var ending = Ending.source_failed
+  if late_stream is some(stream) {
+    var last = Chunk { touches: [at(5000)], samples: [at(9000)] }
+    if stream is :touches { last.touches.push(at(0)) } else { last.samples.push(at(0)) }
+    chunks.push(last)
+
+    count =
+      chunks.sum(chunk => if stream is :touches { chunk.touches.size } else { chunk.samples.size })
+    earliest = if stream is :touches { 5000 } else { 9000 - allowance }
+    ending = :refused(OutOfOrder { stream, index: count - 1, time: 0, earliest })
+  }
+
+  options = Options {
+    workers: rng.between(1, 4),
+    room: rng.between(1, 4),
+    touch_batch: rng.between(1, 5),
+    sample_batch: rng.between(1, 5),
+  }
+
+  (feed, waits) = (BrokenFeed { chunks, limits: game.limits, allowance }, rng.chance(0.5))
+  expect simulate(
+    only: [],
+    () => feed.outcome(form, options, () => waits and tasks.sleep(1s) is :woke),
+  ) == (reading_of(due, form), ending)
 }

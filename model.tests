@@ -93,6 +93,14 @@ pub fn first_late_sample(chunks: [Chunk], allowance: Int) -> OutOfOrder? {
   none
 }
 
+// A touch is due once a sample at the end of its time limit would be refused.
+pub fn due_touches(chunks: [Chunk], limits: Limits, allowance: Int) -> List<Event> {
+  chunks.flat_map(chunk => chunk.touches).filter(touch => {
+    last_match = Chunk { samples: [Event { ..touch, time: touch.time + limits.time }] }
+    first_late_sample(chunks + [last_match], allowance) is not none
+  })
+}
+
 pub data Game { touches: List<Event>, samples: List<Event>, limits: Limits }
 
 pub fn Game.pairings(self) -> List<Pairing> { plain_join(@touches, @samples, @limits) }
