@@ -1,7 +1,6 @@
 # Notes
 
 ## Open questions about the spec
-- With an allowance, when have the samples "passed" a touch's time limit, in rule 6? I took it to be when no sample within that limit would still be accepted. So a live touch comes out later by the allowance, unless a promise comes first. Reporting it any sooner could lose a late sample's pair, against rules 1 and 4.
 - Should a refusal's message change? It still ends "but they had reached 991", so that callers with no allowance see what they did. With one, that number is the earliest time that would have been accepted, and the samples may have gone further.
 
 ## Rules that must always hold
@@ -10,12 +9,13 @@
 3. Pairs come out in time order.
 4. A record expires only when no future arrival could match it.
 5. A worker passes records on only when its neighbor has room.
-6. The chain never gets stuck: a touch is reported once the samples have passed its time limit, with no need for more input. They've passed a time when a sample at that time would be refused. So a source never keeps back events that a touch is waiting for.
+6. The chain never gets stuck: a touch is reported once the samples have passed its time limit, with no need for more input. They've passed a time when a sample at that time would be refused, and that's what makes a touch *due*. So a source never keeps back events that a touch is waiting for.
 7. A report says exactly what its touch's pairs say. Each listed player is there once, and each of his pairs is counted once, whatever the workers, options and chunks.
 8. The memory that waits for a slow reader of reports grows with the players near each touch, and not with their pairs.
 9. Callers who ask for pairs don't pay for reports, in speed or in changes to their code.
 10. A sample ends the join exactly when it's later than the allowance permits, or breaks a promise. Any other counts like one that came on time.
 11. Callers who give no allowance don't pay for it, in their answers, in speed or in changes to their code.
+12. When a live feed is refused or its source fails, the reader has had exactly the touches that were due after the last accepted chunk, each whole, once and in order, whatever the workers, the options and its own speed.
 
 ## Other rules
 - A pair is one touch and one position sample. A player who is sampled 200 times near a touch is in 200 pairs with it, and in one entry of its report.
@@ -34,4 +34,5 @@
 - If both lists given to `join` are out of order, it names the late event that it comes to first, reading 4,096 events at a time from whichever list is further behind.
 - `next` and `add` aren't called again once a call has been interrupted, or has ended after a deadline. But one that never waits is slower to hear of another cancel or a failure: it may be called about 64 more times, or for a few milliseconds if that's longer.
 - A worker that's stopped first finishes comparing its current batch of touches, and perhaps the next.
-- A join that fails or is canceled has reported some first part of its pairings or reports, each of them whole. How many depends on the threads' timing.
+- A source that fails once the call has been canceled, or is past its deadline, ends it with that and not with its own failure.
+- A join that's canceled, or whose reader fails, has reported some first part of its pairings or reports, each of them whole. How many depends on the threads' timing.

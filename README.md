@@ -50,6 +50,7 @@ For feeds that are live, or too long to keep, `fold` reads chunks on one thread 
     }
 
 - A touch comes out as soon as the samples have passed its time limit, even while `next` waits. While chunks are coming fast, they're left to collect for about a millisecond at most. If `add` is slow, `next` is held back.
+- If `next` fails or a chunk is refused, `add` first gets just the touches that were due after the last chunk that was accepted, and the call then fails. If `add` fails meanwhile, or a cancel or a deadline comes, the call stops and ends with that instead.
 - Events are kept until the other stream has passed them. So while a stream is quiet, say so with `no_touch_before` or `no_sample_before`, or the other one piles up in memory.
 - While `add` is slow, the pairs of up to `room` batches of `touch_batch` touches wait for it, and as many again between each two workers. If touches have thousands of pairs each and few in common, make those two options smaller to save memory.
 - Chunks of a few thousand events are fastest, but a frame at a time isn't far behind.
@@ -182,6 +183,8 @@ The proofs are about the code that ships, for all times, positions, limits and o
 
 **Order of the input.** A feed's check accepts a chunk exactly when its touches are in time order, no sample is more than the allowance behind one before it, and it keeps the earlier promises. A stream's check names the first event that's too late, with its place, its time and the earliest time that would have been accepted. A recording that isn't played as a feed is read in parts, and a part whose samples are out of order is never passed on.
 
+**A feed that goes wrong.** Once the feeder is told of it, the touches that it has sent or will send are exactly those that were due, and it keeps every sample that it was given.
+
 **Late samples.** The sorter puts the accepted samples in time order, with ties as they were given, and loses and repeats none. It holds a sample only while an earlier one could still come, and holds none once it's told that the feed has ended.
 
 pairs.stet and summaries.stet say what the right answer is, and proved.stet states the main rules. `stet prove` lists one assumption, that the distance tests in `test_candidates` and `follow` return. Two steps in `test_candidates` prove that they do.
@@ -192,9 +195,9 @@ pairs.stet and summaries.stet say what the right answer is, and proved.stet stat
 - **The way out.** That what the reporter hands over reaches `add`, or the list that `join` or `join_players` returns.
 - **Progress.** That the chain never gets stuck or panics, and that a touch comes out as soon as it's due.
 - **Memory.** That expired samples are really dropped, that a slow `add` holds `next` back, and that what waits for a reader of reports doesn't grow with the pairs.
-- **Refusing and stopping.** Which recordings are refused, that the `OutOfOrder` you get is the one that the stream's check made, and what happens at a failure or a cancel.
+- **Refusing and stopping.** Which recordings are refused, that the `OutOfOrder` you get is the one that the stream's check made, that a feed's failure waits for its due touches to be read, and what happens at a cancel or a failure of `add`.
 
-The tests compare the package with a plain join and plain reports, in chains of 1 to 6 workers under random schedules and on simulated threads. They count the batches on every link, pause a source at random to see that just the touches that are due have come out, and stop a join at random to see what `add` has had. test/real_threads.stet does the comparison on real threads, with up to 254 workers, and test/stopping.stet stops threads that are too busy to wait. test/large_reports.stet reports a crowd of 100,000, and measures the memory behind a stalled reader. test/late_samples.stet compares a lagging match with the same one in order, and times a whole one.
+The tests compare the package with a plain join and plain reports, in chains of 1 to 6 workers under random schedules and on simulated threads. They count the batches on every link, pause a source at random to see that just the touches that are due have come out, and stop a join or break off its feed at random to see what `add` has had. test/real_threads.stet does the comparison on real threads, with up to 254 workers, and test/stopping.stet stops threads that are too busy to wait. test/broken_feeds.stet has a dense match go wrong. test/large_reports.stet reports a crowd of 100,000, and measures the memory behind a stalled reader. test/late_samples.stet compares a lagging match with the same one in order, and times a whole one.
 
 ## What's checked as it runs
 Each stream's order is checked as it's read. An acknowledgment of a batch that wasn't sent is a panic, and so is a negative allowance, or an index or a sum that's out of range.

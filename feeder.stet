@@ -5,7 +5,7 @@ import ./batches {
 }
 import ./links { Link, Message, Outbox }
 import ./pairs { in_order, is_between, start_of }
-import ./pieces { Piece }
+import ./pieces { Piece, last_piece }
 import ./rules { Event, Frontier, Limits, end_of_time, start_of_time }
 import ./traffic {
   batch_count, begins, done_count, is_line, is_recorded, line_of, sample_batches, samples_reached,
@@ -50,22 +50,27 @@ pub type Feeder {
   claim batch_count(line_of(@said)) - done_count(@heard) == @to_first_worker.unacknowledged
   claim sample_batches(@said).size - taken_count(line_of(@heard)) == @to_last_worker.unacknowledged
 
-  // Only new input could put it out of order, and nothing else adds or drops an event.
-  claim every pub method except [add, add_part] { @keeps_up_with(old self) }
+  // Only new input could put it out of order, and only breaking off drops an event.
+  claim every pub method except [add, add_part, break_off] { @keeps_up_with(old self) }
 
 // What it has been given, whether or not that has been sent.
 pub spec fn Feeder.all_touches(self) -> [Event] { touches_in(line_of(@said)) + @touches.items() }
 pub spec fn Feeder.all_batches(self) -> [SampleBatch] { sample_batches(@said) + @samples.items() }
 pub spec fn Feeder.all_samples(self) -> [Event] { samples_in(@all_batches()) }
 
-// Whether every frontier that it has sent is true of all that it has been given since.
+// Whether every frontier that it has sent is true of all that it has been given since, and every
+// touch that it has sent is due.
 pub spec fn Feeder.is_sound(self) -> Bool {
   is_line(line_of(@said), [], @limits)
     and @touches_sent == touches_reached(line_of(@said))
     and is_between(@touches_sent, @touches.items(), @touches_given)
     and is_stream(@all_batches(), @recording)
     and samples_reached(@all_batches()) == @samples_given
+    and @samples_sent <= @samples_given
+    and every touch in touches_in(line_of(@said)) { @is_due(touch) }
 }
+
+spec fn Feeder.is_due(self, touch: Event) -> Bool { @samples_given - touch.time > @limits.time }
 
 // Whether it has been given the start of two streams, and its frontiers are true of the rest.
 pub spec fn Feeder.has_begun(self, touches: [Event], samples: [Event]) -> Bool {
@@ -122,6 +127,34 @@ pub fn Feeder.add(edit self, take piece: Piece) {
   if not piece.samples.is_empty() or piece.samples_until > @samples_given {
     @queue_samples(block_of(take piece.samples, @limits), piece.samples_until)
   }
+}
+
+// Ends both streams where they are, without the touches that could still have had more pairs.
+pub fn Feeder.break_off(edit self) {
+  spec due = (old self).all_touches().filter(touch => (old self).is_due(touch))
+
+  claim identical(@said, old @said) and identical(@heard, old @heard)
+
+  // Every touch that was due is kept, with all the samples, and no other touch is or has been sent.
+  claim if (old self).is_sound() {
+    @is_sound()
+      and @has_ended()
+      and @all_touches() == due
+      and @all_samples() == (old self).all_samples()
+  }
+
+  while @touches.last() is some(touch) and not @limits.is_expired(touch.time, @samples_given) {
+    invariant @touches.items().is_prefix_of((old @touches).items())
+    invariant @all_touches().filter(each => (old self).is_due(each)) == due
+
+    @touches.pop_back()
+  }
+
+  proof if (old self).is_sound() {
+    filter_all(@all_touches(), touch => (old self).is_due(touch))
+  }
+
+  @add(last_piece())
 }
 
 // Queues the next part of a recording's samples, and the touches that come before its next sample.
@@ -282,6 +315,7 @@ fn Feeder.is_ready(self, index: Size) -> Bool {
 
 fn Feeder.take_touches(edit self) -> List<Event> {
   claim result + @touches.items() == (old @touches).items()
+  claim every touch in result { @samples_sent - touch.time > @limits.time }
 
   var touches = List<Event>()
   while touches.size < @options.touch_batch and @is_ready(0) {

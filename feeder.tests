@@ -83,3 +83,11 @@ test "a part promises no touch before the next one that's still to come" {
   feeder.add_part(Part { start: 0, end: 1, sketch }, touches)
   expect feeder.sends() == ["samples until 2", "touches [] until 50"]
 }
+
+test "a feed that breaks off ends with just the touches that were due" {
+  var feeder = small_feeder(room: 8)
+  feeder.give(Chunk { touches: at([0, 1, 2]), no_sample_before: 12 })
+  feeder.break_off()
+  expect feeder.sends()
+    == ["samples until 12", "samples until {end_of_time}", "touches [0, 1] until {end_of_time}"]
+}

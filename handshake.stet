@@ -70,9 +70,11 @@ pub fn join(
 // A sample may be up to `allowance` behind the latest one before it, unless that breaks a promise.
 // A touch then waits until the samples are that much further on, or are promised past its limit.
 //
-// It stops at the first failure, cancel or event that's too late. `add` has then had some first
-// part of the pairings, and each of those is whole. Like `cores.each`, this can only be called from
-// main's own task.
+// If the source fails or an event is too late, `add` first gets just the touches that were due
+// after the last chunk that was accepted. A cancel or a failure of `add` stops it at once, even
+// then, and `add` has had some first part of the pairings. Each one that it gets is whole.
+//
+// Like `cores.each`, this can only be called from main's own task.
 pub fn fold<Source: Owned, Total: Copy + Owned, E: Copy>(
   limits: Limits,
   open: concurrent fn() -> Source fails E,
@@ -205,22 +207,22 @@ fn run_feed<Source: Owned, Total: Copy + Owned, E: Copy>(
       form,
       recording: [],
       readers: 1,
-      read: () => {
-        var source = open()
-        sender = Sender.new(bells, limits)
-
-        // The literal gives callers with no allowance a loop that spends nothing on one.
-        if allowance == 0 {
-          read_source(sender, 0, () => next(edit source))
-        } else {
-          read_source(sender, allowance, () => next(edit source))
-        }
+      read: () => read_feed(bells, limits, open, next, allowance) catch failure {
+        // Failing stops every thread, so the touches that are due have to come out first.
+        intake.break_off(bells)
+        fail failure
       },
-      refill: (edit feeder) => {
-        for piece in take intake.receive(bells) { feeder.add(piece) }
+      refill: (edit feeder) => match take intake.receive(bells) {
+        :pieces(all) => {
+          for piece in take all { feeder.add(piece) }
+        }
+        :broken_off => feeder.break_off()
       },
       initial,
-      add,
+      add: (edit total, batch) => {
+        add(edit total, batch)
+        if batch.until == rules.end_of_time { intake.finish(bells) }
+      },
     )
   }
 }
@@ -266,6 +268,24 @@ fn run_chain<Total: Copy + Owned, E: Copy>(
     })
 
     Outcome<Total>.take_out() else panic("the reporter leaves a total unless it fails")
+  }
+}
+
+fn read_feed<Source: Owned, E>(
+  bells: Bells,
+  limits: Limits,
+  open: fn() -> Source fails E,
+  next: fn(edit Source) -> Chunk? fails E,
+  allowance: Allowance,
+) fails E | OutOfOrder | tasks.CancelReason {
+  var source = open()
+  sender = Sender.new(bells, limits)
+
+  // The literal gives callers with no allowance a loop that spends nothing on one.
+  if allowance == 0 {
+    read_source(sender, 0, () => next(edit source))
+  } else {
+    read_source(sender, allowance, () => next(edit source))
   }
 }
 

@@ -316,7 +316,7 @@ test "a chunk that a deadline may have cut short isn't passed on" {
       beat(1)
     })) fails tasks.CancelReason.timed_out
 
-    expect Intake.take_all() is none
+    expect Intake.take_next() is none
   }
 }
 
@@ -1073,16 +1073,16 @@ test "wherever a feed goes wrong, the reader has had just the touches that were 
   touches = model.due_touches(chunks, game.limits, allowance)
   due = model.plain_join(touches, game.samples, game.limits)
 
-  // But for its last event, this chunk would make every touch due.
+  // But for its last event, this chunk would make every earlier touch due.
   var ending = Ending.source_failed
   if late_stream is some(stream) {
-    var last = Chunk { touches: [at(5000)], samples: [at(9000)] }
+    var last = Chunk { touches: [at(Int.max_value())], samples: [at(9000)] }
     if stream is :touches { last.touches.push(at(0)) } else { last.samples.push(at(0)) }
     chunks.push(last)
 
     count =
       chunks.sum(chunk => if stream is :touches { chunk.touches.size } else { chunk.samples.size })
-    earliest = if stream is :touches { 5000 } else { 9000 - allowance }
+    earliest = if stream is :touches { Int.max_value() } else { 9000 - allowance }
     ending = :refused(OutOfOrder { stream, index: count - 1, time: 0, earliest })
   }
 

@@ -17,8 +17,19 @@ const patience = 1ms
 // The source waits once this many samples are in the tray, even if `Options` allows more.
 const most_samples = 65_536
 
-// Only the source and the feeder take its lock.
-pub locked port Intake = Tray { put, has_room, is_worth_taking, take_all }
+// Only the source and the feeder take its lock, until the reporter does as it finishes.
+pub locked port Intake = Tray {
+  put,
+  has_room,
+  is_worth_taking,
+  take_next,
+  break_off,
+  finish,
+  is_finished,
+}
+
+// What the feeder is given. If the feed has gone wrong, it hears of that after all the pieces.
+pub type Delivery = pieces(List<Piece>) | broken_off
 
 data Counts { touches: Int = 0, samples: Int = 0 }
 
@@ -35,6 +46,8 @@ pub type Tray {
   taken: Counts = Counts {},
   awaited: Awaited = :nothing,
   is_source_waiting: Bool = false,
+  is_broken_off: Bool = false,
+  has_finished: Bool = false,
 }
 
 pub fn Tray.new(bells: Bells, options: Options) -> Tray {
@@ -92,6 +105,7 @@ inline fn Tray.is_plenty(self) -> Bool {
   @waiting.touches > (@room.touches - 1) / 2
     or @waiting.samples > (@room.samples - 1) / 2
     or @pieces.last()?.samples_until == end_of_time
+    or @is_broken_off
 }
 
 fn Tray.has_room(edit self) -> Bool {
@@ -116,6 +130,20 @@ fn Tray.take_all(edit self) -> List<Piece>? {
   @was_hurried = replace(edit @puts, 0) > 1
   @pieces.take()
 }
+
+fn Tray.take_next(edit self) -> Delivery? {
+  claim (result is some(:broken_off)) == (@is_broken_off and (old @pieces).is_empty())
+  claim (if result is some(:pieces(all)) { all } else { [] }) == old @pieces and @pieces.is_empty()
+
+  if take @take_all() is some(all) { return :pieces(all) }
+  if @is_broken_off { :broken_off } else { none }
+}
+
+fn Tray.break_off(edit self) { @is_broken_off = true }
+
+fn Tray.finish(edit self) { @has_finished = true }
+
+fn Tray.is_finished(self) -> Bool { @has_finished }
 
 fn Tray.release(edit self) {
   @taken = Counts {}
@@ -182,9 +210,25 @@ inline fn Sender.put(edit self, take piece: Piece) fails tasks.CancelReason {
   }
 }
 
-// Returns the next pieces, once there are any. If they've been coming fast, it lets them collect.
-pub fn receive(bells: Bells) -> List<Piece> fails tasks.CancelReason {
+// Ends a feed that has gone wrong, and returns once the reader has had the touches that were due.
+// None of those needs what the `Sender` had kept.
+pub fn break_off(bells: Bells) fails tasks.CancelReason {
+  fail_if_canceled()
+  Intake.break_off()
+  bells.feeder.wake_all()
+  if not bells.source.wait_until(test: () => Intake.is_finished()) { fail cancel_reason() }
+}
+
+// Says that the reader has had its last touch.
+pub fn finish(bells: Bells) {
+  Intake.finish()
+  bells.source.wake_all()
+}
+
+// Returns what's next, once there's anything. If pieces have been coming fast, it lets them
+// collect.
+pub fn receive(bells: Bells) -> Delivery fails tasks.CancelReason {
   _ = bells.feeder.wait_until(patience, () => Intake.is_worth_taking())
-  :ok(pieces) = take bells.feeder.wait_for_item(() => Intake.take_all()) else fail cancel_reason()
-  pieces
+  :ok(next) = take bells.feeder.wait_for_item(() => Intake.take_next()) else fail cancel_reason()
+  next
 }

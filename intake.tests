@@ -76,7 +76,7 @@ test "a source in a hurry keeps back nothing that a touch is waiting for" (seed:
     }
 
     // The source now stalls, and the feeder can get only what's in the tray.
-    left = Intake.take_all() else []
+    some(:pieces(left)) = Intake.take_next() else panic("the first piece is never kept")
     expect left.flat_map(each_piece => each_piece.touches) == touches
     sent = left.flat_map(each_piece => each_piece.samples)
     expect sent == samples.first_items(sent.size)
