@@ -38,7 +38,7 @@ fn compute(time: Duration) {
   while Clock.monotonic() - start < time {}
 }
 
-// Whichever of the source and the reader isn't busy is the one to fail.
+// The reader is the one to fail, since a source's failure waits for the due touches.
 fn run(form: Form, busy: Busy, stop: Stop) {
   limits = Limits { time: 0, distance: 0 }
   options = Options { room: 10_000, touch_batch: if busy is :workers { 64 } else { 5000 } }
@@ -46,40 +46,41 @@ fn run(form: Form, busy: Busy, stop: Stop) {
     :pairs => handshake.fold(
       limits,
       open: () => 0,
-      next: (edit given) => next_chunk(edit given, busy, stop),
+      next: (edit given) => next_chunk(edit given, busy),
       initial: 0,
-      add: (_, _) => read_touch(busy, stop),
+      add: (edit touches, _) => read_touch(edit touches, busy, stop),
       options,
     )
     :players => handshake.fold_players(
       limits,
       open: () => 0,
-      next: (edit given) => next_chunk(edit given, busy, stop),
+      next: (edit given) => next_chunk(edit given, busy),
       initial: 0,
-      add: (_, _) => read_touch(busy, stop),
+      add: (edit touches, _) => read_touch(edit touches, busy, stop),
       options,
     )
   }
 }
 
-fn next_chunk(edit given: Int, busy: Busy, stop: Stop) -> Chunk {
+fn next_chunk(edit given: Int, busy: Busy) -> Chunk {
   given += 1
   if given == 1 { return first_chunk(busy) }
   if busy is :source {
     // It begins in a hurry, which makes it look for a cancel less often.
     if given > 1000 { compute(5ms) }
   } else {
-    idle(stop)
+    _ = tasks.sleep(1h)
   }
 
   Chunk {}
 }
 
-fn read_touch(busy: Busy, stop: Stop) {
+fn read_touch(edit touches: Int, busy: Busy, stop: Stop) {
+  touches += 1
   match busy {
     :source => idle(stop)
-    :workers => {}
-    :reader => compute(5ms)
+    :workers => if stop is :failure { idle(stop) }
+    :reader => if stop is :failure and touches > 40 { fail Unplugged {} } else { compute(5ms) }
   }
 }
 
