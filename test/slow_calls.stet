@@ -6,6 +6,14 @@ import tasks
 const limits = Limits { time: 0, distance: 0 }
 const call_time = 200ms
 
+// It's in the middle of the second slow call.
+const delay = 300ms
+
+type Slow = source | reader
+type Form = pairs | players
+type Stop = deadline | cancel | failure
+
+data Unplugged {}
 data Mismatch { what: Text }
 
 fn verify(is_right: Bool, what: Str) {
@@ -38,4 +46,96 @@ fn cancel_a_busy_reader() {
   panic("the source has no end")
 }
 
-fn main() { cancel_a_busy_reader() }
+// The slow one's first `fast_calls` take no time. The other one waits, or fails if that's the stop.
+data Trial { form: Form, slow: Slow, fast_calls: Int, stop: Stop }
+
+locked port SlowCalls = Counter { add_one, count }
+
+type Counter { total: Int = 0 }
+
+fn Counter.add_one(edit self) { @total += 1 }
+
+fn Counter.count(self) -> Int { @total }
+
+fn Trial.call(self, caller: Slow, earlier_calls: Int) {
+  if caller != @slow {
+    _ = tasks.sleep(if @stop is :failure { delay } else { 1h })
+    if @stop is :failure { fail Unplugged {} }
+  } else if earlier_calls >= @fast_calls {
+    SlowCalls.add_one()
+    compute(call_time)
+  }
+}
+
+fn Trial.next(self, edit given: Int) -> Chunk {
+  if given > 0 { @call(:source, given - 1) }
+  next_chunk(edit given)
+}
+
+fn Trial.read(self, edit touches: Int) {
+  @call(:reader, touches)
+  touches += 1
+}
+
+fn Trial.join(self) {
+  _ = match @form {
+    :pairs => handshake.fold(
+      limits,
+      open: () => 0,
+      next: (edit given) => @next(edit given),
+      initial: 0,
+      add: (edit touches, _) => @read(edit touches),
+    )
+    :players => handshake.fold_players(
+      limits,
+      open: () => 0,
+      next: (edit given) => @next(edit given),
+      initial: 0,
+      add: (edit touches, _) => @read(edit touches),
+    )
+  }
+}
+
+// Returns what ended the join.
+fn Trial.ending(self) -> Stop {
+  tasks.limit_waits(
+    if @stop is :deadline { delay } else { 1h },
+    () => tasks.cancel_when(
+      () => @join(),
+      () => {
+        _ = tasks.sleep(if @stop is :cancel { delay } else { 1h })
+      },
+    ),
+  ) catch e {
+    match e {
+      tasks.CancelReason(:timed_out) => return :deadline
+      tasks.CancelReason(_) => return :cancel
+      Unplugged(_) => return :failure
+      handshake.OutOfOrder(_) => panic("every event has the same time")
+    }
+  }
+
+  panic("the source has no end")
+}
+
+// Two slow calls begin before the stop, and at most two more may.
+fn Trial.check(self) {
+  with SlowCalls = Counter {} {
+    (ending, calls) = (@ending(), SlowCalls.count())
+    verify(ending == @stop and calls <= 4, "{self}: a {ending.name} after {calls} slow calls")
+  }
+}
+
+fn main() {
+  for form in Form.all {
+    for slow in Slow.all {
+      for stop in Stop.all {
+        // A source's failure doesn't stop the reader, which is still owed its due touches.
+        if slow is :reader and stop is :failure { continue }
+        for fast_calls in [0, 1001] { Trial { form, slow, fast_calls, stop }.check() }
+      }
+    }
+  }
+
+  cancel_a_busy_reader()
+}
