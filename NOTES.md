@@ -32,7 +32,7 @@
 - A promise such as `no_touch_before` is about the events after its own chunk. It gets no allowance, and binds even if its stream is already past that time. A weaker one doesn't take it back.
 - The allowance is measured from the latest time of any sample given before, whoever's it was. Touches get none, and their times don't count toward it.
 - If both lists given to `join` are out of order, it names the late event that it comes to first, reading 4,096 events at a time from whichever list is further behind.
-- `next` and `add` aren't called again once a call has been interrupted, or has ended after a deadline. But one that never waits is slower to hear of another cancel or a failure: it may be called about 64 more times, or for a few milliseconds if that's longer.
+- `next` and `add` aren't called again once a call has been interrupted, or has ended after a deadline. One that never waits may be called about twice more after another cancel or a failure of `add`, or for a few milliseconds if that's longer.
 - A worker that's stopped first finishes comparing its current batch of touches, and perhaps the next.
 - A source that fails once the call has been canceled, or is past its deadline, ends it with that and not with its own failure.
 - A join that's canceled, or whose reader fails, has reported some first part of its pairings or reports, each of them whole. How many depends on the threads' timing.

@@ -197,7 +197,7 @@ pairs.stet and summaries.stet say what the right answer is, and proved.stet stat
 - **Memory.** That expired samples are really dropped, that a slow `add` holds `next` back, and that what waits for a reader of reports doesn't grow with the pairs.
 - **Refusing and stopping.** Which recordings are refused, that the `OutOfOrder` you get is the one that the stream's check made, that a feed's failure waits for its due touches to be read, and what happens at a cancel or a failure of `add`.
 
-The tests compare the package with a plain join and plain reports, in chains of 1 to 6 workers under random schedules and on simulated threads. They count the batches on every link, pause a source at random to see that just the touches that are due have come out, and stop a join or break off its feed at random to see what `add` has had. test/real_threads.stet does the comparison on real threads, with up to 254 workers, and test/stopping.stet stops threads that are too busy to wait. test/broken_feeds.stet has a dense match go wrong. test/large_reports.stet reports a crowd of 100,000, and measures the memory behind a stalled reader. test/late_samples.stet compares a lagging match with the same one in order, and times a whole one.
+The tests compare the package with a plain join and plain reports, in chains of 1 to 6 workers under random schedules and on simulated threads. They count the batches on every link, pause a source at random to see that just the touches that are due have come out, and stop a join or break off its feed at random to see what `add` has had. test/real_threads.stet does the comparison on real threads, with up to 254 workers, and test/stopping.stet stops threads that are too busy to wait. test/slow_calls.stet counts the calls that a slow `next` or `add` gets after a stop. test/broken_feeds.stet has a dense match go wrong. test/large_reports.stet reports a crowd of 100,000, and measures the memory behind a stalled reader. test/late_samples.stet compares a lagging match with the same one in order, and times a whole one.
 
 ## What's checked as it runs
 Each stream's order is checked as it's read. An acknowledgment of a batch that wasn't sent is a panic, and so is a negative allowance, or an index or a sum that's out of range.

@@ -297,7 +297,7 @@ inline fn read_source<E>(
   var sender = new_sender, checker = Checker.new(allowance), sorter = Sorter.new(allowance)
   while take next() is some(chunk) {
     // A source that was interrupted may have returned only part of a chunk.
-    if tasks.is_canceled() { fail_if_canceled() }
+    fail_if_canceled()
     sender.send(sorter.sort(checker.check(chunk)))
   }
 
@@ -351,27 +351,21 @@ fn run_reporter<E>(address: Address, add: fn(TouchBatch) fails E) fails E | task
   }
 }
 
+// An `add` that was interrupted may have done only part of its work, and any call of one that never
+// waits may be slow. So these look for a cancel after every call.
 fn read_pairings<E>(batch: TouchBatch, add: fn(Pairing) fails E) fails E | tasks.CancelReason {
-  var calls = 0
   batch.each_pairing(pairing => {
     add(pairing)
-    after_add(edit calls)
+    fail_if_canceled()
   })
 }
 
 fn read_reports<E>(batch: TouchBatch, listing: Listing, add: fn(Report) fails E)
     fails E | tasks.CancelReason {
-  var calls = 0
   batch.each_report(listing, report => {
     add(report)
-    after_add(edit calls)
+    fail_if_canceled()
   })
-}
-
-// An `add` that was interrupted may have done only part of its work.
-inline fn after_add(edit calls: Int) fails tasks.CancelReason {
-  calls += 1
-  if tasks.is_canceled() or calls % mail.calls_per_yield == 0 { fail_if_canceled() }
 }
 
 // Brings the total back from the reporter's thread.

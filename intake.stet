@@ -161,7 +161,6 @@ pub type Sender {
   // The latest touch's time, until the samples that are sent have passed it.
   last_touch: Int? = none,
   is_hurried: Bool = false,  // Whether its last piece got to the tray before the feeder did.
-  since_yield: Int = 0,
 }
 
 pub fn Sender.new(bells: Bells, limits: Limits) -> Sender { Sender { bells, limits } }
@@ -176,12 +175,6 @@ pub inline fn Sender.send(edit self, take piece: Piece) fails tasks.CancelReason
   } else {
     @flush()
     if may_keep { @kept = piece.with_room_to_gather() } else { @put(piece) }
-  }
-
-  @since_yield += 1
-  if not @is_hurried or @since_yield == mail.calls_per_yield {
-    @since_yield = 0
-    fail_if_canceled()
   }
 }
 

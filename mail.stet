@@ -92,10 +92,6 @@ pub fn cancel_reason() -> tasks.CancelReason {
   tasks.cancel_reason() else panic("only a cancel ends a wait that has no time limit")
 }
 
-// A yield takes as long as a small chunk or pairing does. So a thread that's in a hurry only yields
-// once in this many calls of `next` or `add`.
-pub const calls_per_yield = 32
-
 pub fn fail_if_canceled() fails tasks.CancelReason {
   // A thread that never waits hears of a cancel only if it yields.
   if tasks.yield_now() { return }
