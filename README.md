@@ -51,6 +51,7 @@ For feeds that are live, or too long to keep, `fold` reads chunks on one thread 
 
 - A touch comes out as soon as the samples have passed its time limit, even while `next` waits. While chunks are coming fast, they're left to collect for about a millisecond at most. If `add` is slow, `next` is held back.
 - If `next` fails or a chunk is refused, `add` first gets just the touches that were due after the last chunk that was accepted, and the call then fails. If `add` fails meanwhile, or a cancel or a deadline comes, the call stops and ends with that instead.
+- A cancel, a deadline or a failure of `add` ends any of the calls within about a second, whatever the limits and options. A slow `next` or `add` that never waits is called about twice more at most.
 - Events are kept until the other stream has passed them. So while a stream is quiet, say so with `no_touch_before` or `no_sample_before`, or the other one piles up in memory.
 - While `add` is slow, the pairs of up to `room` batches of `touch_batch` touches wait for it, and as many again between each two workers. If touches have thousands of pairs each and few in common, make those two options smaller to save memory.
 - Chunks of a few thousand events are fastest, but a frame at a time isn't far behind.
@@ -165,6 +166,7 @@ Each of those has a mailbox that only it and its two neighbors lock. Stet gives 
 - **Sharing the work.** The samples around a touch are spread along the chain, oldest at the left. A batch of touches sets out once all the samples that it could match have. It's compared with each worker's share in turn, by vector instructions, and carries what it finds to the reporter. So nothing has to be sorted or merged.
 - **Neighboring touches.** They're near nearly the same samples. So a worker picks candidates once for a spell of touches, and records only how each touch's pairs differ from the last one's. The reporter edits one list in place. If most candidates turn out not to be in any pair, the worker drops those.
 - **Players.** For reports, a worker sorts a spell's candidates into a track for each player. Each touch measures a stretch of each track by vector instructions, and merges the result into the entry that earlier workers have made. The reporter only chooses, ranks and cuts the entries.
+- **Stopping.** A worker searches its samples in rounds of about 262,000, and looks for a cancel after each. A batch has at most 1,024 touches whatever `Options` allows, so a round is short.
 - **The handshake.** A worker keeps the samples that it has sent until they're acknowledged. Touches that arrive before the acknowledgment crossed them on the way, and meet them there.
 - **Room.** At most `Options.room` batches of a stream are unacknowledged between two neighbors.
 
@@ -190,14 +192,14 @@ The proofs are about the code that ships, for all times, positions, limits and o
 pairs.stet and summaries.stet say what the right answer is, and proved.stet states the main rules. `stet prove` lists one assumption, that the distance tests in `test_candidates` and `follow` return. Two steps in `test_candidates` prove that they do.
 
 ## What's only tested
-- **The way in.** That your limits, options, listing and allowance reach the proved code. That every chunk, and the end of the feed, goes through to the sorter and the feeder, once and in order. That includes the small chunks that the source's thread holds back to gather, and cutting a recording into chunks or delivering its parts.
+- **The way in.** That your limits, options, listing and allowance reach the proved code. That every chunk, and the end of the feed, goes through to the sorter and the feeder, once and in order. That includes the small chunks that the source's thread holds back to gather, the huge ones that it passes on in parts, and cutting a recording into chunks or delivering its parts.
 - **The threads.** That each station hears just its neighbors' messages, in the order they were sent.
 - **The way out.** That what the reporter hands over reaches `add`, or the list that `join` or `join_players` returns.
 - **Progress.** That the chain never gets stuck or panics, and that a touch comes out as soon as it's due.
 - **Memory.** That expired samples are really dropped, that a slow `add` holds `next` back, and that what waits for a reader of reports doesn't grow with the pairs.
 - **Refusing and stopping.** Which recordings are refused, that the `OutOfOrder` you get is the one that the stream's check made, that a feed's failure waits for its due touches to be read, and what happens at a cancel or a failure of `add`.
 
-The tests compare the package with a plain join and plain reports, in chains of 1 to 6 workers under random schedules and on simulated threads. They count the batches on every link, pause a source at random to see that just the touches that are due have come out, and stop a join or break off its feed at random to see what `add` has had. test/real_threads.stet does the comparison on real threads, with up to 254 workers, and test/stopping.stet stops threads that are too busy to wait. test/slow_calls.stet counts the calls that a slow `next` or `add` gets after a stop. test/broken_feeds.stet has a dense match go wrong. test/large_reports.stet reports a crowd of 100,000, and measures the memory behind a stalled reader. test/late_samples.stet compares a lagging match with the same one in order, and times a whole one.
+The tests compare the package with a plain join and plain reports, in chains of 1 to 6 workers under random schedules and on simulated threads. They count the batches on every link, pause a source at random to see that just the touches that are due have come out, and stop a join or break off its feed at random to see what `add` has had. test/real_threads.stet does the comparison on real threads, with up to 254 workers, and test/stopping.stet stops threads that are too busy to wait. test/slow_calls.stet counts the calls that a slow `next` or `add` gets after a stop. test/long_limits.stet times a deadline under the largest time limit, and slow/stop_anywhere.stet, which the gate doesn't run, does so for any limits and options. test/broken_feeds.stet has a dense match go wrong. test/large_reports.stet reports a crowd of 100,000, and measures the memory behind a stalled reader. test/late_samples.stet compares a lagging match with the same one in order, and times a whole one.
 
 ## What's checked as it runs
 Each stream's order is checked as it's read. An acknowledgment of a batch that wasn't sent is a panic, and so is a negative allowance, or an index or a sum that's out of range.

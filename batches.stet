@@ -2,7 +2,9 @@
 
 part proofs/batches
 
+import tasks
 import ./findings { Findings, list_before }
+import ./mail { fail_if_canceled }
 import ./pairs { in_order, is_between, lists_for, paired, start_of }
 import ./players { Nearby, keeps_summing_up }
 import ./reports { Listing, Report }
@@ -215,6 +217,10 @@ pub fn cut_samples(
   }
 }
 
+// A worker may hold a whole match, which takes many seconds to search. It looks for a cancel after
+// each round of about this many samples.
+const samples_in_a_round = 262_144
+
 // Finds the samples that are within both limits of each touch. The samples have to be in time
 // order, and later than any that this batch has been compared with.
 pub fn TouchBatch.compare(
@@ -222,29 +228,63 @@ pub fn TouchBatch.compare(
   samples: Deque<SampleBatch>,
   limits: Limits,
   recording: [Event] = [],
-) {
+  round_size: Size = samples_in_a_round,
+) fails tasks.CancelReason {
   spec held = samples.items()
+  spec is_sound = (old self).is_valid() and in_order(old @touches) and is_stream(held, recording)
 
   claim @touches == old @touches and @until == old @until
-  claim if (old self).is_valid() and in_order(@touches) and is_stream(held, recording) {
-    @is_valid() and every index, touch in @touches {
-      @found(index) == (old self).found(index) + paired(touch, samples_in(held), limits)
-    }
-  }
+  claim if succeeds and is_sound { @has_added(old self, samples_in(held), limits) }
 
   if @touches.is_empty() { return }
 
-  var stretches = List<Stretch>()
+  var stretches = List<Stretch>(), count: Size = 0
+  spec var done = 0
   for index, batch in samples {
-    invariant if is_stream(held, recording) {
-      search.samples_of(stretches) == samples_in(held[..index])
+    invariant @touches == old @touches and @until == old @until
+    invariant 0 <= done <= index and (index < held.size or done == index)
+    invariant if is_sound {
+      @has_added(old self, samples_in(held[..done]), limits)
+        and search.samples_of(stretches) == samples_in(held[done..index])
         and every stretch in stretches { stretch.is_valid() }
     }
 
-    stretches.push(batch.stretch(recording))
+    stretch = batch.stretch(recording)
+    count += stretch.samples.size
+    stretches.push(stretch)
+    if count >= round_size or index == samples.size - 1 {
+      proof is_in_order(held[done..index + 1], recording)
+      @search(stretches, limits)
+      fail_if_canceled()
+      stretches.clear()
+      count = 0
+      spec done = index + 1
+    }
   }
+}
 
-  proof is_in_order(held, recording)
+// Whether each touch has taken in its pairs among some samples since `before`, and nothing else.
+pub spec fn TouchBatch.has_added(
+  self,
+  before: TouchBatch,
+  samples: [Event],
+  limits: Limits,
+) -> Bool {
+  @is_valid() and every index, touch in @touches {
+    @found(index) == before.found(index) + paired(touch, samples, limits)
+  }
+}
+
+fn TouchBatch.search(edit self, stretches: [Stretch], limits: Limits) fails tasks.CancelReason {
+  spec all = search.samples_of(stretches)
+  spec is_sound = (old self).is_valid()
+    and in_order(old @touches)
+    and in_order(all)
+    and every stretch in stretches { stretch.is_valid() }
+
+  claim @touches == old @touches and @until == old @until
+  claim if succeeds and is_sound { @has_added(old self, all, limits) }
+
   match edit @collected {
     :pairs(parts) => {
       found = search.find_pairs(@touches, stretches, limits)
@@ -252,7 +292,7 @@ pub fn TouchBatch.compare(
     }
     :players(nearby, lists) => {
       spec (before, earlier) = (nearby, lists)
-      spec more = lists_for(@touches, samples_in(held), limits)
+      spec more = lists_for(@touches, all, limits)
       tracks.find_players(@touches, stretches, limits, edit nearby)
       lists = proof_only(end_to_end(earlier, more))
       proof sum_up_more(before, nearby, @touches, earlier, more)

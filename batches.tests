@@ -46,3 +46,28 @@ test "samples that are sketched for a long time limit give the plain join's pair
   batch.compare(Deque.of(cut_samples(block, until: Int.max_value(), rng.between(1, 700))), limits)
   expect model.pairings_of(batch) == model.plain_join(game.touches, samples, limits)
 }
+
+test "rounds of any size give the plain join's pairs and reports" (seed: u32, form: Form) {
+  var rng = random.new(seed), game = model.crowded_game(edit rng, 200).among_players(edit rng)
+  game.touches.retain(_ => rng.chance(0.2))
+  held = Deque.of(cut_samples(:listed(game.samples), until: Int.max_value(), rng.between(1, 20)))
+
+  var batch = TouchBatch.new(game.touches, until: 0, form)
+  batch.compare(held, game.limits, round_size: rng.between(1, 100))
+  match form {
+    :pairs => expect model.pairings_of(batch) == game.pairings()
+    :players => expect model.reports_of(batch, Listing {}) == game.reports(Listing {})
+  }
+}
+
+test "a deadline stops a comparison after its first round" {
+  samples = List.filled_by(6, time => Event { time, id: 0, x: 0, y: 0 })
+  held = Deque.of(cut_samples(:listed(samples), until: 6, max_size: 1))
+  var batch = TouchBatch.new([samples[0]], until: 0)
+  expect tasks.limit_waits(1s, () => {
+    _ = tasks.sleep(1h)
+    batch.compare(held, Limits { time: 10, distance: 0 }, round_size: 2)
+  }) fails tasks.CancelReason.timed_out
+
+  expect model.pairings_of(batch) == [Pairing { touch: samples[0], samples: samples[..2] }]
+}

@@ -71,7 +71,11 @@ fn Chain.give(edit self, chunk: Chunk) { @feeder.add(@checker.check(chunk)) }
 // Lets one station take a step, and returns whether it sent anything.
 fn Chain.step(edit self, station: Size) -> Bool {
   var outbox = Outbox.new()
-  if station == 0 { @feeder.step(edit outbox) } else { @workers[station - 1].step(edit outbox) }
+  if station == 0 {
+    @feeder.step(edit outbox)
+  } else {
+    @workers[station - 1] = @workers[station - 1].step(edit outbox)
+  }
 
   for message in outbox.messages { @post(station, message) }
   not outbox.messages.is_empty()
@@ -133,8 +137,8 @@ fn Chain.deliver(edit self, sender: Int, destination: Int) {
 }
 
 fn is_idle(worker: Worker) -> Bool {
-  var trial = copy worker, outbox = Outbox.new()
-  trial.step(edit outbox)
+  var outbox = Outbox.new()
+  _ = worker.step(edit outbox)
   outbox.messages.is_empty()
 }
 

@@ -4,6 +4,7 @@ import ./batches {
   Block, Form, Part, SampleBatch, TouchBatch, block_of, cut_samples, is_stream, samples_in,
 }
 import ./links { Link, Message, Outbox }
+import ./mail { items_per_yield }
 import ./pairs { in_order, is_between, start_of }
 import ./pieces { Piece, last_piece }
 import ./rules { Event, Frontier, Limits, end_of_time, start_of_time }
@@ -21,6 +22,20 @@ pub data Options {
   room: Size where it >= 1 = 16,  // Unacknowledged batches of one stream between two neighbors.
   touch_batch: Size where it >= 1 = 1024,  // The most touches in a batch.
   sample_batch: Size where it >= 1 = 16_384,  // The most samples in a batch.
+}
+
+// Returns the options that the chain runs with. A station doesn't look for a cancel within one
+// batch or one link's messages, so it keeps those short even if it's allowed more.
+internal fn Options.bounded(self) -> Options {
+  claim result.workers == @workers and result.room <= @room
+  claim result.touch_batch <= @touch_batch and result.sample_batch <= @sample_batch
+
+  Options {
+    workers: @workers,
+    room: min(@room, items_per_yield),
+    touch_batch: min(@touch_batch, 1024),
+    sample_batch: min(@sample_batch, items_per_yield),
+  }
 }
 
 pub type Feeder {

@@ -207,7 +207,12 @@ fn run_feed<Source: Owned, Total: Copy + Owned, E: Copy>(
       form,
       recording: [],
       readers: 1,
-      read: () => read_feed(bells, limits, open, next, allowance) catch failure {
+      read: () => read_feed(
+        Sender.new(bells, limits, options),
+        open,
+        next,
+        allowance,
+      ) catch failure {
         // Failing stops every thread, so the touches that are due have to come out first.
         intake.break_off(bells)
         fail failure
@@ -231,7 +236,7 @@ fn run_feed<Source: Owned, Total: Copy + Owned, E: Copy>(
 // is the caller's. `refill` waits for more of what they've read, and gives it to the feeder.
 fn run_chain<Total: Copy + Owned, E: Copy>(
   limits: Limits,
-  options: Options,
+  given_options: Options,
   form: Form,
   recording: [Event],
   readers: Size,
@@ -240,6 +245,7 @@ fn run_chain<Total: Copy + Owned, E: Copy>(
   initial: Total,
   add: concurrent fn(edit Total, TouchBatch) fails E,
 ) -> Total fails E | tasks.CancelReason {
+  options = given_options.bounded()
   addresses = mail.addresses(options.workers)
   with Mail = addresses.map(Address.new_mailbox), Outcome = Slot<Total> {} {
     cores.each(min(options.workers + 1 + readers, most_threads), station => {
@@ -272,14 +278,12 @@ fn run_chain<Total: Copy + Owned, E: Copy>(
 }
 
 fn read_feed<Source: Owned, E>(
-  bells: Bells,
-  limits: Limits,
+  take sender: Sender,
   open: fn() -> Source fails E,
   next: fn(edit Source) -> Chunk? fails E,
   allowance: Allowance,
 ) fails E | OutOfOrder | tasks.CancelReason {
   var source = open()
-  sender = Sender.new(bells, limits)
 
   // The literal gives callers with no allowance a loop that spends nothing on one.
   if allowance == 0 {
@@ -332,7 +336,7 @@ fn work(take new_worker: Worker, address: Address) fails tasks.CancelReason {
     awaited: Awaited = if worker.needs_room() { :any_message } else { :batch }
     messages = if is_idle { address.wait(awaited) } else { address.poll() }
     for message in take messages { worker.receive(message) }
-    worker.step(edit outbox)
+    worker = worker.step(edit outbox)
     is_idle = not address.send_all(edit outbox)
   }
 }

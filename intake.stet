@@ -7,7 +7,7 @@
 
 import tasks
 import ./feeder { Options }
-import ./mail { Bells, cancel_reason, fail_if_canceled }
+import ./mail { Bells, cancel_reason, fail_if_canceled, items_per_yield }
 import ./pieces { Piece }
 import ./rules { Event, Limits, end_of_time }
 
@@ -157,13 +157,16 @@ fn Tray.release(edit self) {
 pub type Sender {
   bells: Bells,
   limits: Limits,
+  longest: Int,  // The most samples that the feeder can cut into batches without a long pause.
   kept: Piece? = none,
   // The latest touch's time, until the samples that are sent have passed it.
   last_touch: Int? = none,
   is_hurried: Bool = false,  // Whether its last piece got to the tray before the feeder did.
 }
 
-pub fn Sender.new(bells: Bells, limits: Limits) -> Sender { Sender { bells, limits } }
+pub fn Sender.new(bells: Bells, limits: Limits, options: Options = Options {}) -> Sender {
+  Sender { bells, limits, longest: options.sample_batch.saturating_mul(items_per_yield) }
+}
 
 // Passes a piece on, and returns once there's room for another.
 pub inline fn Sender.send(edit self, take piece: Piece) fails tasks.CancelReason {
@@ -174,7 +177,7 @@ pub inline fn Sender.send(edit self, take piece: Piece) fails tasks.CancelReason
     kept.gather(piece)
   } else {
     @flush()
-    if may_keep { @kept = piece.with_room_to_gather() } else { @put(piece) }
+    if may_keep { @kept = piece.with_room_to_gather() } else { @put(@shortened(piece)) }
   }
 }
 
@@ -183,7 +186,23 @@ pub fn Sender.end(edit self, take last: Piece) fails tasks.CancelReason {
   @flush()
 
   // The feeder won't ask for more, so a wait for room might never end.
-  if Intake.put(last).should_wake { @bells.feeder.wake_all() }
+  if Intake.put(@shortened(last)).should_wake { @bells.feeder.wake_all() }
+}
+
+// If a piece is too long, it passes on the front of it in parts, and returns just the rest.
+inline fn Sender.shortened(edit self, take piece: Piece) -> Piece fails tasks.CancelReason {
+  if piece.samples.size <= @longest { return piece }
+
+  // Only the rest may end the streams.
+  touches_until = min(piece.touches_until, Int.max_value())
+  var touches = take piece.touches, rest = piece.samples[..]
+  while rest.size > @longest {
+    (samples, samples_until) = (rest[..@longest], rest[@longest].time)
+    @put(Piece { touches: touches.take(), samples, touches_until, samples_until })
+    rest = rest[@longest..]
+  }
+
+  Piece { samples: rest, touches_until: piece.touches_until, samples_until: piece.samples_until }
 }
 
 inline fn Sender.flush(edit self) fails tasks.CancelReason {

@@ -86,3 +86,45 @@ test "a source in a hurry keeps back nothing that a touch is waiting for" (seed:
       or touches.all(touch => reached > touch.time + limits.time)
   }
 }
+
+test "a piece that's too long goes in parts, each of which keeps the last one's promises" (
+  seed: u32,
+) {
+  var rng = random.new(seed), piece = Piece { touches_until: 0, samples_until: 0 }
+  piece.touches = next_events(3, edit piece.touches_until, edit rng)
+  piece.samples = next_events(rng.below(20), edit piece.samples_until, edit rng)
+  last = Piece {
+    ..pieces.last_piece(),
+    samples: next_events(rng.below(20), edit piece.samples_until, edit rng),
+  }
+
+  piece.samples_until = last.samples.first()?.time else piece.samples_until
+
+  bells = Bells.new()
+  with Intake = Tray.new(bells, Options { room: 1, sample_batch: 1 }) {
+    (_, parts) = tasks.all(
+      () => {
+        var sender = Sender { bells, limits: Limits { time: 0, distance: 0 }, longest: 4 }
+        sender.send(piece)
+        sender.end(last)
+      },
+      () => {
+        var taken = List<Piece>()
+        while taken.last()?.touches_until != end_of_time {
+          :pieces(more) = receive(bells) else panic("the feed doesn't go wrong")
+          taken.extend(more)
+        }
+
+        taken
+      },
+    )
+
+    expect parts.flat_map(each => each.touches) == piece.touches
+    expect parts.flat_map(each => each.samples) == piece.samples + last.samples
+    expect parts.size >= (piece.samples.size + last.samples.size) / 8
+    for k in 1..parts.size {
+      expect parts[k].samples.all(sample => sample.time >= parts[k - 1].samples_until)
+      expect parts[k].touches_until >= parts[k - 1].touches_until
+    }
+  }
+}

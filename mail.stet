@@ -92,6 +92,10 @@ pub fn cancel_reason() -> tasks.CancelReason {
   tasks.cancel_reason() else panic("only a cancel ends a wait that has no time limit")
 }
 
+// A loop that does little for each sample or batch may still have a whole match of them, which
+// takes seconds. So it looks for a cancel after this many.
+pub const items_per_yield = 65_536
+
 pub fn fail_if_canceled() fails tasks.CancelReason {
   // A thread that never waits hears of a cancel only if it yields.
   if tasks.yield_now() { return }

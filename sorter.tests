@@ -30,11 +30,20 @@ test "a promise brings out samples that the allowance would hold" {
 }
 
 test "a deadline stops a sorter that has many samples to bring out" {
-  samples = List.filled(samples_per_yield + 1, Event { time: 0, id: 0, x: 0, y: 0 })
+  samples = List.filled(items_per_yield + 1, Event { time: 0, id: 0, x: 0, y: 0 })
   var checker = Checker.new(allowance: 1), sorter = Sorter.new(allowance: 1)
   expect sorter.sorted(checker.check(Chunk { samples })).is_empty()
   expect tasks.limit_waits(1s, () => {
     _ = tasks.sleep(1h)
     sorter.sorted(last_piece())
+  }) fails tasks.CancelReason.timed_out
+}
+
+test "so it does one that has many to take in" {
+  samples = List.filled(items_per_yield, Event { time: 0, id: 0, x: 0, y: 0 })
+  var checker = Checker.new(allowance: 1), sorter = Sorter.new(allowance: 1)
+  expect tasks.limit_waits(1s, () => {
+    _ = tasks.sleep(1h)
+    sorter.sorted(checker.check(Chunk { samples }))
   }) fails tasks.CancelReason.timed_out
 }

@@ -7,8 +7,10 @@
 part proofs/tracks
 
 import masks
+import tasks
 import ./areas { Area, Offset }
 import ./findings
+import ./mail { fail_if_canceled }
 import ./pairs { in_order, is_close, is_pair, lists_for, paired }
 import ./players { Entry, Nearby, time_between }
 import ./rules { Event, Limits }
@@ -47,15 +49,17 @@ pub spec fn have_added(
 }
 
 // Adds each touch's pairs to its item of `nearby`. The samples have to be in time order, and later
-// than any that have been added.
-pub fn find_players(touches: [Event], stretches: [Stretch], limits: Limits, edit nearby: [Nearby]) {
+// than any that have been added. An entry costs far more than a pair, and a crowd has one for each,
+// so this looks for a cancel as it makes them.
+pub fn find_players(touches: [Event], stretches: [Stretch], limits: Limits, edit nearby: [Nearby])
+    fails tasks.CancelReason {
   spec all = samples_of(stretches)
   spec is_sound = are_for(old nearby, touches)
     and in_order(all)
     and every stretch in stretches { stretch.is_valid() }
 
   // Each pair is counted once, in its own player's entry, and nothing else is.
-  claim if is_sound { have_added(nearby, old nearby, all, limits) }
+  claim if succeeds and is_sound { have_added(nearby, old nearby, all, limits) }
 
   var pass = Pass {}, candidates = List<Event>(), start: Size = 0
   while start < touches.size {
@@ -77,10 +81,11 @@ pub fn find_players(touches: [Event], stretches: [Stretch], limits: Limits, edit
   }
 }
 
-fn add_candidates(spell: Spell, candidates: [Event], limits: Limits, edit nearby: [Nearby]) {
+fn add_candidates(spell: Spell, candidates: [Event], limits: Limits, edit nearby: [Nearby])
+    fails tasks.CancelReason {
   spec is_sound = are_for(old nearby, spell.touches) and in_order(candidates)
 
-  claim if is_sound { have_added(nearby, old nearby, candidates, limits) }
+  claim if succeeds and is_sound { have_added(nearby, old nearby, candidates, limits) }
 
   if spell.touches.size < shortest_spell {
     add_singly(spell.touches, candidates, limits, edit nearby)
@@ -104,7 +109,10 @@ fn add_candidates(spell: Spell, candidates: [Event], limits: Limits, edit nearby
 
     prove track == own(candidates, id)
     proof keeps_order(candidates, id)
-    if track.size >= shortest_track { add_track(spell, track, limits, edit nearby) }
+    if track.size >= shortest_track {
+      add_track(spell, track, limits, edit nearby)
+      fail_if_canceled()
+    }
   }
 
   spec tracked = nearby
@@ -132,10 +140,11 @@ fn add_candidates(spell: Spell, candidates: [Event], limits: Limits, edit nearby
 }
 
 // Finds the pairs as `join` does, and adds them one at a time.
-fn add_singly(touches: [Event], samples: [Event], limits: Limits, edit nearby: [Nearby]) {
+fn add_singly(touches: [Event], samples: [Event], limits: Limits, edit nearby: [Nearby])
+    fails tasks.CancelReason {
   spec is_sound = are_for(old nearby, touches) and in_order(samples)
 
-  claim if is_sound { have_added(nearby, old nearby, samples, limits) }
+  claim if succeeds and is_sound { have_added(nearby, old nearby, samples, limits) }
 
   parts = [search.find_pairs(touches, [Stretch { samples }], limits)]
   var found = List<Event>()
@@ -151,6 +160,7 @@ fn add_singly(touches: [Event], samples: [Event], limits: Limits, edit nearby: [
     findings.update(edit found, parts, index)
     proof are_in_reach(touches[index], samples, limits)
     nearby[index].add_pairs(found)
+    fail_if_canceled()
   }
 }
 

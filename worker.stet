@@ -10,6 +10,7 @@
 
 part proofs/worker
 
+import tasks
 import ./batches { SampleBatch, TouchBatch, is_stream }
 import ./links { FromLeft, Link, Message, Outbox }
 import ./rules { Event, Frontier, Limits, end_of_time, start_of_time }
@@ -133,18 +134,30 @@ pub fn Worker.receive(edit self, take message: Message) {
 }
 
 // Does the next piece of work. If it adds nothing to `outbox`, there's none until a message comes.
-pub fn Worker.step(edit self, edit outbox: Outbox) {
-  claim is_recorded(old @said, @said, old outbox.messages, outbox.messages)
-    and identical(@heard, old @heard)
+// A cancel loses the touches that it was comparing, so there's then no worker to go on with.
+pub fn Worker.step(take self, edit outbox: Outbox) -> Worker fails tasks.CancelReason {
+  claim if succeeds { result.has_stepped(old self, old outbox, outbox) }
 
+  var worker = self
   already_sent = outbox.messages.size
-  @release_samples()
-  @accept_samples(edit outbox)
-  @expire_samples()
-  @pass_samples(edit outbox)
+  worker.release_samples()
+  worker.accept_samples(edit outbox)
+  worker.expire_samples()
+  worker.pass_samples(edit outbox)
 
   // A neighbor may be waiting for those messages, so they go out before the slow part.
-  if outbox.messages.size == already_sent { @pass_touches(edit outbox) }
+  if outbox.messages.size > already_sent { return worker }
+  worker.pass_touches(edit outbox)
+}
+
+// Whether it's the same worker as `before`, and has recorded just what it has added to the outbox.
+spec fn Worker.has_stepped(self, before: Worker, old_outbox: Outbox, outbox: Outbox) -> Bool {
+  is_recorded(before.said, @said, old_outbox.messages, outbox.messages)
+    and identical(@heard, before.heard)
+    and @to_left.room == before.to_left.room
+    and @to_right.room == before.to_right.room
+    and (@limits, @position, @workers) == (before.limits, before.position, before.workers)
+    and @recording == before.recording
 }
 
 // Drops the samples that the left neighbor has taken, once the touches that crossed them are gone.
@@ -253,36 +266,41 @@ inline fn Worker.pass_next(edit self, edit outbox: Outbox) {
   @to_left.send(message, edit outbox)
 }
 
-fn Worker.pass_touches(edit self, edit outbox: Outbox) {
-  claim is_recorded(old @said, @said, old outbox.messages, outbox.messages)
+fn Worker.pass_touches(take self, edit outbox: Outbox) -> Worker fails tasks.CancelReason {
+  claim if succeeds { result.has_stepped(old self, old outbox, outbox) }
 
-  if not (@next_touches() is some(next) and @may_pass(next) and @to_right.has_room()) { return }
-  :touches(arrived) = take @from_left.pop_front() else panic("touches are first in the line")
+  if not (@next_touches() is some(next) and @may_pass(next) and @to_right.has_room()) {
+    return self
+  }
 
-  proof traffic.extends(@handled, :touches(arrived))
-  @handled = proof_only(@handled + [:touches(arrived)])
+  var worker = self
+  :touches(arrived) = take worker.from_left.pop_front() else panic("touches are first in the line")
+
+  proof traffic.extends(worker.handled, :touches(arrived))
+  worker.handled = proof_only(worker.handled + [:touches(arrived)])
   spec before = arrived
   var batch = arrived
-  batch.compare(@held, @limits, @recording)
+  batch.compare(worker.held, worker.limits, worker.recording)
   proof traffic.passes(
-    line_of(@said),
-    old @handled,
+    line_of(worker.said),
+    (old self).handled,
     before,
     batch,
-    @released,
-    @held.items(),
-    @accepted,
-    @limits,
-    @recording,
+    worker.released,
+    worker.held.items(),
+    worker.accepted,
+    worker.limits,
+    worker.recording,
   )
-  @touches_passed = batch.until
+  worker.touches_passed = batch.until
 
-  proof traffic.adds(@said, :touches(batch))
-  proof traffic.adds(@said + [:touches(batch)], :touches_done)
-  proof traffic.extends(line_of(@said), :touches(batch))
-  @said = proof_only(@said + [:touches(batch)] + [:touches_done])
-  @to_right.send(:touches(batch), edit outbox)
+  proof traffic.adds(worker.said, :touches(batch))
+  proof traffic.adds(worker.said + [:touches(batch)], :touches_done)
+  proof traffic.extends(line_of(worker.said), :touches(batch))
+  worker.said = proof_only(worker.said + [:touches(batch)] + [:touches_done])
+  worker.to_right.send(:touches(batch), edit outbox)
   outbox.acknowledge_touches()
+  worker
 }
 
 fn Worker.may_pass(self, batch: TouchBatch) -> Bool {

@@ -21,7 +21,7 @@ fn Worker.answer(edit self, messages: [Message]) -> List<Text> {
   var outbox = Outbox.new(), sent = -1
   while outbox.messages.size > sent {
     sent = outbox.messages.size
-    @step(edit outbox)
+    self = @step(edit outbox)
   }
 
   outbox.messages.filter_map(message => match message {
