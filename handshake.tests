@@ -986,6 +986,8 @@ fn feed_with_a_late_sample(latest: Int, late: Int) -> BrokenFeed {
 test "a touch that was due comes out before a sample is refused" {
   late = OutOfOrder { stream: :samples, index: 2, time: 1100, earliest: 1101 }
   feed_with_a_late_sample(latest: 1111, late: 1100).check([first_pairing], :refused(late))
+  expect "{late}"
+    == "event 2 of the samples is at time 1100, but the earliest that would have been accepted is 1101"
 }
 
 test "one that could still have had a late sample doesn't" {
@@ -1044,6 +1046,8 @@ test "a touch that was due comes out before another is refused" {
 
   late = OutOfOrder { stream: :touches, index: 1, time: 999, earliest: 1000 }
   BrokenFeed { chunks }.check([first_pairing], :refused(late))
+  expect "{late}"
+    == "event 1 of the touches is at time 999, but the earliest that would have been accepted is 1000"
 }
 
 test "a second of dense play gives its 183 due touches before the source's failure" {

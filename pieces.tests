@@ -32,7 +32,8 @@ test "a promise has to be kept, and a weaker one doesn't take it back" {
 
 test "the error says which event was late" {
   late = OutOfOrder { stream: :samples, index: 3, time: 4, earliest: 5 }
-  expect "{late}" == "event 3 of the samples is at time 4, but they had reached 5"
+  expect "{late}"
+    == "event 3 of the samples is at time 4, but the earliest that would have been accepted is 5"
 }
 
 test "a late event is named wherever it is in a chunk" {
