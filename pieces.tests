@@ -81,3 +81,21 @@ test "so it is for any times and allowance" (times: List<Int>, allowance: Allowa
   chunks = [Chunk { samples: at(times) }]
   expect first_refusal(chunks, allowance) == model.first_late_sample(chunks, allowance)
 }
+
+test "a refusal's text is true, whatever the allowance and promises" (seed: u32) {
+  var rng = random.new(seed), chunks = List<Chunk>()
+  allowance = [0, 2, 5][rng.below(3)]
+  while first_refusal(chunks, allowance) is none {
+    promise = if rng.chance(0.3) { rng.between(-20, 20) } else { none }
+    chunks.push(Chunk { samples: at([rng.between(-20, 20)]), no_sample_before: promise })
+  }
+
+  late = first_refusal(chunks, allowance) else panic("the last chunk is refused")
+  (index, accepted) = (chunks.size - 1, chunks[..chunks.size - 1])
+  earliest = List.filled_by(41, k => k - 20).first_where(time => {
+    first_refusal(accepted + [Chunk { samples: at([time]) }], allowance) is none
+  }) else panic("the latest time is never refused")
+
+  start = "event {index} of the samples is at time {chunks[index].samples[0].time}"
+  expect "{late}" == "{start}, but the earliest that would have been accepted is {earliest}"
+}
