@@ -1,7 +1,7 @@
 # Notes
 
 ## Open questions about the spec
-- Should a refusal's message change? It still ends "but they had reached 991", so that callers with no allowance see what they did. With one, that number is the earliest time that would have been accepted, and the samples may have gone further.
+None.
 
 ## Rules that must always hold
 1. Every touch is paired with every sample that's within the time and distance limits, exactly once, however many workers there are.

@@ -111,7 +111,7 @@ That prints `9 is near [5, 4]`.
 
 - A sample is accepted if it's at most the allowance behind the latest sample given before it. The answers are those of the same samples in time order, with equal times left as they were given.
 - Touches get no allowance, and nor does a `no_sample_before`, even if the samples were already past it.
-- An `OutOfOrder` has the event's `index` in the stream as it was given, its `time`, and the `earliest` time that would have been accepted there.
+- An `OutOfOrder` has the event's `index` in the stream as it was given, its `time`, and the `earliest` time that would have been accepted there. It reads like "event 2 of the samples is at time 1100, but the earliest that would have been accepted is 1101".
 - A live touch comes out once no sample within its time limit would be accepted. So it waits longer by the allowance, unless a `no_sample_before` settles it first.
 - A feed's samples are held in memory for the allowance, so don't give far more than you need. With the largest Int, all of a dense match is held until it ends, which took 22 s and 3.4 GB. A recording uses only as much of its allowance as it needs.
 

@@ -21,7 +21,7 @@ pub data OutOfOrder { stream: Stream, index: Int, time: Int, earliest: Int }
 
 pub OutOfOrder is Shown {
   fn text(self) -> LogLine {
-    "event {@index} of the {@stream} is at time {@time}, but they had reached {@earliest}"
+    "event {@index} of the {@stream} is at time {@time}, but the earliest that would have been accepted is {@earliest}"
   }
 }
 
