@@ -51,7 +51,7 @@ For feeds that are live, or too long to keep, `fold` reads chunks on one thread 
 
 - A touch comes out as soon as the samples have passed its time limit, even while `next` waits. While chunks are coming fast, they're left to collect for about a millisecond at most. If `add` is slow, `next` is held back.
 - If `next` fails or a chunk is refused, `add` first gets just the touches that were due after the last chunk that was accepted, and the call then fails. If `add` fails meanwhile, or a cancel or a deadline comes, the call stops and ends with that instead.
-- A cancel, a deadline or a failure of `add` ends any of the calls within about a second, whatever the limits and options. A slow `next` or `add` that never waits is called about twice more at most.
+- A cancel, a deadline or a failure of `add` ends any of the calls within about a second, whatever the limits and options. A slow `next` or `add` that never waits is called about twice more at most. A few steps can't be interrupted, and only take longer than that if they handle several gigabytes, as with a chunk or a touch's pairs that are larger than a dense match, or one report of millions of players.
 - Events are kept until the other stream has passed them. So while a stream is quiet, say so with `no_touch_before` or `no_sample_before`, or the other one piles up in memory.
 - While `add` is slow, the pairs of up to `room` batches of `touch_batch` touches wait for it, and as many again between each two workers. If touches have thousands of pairs each and few in common, make those two options smaller to save memory.
 - Chunks of a few thousand events are fastest, but a frame at a time isn't far behind.
@@ -113,7 +113,8 @@ That prints `9 is near [5, 4]`.
 - Touches get no allowance, and nor does a `no_sample_before`, even if the samples were already past it.
 - An `OutOfOrder` has the event's `index` in the stream as it was given, its `time`, and the `earliest` time that would have been accepted there. It reads like "event 2 of the samples is at time 1100, but the earliest that would have been accepted is 1101".
 - A live touch comes out once no sample within its time limit would be accepted. So it waits longer by the allowance, unless a `no_sample_before` settles it first.
-- A feed's samples are held in memory for the allowance, so don't give far more than you need. With the largest Int, all of a dense match is held until it ends, which took 22 s and 3.4 GB. A recording uses only as much of its allowance as it needs.
+- A feed's samples are held in memory for the allowance, so don't give far more than you need. With the largest Int, all of a dense match is held until it ends, which took 22 s and 3.4 GB.
+- A recording's samples aren't held, so its allowance only decides what's refused, and a few very late ones cost little.
 
 ## The demo
 demo/main.stet makes up a match in which 22 players and the ball report 500 times a second. It prints who was near the first few players to get the ball, and counts the pairs. `--help` lists its settings.
@@ -152,7 +153,7 @@ These are the times for reports, on a quiet machine of that kind. The five minut
 
 The workers do the summing up, so more of them help until the cores run out, and making up a dense match takes one. It's about three times slower where neighboring touches and the distance limit around them span more than 32,767 units, so prefer centimeters to finer ones. Players who have only a few samples each are summed up a pair at a time, which takes longer than just reading those pairs.
 
-With sensors that lag by up to 20 ms (`tmp/bench --lag-ms 20`), a dense match takes 2.3 s in chunks and 2.5 s a frame at a time, in 13 to 21 MB. That's for pairs or reports at 0.25 s, with 1 to 4 workers, since the one thread that puts the samples in order sets the pace. Recorded, it takes 2.3 s in `join_players`.
+With sensors that lag by up to 20 ms (`tmp/bench --lag-ms 20`), a dense match takes 2.3 s in chunks and 2.5 s a frame at a time, in 13 to 21 MB. That's for pairs or reports at 0.25 s, with 1 to 4 workers, since the one thread that puts the samples in order sets the pace. Recorded, it takes 1.2 s in `join_players`, and a match with one sample that's 5,000 s late takes 0.7 s. With every sample up to a minute late it takes 2.4 s, and up to ten minutes late 11 s.
 
 ## How it works
                        touches -->
@@ -162,7 +163,7 @@ With sensors that lag by up to 20 ms (`tmp/bench --lag-ms 20`), a dense match ta
 
 Each of those has a mailbox that only it and its two neighbors lock. Stet gives two mailboxes the same lock only in a chain of over 126 workers. Each has a thread too, except that the feeder shares the first worker's.
 - **Reading the input.** `fold` calls `next` on a thread of its own, which checks each chunk's order and gathers small ones for the feeder. `join` reads its lists where they are. All the cores but one, up to 12, check the samples' order, and sketch where each is in two bytes, so that a worker fetches only those that may be near a touch.
-- **Late samples.** With an allowance, the source's thread keeps samples in a heap until no earlier one can come, so the chain still gets them in time order. A recording that has late samples is played as a feed.
+- **Late samples.** With an allowance, the source's thread keeps samples in a heap until no earlier one can come, so the chain still gets them in time order. A recording that has late samples is checked first, and then played as a feed that has none. Each chunk is a span of time, whose samples are fetched from the blocks of the recording that have any, and sorted.
 - **Sharing the work.** The samples around a touch are spread along the chain, oldest at the left. A batch of touches sets out once all the samples that it could match have. It's compared with each worker's share in turn, by vector instructions, and carries what it finds to the reporter. So nothing has to be sorted or merged.
 - **Neighboring touches.** They're near nearly the same samples. So a worker picks candidates once for a spell of touches, and records only how each touch's pairs differ from the last one's. The reporter edits one list in place. If most candidates turn out not to be in any pair, the worker drops those.
 - **Players.** For reports, a worker sorts a spell's candidates into a track for each player. Each touch measures a stretch of each track by vector instructions, and merges the result into the entry that earlier workers have made. The reporter only chooses, ranks and cuts the entries.
@@ -187,19 +188,19 @@ The proofs are about the code that ships, for all times, positions, limits and o
 
 **A feed that goes wrong.** Once the feeder is told of it, the touches that it has sent or will send are exactly those that were due, and it keeps every sample that it was given.
 
-**Late samples.** The sorter puts the accepted samples in time order, with ties as they were given, and loses and repeats none. It holds a sample only while an earlier one could still come, and holds none once it's told that the feed has ended.
+**Late samples.** The sorter puts the accepted samples in time order, with ties as they were given, and loses and repeats none. It holds a sample only while an earlier one could still come, and holds none once it's told that the feed has ended. A recording that has late samples is played in spans that meet end to end, until every time has been played. Each has all of its samples once, in time order, with ties as they were given.
 
 pairs.stet and summaries.stet say what the right answer is, and proved.stet states the main rules. `stet prove` lists one assumption, that the distance tests in `test_candidates` and `follow` return. Two steps in `test_candidates` prove that they do.
 
 ## What's only tested
-- **The way in.** That your limits, options, listing and allowance reach the proved code. That every chunk, and the end of the feed, goes through to the sorter and the feeder, once and in order. That includes the small chunks that the source's thread holds back to gather, the huge ones that it passes on in parts, and cutting a recording into chunks or delivering its parts.
+- **The way in.** That your limits, options, listing and allowance reach the proved code. That every chunk, and the end of the feed, goes through to the sorter and the feeder, once and in order. That includes the small chunks that the source's thread holds back to gather, the huge ones that it passes on in parts, delivering a recording's parts, and the touches that go with each span of one that has late samples.
 - **The threads.** That each station hears just its neighbors' messages, in the order they were sent.
 - **The way out.** That what the reporter hands over reaches `add`, or the list that `join` or `join_players` returns.
 - **Progress.** That the chain never gets stuck or panics, and that a touch comes out as soon as it's due.
 - **Memory.** That expired samples are really dropped, that a slow `add` holds `next` back, and that what waits for a reader of reports doesn't grow with the pairs.
 - **Refusing and stopping.** Which recordings are refused, that the `OutOfOrder` you get is the one that the stream's check made, that a feed's failure waits for its due touches to be read, and what happens at a cancel or a failure of `add`.
 
-The tests compare the package with a plain join and plain reports, in chains of 1 to 6 workers under random schedules and on simulated threads. They count the batches on every link, pause a source at random to see that just the touches that are due have come out, and stop a join or break off its feed at random to see what `add` has had. test/real_threads.stet does the comparison on real threads, with up to 254 workers, and test/stopping.stet stops threads that are too busy to wait. test/slow_calls.stet counts the calls that a slow `next` or `add` gets after a stop. test/long_limits.stet times a deadline under the largest time limit, and slow/stop_anywhere.stet, which the gate doesn't run, does so for any limits and options. test/broken_feeds.stet has a dense match go wrong. test/large_reports.stet reports a crowd of 100,000, and measures the memory behind a stalled reader. test/late_samples.stet compares a lagging match with the same one in order, and times a whole one.
+The tests compare the package with a plain join and plain reports, in chains of 1 to 6 workers under random schedules and on simulated threads. They count the batches on every link, pause a source at random to see that just the touches that are due have come out, and stop a join or break off its feed at random to see what `add` has had. test/real_threads.stet does the comparison on real threads, with up to 254 workers, and test/stopping.stet stops threads that are too busy to wait. test/slow_calls.stet counts the calls that a slow `next` or `add` gets after a stop. test/long_limits.stet times a deadline under the largest time limit, and slow/stop_anywhere.stet, which the gate doesn't run, does so for any limits and options. test/broken_feeds.stet has a dense match go wrong. test/large_reports.stet reports a crowd of 100,000, and measures the memory behind a stalled reader. test/late_samples.stet compares a lagging match with the same one in order, and times a whole one. test/stray_samples.stet does so for recordings in several kinds of disorder.
 
 ## What's checked as it runs
 Each stream's order is checked as it's read. An acknowledgment of a batch that wasn't sent is a panic, and so is a negative allowance, or an index or a sum that's out of range.

@@ -13,9 +13,10 @@ import ./links { Outbox }
 import ./mail { Address, Awaited, Bells, Mail, fail_if_canceled }
 import ./pieces { Checker, last_piece }
 import ./players
+import ./replay { Replay }
 import ./reports
 import ./rules
-import ./shelf { Cursor, Parts, Shelf }
+import ./shelf { Parts, Shelf }
 import ./sorter { Sorter }
 import ./worker { Worker }
 
@@ -153,14 +154,14 @@ fn run_lists<Item: Copy + Owned>(
   add: concurrent fn(edit List<Item>, TouchBatch) fails tasks.CancelReason,
 ) -> List<Item> fails OutOfOrder | tasks.CancelReason {
   // Late samples can't be read where they are, so such a recording is played as a feed.
-  needed = shelf.allowance_needed(samples, at_most: allowance)
-  if needed > 0 {
+  if allowance > 0 and not samples.is_sorted_by(sample => sample.time) {
+    shelf.check_order(touches, samples, allowance)
     return run_feed(
       limits,
-      open: Cursor.new,
-      next: (edit cursor) => cursor.next_chunk(touches, samples),
+      open: () => Replay.new(samples),
+      next: (edit replay) => replay.next_chunk(touches, samples),
       options,
-      allowance: needed,
+      allowance: 0,
       form,
       initial: List<Item>(),
       add,

@@ -4,7 +4,7 @@
 import tasks
 import ./batches { Part }
 import ./mail { Bells, cancel_reason, fail_if_canceled }
-import ./pairs { in_order, nearly_in_order }
+import ./pairs { in_order }
 import ./pieces { Checker, Chunk, OutOfOrder }
 import ./rules { Allowance, Event, Limits }
 import ./sketch { Sketch }
@@ -112,43 +112,31 @@ pub fn receive(bells: Bells) -> List<Part> fails tasks.CancelReason {
   parts
 }
 
-// Returns how much of an allowance some samples use. Any more would only hold them for longer.
-pub fn allowance_needed(samples: [Event], at_most: Allowance) -> Allowance {
-  claim result == at_most or result < at_most and nearly_in_order(samples, result)
-
-  var latest = Int.min_value(), needed: Allowance = 0
-  for index, sample in samples {
-    invariant every earlier in samples[..index] { earlier.time <= latest }
-
-    latest = max(latest, sample.time)
-    behind = i128(latest) - sample.time
-    if behind >= at_most { return at_most }
-    needed = max(needed, Int(behind))
+// Fails at the first event that's too late. It reads the lists as a feed would bring them, so that
+// the answer doesn't depend on which thread noticed.
+pub fn check_order(touches: [Event], samples: [Event], allowance: Allowance)
+    fails OutOfOrder | tasks.CancelReason {
+  var cursor = Cursor {}, checker = Checker.new(allowance)
+  while take cursor.next_chunk(touches, samples) is some(chunk) {
+    _ = checker.check(chunk)
+    fail_if_canceled()
   }
-
-  needed
 }
 
-// Names an event that's out of order in lists that have one. It reads them as a feed would bring
-// them, so that the answer doesn't depend on which thread noticed.
-pub fn first_out_of_order(touches: [Event], samples: [Event]) -> OutOfOrder {
-  var cursor = Cursor {}, checker = Checker.new()
-  while take cursor.next_chunk(touches, samples) is some(chunk) {
-    _ = checker.check(chunk) catch late { return late }
-  }
-
+// Names an event that's out of order in lists that have one.
+pub fn first_out_of_order(touches: [Event], samples: [Event]) -> OutOfOrder
+    fails tasks.CancelReason {
+  check_order(touches, samples, allowance: 0) catch OutOfOrder(late) { return late }
   panic("one of the lists is out of order")
 }
 
 const chunk_size = 4096
 
 // How many events of each list have been read.
-pub type Cursor { touches: Size = 0, samples: Size = 0 }
+type Cursor { touches: Size = 0, samples: Size = 0 }
 
-pub fn Cursor.new() -> Cursor { Cursor {} }
-
-// Reads from the list that's further behind. It promises nothing of the samples, which may be late.
-pub fn Cursor.next_chunk(edit self, touches: [Event], samples: [Event]) -> Chunk? {
+// Reads from the list that's further behind.
+fn Cursor.next_chunk(edit self, touches: [Event], samples: [Event]) -> Chunk? {
   (touches_left, samples_left) = (touches[@touches..], samples[@samples..])
   if touches_left.is_empty() and samples_left.is_empty() { return none }
 
@@ -161,7 +149,6 @@ pub fn Cursor.next_chunk(edit self, touches: [Event], samples: [Event]) -> Chunk
 
   @touches += chunk.touches.size
   @samples += chunk.samples.size
-  chunk.no_touch_before = next_time(touches[@touches..])
   chunk
 }
 
