@@ -241,7 +241,6 @@ pub fn TouchBatch.compare(
   var stretches = List<Stretch>(), count: Size = 0
   spec var done = 0
   for index, batch in samples {
-    invariant @touches == old @touches and @until == old @until
     invariant 0 <= done <= index and (index < held.size or done == index)
     invariant if is_sound {
       @has_added(old self, samples_in(held[..done]), limits)
@@ -343,11 +342,7 @@ pub fn TouchBatch.each_report<E>(self, listing: Listing, visit: fn(Report) fails
   claim if succeeds and @is_valid() { hand_over_report.calls.size == @touches.size }
 
   :players(all, _) = @collected else panic("the batch collects players")
-  for index, nearby in all {
-    invariant hand_over_report.calls.size == index
-
-    hand_over_report(listing.report(nearby), visit)
-  }
+  for nearby in all { hand_over_report(listing.report(nearby), visit) }
 }
 
 // A claim can name these functions' calls, but not a closure's.

@@ -147,13 +147,11 @@ proof fn samples_flow(feeder: Feeder, workers: [Worker], reported: [TouchBatch],
   decreases workers.size - k
   claim is_stream(sample_batches(workers[k].heard), feeder.recording)
 
-  heard = sample_batches(workers[k].heard)
   if k + 1 < workers.size {
     samples_flow(feeder, workers, reported, k + 1)
 
     // The right neighbor has sent some of what it heard, in the same order.
     worker.passes_samples(workers[k + 1])
-    traffic.samples_begin(sample_batches(workers[k + 1].said), heard, feeder.recording)
   }
 }
 

@@ -105,8 +105,6 @@ fn Replay.fetch(edit self, samples: [Event], last: Int) -> List<Event> {
   for number in 0..@earliest.size {
     spec done = min(number * block_size, samples.size)
 
-    invariant @earliest.size == (old @earliest).size
-    invariant every later in number..@earliest.size { @earliest[later] == (old @earliest)[later] }
     invariant if (old self).is_of(samples) {
       found == during(samples[..done], first, last + 1) and every k in 0..done {
         samples[k].time <= last
@@ -116,15 +114,9 @@ fn Replay.fetch(edit self, samples: [Event], last: Int) -> List<Event> {
     }
 
     start = number * block_size
-    spec end = min(start + block_size, samples.size)
-    prove if (old self).is_of(samples) { samples[..end] == samples[..start] + samples[start..end] }
     if @earliest[number] <= last {
       block = samples[start..min(start + block_size, samples.size)]
       @earliest[number] = fetch_from(block, first, last, edit found)
-    } else {
-      proof if (old self).is_of(samples) {
-        filter_none(samples[start..end], sample => first <= sample.time < last + 1)
-      }
     }
   }
 

@@ -400,9 +400,6 @@ inline fn nearest_in_time<Square: Ordered + Copy>(
   // He may have been sampled more than once at that time.
   var closest = before
   for at in reverse 0..before {
-    invariant at <= closest <= before and squares[closest] <= least
-    invariant if is_sound { samples[closest].time == samples[before].time }
-
     if samples[at].time < samples[before].time { break }
     if squares[at] <= least { closest = at }
   }
