@@ -57,7 +57,11 @@ pub fn join(
     form: :pairs,
     add: (edit pairings, batch) => {
       if pairings.is_empty() { pairings.reserve_exact(touches.size) }
-      read_pairings(batch, pairing => pairings.push(pairing))
+      read_pairings(batch, pairing => {
+        // Making a pairing of a whole match takes over half a second, and so does copying it.
+        fail_if_canceled()
+        pairings.push(pairing)
+      })
     },
   )
 }

@@ -54,7 +54,7 @@ fn Trial.new(seed: Int) -> Trial {
       distance: u32(one_of(edit rng, [0, 300, 300, 3000, u32.max_value()])),
     },
     options: Options {
-      workers: one_of(edit rng, [1, 2, 6]),
+      workers: one_of(edit rng, [1, 2, 6, 254]),
       room: one_of(edit rng, [1, 16, 1 << 40]),
       touch_batch: one_of(edit rng, [1, 1024, 1024, 1 << 40, 1 << 40]),
       sample_batch: one_of(edit rng, [1, 16_384, 16_384, 1 << 40]),
