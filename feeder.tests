@@ -1,7 +1,6 @@
+import ./events { at_times }
 import ./pieces { Checker, Chunk }
 import ./sketch { Sketch }
-
-fn at(times: [Int]) -> List<Event> { times.map(time => Event { time, id: 0, x: 0, y: 0 }) }
 
 fn small_feeder(room: Size, recording: [Event] = []) -> Feeder {
   Feeder.new(
@@ -33,7 +32,7 @@ fn Feeder.sends(edit self) -> List<Text> {
 
 test "a touch is sent once the samples have passed its time limit" {
   var feeder = small_feeder(room: 8)
-  feeder.give(Chunk { touches: at([0, 1, 1, 5]), samples: at([3, 4, 10]) })
+  feeder.give(Chunk { touches: at_times([0, 1, 1, 5]), samples: at_times([3, 4, 10]) })
   expect feeder.sends() == ["samples until 10", "samples until 10", "touches [] until 0"]
   expect not feeder.is_behind()
 
@@ -43,7 +42,7 @@ test "a touch is sent once the samples have passed its time limit" {
 
 test "the feeder is behind while the chain has no room for what it needs" {
   var feeder = small_feeder(room: 1)
-  feeder.give(Chunk { touches: at([0]), samples: at([1, 2, 3, 20]) })
+  feeder.give(Chunk { touches: at_times([0]), samples: at_times([1, 2, 3, 20]) })
   expect feeder.sends() == ["samples until 3", "touches [] until 0"]
   expect feeder.is_behind()
 
@@ -58,14 +57,18 @@ test "the feeder is behind while the chain has no room for what it needs" {
 
 test "samples that are far ahead of the touches don't stop the caller from adding more" {
   var feeder = small_feeder(room: 1)
-  feeder.give(Chunk { no_touch_before: 0, samples: at([50, 51, 52, 53, 54]) })
+  feeder.give(Chunk { no_touch_before: 0, samples: at_times([50, 51, 52, 53, 54]) })
   _ = feeder.sends()
   expect not feeder.is_behind()
 }
 
 test "a short batch of touches waits for more, but only while the first worker has some" {
   var feeder = small_feeder(room: 2)
-  feeder.give(Chunk { touches: at([0, 15, 50]), samples: at([1, 2, 3, 4, 20, 21, 30, 31, 99]) })
+  feeder.give(Chunk {
+    touches: at_times([0, 15, 50]),
+    samples: at_times([1, 2, 3, 4, 20, 21, 30, 31, 99]),
+  })
+
   expect feeder.sends() == ["samples until 3", "samples until 20", "touches [0] until 15"]
 
   feeder.receive(:samples_taken)
@@ -77,7 +80,7 @@ test "a short batch of touches waits for more, but only while the first worker h
 }
 
 test "a part promises no touch before the next one that's still to come" {
-  (touches, samples) = (at([50, 70]), at([1, 2]))
+  (touches, samples) = (at_times([50, 70]), at_times([1, 2]))
   sketch = Sketch.of(samples[..1], distance: 0) else panic("the samples are in order")
   var feeder = small_feeder(room: 8, recording: samples)
   feeder.add_part(Part { start: 0, end: 1, sketch }, touches)
@@ -86,7 +89,7 @@ test "a part promises no touch before the next one that's still to come" {
 
 test "a feed that breaks off ends with just the touches that were due" {
   var feeder = small_feeder(room: 8)
-  feeder.give(Chunk { touches: at([0, 1, 2]), no_sample_before: 12 })
+  feeder.give(Chunk { touches: at_times([0, 1, 2]), no_sample_before: 12 })
   feeder.break_off()
   expect feeder.sends()
     == ["samples until 12", "samples until {end_of_time}", "touches [0, 1] until {end_of_time}"]

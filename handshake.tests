@@ -1,12 +1,11 @@
 import random
 import sim
+import ./events { at, event }
 import ./model
 
 const limits = Limits { time: 10, distance: 0 }
 
 data Unplugged {}
-
-fn at(time: Int) -> Event { Event { time, id: 0, x: 0, y: 0 } }
 
 // A touch and a sample every 100 ticks, so that each touch has one pair.
 fn beat(number: Int) -> Chunk {
@@ -511,8 +510,6 @@ test "a late sample at the start of a part is refused, however far the chain has
     earliest: index - 1,
   }
 }
-
-fn event(time: Int, id: Int, x: i32, y: i32) -> Event { Event { time, id, x, y } }
 
 fn entry(closest: Event, squared: u64, first_time: Int, last_time: Int, count: Int) -> Entry {
   Entry { closest, squared_distance: squared, first_time, last_time, count }
@@ -1040,7 +1037,10 @@ test "a refused chunk makes no touch due, even by its events before the late one
 
 test "a touch that was due comes out before another is refused" {
   chunks = [
-    Chunk { touches: [event(1000, 9, 0, 0)], samples: [1000, 1101].map(at => event(at, 4, 3, 4)) },
+    Chunk {
+      touches: [event(1000, 9, 0, 0)],
+      samples: [1000, 1101].map(time => event(time, 4, 3, 4)),
+    },
     Chunk { touches: [event(999, 8, 0, 0)] },
   ]
 

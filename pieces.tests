@@ -1,17 +1,14 @@
 import random
+import ./events { at_times }
 import ./model
-
-fn at(times: [Int]) -> List<Event> { times.map(time => Event { time, id: 0, x: 0, y: 0 }) }
 
 test "an event that goes back in time is refused, with the rest of its chunk" {
   var checker = Checker.new()
-  _ = checker.check(Chunk { samples: at([1, 5]) })
-  expect checker.check(Chunk { touches: at([7]), samples: at([5, 4]) }) fails OutOfOrder {
-    stream: :samples,
-    index: 3,
-    time: 4,
-    earliest: 5,
-  }
+  _ = checker.check(Chunk { samples: at_times([1, 5]) })
+  expect checker.check(Chunk {
+    touches: at_times([7]),
+    samples: at_times([5, 4]),
+  }) fails OutOfOrder { stream: :samples, index: 3, time: 4, earliest: 5 }
 
   expect checker.check(Chunk {}) == Piece { touches_until: Int.min_value(), samples_until: 5 }
 }
@@ -20,14 +17,14 @@ test "a promise has to be kept, and a weaker one doesn't take it back" {
   var checker = Checker.new()
   _ = checker.check(Chunk { no_touch_before: 9 })
   _ = checker.check(Chunk { no_touch_before: 2 })
-  expect checker.check(Chunk { touches: at([8]) }) fails OutOfOrder {
+  expect checker.check(Chunk { touches: at_times([8]) }) fails OutOfOrder {
     stream: :touches,
     index: 0,
     time: 8,
     earliest: 9,
   }
 
-  expect checker.check(Chunk { touches: at([9]) }) succeeds
+  expect checker.check(Chunk { touches: at_times([9]) }) succeeds
 }
 
 test "the error says which event was late" {
@@ -40,7 +37,7 @@ test "a late event is named wherever it is in a chunk" {
   (size, index) = (each(9, 12), each(1..9))
   var times = List.filled_by(size, time => time), checker = Checker.new()
   times[index] = index - 2
-  expect checker.check(Chunk { samples: at(times) }) fails OutOfOrder {
+  expect checker.check(Chunk { samples: at_times(times) }) fails OutOfOrder {
     stream: :samples,
     index,
     time: index - 2,
@@ -50,10 +47,12 @@ test "a late event is named wherever it is in a chunk" {
 
 test "the samples' frontier stays the allowance behind the latest, or moves up to a promise" {
   var checker = Checker.new(allowance: 10)
-  expect checker.check(Chunk { samples: at([997, 998, 999, 1000, 990]) }).samples_until == 990
-  expect checker.check(Chunk { touches: at([5000]), no_sample_before: 998 }).samples_until == 998
-  expect checker.check(Chunk { samples: at([1005]), no_sample_before: 0 }).samples_until == 998
-  expect checker.check(Chunk { samples: at([1009]) }).samples_until == 999
+  expect checker.check(Chunk { samples: at_times([997, 998, 999, 1000, 990]) }).samples_until == 990
+  expect checker.check(Chunk { touches: at_times([5000]), no_sample_before: 998 }).samples_until
+    == 998
+  expect checker.check(Chunk { samples: at_times([1005]), no_sample_before: 0 }).samples_until
+    == 998
+  expect checker.check(Chunk { samples: at_times([1009]) }).samples_until == 999
 }
 
 fn first_refusal(chunks: [Chunk], allowance: Allowance) -> OutOfOrder? {
@@ -70,7 +69,7 @@ test "a sample is refused exactly when it's too late or breaks a promise" (seed:
   start = [Int.min_value(), -10, Int.max_value() - 20][rng.below(3)]
   allowance = [0, 2, 4, 5, Int.max_value()][rng.below(5)]
   chunks = List.filled_by(6, number => Chunk {
-    samples: at(List.filled_by(rng.below(7), _ => start + 3 * number + rng.below(6))),
+    samples: at_times(List.filled_by(rng.below(7), _ => start + 3 * number + rng.below(6))),
     no_sample_before: if rng.chance(0.3) { start + 3 * number + rng.below(6) } else { none },
   })
 
@@ -78,7 +77,7 @@ test "a sample is refused exactly when it's too late or breaks a promise" (seed:
 }
 
 test "so it is for any times and allowance" (times: List<Int>, allowance: Allowance) {
-  chunks = [Chunk { samples: at(times) }]
+  chunks = [Chunk { samples: at_times(times) }]
   expect first_refusal(chunks, allowance) == model.first_late_sample(chunks, allowance)
 }
 
@@ -87,13 +86,13 @@ test "a refusal's text is true, whatever the allowance and promises" (seed: u32)
   allowance = [0, 2, 5][rng.below(3)]
   while first_refusal(chunks, allowance) is none {
     promise = if rng.chance(0.3) { rng.between(-20, 20) } else { none }
-    chunks.push(Chunk { samples: at([rng.between(-20, 20)]), no_sample_before: promise })
+    chunks.push(Chunk { samples: at_times([rng.between(-20, 20)]), no_sample_before: promise })
   }
 
   late = first_refusal(chunks, allowance) else panic("the last chunk is refused")
   (index, accepted) = (chunks.size - 1, chunks[..chunks.size - 1])
   earliest = List.filled_by(41, k => k - 20).first_where(time => {
-    first_refusal(accepted + [Chunk { samples: at([time]) }], allowance) is none
+    first_refusal(accepted + [Chunk { samples: at_times([time]) }], allowance) is none
   }) else panic("the latest time is never refused")
 
   start = "event {index} of the samples is at time {chunks[index].samples[0].time}"

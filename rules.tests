@@ -1,19 +1,19 @@
-fn at(x: i32, y: i32) -> Event { Event { time: 0, id: 0, x, y } }
+import ./events { at }
 
 test "the distance limit is an inclusive circle" {
   limits = Limits { time: 0, distance: 5 }
-  expect limits.is_near(at(10, 10), 13, 6)
-  expect limits.is_near(at(10, 10), 5, 10)
-  expect not limits.is_near(at(10, 10), 14, 14)
-  expect not limits.is_near(at(10, 10), 15, 11)
+  expect limits.is_near(at(0, 10, 10), 13, 6)
+  expect limits.is_near(at(0, 10, 10), 5, 10)
+  expect not limits.is_near(at(0, 10, 10), 14, 14)
+  expect not limits.is_near(at(0, 10, 10), 15, 11)
 }
 
 test "distances are exact from one end of the coordinates to the other" {
   limits = Limits { time: 0, distance: u32.max_value() }
   (low, high) = (i32.min_value(), i32.max_value())
-  expect limits.is_near(at(low, 0), high, 0)
-  expect not limits.is_near(at(low, 0), high, 1)
-  expect not limits.is_near(at(low, low), high, high)
+  expect limits.is_near(at(0, low, 0), high, 0)
+  expect not limits.is_near(at(0, low, 0), high, 1)
+  expect not limits.is_near(at(0, low, low), high, high)
 }
 
 test "an event is kept while one could still arrive exactly at the limit" {

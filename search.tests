@@ -1,5 +1,6 @@
 import random
 import ./batches { Pairing }
+import ./events { at }
 import ./findings as changes
 import ./model
 
@@ -11,8 +12,6 @@ fn searched(touches: [Event], stretches: [Stretch], limits: Limits) -> List<Pair
     Pairing { touch: touches[index], samples }
   })
 }
-
-fn at(time: Int, x: i32 = 0, y: i32 = 0) -> Event { Event { time, id: 0, x, y } }
 
 test "long spells at any scale give the plain join's pairs" (seed: u32) {
   var rng = random.new(seed)

@@ -1,6 +1,5 @@
 import ./areas { Bounds }
-
-fn at(time: Int) -> Event { Event { time, id: 0, x: 0, y: 0 } }
+import ./events { at }
 
 test "samples that go back in time anywhere have no sketch" {
   var samples = List.filled(150, at(5))

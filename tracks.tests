@@ -1,4 +1,5 @@
 import random
+import ./events { at }
 import ./model { Game }
 import ./reports { Listing, Report }
 
@@ -17,8 +18,6 @@ fn check(game: Game, edit rng: random.Rng) {
   found = searched(game, rng.between(0, game.samples.size), rng.between(1, 300))
   expect found == game.reports(Listing {})
 }
-
-fn at(time: Int, x: i32 = 0, y: i32 = 0) -> Event { Event { time, id: 0, x, y } }
 
 // Returns enough copies of each event for a spell, or for a track.
 fn repeated(events: [Event], copies: Size) -> List<Event> {

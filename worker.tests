@@ -1,10 +1,9 @@
 import ./batches
+import ./events { at }
 import ./model
 import ./rules { Event }
 
 const limits = Limits { time: 10, distance: 0 }
-
-fn at(time: Int) -> Event { Event { time, id: 0, x: 0, y: 0 } }
 
 fn touch(time: Int, until: Frontier) -> Message { :touches(TouchBatch.new([at(time)], until)) }
 
