@@ -254,7 +254,7 @@ test "any chain, on any schedule, reports each pair once and in order" (seed: u3
   play(game, edit rng)
 }
 
-test "so it does for any times, positions and limits" (game: Game, seed: u32) {
+test "a chain gives the plain answers for any times, positions and limits" (game: Game, seed: u32) {
   (touches, samples) = (model.in_time_order(game.touches), model.in_time_order(game.samples))
   var rng = random.new(seed)
   for form in Form.all {
@@ -263,7 +263,7 @@ test "so it does for any times, positions and limits" (game: Game, seed: u32) {
   }
 }
 
-test "so it does at both ends of time" {
+test "a chain gives the plain answers at both ends of time" {
   times = [Int.min_value(), Int.min_value() + 1, -1, 0, Int.max_value() - 1, Int.max_value()]
   events = times.map(time => Event { time, id: 0, x: 0, y: 0 })
   limits = Limits { time: each(0, 1, Int.max_value()), distance: 0 }
@@ -274,7 +274,7 @@ test "so it does at both ends of time" {
   }
 }
 
-test "so it does for a recording, however few touches it has" (seed: u32) {
+test "a chain gives a recording's pairs, however few touches it has" (seed: u32) {
   var rng = random.new(seed), game = model.crowded_game(edit rng, 60)
   share = [0.03, 0.2, 1.0][rng.below(3)]
   game.touches.retain(_ => rng.chance(share))

@@ -208,7 +208,7 @@ test "wherever a source pauses, just the touches that are due have been reported
   check_pauses(game, turns, allowance: 0, edit rng)
 }
 
-test "so it is with late samples, which a touch waits for only while they could come" (seed: u32) {
+test "wherever a source pauses, a touch waits only while a late sample could come" (seed: u32) {
   var rng = random.new(seed)
   allowance = model.some_allowance(edit rng)
   game = model.crowded_game(edit rng, 40).lagging(allowance, edit rng)
@@ -454,7 +454,10 @@ test "however a join is stopped, `add` has had its first pairings and is cut sho
   check_stop(game, :pairs, stop, edit rng)
 }
 
-test "so it is with reports" (seed: u32, stop: Stop) {
+test "however a join is stopped, `add` has had its first reports and is cut short at most once" (
+  seed: u32,
+  stop: Stop,
+) {
   var rng = random.new(seed)
   game = model.crowded_game(edit rng, 20).among_players(edit rng)
   check_stop(game, :players, stop, edit rng)
@@ -987,7 +990,7 @@ test "a touch that was due comes out before a sample is refused" {
     == "event 2 of the samples is at time 1100, but the earliest that would have been accepted is 1101"
 }
 
-test "one that could still have had a late sample doesn't" {
+test "a touch that could still have had a late sample doesn't come out before a refusal" {
   late = OutOfOrder { stream: :samples, index: 2, time: 1099, earliest: 1100 }
   feed_with_a_late_sample(latest: 1110, late: 1099).check([], :refused(late))
 }

@@ -76,7 +76,7 @@ test "a sample is refused exactly when it's too late or breaks a promise" (seed:
   expect first_refusal(chunks, allowance) == model.first_late_sample(chunks, allowance)
 }
 
-test "so it is for any times and allowance" (times: List<Int>, allowance: Allowance) {
+test "any times and allowance give the plain refusal" (times: List<Int>, allowance: Allowance) {
   chunks = [Chunk { samples: at_times(times) }]
   expect first_refusal(chunks, allowance) == model.first_late_sample(chunks, allowance)
 }

@@ -24,7 +24,7 @@ test "a replay has every event once and in order, with ties as they were given" 
   check(game.touches.first_items(50), game.samples, span_size: rng.between(50, 500))
 }
 
-test "so it does at both ends of time" (seed: u32) {
+test "a replay has every event once and in order at both ends of time" (seed: u32) {
   var rng = random.new(seed)
   times = [Int.min_value(), Int.min_value() + 1, 0, Int.max_value() - 1, Int.max_value()]
   samples =

@@ -17,7 +17,7 @@ test "a touch's pairs boil down to the plain report" (seed: u32) {
   expect reported(game, listing) == game.reports(listing)
 }
 
-test "so they do for any times, ids, positions, limits and teams" (
+test "any times, ids, positions, limits and teams give the plain report" (
   any_game: model.Game,
   listing: Listing,
 ) {

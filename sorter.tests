@@ -39,7 +39,7 @@ test "a deadline stops a sorter that has many samples to bring out" {
   }) fails tasks.CancelReason.timed_out
 }
 
-test "so it does one that has many to take in" {
+test "a deadline stops a sorter that has many samples to take in" {
   samples = List.filled(items_per_yield, Event { time: 0, id: 0, x: 0, y: 0 })
   var checker = Checker.new(allowance: 1), sorter = Sorter.new(allowance: 1)
   expect tasks.limit_waits(1s, () => {

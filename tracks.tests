@@ -36,7 +36,10 @@ test "long spells at any scale give the plain reports" (seed: u32) {
   check(game, edit rng)
 }
 
-test "so do any times, positions and limits" (any_game: Game, seed: u32) {
+test "tracks with any times, positions and limits give the plain reports" (
+  any_game: Game,
+  seed: u32,
+) {
   var rng = random.new(seed)
   game = Game {
     touches: repeated(model.in_time_order(any_game.touches).first_items(5), shortest_spell),
