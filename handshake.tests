@@ -1,21 +1,11 @@
 import random
 import sim
 import ./events { at, event }
+import ./feeds { Turn, beat, next_beat, promising_turns_of, turns_of }
+import ./joins { Calls, Counter, Unplugged, usual_limits }
 import ./model
 
 const limits = Limits { time: 10, distance: 0 }
-
-data Unplugged {}
-
-// A touch and a sample every 100 ticks, so that each touch has one pair.
-fn beat(number: Int) -> Chunk {
-  Chunk { touches: [at(number * 100)], samples: [at(number * 100)] }
-}
-
-fn next_beat(edit number: Int) -> Chunk {
-  number += 1
-  beat(number)
-}
 
 fn joined(
   chunks: [Chunk],
@@ -126,42 +116,6 @@ test "events that come one at a time give the plain join's pairs" (seed: u32) {
   expect simulate(only: [], () => joined(chunks, game.limits, options)) == game.pairings()
 }
 
-// A chunk, and whether the source waits for an hour once it has given it.
-data Turn { chunk: Chunk, pauses: Bool }
-
-// Cuts a game into chunks of a few events, in which either stream may run ahead.
-fn turns_of(game: model.Game, edit rng: random.Rng) -> List<Turn> {
-  var turns = List<Turn>(), touches = game.touches[..], samples = game.samples[..]
-  while not (touches.is_empty() and samples.is_empty()) {
-    var chunk = Chunk {
-      touches: touches.first_items([0, 0, 1, 3][rng.below(4)]),
-      samples: samples.first_items(rng.below(4)),
-    }
-
-    (touches, samples) = (touches[chunk.touches.size..], samples[chunk.samples.size..])
-    if rng.chance(0.5) {
-      chunk.no_touch_before = touches.first()?.time else Int.max_value()
-    }
-
-    turns.push(Turn { chunk, pauses: rng.chance(0.3) })
-  }
-
-  turns
-}
-
-// The same, but some chunks make the strongest promise of the samples that will be kept.
-fn promising_turns_of(game: model.Game, edit rng: random.Rng) -> List<Turn> {
-  var turns = turns_of(game, edit rng), rest = game.samples[..]
-  for edit turn in turns {
-    rest = rest[turn.chunk.samples.size..]
-    if rng.chance(0.3) {
-      turn.chunk.no_sample_before = rest.map(sample => sample.time).min()
-    }
-  }
-
-  turns
-}
-
 // Returns the hour in which each touch has been given, and the samples have passed its time limit.
 fn due_hours(turns: [Turn], within: Limits, allowance: Allowance) -> List<Int> {
   var hours = List<Int>(), waiting = Deque<Event>(), hour = 0, reached = Int.min_value()
@@ -224,22 +178,14 @@ test "the latest time isn't taken for the end of the streams" {
   expect joined([Chunk { touches: events }, Chunk { samples: events }], limits, options) == expected
 }
 
-locked port Drawn = Counter { add_one, count }
-
-type Counter { total: Int = 0 }
-
-fn Counter.add_one(edit self) { @total += 1 }
-
-fn Counter.count(self) -> Int { @total }
-
 test "a slow reader holds the source back" {
   workers = each(1, 2, 3)
-  with Drawn = Counter {} {
+  with Calls = Counter {} {
     _ = fold(
       limits,
       open: () => 0,
       next: (edit number) => {
-        Drawn.add_one()
+        Calls.add_one()
         if number < 50 { next_beat(edit number) } else { none }
       },
       initial: 0,
@@ -247,32 +193,12 @@ test "a slow reader holds the source back" {
         _ = tasks.sleep(1m)
 
         // Each link has one touch, and the feeder has one that's ready and the next.
-        expect Drawn.count() - read <= (workers + 1) + 2
+        expect Calls.count() - read <= (workers + 1) + 2
         read += 1
       },
       options: Options { workers, room: 1, touch_batch: 1 },
     )
   }
-}
-
-test "an event that's out of order stops the join" {
-  expect simulate(
-    only: [],
-    () => joined([beat(1), beat(3), beat(2)], limits, Options {}),
-  ) fails OutOfOrder { stream: :touches, index: 2, time: 200, earliest: 300 }
-}
-
-test "a failure of the source stops every thread" {
-  expect simulate(
-    only: [],
-    () => fold(
-      limits,
-      open: () => 0,
-      next: (edit number) => if number < 3 { next_beat(edit number) } else { fail Unplugged {} },
-      initial: 0,
-      add: (edit count, _) => { count += 1 },
-    ),
-  ) fails Unplugged {}
 }
 
 test "a failure of the reader stops a source that has no end" {
@@ -334,7 +260,7 @@ test "a total isn't returned if a deadline cut its last pairing short" {
 
 test "a reader that a deadline has cut short isn't given the rest of its batch" {
   sim.set_max_delay(0ms)
-  with Drawn = Counter {} {
+  with Calls = Counter {} {
     expect tasks.limit_waits(
       2500ms,
       () => fold(
@@ -343,13 +269,13 @@ test "a reader that a deadline has cut short isn't given the rest of its batch" 
         next: (edit rest) => rest.pop_front(),
         initial: 0,
         add: (_, _) => {
-          Drawn.add_one()
+          Calls.add_one()
           _ = tasks.sleep(1s)
         },
       ),
     ) fails tasks.CancelReason.timed_out
 
-    expect Drawn.count() == 3
+    expect Calls.count() == 3
   }
 }
 
@@ -517,8 +443,6 @@ test "a late sample at the start of a part is refused, however far the chain has
 fn entry(closest: Event, squared: u64, first_time: Int, last_time: Int, count: Int) -> Entry {
   Entry { closest, squared_distance: squared, first_time, last_time, count }
 }
-
-const usual_limits = Limits { time: 100, distance: 50 }
 
 fn fed_reports(
   chunks: [Chunk],
@@ -701,18 +625,18 @@ test "lists that go back in time get no reports" {
 
 test "a slow reader of reports holds the source back" {
   workers = each(1, 2, 3)
-  with Drawn = Counter {} {
+  with Calls = Counter {} {
     _ = fold_players(
       limits,
       open: () => 0,
       next: (edit number) => {
-        Drawn.add_one()
+        Calls.add_one()
         if number < 50 { next_beat(edit number) } else { none }
       },
       initial: 0,
       add: (edit read, _) => {
         _ = tasks.sleep(1m)
-        expect Drawn.count() - read <= (workers + 1) + 2
+        expect Calls.count() - read <= (workers + 1) + 2
         read += 1
       },
       options: Options { workers, room: 1, touch_batch: 1 },
@@ -898,211 +822,4 @@ test "a recording's allowance holds where it's cut into chunks" {
     time: index - 11,
     earliest: index - 10,
   }
-}
-
-data Crashed {}
-
-type Ending = source_failed | refused(OutOfOrder) | reader_failed | canceled(tasks.CancelReason)
-
-// A feed whose source never waits, and fails once it has given its chunks.
-data BrokenFeed { chunks: List<Chunk>, limits: Limits = usual_limits, allowance: Allowance = 0 }
-
-// Returns what the reader was given and how the call ended. The reader calls `read` for each touch.
-fn BrokenFeed.outcome(
-  self,
-  form: Form,
-  options: Options,
-  read: concurrent fn() -> Bool fails Crashed,
-) -> (Reading, Ending) {
-  with Read = Reading {} {
-    _ = match form {
-      :pairs => fold(
-        @limits,
-        open: () => Deque.of(@chunks),
-        next: next_or_fail,
-        initial: 0,
-        add: (_, pairing) => {
-          Read.note(pairing, true)
-          _ = read()
-        },
-        options,
-        @allowance,
-      )
-      :players => fold_players(
-        @limits,
-        open: () => Deque.of(@chunks),
-        next: next_or_fail,
-        initial: 0,
-        add: (_, report) => {
-          Read.note_report(report, true)
-          _ = read()
-        },
-        options,
-        allowance: @allowance,
-      )
-    } catch e {
-      return (
-        Read.so_far(),
-        match e {
-          Unplugged(_) => :source_failed
-          OutOfOrder(late) => :refused(late)
-          Crashed(_) => :reader_failed
-          tasks.CancelReason(reason) => :canceled(reason)
-        },
-      )
-    }
-
-    panic("the feed has no end")
-  }
-}
-
-fn next_or_fail(edit rest: Deque<Chunk>) -> Chunk? { rest.pop_front() else fail Unplugged {} }
-
-fn reading_of(pairings: [Pairing], form: Form) -> Reading {
-  match form {
-    :pairs => Reading { pairings }
-    :players => Reading { reports: pairings.map(each => model.plain_report(each, Listing {})) }
-  }
-}
-
-// The outcome has to be the same in either form, in several chains, and at either speed of reading.
-fn BrokenFeed.check(self, due: [Pairing], ending: Ending) {
-  (form, options, waits) = (each(Form.all), Options { workers: each(1, 2, 6) }, each(false, true))
-  expect @outcome(form, options, () => waits and tasks.sleep(10ms) is :woke)
-    == (reading_of(due, form), ending)
-}
-
-const first_pairing = Pairing { touch: event(1000, 9, 0, 0), samples: [event(1000, 4, 3, 4)] }
-
-fn feed_with_a_late_sample(latest: Int, late: Int) -> BrokenFeed {
-  first = Chunk {
-    touches: [event(1000, 9, 0, 0), event(1100, 8, 0, 0)],
-    samples: [event(1000, 4, 3, 4), event(latest, 5, 6, 8)],
-  }
-
-  BrokenFeed { chunks: [first, Chunk { samples: [event(late, 6, 0, 0)] }], allowance: 10 }
-}
-
-test "a touch that was due comes out before a sample is refused" {
-  late = OutOfOrder { stream: :samples, index: 2, time: 1100, earliest: 1101 }
-  feed_with_a_late_sample(latest: 1111, late: 1100).check([first_pairing], :refused(late))
-  expect "{late}"
-    == "event 2 of the samples is at time 1100, but the earliest that would have been accepted is 1101"
-}
-
-test "a touch that could still have had a late sample doesn't come out before a refusal" {
-  late = OutOfOrder { stream: :samples, index: 2, time: 1099, earliest: 1100 }
-  feed_with_a_late_sample(latest: 1110, late: 1099).check([], :refused(late))
-}
-
-const feed_with_a_promise = BrokenFeed {
-  chunks: [
-    Chunk {
-      touches: [event(1000, 9, 0, 0), event(1050, 8, 0, 0), event(1100, 7, 0, 0)],
-      samples: [event(1000, 4, 3, 4)],
-      no_sample_before: 1151,
-    },
-  ],
-}
-
-test "the touches that a promise made due come out before the source's failure" {
-  second = Pairing { ..first_pairing, touch: event(1050, 8, 0, 0) }
-  feed_with_a_promise.check([first_pairing, second], :source_failed)
-}
-
-test "a reader that fails meanwhile ends the call with its own failure" {
-  (form, options) = (each(Form.all), Options { workers: each(1, 2, 6) })
-  expect feed_with_a_promise.outcome(form, options, () => fail Crashed {})
-    == (reading_of([first_pairing], form), :reader_failed)
-}
-
-test "a deadline that comes meanwhile ends the call at once" {
-  sim.set_max_delay(0ms)
-  (form, options) = (each(Form.all), Options { workers: each(1, 2, 6) })
-  start = Clock.monotonic()
-  outcome = tasks.limit_waits(1s, () => {
-    feed_with_a_promise.outcome(form, options, () => tasks.sleep(1h) is :woke)
-  })
-
-  expect outcome == (reading_of([first_pairing], form), :canceled(:timed_out))
-  expect Clock.monotonic() - start == 1s
-}
-
-test "a refused chunk makes no touch due, even by its events before the late one" {
-  chunks = [
-    Chunk { touches: [event(1000, 9, 0, 0)], samples: [event(1000, 4, 3, 4)] },
-    Chunk { samples: [event(1200, 5, 0, 0), event(1199, 6, 0, 0)] },
-  ]
-
-  late = OutOfOrder { stream: :samples, index: 2, time: 1199, earliest: 1200 }
-  BrokenFeed { chunks }.check([], :refused(late))
-}
-
-test "a touch that was due comes out before another is refused" {
-  chunks = [
-    Chunk {
-      touches: [event(1000, 9, 0, 0)],
-      samples: [1000, 1101].map(time => event(time, 4, 3, 4)),
-    },
-    Chunk { touches: [event(999, 8, 0, 0)] },
-  ]
-
-  late = OutOfOrder { stream: :touches, index: 1, time: 999, earliest: 1000 }
-  BrokenFeed { chunks }.check([first_pairing], :refused(late))
-  expect "{late}"
-    == "event 1 of the touches is at time 999, but the earliest that would have been accepted is 1000"
-}
-
-test "a second of dense play gives its 183 due touches before the source's failure" {
-  chunks = List.filled_by(501, frame => Chunk {
-    touches: if frame % 2 == 0 { [at(2000 * frame)] } else { [] },
-    samples: List.filled_by(22, id => event(2000 * frame, id, i32(40 * id), 0)),
-  })
-
-  within = Limits { time: 250_000, distance: 50 }
-  touches = List.filled_by(183, number => at(4000 * number))
-  due = model.plain_join(touches, chunks.flat_map(chunk => chunk.samples), within)
-  BrokenFeed { chunks, limits: within, allowance: 20_000 }.check(due, :source_failed)
-}
-
-test "wherever a feed goes wrong, the reader has had just the touches that were due" (
-  seed: u32,
-  form: Form,
-  late_stream: Stream?,
-) {
-  var rng = random.new(seed)
-  allowance = model.some_allowance(edit rng)
-  game = model.crowded_game(edit rng, 20).among_players(edit rng).lagging(allowance, edit rng)
-  var chunks = promising_turns_of(game, edit rng).map(turn => turn.chunk)
-  chunks.truncate(rng.between(0, chunks.size))
-
-  // A due touch is whole, so it has its pairs among the samples that never came too.
-  touches = model.due_touches(chunks, game.limits, allowance)
-  due = model.plain_join(touches, game.samples, game.limits)
-
-  // But for its last event, this chunk would make every earlier touch due.
-  var ending = Ending.source_failed
-  if late_stream is some(stream) {
-    var last = Chunk { touches: [at(Int.max_value())], samples: [at(9000)] }
-    if stream is :touches { last.touches.push(at(0)) } else { last.samples.push(at(0)) }
-    chunks.push(last)
-
-    count =
-      chunks.sum(chunk => if stream is :touches { chunk.touches.size } else { chunk.samples.size })
-    earliest = if stream is :touches { Int.max_value() } else { 9000 - allowance }
-    ending = :refused(OutOfOrder { stream, index: count - 1, time: 0, earliest })
-  }
-
-  options = Options {
-    workers: rng.between(1, 4),
-    room: rng.between(1, 4),
-    touch_batch: rng.between(1, 5),
-    sample_batch: rng.between(1, 5),
-  }
-
-  (feed, waits) = (BrokenFeed { chunks, limits: game.limits, allowance }, rng.chance(0.5))
-  expect simulate(
-    only: [],
-    () => feed.outcome(form, options, () => waits and tasks.sleep(1s) is :woke),
-  ) == (reading_of(due, form), ending)
 }
