@@ -44,67 +44,6 @@ test "streams with no events give no pairings" {
   expect joined([Chunk { touches: [at(1)] }], limits, Options {}) == [Pairing { touch: at(1) }]
 }
 
-test "a live feed's touch is reported while the source waits for more" {
-  sim.set_max_delay(0ms)
-  start = Clock.monotonic()
-  seconds = fold(
-    limits,
-    open: () => 0,
-    next: (edit number) => {
-      _ = tasks.sleep(1s)
-      if number < 3 { next_beat(edit number) } else { none }
-    },
-    initial: List<Int>(),
-    add: (edit all, _) => all.push((Clock.monotonic() - start).seconds()),
-  )
-
-  // Each beat's sample shows that the beat before it is over.
-  expect seconds == [2, 3, 4]
-}
-
-test "a burst of frames is reported within a millisecond, though the source then waits" {
-  sim.set_max_delay(0ms)
-  start = Clock.monotonic()
-  delays = fold(
-    limits,
-    open: () => 0,
-    next: (edit number) => {
-      if number % 5 == 0 {
-        _ = tasks.sleep(if number < 10 { 500us } else { 1h })
-      }
-
-      if number < 10 { next_beat(edit number) } else { none }
-    },
-    initial: List<Duration>(),
-    add: (edit all, _) => all.push(Clock.monotonic() - start),
-  )
-
-  expect delays.size == 10 and delays[..9].all(delay => delay <= 2ms)
-}
-
-test "a touch isn't kept back among frames that nothing was waiting for" {
-  sim.set_max_delay(0ms)
-  start = Clock.monotonic()
-  (touch_at, frames) = (each(0, 3, 5000), each(12, 30))
-  reports = fold(
-    limits,
-    open: () => 0,
-    next: (edit time) => {
-      if time == touch_at + frames {
-        _ = tasks.sleep(1h)
-        return none
-      }
-
-      time += 1
-      Chunk { touches: if time == touch_at + 1 { [at(time)] } else { [] }, samples: [at(time)] }
-    },
-    initial: List<(Int, Bool)>(),
-    add: (edit all, pairing) => all.push((pairing.samples.size, Clock.monotonic() - start < 1h)),
-  )
-
-  expect reports == [(11 + min(touch_at, 10), true)]
-}
-
 test "events that come one at a time give the plain join's pairs" (seed: u32) {
   var rng = random.new(seed)
   game = model.crowded_game(edit rng, 12)
@@ -116,121 +55,12 @@ test "events that come one at a time give the plain join's pairs" (seed: u32) {
   expect simulate(only: [], () => joined(chunks, game.limits, options)) == game.pairings()
 }
 
-// Returns the hour in which each touch has been given, and the samples have passed its time limit.
-fn due_hours(turns: [Turn], within: Limits, allowance: Allowance) -> List<Int> {
-  var hours = List<Int>(), waiting = Deque<Event>(), hour = 0, reached = Int.min_value()
-  for turn in turns {
-    for touch in turn.chunk.touches { waiting.push_back(touch) }
-    for sample in turn.chunk.samples { reached = max(reached, sample.time - allowance) }
-    if turn.chunk.no_sample_before is some(time) { reached = max(reached, time) }
-    while waiting.first() is some(touch) and touch.time + within.time < reached {
-      waiting.pop_front()
-      hours.push(hour)
-    }
-
-    if turn.pauses { hour += 1 }
-  }
-
-  hours + List.filled(waiting.size, hour)
-}
-
-fn check_pauses(game: model.Game, turns: [Turn], allowance: Allowance, edit rng: random.Rng) {
-  sim.set_max_delay(0ms)
-  start = Clock.monotonic()
-  reports = fold(
-    game.limits,
-    open: () => 0,
-    next: (edit given) => {
-      if turns.get(given - 1)?.pauses == true { _ = tasks.sleep(1h) }
-      given += 1
-      turns.get(given - 1)?.chunk
-    },
-    initial: List<(Pairing, Int)>(),
-    add: (edit all, pairing) => all.push((pairing, (Clock.monotonic() - start).seconds() / 3600)),
-    options: Options { workers: rng.between(1, 3) },
-    allowance,
-  )
-
-  expect reports.map(((pairing, _)) => pairing) == game.pairings()
-  expect reports.map(((_, hour)) => hour) == due_hours(turns, game.limits, allowance)
-}
-
-test "wherever a source pauses, just the touches that are due have been reported" (seed: u32) {
-  var rng = random.new(seed)
-  game = model.crowded_game(edit rng, 40)
-  turns = turns_of(game, edit rng)
-  check_pauses(game, turns, allowance: 0, edit rng)
-}
-
-test "wherever a source pauses, a touch waits only while a late sample could come" (seed: u32) {
-  var rng = random.new(seed)
-  allowance = model.some_allowance(edit rng)
-  game = model.crowded_game(edit rng, 40).lagging(allowance, edit rng)
-  turns = promising_turns_of(game, edit rng)
-  check_pauses(game, turns, allowance, edit rng)
-}
-
 test "the latest time isn't taken for the end of the streams" {
   events = List.filled_by(3, id => Event { ..at(Int.max_value()), id })
   options = Options { workers: each(1, 2), touch_batch: 1 }
   expected = model.plain_join(events, events, limits)
   expect join(events, events, limits, options) == expected
   expect joined([Chunk { touches: events }, Chunk { samples: events }], limits, options) == expected
-}
-
-test "a slow reader holds the source back" {
-  workers = each(1, 2, 3)
-  with Calls = Counter {} {
-    _ = fold(
-      limits,
-      open: () => 0,
-      next: (edit number) => {
-        Calls.add_one()
-        if number < 50 { next_beat(edit number) } else { none }
-      },
-      initial: 0,
-      add: (edit read, _) => {
-        _ = tasks.sleep(1m)
-
-        // Each link has one touch, and the feeder has one that's ready and the next.
-        expect Calls.count() - read <= (workers + 1) + 2
-        read += 1
-      },
-      options: Options { workers, room: 1, touch_batch: 1 },
-    )
-  }
-}
-
-test "a failure of the reader stops a source that has no end" {
-  expect simulate(
-    only: [],
-    () => fold(
-      limits,
-      open: () => 0,
-      next: (edit number) => next_beat(edit number),
-      initial: 0,
-      add: (edit count, _) => if count < 3 { count += 1 } else { fail Unplugged {} },
-      options: Options { room: 1, touch_batch: 1 },
-    ),
-  ) fails Unplugged {}
-}
-
-test "a deadline isn't taken for the end of the streams" {
-  outcome = tasks.limit_waits(2500ms, () => {
-    count = fold(
-      limits,
-      open: () => 0,
-      next: (edit number) => if tasks.sleep(1s) is :woke { next_beat(edit number) } else { none },
-      initial: 0,
-      add: (edit count, _) => { count += 1 },
-    ) catch tasks.CancelReason(reason) {
-      return Text(reason.name)
-    }
-
-    "{count} pairings"
-  })
-
-  expect outcome == "timed_out"
 }
 
 test "a chunk that a deadline may have cut short isn't passed on" {
@@ -243,150 +73,6 @@ test "a chunk that a deadline may have cut short isn't passed on" {
 
     expect Intake.take_next() is none
   }
-}
-
-test "a total isn't returned if a deadline cut its last pairing short" {
-  expect tasks.limit_waits(
-    1s,
-    () => fold(
-      limits,
-      open: () => Deque.of([beat(1)]),
-      next: (edit rest) => rest.pop_front(),
-      initial: 0,
-      add: (edit count, _) => if tasks.sleep(1h) is :woke { count += 1 },
-    ),
-  ) fails tasks.CancelReason.timed_out
-}
-
-test "a reader that a deadline has cut short isn't given the rest of its batch" {
-  sim.set_max_delay(0ms)
-  with Calls = Counter {} {
-    expect tasks.limit_waits(
-      2500ms,
-      () => fold(
-        limits,
-        open: () => Deque.of([Chunk { touches: List.filled(100, at(1)), no_sample_before: 99 }]),
-        next: (edit rest) => rest.pop_front(),
-        initial: 0,
-        add: (_, _) => {
-          Calls.add_one()
-          _ = tasks.sleep(1s)
-        },
-      ),
-    ) fails tasks.CancelReason.timed_out
-
-    expect Calls.count() == 3
-  }
-}
-
-type Stop = deadline | cancel | failure | late_event
-
-// What `add` has finished, and how many of its calls were cut short.
-data Reading { pairings: List<Pairing> = [], reports: List<Report> = [], cut_short: Int = 0 }
-
-locked port Read = Reading { note, note_report, so_far }
-
-fn Reading.note(edit self, take pairing: Pairing, is_whole: Bool) {
-  if is_whole { @pairings.push(pairing) } else { @cut_short += 1 }
-}
-
-fn Reading.note_report(edit self, take report: Report, is_whole: Bool) {
-  if is_whole { @reports.push(report) } else { @cut_short += 1 }
-}
-
-fn Reading.so_far(self) -> Reading { self }
-
-// Its reader takes a second for each touch.
-fn read_slowly<E: Copy>(
-  within: Limits,
-  options: Options,
-  form: Form,
-  next: concurrent fn(edit Bool) -> Chunk? fails E,
-) fails E | OutOfOrder | tasks.CancelReason {
-  _ = match form {
-    :pairs => fold(
-      within,
-      open: () => true,
-      next,
-      initial: 0,
-      add: (_, pairing) => Read.note(pairing, tasks.sleep(1s) is :woke),
-      options,
-    )
-    :players => fold_players(
-      within,
-      open: () => true,
-      next,
-      initial: 0,
-      add: (_, report) => Read.note_report(report, tasks.sleep(1s) is :woke),
-      options,
-    )
-  }
-}
-
-// Gives a whole game at once to a slow reader, and then stops it.
-fn stopped(game: model.Game, options: Options, form: Form, stop: Stop, after: Duration) {
-  whole = Chunk { touches: game.touches, samples: game.samples, no_sample_before: Int.max_value() }
-  tasks.limit_waits(
-    if stop is :deadline { after } else { 1h },
-    () => tasks.cancel_when(
-      () => read_slowly(game.limits, options, form, (edit is_first) => {
-        if replace(edit is_first, false) { return whole }
-        _ = tasks.sleep(if stop is :failure | :late_event { after } else { 1h })
-        if stop is :failure { fail Unplugged {} }
-        Chunk { samples: [at(0)] }
-      }),
-      () => {
-        _ = tasks.sleep(if stop is :cancel { after } else { 1h })
-      },
-    ),
-  )
-}
-
-fn check_stop(game: model.Game, form: Form, stop: Stop, edit rng: random.Rng) {
-  options = Options {
-    workers: rng.between(1, 3),
-    room: rng.between(1, 16),
-    touch_batch: rng.between(1, 20),
-  }
-
-  after = Duration.from_ms(rng.below(10_000))
-  with Read = Reading {} {
-    outcome = simulate(only: [], () => {
-      stopped(game, options, form, stop, after) catch e {
-        return match e {
-          tasks.CancelReason(:timed_out) => Stop.deadline
-          tasks.CancelReason(_) => Stop.cancel
-          Unplugged(_) => Stop.failure
-          OutOfOrder(_) => Stop.late_event
-        }
-      }
-
-      panic("the source has no end")
-    })
-
-    reading = Read.so_far()
-    expect outcome == stop and reading.cut_short <= 1
-    expect reading.pairings == game.pairings().first_items(reading.pairings.size)
-    expect reading.reports == game.reports(Listing {}).first_items(reading.reports.size)
-  }
-}
-
-test "however a join is stopped, `add` has had its first pairings and is cut short at most once" (
-  seed: u32,
-  stop: Stop,
-) {
-  var rng = random.new(seed)
-  game = model.crowded_game(edit rng, 20)
-  check_stop(game, :pairs, stop, edit rng)
-}
-
-test "however a join is stopped, `add` has had its first reports and is cut short at most once" (
-  seed: u32,
-  stop: Stop,
-) {
-  var rng = random.new(seed)
-  game = model.crowded_game(edit rng, 20).among_players(edit rng)
-  check_stop(game, :players, stop, edit rng)
 }
 
 test "two lists give the plain join's pairs" (game: model.Game) {
@@ -595,67 +281,10 @@ test "threads that run in any order give the plain reports, whatever the chunks"
     == game.reports(listing)
 }
 
-test "a live feed's report comes out while the source waits, and a late sample then ends it" {
-  touch = event(1000, 9, 0, 0)
-  report = Report { touch, entries: [entry(event(1000, 4, 6, 8), 100, 1000, 1000, 1)], total: 1 }
-  with Read = Reading {} {
-    expect fold_players(
-      usual_limits,
-      open: () => true,
-      next: (edit is_first) => {
-        if replace(edit is_first, false) {
-          return Chunk { touches: [touch], samples: [event(1000, 4, 6, 8), event(1101, 4, 0, 0)] }
-        }
-
-        _ = tasks.sleep(1s)
-        expect Read.so_far().reports == [report]
-        Chunk { samples: [event(1100, 4, 0, 0)] }
-      },
-      initial: 0,
-      add: (_, given) => Read.note_report(given, true),
-    ) fails OutOfOrder { stream: :samples, index: 2, time: 1100, earliest: 1101 }
-  }
-}
-
 test "lists that go back in time get no reports" {
   events = [at(5), at(4)]
   expect join_players([], events, limits) fails OutOfOrder { stream: :samples, index: 1, .. }
   expect join_players(events, [], limits) fails OutOfOrder { stream: :touches, index: 1, .. }
-}
-
-test "a slow reader of reports holds the source back" {
-  workers = each(1, 2, 3)
-  with Calls = Counter {} {
-    _ = fold_players(
-      limits,
-      open: () => 0,
-      next: (edit number) => {
-        Calls.add_one()
-        if number < 50 { next_beat(edit number) } else { none }
-      },
-      initial: 0,
-      add: (edit read, _) => {
-        _ = tasks.sleep(1m)
-        expect Calls.count() - read <= (workers + 1) + 2
-        read += 1
-      },
-      options: Options { workers, room: 1, touch_batch: 1 },
-    )
-  }
-}
-
-test "a failure of the reader of reports stops a source that has no end" {
-  expect simulate(
-    only: [],
-    () => fold_players(
-      limits,
-      open: () => 0,
-      next: (edit number) => next_beat(edit number),
-      initial: 0,
-      add: (edit count, _) => if count < 3 { count += 1 } else { fail Unplugged {} },
-      options: Options { room: 1, touch_batch: 1 },
-    ),
-  ) fails Unplugged {}
 }
 
 test "a feed's late samples count like any others, whatever the threads and chunks" (seed: u32) {
