@@ -86,6 +86,27 @@ test "lateness doesn't add up" {
     == refusal(OutOfOrder { stream: :samples, index: 2, time: 988, earliest: 990 })
 }
 
+test "one sample that's far ahead makes all the others late by that much" {
+  touches = [event(0, 9, 0, 0), event(1000, 9, 0, 0)]
+  samples = [
+    event(1000, 6, 0, 5),
+    event(900_000, 5, 0, 0),
+    event(1000, 4, 3, 4),
+    event(0, 7, 0, 0),
+    event(950, 4, 30, 40),
+  ]
+
+  pairings = [
+    Pairing { touch: touches[0], samples: [samples[3]] },
+    Pairing { touch: touches[1], samples: [samples[4], samples[0], samples[2]] },
+  ]
+
+  join = Join { form: each(Form.all), allowance: 900_000 }
+  expect join.every_way(touches, samples) == join.giving(pairings)
+  expect Join { ..join, allowance: 899_999 }.every_way(touches, samples)
+    == refusal(OutOfOrder { stream: :samples, index: 3, time: 0, earliest: 1 })
+}
+
 test "late samples are reported like any others" {
   touch = event(1000, 9, 0, 0)
   samples = [event(1004, 4, 6, 8), event(1000, 5, 3, 4), event(996, 9, 0, 1)]

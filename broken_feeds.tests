@@ -33,6 +33,11 @@ test "a failure of the source stops every thread" {
   expect simulate(only: [], () => unplugged_after(join, chunks, _ => {})).ending == :source_failed
 }
 
+test "a source that can't be opened ends the call with its failure" {
+  outcome = each_join().live<Int>(open: () => fail Unplugged {}, next: _ => beat(1), read: _ => {})
+  expect outcome == Outcome { ending: :source_failed }
+}
+
 const first_pairing = Pairing { touch: event(1000, 9, 0, 0), samples: [event(1000, 4, 3, 4)] }
 
 fn feed_with_a_late_sample(latest: Int, late: Int) -> List<Chunk> {
@@ -67,6 +72,16 @@ const chunk_with_a_promise = Chunk {
 test "the touches that a promise made due come out before the source's failure" {
   second = Pairing { ..first_pairing, touch: event(1050, 8, 0, 0) }
   check(each_join(), [chunk_with_a_promise], [first_pairing, second], :source_failed)
+}
+
+test "touches that were due as they were given come out before the source's failure" {
+  chunks = [
+    Chunk { samples: [event(1000, 4, 3, 4), event(2000, 4, 0, 0)] },
+    Chunk { touches: [event(1000, 9, 0, 0), event(1899, 8, 0, 0), event(1900, 7, 0, 0)] },
+  ]
+
+  due = [first_pairing, Pairing { touch: event(1899, 8, 0, 0) }]
+  check(each_join(), chunks, due, :source_failed)
 }
 
 test "a reader that fails meanwhile ends the call with its own failure" {
@@ -110,6 +125,21 @@ test "a touch that was due comes out before another is refused" {
   check(each_join(), chunks, [first_pairing], :refused(late))
   expect "{late}"
     == "event 1 of the touches is at time 999, but the earliest that would have been accepted is 1000"
+}
+
+test "a touch that was due comes out before another breaks the stronger of two promises" {
+  chunks = [
+    Chunk {
+      touches: [event(1000, 9, 0, 0)],
+      samples: [event(1000, 4, 3, 4), event(1111, 4, 0, 0)],
+      no_touch_before: 1500,
+    },
+    Chunk { no_touch_before: 1200 },
+    Chunk { touches: [event(1499, 8, 0, 0)] },
+  ]
+
+  late = OutOfOrder { stream: :touches, index: 1, time: 1499, earliest: 1500 }
+  check(Join { ..each_join(), allowance: 10 }, chunks, [first_pairing], :refused(late))
 }
 
 test "a second of dense play gives its 183 due touches before the source's failure" {

@@ -7,7 +7,7 @@ import ./batches { Form }
 import ./events { at }
 import ./feeds { beat, next_beat }
 import ./handshake { Chunk, Limits, Options, OutOfOrder }
-import ./joins { Calls, Counter, Crashed, Ending, Join, Outcome, Unplugged }
+import ./joins { Calls, Counter, Crashed, Ending, Join, Outcome, Unplugged, each_join }
 import ./model { Game }
 
 const limits = Limits { time: 10, distance: 0 }
@@ -37,6 +37,25 @@ test "a deadline isn't taken for the end of the streams" {
   )
 
   expect outcome.ending == :timed_out
+}
+
+test "a source that fails once a deadline has woken it ends the call as timed out" {
+  sim.set_max_delay(0ms)
+  (join, start) = (each_join(), Clock.monotonic())
+  outcome = tasks.limit_waits(
+    1s,
+    () => join.live(
+      open: () => 0,
+      next: _ => {
+        _ = tasks.sleep(1h)
+        fail Unplugged {}
+      },
+      read: _ => {},
+    ),
+  )
+
+  expect outcome == Outcome { ending: :timed_out }
+  expect Clock.monotonic() - start == 1s
 }
 
 test "a total isn't returned if a deadline cut its last pairing short" {

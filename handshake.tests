@@ -62,6 +62,24 @@ test "the longest chain gives the same pairs" {
   expect found == model.plain_join(events, events, limits)
 }
 
+test "huge options give the same answers as the default ones" {
+  events = List.filled_by(3000, time => at(time))
+  pairings = events.map(touch => {
+    Pairing { touch, samples: events[max(touch.time - 100, 0)..min(touch.time + 101, 3000)] }
+  })
+
+  expect pairings.sum(pairing => pairing.samples.size) == 592_900
+
+  (form, huge) = (each(Form.all), 1_099_511_627_776)
+  expected = Join { form }.giving(pairings)
+  expect Join { form }.recorded(events, events) == expected
+  for workers in [1, 2, 6] {
+    options = Options { workers, room: huge, touch_batch: huge, sample_batch: huge }
+    expect Join { form, options }.recorded(events, events) == expected
+    expect Join { form, options }.fed([Chunk { touches: events, samples: events }]) == expected
+  }
+}
+
 test "streams with no events give no pairings" {
   call = Join { limits }
   expect call.fed([]) == call.giving([])

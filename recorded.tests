@@ -2,6 +2,7 @@
 
 import ./events { at }
 import ./handshake { Limits, OutOfOrder, Pairing, join, join_players }
+import ./joins { each_join }
 import ./model
 import ./shelf
 
@@ -39,6 +40,17 @@ test "if both lists go back in time, the one that begins first is refused" {
   (early, late) = ([at(2), at(1)], [at(4), at(3)])
   expect join(early, late, limits) fails OutOfOrder { stream: :touches, .. }
   expect join(late, early, limits) fails OutOfOrder { stream: :samples, .. }
+}
+
+test "if both lists go back in time, they're read 4,096 events at a time to find which is refused" {
+  (index, late) = each(
+    (4095, OutOfOrder { stream: :samples, index: 4095, time: 0, earliest: 4094 }),
+    (4097, OutOfOrder { stream: :touches, index: 1, time: 3999, earliest: 4000 }),
+  )
+
+  var samples = List.filled_by(5000, time => at(time))
+  samples[index] = at(0)
+  expect each_join().recorded([at(4000), at(3999)], samples).ending == :refused(late)
 }
 
 test "a late sample at the start of a part is refused, however far the chain has got" {
