@@ -3,6 +3,7 @@
 import handshake { Chunk, Limits, Options, OutOfOrder }
 import tasks
 import ../demo/tracking { Match }
+import ./support/checks { verify }
 
 const limits = Limits { time: 250_000, distance: 300 }
 const allowance = 20_000
@@ -10,7 +11,6 @@ const allowance = 20_000
 type Fault = late_sample | failure
 
 data Unplugged {}
-data Mismatch { what: Text }
 
 data Tally { touches: Int = 0, pairs: Int = 0 }
 
@@ -71,11 +71,7 @@ fn main() {
         with Read = Tally {} {
           outcome = ending(fault, options, is_slow)
           what = "a {outcome.name} with {options} came after {Read.so_far()}"
-          if outcome != fault or Read.so_far() != due {
-            fail Mismatch { what: "{what}, not {due}" }
-          }
-
-          Console.print("ok: {what}")
+          verify(outcome == fault and Read.so_far() == due, "{what}, with {due} due")
         }
       }
     }

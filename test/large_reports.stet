@@ -3,13 +3,7 @@
 import handshake { Chunk, Entry, Event, Limits, Listing, Options, Report }
 import tasks
 import unix
-
-data Mismatch { what: Text }
-
-fn verify(is_right: Bool, what: Str) {
-  if not is_right { fail Mismatch { what } }
-  Console.print("ok: {what}")
-}
+import ./support/checks { Mismatch, verify }
 
 fn on_the_spot(closest: Event, first_time: Int, last_time: Int, count: Int) -> Entry {
   Entry { closest, squared_distance: 0, first_time, last_time, count }

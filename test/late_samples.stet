@@ -3,16 +3,10 @@
 import handshake { Allowance, Chunk, Event, Limits, Options, Report }
 import tasks
 import ../demo/tracking { Match, frames_in_a_chunk, lagging }
+import ./support/checks { verify }
 
 const limits = Limits { time: 250_000, distance: 300 }
 const lag: u32 = 20_000
-
-data Mismatch { what: Text }
-
-fn verify(is_right: Bool, what: Str) {
-  if not is_right { fail Mismatch { what } }
-  Console.print("ok: {what}")
-}
 
 fn live_reports(
   seconds: Size,

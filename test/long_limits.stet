@@ -3,6 +3,7 @@
 import handshake { Chunk, Limits }
 import tasks
 import ../demo/tracking { Match }
+import ./support/checks { Mismatch, verify }
 
 const limits = Limits { time: Int.max_value(), distance: 300 }
 const deadline = 2s
@@ -11,8 +12,6 @@ const deadline = 2s
 const patience = 2s
 
 type Form = players | pairs
-
-data Mismatch { what: Text }
 
 // The ball is touched every 2 s.
 fn next_chunk(edit game: Match) -> Chunk? {
@@ -30,9 +29,8 @@ fn check(form: Form) {
     :pairs => handshake.fold(limits, open, next_chunk, 0, (_, _) => {})
   }) catch tasks.CancelReason(reason) {
     took = Clock.monotonic() - start
-    what = "{form.name} ended as {reason.name} after {took}"
-    if reason is not :timed_out or took > deadline + patience { fail Mismatch { what } }
-    return Console.print("ok: {what}")
+    is_prompt = reason is :timed_out and took <= deadline + patience
+    return verify(is_prompt, "{form.name} ended as {reason.name} after {took}")
   }
 
   fail Mismatch { what: "{form.name} ended before the deadline" }

@@ -5,6 +5,7 @@ import handshake { Chunk, Entry, Event, Limits, Options, OutOfOrder, Pairing, Re
 import random
 import tasks
 import ../demo/tracking { Match }
+import ./support/checks { verify }
 
 const demo_limits = Limits { time: 250_000, distance: 300 }
 
@@ -52,13 +53,6 @@ fn plain_digest(feeds: Chunk, limits: Limits) -> Digest {
   }
 
   digest
-}
-
-data Mismatch { what: Text }
-
-fn verify(is_right: Bool, what: Str) {
-  if not is_right { fail Mismatch { what } }
-  Console.print("ok: {what}")
 }
 
 fn compare_with_plain(name: Str, feeds: Chunk, limits: Limits) {

@@ -2,6 +2,7 @@
 
 import handshake { Chunk, Event, Limits }
 import tasks
+import ./support/checks { verify }
 
 const limits = Limits { time: 0, distance: 0 }
 const call_time = 200ms
@@ -14,12 +15,6 @@ type Form = pairs | players
 type Stop = deadline | cancel | failure
 
 data Unplugged {}
-data Mismatch { what: Text }
-
-fn verify(is_right: Bool, what: Str) {
-  if not is_right { fail Mismatch { what } }
-  Console.print("ok: {what}")
-}
 
 fn compute(time: Duration) {
   start = Clock.monotonic()

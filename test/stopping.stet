@@ -4,6 +4,7 @@
 import handshake { Chunk, Event, Limits, Options }
 import random
 import tasks
+import ./support/checks { verify }
 
 // The part of the join that has far more to do than `patience` allows.
 type Busy = source | workers | reader
@@ -14,7 +15,6 @@ const delay = 200ms
 const patience = 3s
 
 data Unplugged {}
-data Mismatch { what: Text }
 
 // Every touch is compared with every sample, though none is near.
 fn first_chunk(busy: Busy) -> Chunk {
@@ -116,8 +116,7 @@ fn check(form: Form, busy: Busy, stop: Stop) {
   outcome = stopped(form, busy, stop)
   took = Clock.monotonic() - start
   what = "a {stop.name} with the {busy.name} busy: ended by a {outcome.name} after {took}"
-  if outcome != stop or took > patience { fail Mismatch { what: "{form.name}, {what}" } }
-  Console.print("ok: {form.name}, {what}")
+  verify(outcome == stop and took <= patience, "{form.name}, {what}")
 }
 
 fn main() {

@@ -4,15 +4,9 @@ import handshake { Chunk, Limits, Report }
 import random
 import unix
 import ../demo/tracking { Match, lagging }
+import ./support/checks { verify }
 
 const limits = Limits { time: 250_000, distance: 300 }
-
-data Mismatch { what: Text }
-
-fn verify(is_right: Bool, what: Str) {
-  if not is_right { fail Mismatch { what } }
-  Console.print("ok: {what}")
-}
 
 // Returns the processor's time so far, which other scripts don't add to, and the peak of memory.
 fn usage() -> (Duration, Int) {
