@@ -7,6 +7,8 @@ import handshake { Allowance, Chunk, Event, Limits, Options }
 import random
 import tasks
 import ../demo/tracking { Match, frames_in_a_chunk, lagging }
+import ../test/support/checks { verify }
+import ../test/support/stops { Form, Stop, stop_after }
 
 const patience = 1200ms
 
@@ -19,8 +21,6 @@ data Settings {
 Settings is cli.Cli
 
 type Input = chunks | one_chunk | recording
-type Form = pairs | players
-type Stop = deadline | cancel
 
 data Trial {
   input: Input,
@@ -33,8 +33,6 @@ data Trial {
   stop: Stop,
   delay: Duration,
 }
-
-data Overrun { seed: Int }
 
 fn one_of<T: Copy + Owned>(edit rng: random.Rng, choices: [T]) -> T {
   choices[rng.below(choices.size)]
@@ -59,7 +57,7 @@ fn Trial.new(seed: Int) -> Trial {
       touch_batch: one_of(edit rng, [1, 1024, 1024, 1 << 40, 1 << 40]),
       sample_batch: one_of(edit rng, [1, 16_384, 16_384, 1 << 40]),
     },
-    stop: one_of(edit rng, Stop.all),
+    stop: one_of(edit rng, [Stop.deadline, :cancel]),
     delay: Duration.from_ms(rng.between(100, 3000)),
   }
 }
@@ -81,11 +79,7 @@ fn Trial.fed<Source: Owned>(
   open: concurrent fn() -> Source,
   next: concurrent fn(edit Source) -> Chunk?,
 ) {
-  _ = match @form {
-    :pairs => handshake.fold(@limits, open, next, 0, (_, _) => {}, @options, @allowance)
-    :players =>
-      handshake.fold_players(@limits, open, next, 0, (_, _) => {}, @options, allowance: @allowance)
-  }
+  @form.fold(@limits, open, next, _ => {}, @options, @allowance)
 }
 
 fn Trial.recorded(self, touches: [Event], samples: [Event]) {
@@ -106,13 +100,7 @@ fn Shelf.take_out(edit self) -> Chunk? { @chunk.take() }
 // Returns how long after its stop a join ended, which is negative if it finished first.
 fn Trial.timed(self, join: fn() fails handshake.OutOfOrder | tasks.CancelReason) -> Duration {
   start = Clock.monotonic()
-  tasks.limit_waits(
-    if @stop is :deadline { @delay } else { 1h },
-    () => tasks.cancel_when(join, () => {
-      _ = tasks.sleep(if @stop is :cancel { @delay } else { 1h })
-    }),
-  ) catch tasks.CancelReason(_) {}
-
+  _ = stop_after(@stop, @delay, join)
   Clock.monotonic() - start - @delay
 }
 
@@ -135,8 +123,7 @@ fn main() -> u8 {
   for seed in Int(settings.first)..Int(settings.first) + settings.count {
     trial = Trial.new(seed)
     overrun = trial.overrun()
-    Console.print("seed {seed} ended {overrun.ms()} ms after its stop: {trial}")
-    if overrun > patience { fail Overrun { seed } }
+    verify(overrun <= patience, "seed {seed} ended {overrun.ms()} ms after its stop: {trial}")
   }
 
   0

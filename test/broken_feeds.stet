@@ -4,13 +4,12 @@ import handshake { Chunk, Limits, Options, OutOfOrder }
 import tasks
 import ../demo/tracking { Match }
 import ./support/checks { verify }
+import ./support/stops { Unplugged }
 
 const limits = Limits { time: 250_000, distance: 300 }
 const allowance = 20_000
 
 type Fault = late_sample | failure
-
-data Unplugged {}
 
 data Tally { touches: Int = 0, pairs: Int = 0 }
 

@@ -6,6 +6,7 @@ import random
 import tasks
 import ../demo/tracking { Match }
 import ./support/checks { verify }
+import ./support/stops { Unplugged }
 
 const demo_limits = Limits { time: 250_000, distance: 300 }
 
@@ -177,8 +178,6 @@ fn whole_match(options: Options) -> Digest {
     options,
   )
 }
-
-data Unplugged {}
 
 // The source never waits and has no end, so only the reader's failure can stop it.
 fn stops_when_the_reader_fails() -> Bool {

@@ -1,8 +1,8 @@
 // Stops joins whose `next` or `add` computes for a long time and never waits.
 
 import handshake { Chunk, Event, Limits }
-import tasks
 import ./support/checks { verify }
+import ./support/stops { Form, Stop, compute, idle, stop_after }
 
 const limits = Limits { time: 0, distance: 0 }
 const call_time = 200ms
@@ -11,15 +11,6 @@ const call_time = 200ms
 const delay = 300ms
 
 type Slow = source | reader
-type Form = pairs | players
-type Stop = deadline | cancel | failure
-
-data Unplugged {}
-
-fn compute(time: Duration) {
-  start = Clock.monotonic()
-  while Clock.monotonic() - start < time {}
-}
 
 // The first chunk makes many touches due, and the rest are empty.
 fn next_chunk(edit given: Int) -> Chunk {
@@ -30,15 +21,12 @@ fn next_chunk(edit given: Int) -> Chunk {
 
 fn cancel_a_busy_reader() {
   start = Clock.monotonic()
-  _ = tasks.cancel_when(
-    () => handshake.fold(limits, () => 0, next_chunk, 0, (_, _) => compute(call_time)),
-    () => { _ = tasks.sleep(1s) },
-  ) catch tasks.CancelReason(_) {
-    took = Clock.monotonic() - start
-    return verify(took < 2s, "a cancel at 1s ends a busy reader's call after {took}")
-  }
+  ending = stop_after(:cancel, 1s, () => {
+    Form.pairs.fold(limits, open: () => 0, next: next_chunk, read: _ => compute(call_time))
+  })
 
-  panic("the source has no end")
+  took = Clock.monotonic() - start
+  verify(ending == :cancel and took < 2s, "a cancel at 1s ends a busy reader's call after {took}")
 }
 
 // The slow one's first `fast_calls` take no time. The other one waits, or fails if that's the stop.
@@ -54,8 +42,7 @@ fn Counter.count(self) -> Int { @total }
 
 fn Trial.call(self, caller: Slow, earlier_calls: Int) {
   if caller != @slow {
-    _ = tasks.sleep(if @stop is :failure { delay } else { 1h })
-    if @stop is :failure { fail Unplugged {} }
+    idle(@stop, delay)
   } else if earlier_calls >= @fast_calls {
     SlowCalls.add_one()
     compute(call_time)
@@ -67,50 +54,15 @@ fn Trial.next(self, edit given: Int) -> Chunk {
   next_chunk(edit given)
 }
 
-fn Trial.read(self, edit touches: Int) {
-  @call(:reader, touches)
-  touches += 1
-}
-
-fn Trial.join(self) {
-  _ = match @form {
-    :pairs => handshake.fold(
-      limits,
-      open: () => 0,
-      next: (edit given) => @next(edit given),
-      initial: 0,
-      add: (edit touches, _) => @read(edit touches),
-    )
-    :players => handshake.fold_players(
-      limits,
-      open: () => 0,
-      next: (edit given) => @next(edit given),
-      initial: 0,
-      add: (edit touches, _) => @read(edit touches),
-    )
-  }
-}
-
-// Returns what ended the join.
 fn Trial.ending(self) -> Stop {
-  tasks.limit_waits(
-    if @stop is :deadline { delay } else { 1h },
-    () => tasks.cancel_when(
-      () => @join(),
-      () => {
-        _ = tasks.sleep(if @stop is :cancel { delay } else { 1h })
-      },
-    ),
-  ) catch e {
-    match e {
-      tasks.CancelReason(:timed_out) => return :deadline
-      tasks.CancelReason(_) => return :cancel
-      Unplugged(_) => return :failure
-      handshake.OutOfOrder(_) => panic("every event has the same time")
-    }
-  }
-
-  panic("the source has no end")
+  stop_after(@stop, delay, () => {
+    @form.fold(
+      limits,
+      open: () => 0,
+      next: (edit given) => @next(edit given),
+      read: earlier => @call(:reader, earlier),
+    )
+  }) else panic("the source has no end")
 }
 
 // Two slow calls begin before the stop, and at most two more may.
