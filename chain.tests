@@ -3,12 +3,13 @@
 
 import random
 import ./batches { Form, Pairing, Part }
-import ./feeder { Feeder, Options }
+import ./feeder { Feeder }
 import ./links { Message, Outbox }
 import ./model { Game }
 import ./pieces { Checker, Chunk }
 import ./reports { Listing, Report }
 import ./rules { Event, Frontier, Limits, start_of_time }
+import ./sizes { Options, Sizes }
 import ./sketch { Sketch }
 import ./worker { Worker }
 
@@ -56,7 +57,7 @@ fn Chain.new(
   Chain {
     options,
     form,
-    feeder: Feeder.new(limits, options, recording, form),
+    feeder: Feeder.new(limits, Sizes.of(options), recording, form),
     workers: List.filled_by(options.workers, k => {
       Worker.new(limits, k + 1, options.workers, options.room, recording)
     }),

@@ -4,43 +4,18 @@ import ./batches {
   Block, Form, Part, SampleBatch, TouchBatch, block_of, cut_samples, is_stream, samples_in,
 }
 import ./links { Link, Message, Outbox }
-import ./mail { items_per_yield }
 import ./pairs { in_order, is_between, start_of }
 import ./pieces { Piece, last_piece }
 import ./rules { Event, Frontier, Limits, end_of_time, start_of_time }
+import ./sizes { Sizes }
 import ./traffic {
   batch_count, begins, done_count, is_line, is_recorded, line_of, sample_batches, samples_reached,
   taken_count, touches_in, touches_reached,
 }
 
-// A chain can have 256 threads, and the feeder and the reporter take one each.
-pub type WorkerCount = Int where 1 <= it <= 254
-
-// How the work is arranged. None of this changes the pairs or their order.
-pub data Options {
-  workers: WorkerCount = 2,
-  room: Size where it >= 1 = 16,  // Unacknowledged batches of one stream between two neighbors.
-  touch_batch: Size where it >= 1 = 1024,  // The most touches in a batch.
-  sample_batch: Size where it >= 1 = 16_384,  // The most samples in a batch.
-}
-
-// Returns the options that the chain runs with. A station doesn't look for a cancel within one
-// batch or one link's messages, so it keeps those short even if it's allowed more.
-internal fn Options.bounded(self) -> Options {
-  claim result.workers == @workers and result.room <= @room
-  claim result.touch_batch <= @touch_batch and result.sample_batch <= @sample_batch
-
-  Options {
-    workers: @workers,
-    room: min(@room, items_per_yield),
-    touch_batch: min(@touch_batch, 1024),
-    sample_batch: min(@sample_batch, items_per_yield),
-  }
-}
-
 pub type Feeder {
   pub readonly limits: Limits,
-  pub readonly options: Options,
+  pub readonly sizes: Sizes,
   pub readonly recording: [Event],  // The samples that `join` was given, or none for a feed.
   form: Form,
 
@@ -61,7 +36,7 @@ pub type Feeder {
   pub readonly said: ProofOnly<List<Message>> = proof_only([]),
 }
   // Its links count every batch that it sends, so neither end of the chain is overfilled.
-  claim @to_first_worker.room == @options.room and @to_last_worker.room == @options.room
+  claim @to_first_worker.room == @sizes.room and @to_last_worker.room == @sizes.room
   claim batch_count(line_of(@said)) - done_count(@heard) == @to_first_worker.unacknowledged
   claim sample_batches(@said).size - taken_count(line_of(@heard)) == @to_last_worker.unacknowledged
 
@@ -110,21 +85,21 @@ pub proof fn sends_true_frontiers(feeder: Feeder, touches: [Event]) {
 
 pub fn Feeder.new(
   limits: Limits,
-  options: Options,
+  sizes: Sizes,
   recording: [Event] = [],
   form: Form = :pairs,
 ) -> Feeder {
-  claim result.limits == limits and result.options == options and result.recording == recording
+  claim result.limits == limits and result.sizes == sizes and result.recording == recording
   claim result.said.is_empty() and result.heard.is_empty()
   claim every touches: List<Event> { result.has_read(touches, 0) }
 
   Feeder {
     limits,
-    options,
+    sizes,
     recording,
     form,
-    to_first_worker: Link.new(options.room),
-    to_last_worker: Link.new(options.room),
+    to_first_worker: Link.new(sizes.room),
+    to_last_worker: Link.new(sizes.room),
   }
 }
 
@@ -224,7 +199,7 @@ fn Feeder.queue_samples(edit self, take block: Block, until: Frontier) {
     @is_sound() and @all_samples() == (old self).all_samples() + events
   }
 
-  batches = cut_samples(block, until, @options.sample_batch, @recording)
+  batches = cut_samples(block, until, @sizes.sample_batch, @recording)
   spec (earlier, added) = (@all_batches(), batches)
   for index, batch in take batches {
     invariant @samples.items() == (old @samples).items() + added[..index]
@@ -319,7 +294,7 @@ fn Feeder.has_news_of_touches(self) -> Bool { @is_ready(0) or @unsent_touches() 
 fn Feeder.should_fill_batch(self) -> Bool {
   not @samples.is_empty()
     and @to_first_worker.unacknowledged > 0
-    and not @is_ready(@options.touch_batch - 1)
+    and not @is_ready(@sizes.touch_batch - 1)
 }
 
 // A touch is sent once all the samples that could match it have been. So whatever is in the chain
@@ -333,7 +308,7 @@ fn Feeder.take_touches(edit self) -> List<Event> {
   claim every touch in result { @samples_sent - touch.time > @limits.time }
 
   var touches = List<Event>()
-  while touches.size < @options.touch_batch and @is_ready(0) {
+  while touches.size < @sizes.touch_batch and @is_ready(0) {
     touches.push(@touches.pop_front() else panic("a touch is ready"))
   }
 

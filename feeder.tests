@@ -1,11 +1,12 @@
 import ./events { at_times }
 import ./pieces { Checker, Chunk }
+import ./sizes { Options }
 import ./sketch { Sketch }
 
 fn small_feeder(room: Size, recording: [Event] = []) -> Feeder {
   Feeder.new(
     Limits { time: 10, distance: 0 },
-    Options { room, touch_batch: 2, sample_batch: 2 },
+    Sizes.of(Options { room, touch_batch: 2, sample_batch: 2 }),
     recording,
   )
 }

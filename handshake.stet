@@ -17,6 +17,7 @@ import ./replay { Replay }
 import ./reports
 import ./rules
 import ./shelf { Parts, Shelf }
+import ./sizes { Sizes }
 import ./sorter { Sorter }
 import ./worker { Worker }
 
@@ -30,8 +31,8 @@ pub type Listing = reports.Listing
 pub type Whom = reports.Whom
 pub type EntryLimit = reports.EntryLimit
 pub type Chunk = pieces.Chunk
-pub type Options = feeder.Options
-pub type WorkerCount = feeder.WorkerCount
+pub type Options = sizes.Options
+pub type WorkerCount = sizes.WorkerCount
 pub type Stream = pieces.Stream
 pub type OutOfOrder = pieces.OutOfOrder
 
@@ -52,7 +53,7 @@ pub fn join(
     touches,
     samples,
     limits,
-    options,
+    Sizes.of(options),
     allowance,
     form: :pairs,
     add: (edit pairings, batch) => {
@@ -93,7 +94,7 @@ pub fn fold<Source: Owned, Total: Copy + Owned, E: Copy>(
     limits,
     open,
     next,
-    options,
+    Sizes.of(options),
     allowance,
     form: :pairs,
     initial,
@@ -115,7 +116,7 @@ pub fn join_players(
     touches,
     samples,
     limits,
-    options,
+    Sizes.of(options),
     allowance,
     form: :players,
     add: (edit all, batch) => {
@@ -140,7 +141,7 @@ pub fn fold_players<Source: Owned, Total: Copy + Owned, E: Copy>(
     limits,
     open,
     next,
-    options,
+    Sizes.of(options),
     allowance,
     form: :players,
     initial,
@@ -152,7 +153,7 @@ fn run_lists<Item: Copy + Owned>(
   touches: [Event],
   samples: [Event],
   limits: Limits,
-  options: Options,
+  sizes: Sizes,
   allowance: Allowance,
   form: Form,
   add: concurrent fn(edit List<Item>, TouchBatch) fails tasks.CancelReason,
@@ -164,7 +165,7 @@ fn run_lists<Item: Copy + Owned>(
       limits,
       open: () => Replay.new(samples),
       next: (edit replay) => replay.next_chunk(touches, samples),
-      options,
+      sizes,
       allowance: 0,
       form,
       initial: List<Item>(),
@@ -180,7 +181,7 @@ fn run_lists<Item: Copy + Owned>(
   with Shelf = Parts.new(samples.size) {
     run_chain(
       limits,
-      options,
+      sizes,
       form,
       recording: samples,
       readers: shelf.reader_count(samples.size, cores.count()),
@@ -198,26 +199,21 @@ fn run_feed<Source: Owned, Total: Copy + Owned, E: Copy>(
   limits: Limits,
   open: concurrent fn() -> Source fails E,
   next: concurrent fn(edit Source) -> Chunk? fails E,
-  options: Options,
+  sizes: Sizes,
   allowance: Allowance,
   form: Form,
   initial: Total,
   add: concurrent fn(edit Total, TouchBatch) fails E,
 ) -> Total fails E | OutOfOrder | tasks.CancelReason {
   bells = Bells.new()
-  with Intake = Tray.new(bells, options) {
+  with Intake = Tray.new(bells, sizes) {
     run_chain(
       limits,
-      options,
+      sizes,
       form,
       recording: [],
       readers: 1,
-      read: () => read_feed(
-        Sender.new(bells, limits, options),
-        open,
-        next,
-        allowance,
-      ) catch failure {
+      read: () => read_feed(Sender.new(bells, limits, sizes), open, next, allowance) catch failure {
         // Failing stops every thread, so the touches that are due have to come out first.
         intake.break_off(bells)
         fail failure
@@ -241,7 +237,7 @@ fn run_feed<Source: Owned, Total: Copy + Owned, E: Copy>(
 // is the caller's. `refill` waits for more of what they've read, and gives it to the feeder.
 fn run_chain<Total: Copy + Owned, E: Copy>(
   limits: Limits,
-  given_options: Options,
+  sizes: Sizes,
   form: Form,
   recording: [Event],
   readers: Size,
@@ -250,26 +246,22 @@ fn run_chain<Total: Copy + Owned, E: Copy>(
   initial: Total,
   add: concurrent fn(edit Total, TouchBatch) fails E,
 ) -> Total fails E | tasks.CancelReason {
-  options = given_options.bounded()
-  addresses = mail.addresses(options.workers)
+  addresses = mail.addresses(sizes.workers)
   with Mail = addresses.map(Address.new_mailbox), Outcome = Slot<Total> {} {
-    cores.each(min(options.workers + 1 + readers, most_threads), station => {
+    cores.each(min(sizes.workers + 1 + readers, most_threads), station => {
       if station == 1 {
         // The feeder has little to do, so it shares a thread with the worker that it talks to most.
         _ = tasks.all(
-          () => work(Worker.new(limits, 1, options.workers, options.room, recording), addresses[1]),
+          () => work(Worker.new(limits, 1, sizes.workers, sizes.room, recording), addresses[1]),
           () => feed(
-            Feeder.new(limits, options, recording, form),
+            Feeder.new(limits, sizes, recording, form),
             addresses[0],
             (edit feeder) => refill(edit feeder),
           ),
         )
-      } else if 1 < station <= options.workers {
-        work(
-          Worker.new(limits, station, options.workers, options.room, recording),
-          addresses[station],
-        )
-      } else if station == options.workers + 1 {
+      } else if 1 < station <= sizes.workers {
+        work(Worker.new(limits, station, sizes.workers, sizes.room, recording), addresses[station])
+      } else if station == sizes.workers + 1 {
         var total = copy initial
         run_reporter(addresses[station], batch => add(edit total, batch))
         Outcome<Total>.put(total)

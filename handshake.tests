@@ -111,9 +111,9 @@ test "a report lists everyone unless a listing is given" {
 }
 
 test "a chunk that a deadline may have cut short isn't passed on" {
-  bells = Bells.new()
-  with Intake = Tray.new(bells, Options {}) {
-    expect tasks.limit_waits(1s, () => read_source(Sender.new(bells, limits), 0, () => {
+  (bells, sizes) = (Bells.new(), Sizes.of(Options {}))
+  with Intake = Tray.new(bells, sizes) {
+    expect tasks.limit_waits(1s, () => read_source(Sender.new(bells, limits, sizes), 0, () => {
       _ = tasks.sleep(1h)
       beat(1)
     })) fails tasks.CancelReason.timed_out

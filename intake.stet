@@ -6,16 +6,13 @@
 // The source only keeps frames that no touch is waiting for, which saves it a lock for each.
 
 import tasks
-import ./feeder { Options }
-import ./mail { Bells, cancel_reason, fail_if_canceled, items_per_yield }
+import ./mail { Bells, cancel_reason, fail_if_canceled }
 import ./pieces { Piece }
 import ./rules { Event, Limits, end_of_time }
+import ./sizes { Sizes }
 
 // The longest that the feeder lets pieces collect.
 const patience = 1ms
-
-// The source waits once this many samples are in the tray, even if `Options` allows more.
-const most_samples = 65_536
 
 // Only the source and the feeder take its lock, until the reporter does as it finishes.
 pub locked port Intake = Tray {
@@ -50,13 +47,8 @@ pub type Tray {
   has_finished: Bool = false,
 }
 
-pub fn Tray.new(bells: Bells, options: Options) -> Tray {
-  room = Counts {
-    touches: options.room.saturating_mul(options.touch_batch),
-    samples: min(options.room.saturating_mul(options.sample_batch), most_samples),
-  }
-
-  Tray { bells, room }
+pub fn Tray.new(bells: Bells, sizes: Sizes) -> Tray {
+  Tray { bells, room: Counts { touches: sizes.tray_touches, samples: sizes.tray_samples } }
 }
 
 // What the source learns as it leaves a piece. It rings the bell once it has let go of the lock.
@@ -164,8 +156,8 @@ pub type Sender {
   is_hurried: Bool = false,  // Whether its last piece got to the tray before the feeder did.
 }
 
-pub fn Sender.new(bells: Bells, limits: Limits, options: Options = Options {}) -> Sender {
-  Sender { bells, limits, longest: options.sample_batch.saturating_mul(items_per_yield) }
+pub fn Sender.new(bells: Bells, limits: Limits, sizes: Sizes) -> Sender {
+  Sender { bells, limits, longest: sizes.piece_samples }
 }
 
 // Passes a piece on, and returns once there's room for another.

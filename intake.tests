@@ -1,5 +1,8 @@
 import random
 import ./rules { Frontier }
+import ./sizes { Options }
+
+const usual_sizes = Sizes.of(Options {})
 
 // A touch and `samples` samples, all at `time`.
 fn frame(time: Int, samples: Size) -> Piece {
@@ -21,7 +24,7 @@ fn next_events(count: Size, edit reached: Frontier, edit rng: random.Rng) -> Lis
 }
 
 test "small pieces are gathered, and nothing is lost or moved" (seed: u32) {
-  var rng = random.new(seed), tray = Tray.new(Bells.new(), Options {})
+  var rng = random.new(seed), tray = Tray.new(Bells.new(), usual_sizes)
   given = List.filled_by(30, time => frame(time, [0, 22, 500, 510, 511, 600][rng.below(6)]))
   for piece in given { _ = tray.put(piece) }
 
@@ -35,7 +38,7 @@ test "small pieces are gathered, and nothing is lost or moved" (seed: u32) {
 }
 
 test "many frames make few pieces" {
-  var tray = Tray.new(Bells.new(), Options {})
+  var tray = Tray.new(Bells.new(), usual_sizes)
   for time in 0..400 { _ = tray.put(frame(time, 22)) }
 
   gathered = tray.take_all() else []
@@ -44,13 +47,13 @@ test "many frames make few pieces" {
 }
 
 test "a lone piece isn't a reason to let the next ones collect" {
-  var tray = Tray.new(Bells.new(), Options {})
+  var tray = Tray.new(Bells.new(), usual_sizes)
   expect tray.put(frame(0, 22)).was_empty
   expect tray.take_all() is not none and tray.is_worth_taking()
 }
 
 test "pieces keep their room until the feeder asks for more" {
-  var tray = Tray.new(Bells.new(), Options { room: 2, sample_batch: 10 })
+  var tray = Tray.new(Bells.new(), Sizes.of(Options { room: 2, sample_batch: 10 }))
   expect tray.put(frame(0, 9)).was_empty and not tray.is_plenty()
   expect not tray.put(frame(1, 1)).is_full and tray.is_plenty()
   expect tray.put(frame(2, 10)).is_full
@@ -64,8 +67,9 @@ test "pieces keep their room until the feeder asks for more" {
 test "a source in a hurry keeps back nothing that a touch is waiting for" (seed: u32) {
   var rng = random.new(seed), touches = List<Event>(), samples = List<Event>()
   (bells, limits) = (Bells.new(), Limits { time: rng.below(6), distance: 0 })
-  with Intake = Tray.new(bells, Options {}) {
-    var sender = Sender.new(bells, limits), piece = Piece { touches_until: 0, samples_until: 0 }
+  with Intake = Tray.new(bells, usual_sizes) {
+    var sender = Sender.new(bells, limits, usual_sizes)
+    var piece = Piece { touches_until: 0, samples_until: 0 }
     for _ in 0..rng.between(1, 30) {
       piece.touches = next_events([0, 0, 0, 2][rng.below(4)], edit piece.touches_until, edit rng)
       piece.samples = next_events(rng.below(3), edit piece.samples_until, edit rng)
@@ -101,7 +105,7 @@ test "a piece that's too long goes in parts, each of which keeps the last one's 
   piece.samples_until = last.samples.first()?.time else piece.samples_until
 
   bells = Bells.new()
-  with Intake = Tray.new(bells, Options { room: 1, sample_batch: 1 }) {
+  with Intake = Tray.new(bells, Sizes.of(Options { room: 1, sample_batch: 1 })) {
     (_, parts) = tasks.all(
       () => {
         var sender = Sender { bells, limits: Limits { time: 0, distance: 0 }, longest: 4 }
