@@ -3,8 +3,8 @@
 part proofs/batches
 
 import tasks
+import ./cancels { fail_if_canceled }
 import ./findings { Findings, list_before }
-import ./mail { fail_if_canceled }
 import ./pairs { in_order, is_between, lists_for, paired, start_of }
 import ./players { Nearby, keeps_summing_up }
 import ./reports { Listing, Report }

@@ -7,10 +7,12 @@ pub module
 import cores
 import tasks
 import ./batches { Form, TouchBatch }
+import ./bells { Bells }
+import ./cancels { fail_if_canceled }
 import ./feeder { Feeder }
 import ./intake { Intake, Sender, Tray }
 import ./links { Outbox }
-import ./mail { Address, Awaited, Bells, Mail, fail_if_canceled }
+import ./mail { Address, Awaited, Mail }
 import ./pieces { Checker, last_piece }
 import ./players
 import ./replay { Replay }

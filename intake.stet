@@ -6,7 +6,8 @@
 // The source only keeps frames that no touch is waiting for, which saves it a lock for each.
 
 import tasks
-import ./mail { Bells, cancel_reason, fail_if_canceled }
+import ./bells { Bells }
+import ./cancels { cancel_reason, fail_if_canceled }
 import ./pieces { Piece }
 import ./rules { Event, Limits, end_of_time }
 import ./sizes { Sizes }
@@ -141,7 +142,7 @@ fn Tray.release(edit self) {
   @taken = Counts {}
   if @is_source_waiting and not @is_full() {
     @is_source_waiting = false
-    @bells.source.wake_all()
+    @bells.input.wake_all()
   }
 }
 
@@ -209,7 +210,7 @@ inline fn Sender.put(edit self, take piece: Piece) fails tasks.CancelReason {
   put = Intake.put(piece)
   @is_hurried = not put.was_empty
   if put.should_wake { @bells.feeder.wake_all() }
-  if put.is_full and not @bells.source.wait_until(test: () => Intake.has_room()) {
+  if put.is_full and not @bells.input.wait_until(test: () => Intake.has_room()) {
     fail cancel_reason()
   }
 }
@@ -220,13 +221,13 @@ pub fn break_off(bells: Bells) fails tasks.CancelReason {
   fail_if_canceled()
   Intake.break_off()
   bells.feeder.wake_all()
-  if not bells.source.wait_until(test: () => Intake.is_finished()) { fail cancel_reason() }
+  if not bells.input.wait_until(test: () => Intake.is_finished()) { fail cancel_reason() }
 }
 
 // Says that the reader has had its last touch.
 pub fn finish(bells: Bells) {
   Intake.finish()
-  bells.source.wake_all()
+  bells.input.wake_all()
 }
 
 // Returns what's next, once there's anything. If pieces have been coming fast, it lets them

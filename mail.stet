@@ -2,6 +2,7 @@
 // which only it and its two neighbors take. Batches pass through by pointer.
 
 import tasks
+import ./cancels { cancel_reason }
 import ./links { Message, Outbox }
 
 // The first argument of each operation picks the station's mailbox from a list.
@@ -85,26 +86,4 @@ pub fn Address.wait(self, awaited: Awaited = :any_message) -> List<Message>
 
   :ok(messages) = take next else fail cancel_reason()
   messages
-}
-
-// Returns why a wait that had no time limit has ended early.
-pub fn cancel_reason() -> tasks.CancelReason {
-  tasks.cancel_reason() else panic("only a cancel ends a wait that has no time limit")
-}
-
-// A loop that does little for each sample or batch may still have a whole match of them, which
-// takes seconds. So it looks for a cancel after this many.
-pub const items_per_yield = 65_536
-
-pub fn fail_if_canceled() fails tasks.CancelReason {
-  // A thread that never waits hears of a cancel only if it yields.
-  if tasks.yield_now() { return }
-  if tasks.cancel_reason() is some(reason) { fail reason }
-}
-
-// What the threads that read the input wait on, and what the feeder waits on for more of it.
-pub data Bells { source: tasks.Notify, feeder: tasks.Notify }
-
-pub fn Bells.new() -> Bells {
-  Bells { source: tasks.Notify.new(), feeder: tasks.Notify.new() }
 }

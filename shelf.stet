@@ -3,7 +3,8 @@
 
 import tasks
 import ./batches { Part }
-import ./mail { Bells, cancel_reason, fail_if_canceled }
+import ./bells { Bells }
+import ./cancels { cancel_reason, fail_if_canceled }
 import ./pairs { in_order }
 import ./pieces { Checker, Chunk, OutOfOrder }
 import ./rules { Allowance, Event, Limits }
@@ -91,7 +92,7 @@ pub fn read_parts(bells: Bells, touches: [Event], samples: [Event], limits: Limi
 
   loop {
     fail_if_canceled()
-    :ok(job) = bells.source.wait_for_item(() => Shelf.begin()) else fail cancel_reason()
+    :ok(job) = bells.input.wait_for_item(() => Shelf.begin()) else fail cancel_reason()
     :read_part(number) = job else return
 
     start = number * part_size
@@ -108,7 +109,7 @@ pub fn read_parts(bells: Bells, touches: [Event], samples: [Event], limits: Limi
 // Returns the next parts, once they've been read.
 pub fn receive(bells: Bells) -> List<Part> fails tasks.CancelReason {
   :ok(parts) = take bells.feeder.wait_for_item(() => Shelf.take_ready()) else fail cancel_reason()
-  bells.source.wake_all()
+  bells.input.wake_all()
   parts
 }
 

@@ -3,7 +3,7 @@
 part proofs/sorter
 
 import tasks
-import ./mail { fail_if_canceled, items_per_yield }
+import ./cancels { fail_if_canceled, samples_per_yield }
 import ./pairs { in_order, is_between, is_nearly_between }
 import ./pieces { Piece }
 import ./rules { Allowance, Event, Frontier, end_of_time }
@@ -139,7 +139,7 @@ fn Sorter.exchange(edit self, samples: [Event], until: Frontier) -> List<Event>
 
     // This keeps the heap small, however large the piece is.
     @release(i128(sample.time) - @allowance, edit due)
-    if @count % items_per_yield == 0 { fail_if_canceled() }
+    if @count % samples_per_yield == 0 { fail_if_canceled() }
   }
 
   prove earliest_of(samples[samples.size..], until) == until
@@ -196,6 +196,6 @@ inline fn Sorter.release(edit self, until: i128, edit due: List<Event>) fails ta
     due.push(first.sample)
     @sent = proof_only(@sent + [first])
     @held.pop(is_before)
-    if due.size % items_per_yield == 0 { fail_if_canceled() }
+    if due.size % samples_per_yield == 0 { fail_if_canceled() }
   }
 }

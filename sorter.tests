@@ -30,7 +30,7 @@ test "a promise brings out samples that the allowance would hold" {
 }
 
 test "a deadline stops a sorter that has many samples to bring out" {
-  samples = List.filled(items_per_yield + 1, Event { time: 0, id: 0, x: 0, y: 0 })
+  samples = List.filled(samples_per_yield + 1, Event { time: 0, id: 0, x: 0, y: 0 })
   var checker = Checker.new(allowance: 1), sorter = Sorter.new(allowance: 1)
   expect sorter.sorted(checker.check(Chunk { samples })).is_empty()
   expect tasks.limit_waits(1s, () => {
@@ -40,7 +40,7 @@ test "a deadline stops a sorter that has many samples to bring out" {
 }
 
 test "a deadline stops a sorter that has many samples to take in" {
-  samples = List.filled(items_per_yield, Event { time: 0, id: 0, x: 0, y: 0 })
+  samples = List.filled(samples_per_yield, Event { time: 0, id: 0, x: 0, y: 0 })
   var checker = Checker.new(allowance: 1), sorter = Sorter.new(allowance: 1)
   expect tasks.limit_waits(1s, () => {
     _ = tasks.sleep(1h)

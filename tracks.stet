@@ -9,8 +9,8 @@ part proofs/tracks
 import masks
 import tasks
 import ./areas { Area, Offset }
+import ./cancels { fail_if_canceled }
 import ./findings
-import ./mail { fail_if_canceled }
 import ./pairs { in_order, is_close, is_pair, lists_for, paired }
 import ./players { Entry, Nearby, time_between }
 import ./rules { Event, Limits }
