@@ -170,20 +170,27 @@ pub inline fn Sender.send(edit self, take piece: Piece) fails tasks.CancelReason
     kept.gather(piece)
   } else {
     @flush()
-    if may_keep { @kept = piece.with_room_to_gather() } else { @put(@shortened(piece)) }
+    if may_keep {
+      @kept = piece.with_room_to_gather()
+    } else {
+      rest = @put_excess(piece)
+      @put(rest)
+    }
   }
 }
 
 // Passes on the piece that ends both streams.
 pub fn Sender.end(edit self, take last: Piece) fails tasks.CancelReason {
   @flush()
+  rest = @put_excess(last)
 
   // The feeder won't ask for more, so a wait for room might never end.
-  if Intake.put(@shortened(last)).should_wake { @bells.feeder.wake_all() }
+  if Intake.put(rest).should_wake { @bells.feeder.wake_all() }
 }
 
-// If a piece is too long, it passes on the front of it in parts, and returns just the rest.
-inline fn Sender.shortened(edit self, take piece: Piece) -> Piece fails tasks.CancelReason {
+// While a piece is too long, this puts the front of it in the tray and waits for room. It returns
+// the rest.
+inline fn Sender.put_excess(edit self, take piece: Piece) -> Piece fails tasks.CancelReason {
   if piece.samples.size <= @longest { return piece }
 
   // Only the rest may end the streams.

@@ -91,7 +91,7 @@ test "a source in a hurry keeps back nothing that a touch is waiting for" (seed:
   }
 }
 
-test "a piece that's too long goes in parts, each of which keeps the last one's promises" (
+test "a piece that's too long goes as shorter ones, each of which keeps the last one's promises" (
   seed: u32,
 ) {
   var rng = random.new(seed), piece = Piece { touches_until: 0, samples_until: 0 }
@@ -106,7 +106,7 @@ test "a piece that's too long goes in parts, each of which keeps the last one's 
 
   bells = Bells.new()
   with Intake = Tray.new(bells, Sizes.of(Options { room: 1, sample_batch: 1 })) {
-    (_, parts) = tasks.all(
+    (_, sent) = tasks.all(
       () => {
         var sender = Sender { bells, limits: Limits { time: 0, distance: 0 }, longest: 4 }
         sender.send(piece)
@@ -123,12 +123,12 @@ test "a piece that's too long goes in parts, each of which keeps the last one's 
       },
     )
 
-    expect parts.flat_map(each => each.touches) == piece.touches
-    expect parts.flat_map(each => each.samples) == piece.samples + last.samples
-    expect parts.size >= (piece.samples.size + last.samples.size) / 8
-    for k in 1..parts.size {
-      expect parts[k].samples.all(sample => sample.time >= parts[k - 1].samples_until)
-      expect parts[k].touches_until >= parts[k - 1].touches_until
+    expect sent.flat_map(each => each.touches) == piece.touches
+    expect sent.flat_map(each => each.samples) == piece.samples + last.samples
+    expect sent.size >= (piece.samples.size + last.samples.size) / 8
+    for k in 1..sent.size {
+      expect sent[k].samples.all(sample => sample.time >= sent[k - 1].samples_until)
+      expect sent[k].touches_until >= sent[k - 1].touches_until
     }
   }
 }
