@@ -2,7 +2,7 @@
 
 import random
 import ./events { at }
-import ./feeds { beat, turns_of }
+import ./feeds { turns_of }
 import ./joins { Join, Outcome }
 import ./model
 
@@ -70,7 +70,7 @@ test "huge options give the same answers as the default ones" {
 
   expect pairings.sum(pairing => pairing.samples.size) == 592_900
 
-  (form, huge) = (each(Form.all), 1_099_511_627_776)
+  (form, huge) = (each(batches.Form.all), 1_099_511_627_776)
   expected = Join { form }.giving(pairings)
   expect Join { form }.recorded(events, events) == expected
   for workers in [1, 2, 6] {
@@ -108,16 +108,4 @@ test "a report lists everyone unless a listing is given" {
   )
 
   expect live == expected and join_players(touches, samples, limits) == expected
-}
-
-test "a chunk that a deadline may have cut short isn't passed on" {
-  (bells, sizes) = (Bells.new(), Sizes.of(Options {}))
-  with Intake = Tray.new(bells, sizes) {
-    expect tasks.limit_waits(1s, () => read_source(Sender.new(bells, limits, sizes), 0, () => {
-      _ = tasks.sleep(1h)
-      beat(1)
-    })) fails tasks.CancelReason.timed_out
-
-    expect Intake.take_next() is none
-  }
 }

@@ -2,15 +2,13 @@
 
 import random
 import sim
-import tasks
 import ./batches { Form }
 import ./events { at, event }
-import ./feeds { Turn, next_beat, promising_turns_of, turns_of }
-import ./handshake {
-  Allowance, Chunk, Entry, Event, Limits, Options, OutOfOrder, Pairing, Report, fold,
-}
+import ./feeds { Turn, beat, next_beat, promising_turns_of, turns_of }
+import ./handshake { Entry, Event, Limits, Options, Pairing, Report, fold }
 import ./joins { Calls, Counter, Join }
 import ./model
+import ./sizes { Sizes }
 
 const limits = Limits { time: 10, distance: 0 }
 
@@ -173,4 +171,16 @@ test "a slow reader holds the source back" {
   }
 
   expect outcome.ending == :finished
+}
+
+test "a chunk that a deadline may have cut short isn't passed on" {
+  (bells, sizes) = (Bells.new(), Sizes.of(Options {}))
+  with Intake = Tray.new(bells, sizes) {
+    expect tasks.limit_waits(1s, () => send_chunks(Sender.new(bells, limits, sizes), 0, () => {
+      _ = tasks.sleep(1h)
+      beat(1)
+    })) fails tasks.CancelReason.timed_out
+
+    expect Intake.take_next() is none
+  }
 }

@@ -1,10 +1,9 @@
 // How `join` and `join_players` read long lists, and which lists they refuse.
 
 import ./events { at }
-import ./handshake { Limits, OutOfOrder, Pairing, join, join_players }
+import ./handshake { Limits, Pairing, join, join_players }
 import ./joins { each_join }
 import ./model
-import ./shelf
 
 const limits = Limits { time: 10, distance: 0 }
 
