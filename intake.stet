@@ -15,19 +15,11 @@ import ./sizes { Sizes }
 // The longest that the feeder lets pieces collect.
 const patience = 1ms
 
-// Only the source and the feeder take its lock, until the reporter does as it finishes.
-pub locked port Intake = Tray {
-  put,
-  has_room,
-  is_worth_taking,
-  take_next,
-  break_off,
-  finish,
-  is_finished,
-}
+// Only the source and the feeder take its lock.
+pub locked port Intake = Tray { put, has_room, is_worth_taking, take_all, mark_abandoned }
 
-// What the feeder is given. If the feed has gone wrong, it hears of that after all the pieces.
-pub type Delivery = pieces(List<Piece>) | broken_off
+// What the feeder is given. If the source has abandoned the feed, it hears so after all the pieces.
+pub type Delivery = pieces(List<Piece>) | abandoned
 
 data Counts { touches: Int = 0, samples: Int = 0 }
 
@@ -44,8 +36,7 @@ pub type Tray {
   taken: Counts = Counts {},
   awaited: Awaited = :nothing,
   is_source_waiting: Bool = false,
-  is_broken_off: Bool = false,
-  has_finished: Bool = false,
+  is_abandoned: Bool = false,
 }
 
 pub fn Tray.new(bells: Bells, sizes: Sizes) -> Tray {
@@ -98,7 +89,7 @@ inline fn Tray.is_plenty(self) -> Bool {
   @waiting.touches > (@room.touches - 1) / 2
     or @waiting.samples > (@room.samples - 1) / 2
     or @pieces.last()?.samples_until == end_of_time
-    or @is_broken_off
+    or @is_abandoned
 }
 
 fn Tray.has_room(edit self) -> Bool {
@@ -112,31 +103,24 @@ fn Tray.is_worth_taking(edit self) -> Bool {
   @awaited is :nothing
 }
 
-fn Tray.take_all(edit self) -> List<Piece>? {
-  claim (result else []) == old @pieces and @pieces.is_empty()
-
-  @release()
-  @awaited = if @pieces.is_empty() { :anything } else { :nothing }
-  if @pieces.is_empty() { return none }
-
-  @taken = replace(edit @waiting, Counts {})
-  @was_hurried = replace(edit @puts, 0) > 1
-  @pieces.take()
-}
-
-fn Tray.take_next(edit self) -> Delivery? {
-  claim (result is some(:broken_off)) == (@is_broken_off and (old @pieces).is_empty())
+// Returns none if the feeder has to wait.
+fn Tray.take_all(edit self) -> Delivery? {
+  claim (result is some(:abandoned)) == (@is_abandoned and (old @pieces).is_empty())
   claim (if result is some(:pieces(all)) { all } else { [] }) == old @pieces and @pieces.is_empty()
 
-  if take @take_all() is some(all) { return :pieces(all) }
-  if @is_broken_off { :broken_off } else { none }
+  @release()
+  if @pieces.is_empty() {
+    @awaited = :anything
+    return if @is_abandoned { :abandoned } else { none }
+  }
+
+  @awaited = :nothing
+  @taken = replace(edit @waiting, Counts {})
+  @was_hurried = replace(edit @puts, 0) > 1
+  :pieces(@pieces.take())
 }
 
-fn Tray.break_off(edit self) { @is_broken_off = true }
-
-fn Tray.finish(edit self) { @has_finished = true }
-
-fn Tray.is_finished(self) -> Bool { @has_finished }
+fn Tray.mark_abandoned(edit self) { @is_abandoned = true }
 
 fn Tray.release(edit self) {
   @taken = Counts {}
@@ -222,25 +206,17 @@ inline fn Sender.put(edit self, take piece: Piece) fails tasks.CancelReason {
   }
 }
 
-// Ends a feed that has gone wrong, and returns once the reader has had the touches that were due.
-// None of those needs what the `Sender` had kept.
-pub fn break_off(bells: Bells) fails tasks.CancelReason {
-  fail_if_canceled()
-  Intake.break_off()
+// Tells the feeder that no more pieces will come, though the streams haven't ended. No touch that's
+// due needs what the `Sender` had kept.
+pub fn abandon(bells: Bells) {
+  Intake.mark_abandoned()
   bells.feeder.wake_all()
-  if not bells.input.wait_until(test: () => Intake.is_finished()) { fail cancel_reason() }
-}
-
-// Says that the reader has had its last touch.
-pub fn finish(bells: Bells) {
-  Intake.finish()
-  bells.input.wake_all()
 }
 
 // Returns what's next, once there's anything. If pieces have been coming fast, it lets them
 // collect.
 pub fn receive(bells: Bells) -> Delivery fails tasks.CancelReason {
   _ = bells.feeder.wait_until(patience, () => Intake.is_worth_taking())
-  :ok(next) = take bells.feeder.wait_for_item(() => Intake.take_next()) else fail cancel_reason()
+  :ok(next) = take bells.feeder.wait_for_item(() => Intake.take_all()) else fail cancel_reason()
   next
 }

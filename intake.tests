@@ -28,7 +28,7 @@ test "small pieces are gathered, and nothing is lost or moved" (seed: u32) {
   given = List.filled_by(30, time => frame(time, [0, 22, 500, 510, 511, 600][rng.below(6)]))
   for piece in given { _ = tray.put(piece) }
 
-  taken = tray.take_all() else []
+  some(:pieces(taken)) = tray.take_all() else panic("the tray has pieces")
   expect taken.flat_map(piece => piece.touches) == given.flat_map(piece => piece.touches)
   expect taken.flat_map(piece => piece.samples) == given.flat_map(piece => piece.samples)
   for piece in taken {
@@ -41,7 +41,7 @@ test "many frames make few pieces" {
   var tray = Tray.new(Bells.new(), usual_sizes)
   for time in 0..400 { _ = tray.put(frame(time, 22)) }
 
-  gathered = tray.take_all() else []
+  some(:pieces(gathered)) = tray.take_all() else panic("the tray has pieces")
   expect gathered.map(piece => piece.touches.size) == [186, 186, 28]
   expect not tray.is_worth_taking()
 }
@@ -80,7 +80,7 @@ test "a source in a hurry keeps back nothing that a touch is waiting for" (seed:
     }
 
     // The source now stalls, and the feeder can get only what's in the tray.
-    some(:pieces(left)) = Intake.take_next() else panic("the first piece is never kept")
+    some(:pieces(left)) = Intake.take_all() else panic("the first piece is never kept")
     expect left.flat_map(each_piece => each_piece.touches) == touches
     sent = left.flat_map(each_piece => each_piece.samples)
     expect sent == samples.first_items(sent.size)

@@ -5,9 +5,11 @@ import tasks
 import ./batches { TouchBatch }
 import ./bells { Bells }
 import ./cancels { fail_if_canceled }
+import ./feeder { Feeder }
 import ./intake { Intake, Sender, Tray }
 import ./pieces { Checker, Chunk, OutOfOrder, last_piece }
 import ./rules { Allowance }
+import ./slots { Kept, Slot }
 import ./sorter { Sorter }
 import ./threads { Plan, run_chain }
 
@@ -21,30 +23,57 @@ pub fn join_feed<Source: Owned, Total: Copy + Owned, E: Copy>(
 ) -> Total fails E | OutOfOrder | tasks.CancelReason {
   bells = Bells.new()
   with Intake = Tray.new(bells, plan.sizes) {
-    run_chain(
+    drain_before_failing(
+      plan,
+      bells,
+      source: () => run_source(Sender.new(bells, plan.limits, plan.sizes), open, next, allowance),
+      initial,
+      add,
+    )
+  }
+}
+
+// A feed breaks if its source fails or a chunk is refused. Failing there and then would stop every
+// thread, though the reader is still owed the touches that are due. So the source's thread keeps
+// its failure and abandons the tray, the feeder ends the streams after those touches, and the call
+// fails once the chain has finished as usual.
+fn drain_before_failing<Total: Copy + Owned, E: Copy>(
+  plan: Plan,
+  bells: Bells,
+  source: concurrent fn() fails E,
+  initial: Total,
+  add: concurrent fn(edit Total, TouchBatch) fails E,
+) -> Total fails E | tasks.CancelReason {
+  with Kept = Slot<E>.new() {
+    total = run_chain(
       plan,
       recording: [],
       input_threads: 1,
-      input: () => {
-        sender = Sender.new(bells, plan.limits, plan.sizes)
-        run_source(sender, open, next, allowance) catch failure {
-          // Failing stops every thread, so the touches that are due have to come out first.
-          intake.break_off(bells)
-          fail failure
-        }
+      input: () => source() catch failure {
+        // A cancel doesn't wait for the due touches, and outranks a failure that it has caused.
+        fail_if_canceled()
+        Kept<E>.put(failure)
+        intake.abandon(bells)
       },
-      refill: (edit feeder) => match take intake.receive(bells) {
-        :pieces(all) => {
-          for piece in take all { feeder.add(piece) }
-        }
-        :broken_off => feeder.break_off()
-      },
+      refill: (edit feeder) => refill(edit feeder, bells),
       initial,
-      add: (edit total, batch) => {
-        add(edit total, batch)
-        if batch.until == rules.end_of_time { intake.finish(bells) }
-      },
+      add,
     )
+
+    failure = take Kept<E>.take_out() else return total
+
+    // The reporter may not have heard of a cancel that came during the reader's last call.
+    fail_if_canceled()
+    fail failure
+  }
+}
+
+fn refill(edit feeder: Feeder, bells: Bells) fails tasks.CancelReason {
+  match take intake.receive(bells) {
+    :pieces(all) => {
+      for piece in take all { feeder.add(piece) }
+    }
+    :abandoned => feeder.break_off()
   }
 }
 

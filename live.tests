@@ -181,6 +181,6 @@ test "a chunk that a deadline may have cut short isn't passed on" {
       beat(1)
     })) fails tasks.CancelReason.timed_out
 
-    expect Intake.take_next() is none
+    expect Intake.take_all() is none
   }
 }

@@ -7,6 +7,7 @@ import ./feeder { Feeder }
 import ./mail { Address, Mail }
 import ./rules { Event, Limits }
 import ./sizes { Sizes }
+import ./slots { Kept, Slot }
 import ./stations { run_feeder, run_reporter, run_worker }
 import ./worker { Worker }
 
@@ -36,7 +37,7 @@ pub fn run_chain<Total: Copy + Owned, E: Copy>(
 ) -> Total fails E | tasks.CancelReason {
   workers = plan.sizes.workers
   addresses = mail.addresses(workers)
-  with Mail = addresses.map(Address.new_mailbox), Outcome = Slot<Total> {} {
+  with Mail = addresses.map(Address.new_mailbox), Kept = Slot<Total>.new() {
     cores.each(min(workers + 1 + input_threads, most_threads), thread => {
       if thread == 1 {
         // The feeder has little to do, so it shares a thread with the worker that it talks to most.
@@ -53,25 +54,12 @@ pub fn run_chain<Total: Copy + Owned, E: Copy>(
       } else if thread == workers + 1 {
         var total = copy initial
         run_reporter(addresses[thread], batch => add(edit total, batch))
-        Outcome<Total>.put(total)
+        Kept<Total>.put(total)
       } else {
         input()
       }
     })
 
-    Outcome<Total>.take_out() else panic("the reporter leaves a total unless it fails")
+    Kept<Total>.take_out() else panic("the reporter leaves a total unless it fails")
   }
-}
-
-// Brings the total back from the reporter's thread.
-port Outcome<Total: Owned> {
-  put(take total: Total)
-  take_out() -> Total?
-}
-
-locked type Slot<Total: Owned> { total: Total? = none }
-
-Slot<Total> is Outcome<Total> {
-  fn put(edit self, take total: Total) { @total = total }
-  fn take_out(edit self) -> Total? { @total.take() }
 }

@@ -2,9 +2,10 @@
 
 import handshake { Chunk, Event, Limits }
 import ./support/checks { verify }
-import ./support/stops { Form, Stop, compute, idle, stop_after }
+import ./support/stops { Form, Stop, Unplugged, compute, idle, stop_after }
 
 const limits = Limits { time: 0, distance: 0 }
+const touch = Event { time: 0, id: 0, x: 0, y: 0 }
 const call_time = 200ms
 
 // It's in the middle of the second slow call.
@@ -16,7 +17,7 @@ type Slow = source | reader
 fn next_chunk(edit given: Int) -> Chunk {
   given += 1
   if given > 1 { return Chunk {} }
-  Chunk { touches: List.filled(5000, Event { time: 0, id: 0, x: 0, y: 0 }), no_sample_before: 1 }
+  Chunk { touches: List.filled(5000, touch), no_sample_before: 1 }
 }
 
 fn cancel_a_busy_reader() {
@@ -27,6 +28,20 @@ fn cancel_a_busy_reader() {
 
   took = Clock.monotonic() - start
   verify(ending == :cancel and took < 2s, "a cancel at 1s ends a busy reader's call after {took}")
+}
+
+// The source has failed by then, and the stop comes while the last due touch is being read.
+fn stop_a_broken_feed(stop: Stop) {
+  ending = stop_after(stop, delay, () => {
+    Form.pairs.fold(
+      limits,
+      open: () => Deque.of([Chunk { touches: [touch], no_sample_before: 1 }]),
+      next: (edit rest) => rest.pop_front() else fail Unplugged {},
+      read: _ => compute(3 * delay),
+    )
+  })
+
+  verify(ending == stop, "a {stop.name} outranks a source's failure that's waiting for the reader")
 }
 
 // The slow one's first `fast_calls` take no time. The other one waits, or fails if that's the stop.
@@ -85,4 +100,5 @@ fn main() {
   }
 
   cancel_a_busy_reader()
+  for stop in [Stop.deadline, :cancel] { stop_a_broken_feed(stop) }
 }
