@@ -3,15 +3,17 @@
 
 import random
 import ./batches { Form, Pairing, Part }
+import ./chunks { Checker, Chunk }
 import ./feeder { Feeder }
 import ./links { Message, Outbox }
 import ./model { Game }
-import ./pieces { Checker, Chunk }
 import ./reports { Listing, Report }
 import ./rules { Event, Frontier, Limits, start_of_time }
 import ./sizes { Options, Sizes }
 import ./sketch { Sketch }
+import ./sorter { Sorter }
 import ./worker { Worker }
+import ./pieces
 
 // The messages that are on their way from one station to another. `sent` counts the batches that
 // went this way, and `acknowledged` the acknowledgments that came back for them.
@@ -36,6 +38,7 @@ type Chain {
   options: Options,
   form: Form,
   checker: Checker = Checker.new(),
+  sorter: Sorter = Sorter.new(allowance: 0),
   feeder: Feeder,
   workers: List<Worker>,
   wires: Map<(Int, Int), Wire> = Map(),
@@ -67,7 +70,7 @@ fn Chain.new(
   }
 }
 
-fn Chain.give(edit self, chunk: Chunk) { @feeder.add(@checker.check(chunk)) }
+fn Chain.give(edit self, chunk: Chunk) { @feeder.add(@sorter.sort(@checker.check(chunk))) }
 
 // Lets one station take a step, and returns whether it sent anything.
 fn Chain.step(edit self, station: Size) -> Bool {

@@ -1,7 +1,8 @@
+import ./chunks { Checker, Chunk }
 import ./events { at_times }
-import ./pieces { Checker, Chunk }
 import ./sizes { Options }
 import ./sketch { Sketch }
+import ./sorter { Sorter }
 
 fn small_feeder(room: Size, recording: [Event] = []) -> Feeder {
   Feeder.new(
@@ -12,13 +13,13 @@ fn small_feeder(room: Size, recording: [Event] = []) -> Feeder {
 }
 
 fn Feeder.give(edit self, chunk: Chunk) {
-  var checker = Checker.new()
+  var checker = Checker.new(), sorter = Sorter.new(allowance: 0)
   _ = checker.check(Chunk {
     no_touch_before: Int(@touches_given),
     no_sample_before: Int(@samples_given),
   })
 
-  @add(checker.check(chunk))
+  @add(sorter.sort(checker.check(chunk)))
 }
 
 fn Feeder.sends(edit self) -> List<Text> {

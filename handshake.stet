@@ -7,8 +7,8 @@ pub module
 import tasks
 import ./batches
 import ./cancels { fail_if_canceled }
+import ./chunks
 import ./live { join_feed }
-import ./pieces
 import ./players
 import ./recorded { join_recording }
 import ./reports
@@ -26,11 +26,11 @@ pub type Entry = players.Entry
 pub type Listing = reports.Listing
 pub type Whom = reports.Whom
 pub type EntryLimit = reports.EntryLimit
-pub type Chunk = pieces.Chunk
+pub type Chunk = chunks.Chunk
 pub type Options = sizes.Options
 pub type WorkerCount = sizes.WorkerCount
-pub type Stream = pieces.Stream
-pub type OutOfOrder = pieces.OutOfOrder
+pub type Stream = chunks.Stream
+pub type OutOfOrder = chunks.OutOfOrder
 
 // Returns a pairing for each touch, in order. Both lists have to be in time order, except that a
 // sample may be up to `allowance` behind the latest one before it. It's `fold` for events that are

@@ -5,9 +5,9 @@ import tasks
 import ./batches { TouchBatch }
 import ./bells { Bells }
 import ./cancels { fail_if_canceled }
+import ./chunks { Checker, Chunk, OutOfOrder, last_chunk }
 import ./feeder { Feeder }
 import ./intake { Intake, Sender, Tray }
-import ./pieces { Checker, Chunk, OutOfOrder, last_piece }
 import ./rules { Allowance }
 import ./slots { Kept, Slot }
 import ./sorter { Sorter }
@@ -107,5 +107,5 @@ inline fn send_chunks<E>(
 
   // Or it may have returned none without having ended.
   fail_if_canceled()
-  sender.end(sorter.sort(last_piece()))
+  sender.end(sorter.sort(last_chunk()))
 }

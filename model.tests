@@ -2,7 +2,7 @@
 
 import random
 import ./batches { Pairing, TouchBatch }
-import ./pieces { Chunk, OutOfOrder }
+import ./chunks { Chunk, OutOfOrder }
 import ./players { Entry }
 import ./reports { Listing, Report, Whom }
 import ./rules { Event, Limits }

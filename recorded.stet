@@ -4,8 +4,8 @@ import cores
 import tasks
 import ./batches { TouchBatch }
 import ./bells { Bells }
+import ./chunks { OutOfOrder }
 import ./live { join_feed }
-import ./pieces { OutOfOrder }
 import ./replay { Replay }
 import ./rules { Allowance, Event }
 import ./shelf { Parts, Shelf }

@@ -5,8 +5,8 @@
 // are. A stray sample then only costs another look at its own block.
 
 import random
+import ./chunks { Chunk }
 import ./pairs { in_order }
-import ./pieces { Chunk }
 import ./rules { Event, Frontier, start_of_time }
 
 // The number of neighboring samples that are read or passed over together.

@@ -5,8 +5,8 @@ import tasks
 import ./batches { Part }
 import ./bells { Bells }
 import ./cancels { cancel_reason, fail_if_canceled }
+import ./chunks { Checker, Chunk, OutOfOrder }
 import ./pairs { in_order }
-import ./pieces { Checker, Chunk, OutOfOrder }
 import ./rules { Allowance, Event, Limits }
 import ./sketch { Sketch }
 

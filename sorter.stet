@@ -4,6 +4,7 @@ part proofs/sorter
 
 import tasks
 import ./cancels { fail_if_canceled, samples_per_yield }
+import ./chunks { CheckedChunk }
 import ./pairs { in_order, is_between, is_nearly_between }
 import ./pieces { Piece }
 import ./rules { Allowance, Event, Frontier, end_of_time }
@@ -71,7 +72,7 @@ spec fn Sorter.can_take(self, since: Int, samples: [Event], until: Int) -> Bool 
   @has_reached(since) and is_nearly_between(since, samples, until, @allowance)
 }
 
-// By the piece that ends the streams, every sample has been sent once and in turn.
+// By the chunk that ends the streams, every sample has been sent once and in turn.
 pub proof fn sends_every_sample(sorter: Sorter) {
   require sorter.has_reached(end_of_time)
   claim is_permutation(sorter.sent, sorter.given) and in_turn(sorter.sent)
@@ -84,9 +85,9 @@ pub fn Sorter.new(allowance: Allowance) -> Sorter {
   Sorter { allowance }
 }
 
-// Swaps a checked piece's samples for all those that its frontier has reached, in time order.
-pub inline fn Sorter.sort(edit self, take checked: Piece) -> Piece fails tasks.CancelReason {
-  claim if succeeds { result == Piece { ..old checked, samples: result.samples } }
+// Swaps a checked chunk's samples for all those that its frontier has reached, in time order.
+pub inline fn Sorter.sort(edit self, take checked: CheckedChunk) -> Piece fails tasks.CancelReason {
+  claim if succeeds { result == (old checked).piece_with(result.samples) }
   claim if @allowance == 0 { succeeds and result.samples == old checked.samples }
   claim if succeeds and @allowance > 0 {
     samples_of(@given) == samples_of(old @given) + old checked.samples
@@ -103,12 +104,9 @@ pub inline fn Sorter.sort(edit self, take checked: Piece) -> Piece fails tasks.C
     }
   }
 
-  var piece = checked
-  if @allowance > 0 {
-    piece.samples = @exchange(piece.samples, piece.samples_until)
-  }
-
-  piece
+  CheckedChunk { touches, samples, touches_until, samples_until } = take checked
+  sorted = if @allowance > 0 { @exchange(samples, samples_until) } else { take samples }
+  Piece { touches, samples: sorted, touches_until, samples_until }
 }
 
 fn Sorter.exchange(edit self, samples: [Event], until: Frontier) -> List<Event>
@@ -137,7 +135,7 @@ fn Sorter.exchange(edit self, samples: [Event], until: Frontier) -> List<Event>
 
     @hold(sample)
 
-    // This keeps the heap small, however large the piece is.
+    // This keeps the heap small, however large the chunk is.
     @release(i128(sample.time) - @allowance, edit due)
     if @count % samples_per_yield == 0 { fail_if_canceled() }
   }

@@ -1,10 +1,10 @@
 import random
+import ./chunks { Checker, Chunk, last_chunk }
 import ./model
-import ./pieces { Checker, Chunk, last_piece }
 
-fn Sorter.sorted(edit self, take piece: Piece) -> List<Event> { @sort(piece).samples }
+fn Sorter.sorted(edit self, take checked: CheckedChunk) -> List<Event> { @sort(checked).samples }
 
-test "each piece brings out just the samples that are due, with ties as they were given" (
+test "each chunk brings out just the samples that are due, with ties as they were given" (
   seed: u32,
 ) {
   var rng = random.new(seed), given = List<Event>(), sent = List<Event>()
@@ -13,13 +13,13 @@ test "each piece brings out just the samples that are due, with ties as they wer
 
   var checker = Checker.new(allowance), sorter = Sorter.new(allowance)
   for samples in game.samples.chunks(rng.between(1, 20)) {
-    piece = checker.check(Chunk { samples })
+    checked = checker.check(Chunk { samples })
     given.extend(samples)
-    sent.extend(sorter.sorted(piece))
-    expect sent == model.in_time_order(given).filter(sample => sample.time <= piece.samples_until)
+    sent.extend(sorter.sorted(checked))
+    expect sent == model.in_time_order(given).filter(sample => sample.time <= checked.samples_until)
   }
 
-  expect sent + sorter.sorted(last_piece()) == model.in_time_order(given)
+  expect sent + sorter.sorted(last_chunk()) == model.in_time_order(given)
 }
 
 test "a promise brings out samples that the allowance would hold" {
@@ -35,7 +35,7 @@ test "a deadline stops a sorter that has many samples to bring out" {
   expect sorter.sorted(checker.check(Chunk { samples })).is_empty()
   expect tasks.limit_waits(1s, () => {
     _ = tasks.sleep(1h)
-    sorter.sorted(last_piece())
+    sorter.sorted(last_chunk())
   }) fails tasks.CancelReason.timed_out
 }
 

@@ -10,7 +10,8 @@ test "an event that goes back in time is refused, with the rest of its chunk" {
     samples: at_times([5, 4]),
   }) fails OutOfOrder { stream: :samples, index: 3, time: 4, earliest: 5 }
 
-  expect checker.check(Chunk {}) == Piece { touches_until: Int.min_value(), samples_until: 5 }
+  expect checker.check(Chunk {})
+    == CheckedChunk { touches_until: Int.min_value(), samples_until: 5 }
 }
 
 test "a promise has to be kept, and a weaker one doesn't take it back" {
