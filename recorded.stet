@@ -5,6 +5,7 @@ import tasks
 import ./batches { TouchBatch }
 import ./bells { Bells }
 import ./chunks { OutOfOrder }
+import ./list_order { check_order, first_out_of_order }
 import ./live { join_feed }
 import ./replay { Replay }
 import ./rules { Allowance, Event }
@@ -20,7 +21,7 @@ pub fn join_recording<Item: Copy + Owned>(
 ) -> List<Item> fails OutOfOrder | tasks.CancelReason {
   // Late samples can't be read where they are, so such a recording is played as a feed.
   if allowance > 0 and not samples.is_sorted_by(sample => sample.time) {
-    shelf.check_order(touches, samples, allowance)
+    check_order(touches, samples, allowance)
     return join_feed(
       plan,
       open: () => Replay.new(samples),
@@ -31,9 +32,7 @@ pub fn join_recording<Item: Copy + Owned>(
     )
   }
 
-  if not touches.is_sorted_by(touch => touch.time) {
-    fail shelf.first_out_of_order(touches, samples)
-  }
+  if not touches.is_sorted_by(touch => touch.time) { fail first_out_of_order(touches, samples) }
 
   bells = Bells.new()
   with Shelf = Parts.new(samples.size) {

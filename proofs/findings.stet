@@ -232,10 +232,3 @@ proof fn finds_part(parts: [Findings], touch: Size, index: Int) {
       and list_before(parts[..index + 1], touch).size == offset + this.steps[touch].size
   }
 }
-
-pub proof fn start_empty(parts: [Findings]) {
-  decreases parts.size
-  claim if every each in parts { each.is_valid() } { list_before(parts, 0).is_empty() }
-
-  if parts.size > 0 { start_empty(parts[..parts.size - 1]) }
-}
