@@ -92,21 +92,21 @@ pub fn TouchBatch.new(
 
 // Samples that several batches share. They're either a caller's own list, or a part of the
 // recording that `join` was given, which every thread can read where it is.
-pub type Block = listed(List<Event>) | sketched(List<Event>, Sketch) | recorded(Part)
+pub type Backing = listed(List<Event>) | sketched(List<Event>, Sketch) | recorded(Part)
 
-pub spec fn Block.events(self) -> [Event] {
+pub spec fn Backing.events(self) -> [Event] {
   match self {
     :listed(samples) | :sketched(samples, _) => samples
-    :recorded(span) => span.sketch.samples
+    :recorded(part) => part.sketch.samples
   }
 }
 
 // Whether any sketch that it has is of its own samples.
-pub spec fn Block.is_valid(self, recording: [Event]) -> Bool {
+pub spec fn Backing.is_valid(self, recording: [Event]) -> Bool {
   match self {
     :listed(_) => true
     :sketched(samples, sketch) => sketch.samples == samples
-    :recorded(span) => span.is_of(recording)
+    :recorded(part) => part.is_of(recording)
   }
 }
 
@@ -115,7 +115,7 @@ const passes_worth_a_sketch = 16
 
 // Under a time limit that's far longer than some samples last, many spells will pass over them, and
 // that pays for a sketch.
-pub fn block_of(take samples: List<Event>, limits: Limits) -> Block {
+pub fn backing_of(take samples: List<Event>, limits: Limits) -> Backing {
   claim result.events() == old samples and result is not :recorded(_) and result.is_valid([])
 
   if samples.size < fewest_to_sketch { return :listed(samples) }
@@ -134,7 +134,7 @@ pub spec fn Part.is_of(self, recording: [Event]) -> Bool {
   @start <= @end <= recording.size and @sketch.samples == recording[@start..@end]
 }
 
-fn Block.samples(self, recording: [Event]) -> [Event] {
+fn Backing.samples(self, recording: [Event]) -> [Event] {
   claim if @is_valid(recording) { result == @events() }
 
   match self {
@@ -143,12 +143,17 @@ fn Block.samples(self, recording: [Event]) -> [Event] {
   }
 }
 
-// Samples in time order, which are `start..end` of a block. `until` is their stream's frontier
-// behind them.
-pub type SampleBatch { block: Frozen<Block>, start: Size, end: Size, pub readonly until: Frontier }
+// Samples in time order, which are `start..end` of their backing. `until` is their stream's
+// frontier behind them.
+pub type SampleBatch {
+  backing: Frozen<Backing>,
+  start: Size,
+  end: Size,
+  pub readonly until: Frontier,
+}
 
 pub spec fn SampleBatch.events(self) -> [Event] {
-  if @start <= @end <= @block.events().size { @block.events()[@start..@end] } else { [] }
+  if @start <= @end <= @backing.events().size { @backing.events()[@start..@end] } else { [] }
 }
 
 // Nothing in the batch or behind it is before this time.
@@ -159,7 +164,7 @@ pub spec fn SampleBatch.is_valid(self, recording: [Event]) -> Bool {
 
   claim if result { is_between(@since(), @events(), @until) }
 
-  @block.is_valid(recording) and is_between(@since(), @events(), @until)
+  @backing.is_valid(recording) and is_between(@since(), @events(), @until)
 }
 
 pub spec fn samples_in(batches: [SampleBatch]) -> [Event] {
@@ -175,7 +180,7 @@ pub spec fn is_stream(batches: [SampleBatch], recording: [Event]) -> Bool {
 
 // Cuts samples into batches without copying them. There's at least one batch, to carry `until`.
 pub fn cut_samples(
-  take whole: Block,
+  take whole: Backing,
   until: Frontier,
   max_size: Size,
   recording: [Event] = [],
@@ -192,12 +197,12 @@ pub fn cut_samples(
       and every batch in result { batch.since() >= since }
   }
 
-  block = Frozen.of(whole)
-  samples = block.samples(recording)
+  backing = Frozen.of(whole)
+  samples = backing.samples(recording)
   var batches = List<SampleBatch>(), start: Size = 0
   batches.reserve_exact(max(1, samples.size.ceil_div(max_size)))
   loop {
-    invariant if block.is_valid(recording) and is_between(since, events, until) {
+    invariant if backing.is_valid(recording) and is_between(since, events, until) {
       samples_in(batches) == events[..start]
         and is_stream(batches, recording)
         and every batch in batches {
@@ -206,8 +211,8 @@ pub fn cut_samples(
     }
 
     end = min(start + max_size, samples.size)
-    batch = SampleBatch { block, start, end, until: samples.get(end)?.time else until }
-    prove if block.is_valid(recording) and is_between(since, events, until) {
+    batch = SampleBatch { backing, start, end, until: samples.get(end)?.time else until }
+    prove if backing.is_valid(recording) and is_between(since, events, until) {
       batch.is_valid(recording)
     }
 
@@ -302,8 +307,8 @@ fn TouchBatch.search(edit self, stretches: [Stretch], limits: Limits) fails task
 inline fn SampleBatch.stretch(self, recording: [Event]) -> Stretch {
   claim if @is_valid(recording) { result.is_valid() and result.samples == @events() }
 
-  events = @block.samples(recording)[@start..@end]
-  match @block {
+  events = @backing.samples(recording)[@start..@end]
+  match @backing {
     :listed(_) => Stretch { samples: events }
     :sketched(_, sketch) => Stretch { samples: events, sketch, start: @start }
     :recorded(part) => Stretch { samples: events, sketch: part.sketch, start: @start }

@@ -39,11 +39,11 @@ test "samples that are sketched for a long time limit give the plain join's pair
   game = model.roaming_game(edit rng, 30)
   samples = game.samples.flat_map(sample => List.filled_by(20, id => Event { ..sample, id }))
   limits = Limits { ..game.limits, time: Int.max_value() }
-  block = block_of(samples, limits)
-  expect (block is :sketched(_, _)) == (samples.size >= fewest_to_sketch)
+  backing = backing_of(samples, limits)
+  expect (backing is :sketched(_, _)) == (samples.size >= fewest_to_sketch)
 
   var batch = TouchBatch.new(game.touches, until: 0)
-  batch.compare(Deque.of(cut_samples(block, until: Int.max_value(), rng.between(1, 700))), limits)
+  batch.compare(Deque.of(cut_samples(backing, until: Int.max_value(), rng.between(1, 700))), limits)
   expect model.pairings_of(batch) == model.plain_join(game.touches, samples, limits)
 }
 

@@ -26,31 +26,30 @@ pub OutOfOrder is Shown {
   }
 }
 
-// How far the caller has got with one stream. `reached` is the earliest time that it may still
-// give.
+// How far the caller has got with one stream. An event before `earliest` would be refused.
 type Progress {
   stream: Stream,
   allowance: Allowance = 0,
   count: Int = 0,
-  reached: Int = Int.min_value(),
+  earliest: Int = Int.min_value(),
 }
 
 spec fn Progress.accepts(self, events: [Event]) -> Bool {
-  nearly_in_order(events, @allowance) and every event in events { event.time >= @reached }
+  nearly_in_order(events, @allowance) and every event in events { event.time >= @earliest }
 }
 
 // The earliest time that may follow some events, if nothing more is promised.
 spec fn Progress.earliest_after(self, events: [Event]) -> Int {
-  claim result >= @reached and every event in events { event.time - result <= @allowance }
-  claim result == @reached or any event in events { event.time - result == @allowance }
+  claim result >= @earliest and every event in events { event.time - result <= @allowance }
+  claim result == @earliest or any event in events { event.time - result == @allowance }
 
-  last = events.last() else return @reached
+  last = events.last() else return @earliest
   max(@earliest_after(events[..events.size - 1]), last.time - @allowance)
 }
 
 spec fn Progress.is_after(self, before: Progress, events: [Event], promise: Int?) -> Bool {
-  earliest = before.earliest_after(events)
-  @reached == max(earliest, promise else earliest)
+  unpromised = before.earliest_after(events)
+  @earliest == max(unpromised, promise else unpromised)
     and @count == before.count + events.size
     and @stream == before.stream
     and @allowance == before.allowance
@@ -69,28 +68,28 @@ inline fn Progress.after(self, events: [Event], promise: Int?) -> Progress fails
       and time < earliest
   }
 
-  var reached = @reached, at: Size = 0
+  var earliest = @earliest, at: Size = 0
 
   // This is most of what the source's thread has to do, so it goes four at a time while it can.
   while @allowance == 0 and at + 4 <= events.size {
     (a, b, c, d) = (events[at].time, events[at + 1].time, events[at + 2].time, events[at + 3].time)
-    if not (reached <= a <= b <= c <= d) { break }
-    (reached, at) = (d, at + 4)
+    if not (earliest <= a <= b <= c <= d) { break }
+    (earliest, at) = (d, at + 4)
   }
 
   for index in at..events.size {
-    invariant @accepts(events[..index]) and reached == @earliest_after(events[..index])
+    invariant @accepts(events[..index]) and earliest == @earliest_after(events[..index])
 
     time = events[index].time
-    if time < reached {
-      fail OutOfOrder { stream: @stream, index: @count + index, time, earliest: reached }
+    if time < earliest {
+      fail OutOfOrder { stream: @stream, index: @count + index, time, earliest }
     }
 
-    reached = Int(max(i128(reached), i128(time) - @allowance))
+    earliest = Int(max(i128(earliest), i128(time) - @allowance))
   }
 
-  if promise is some(time) { reached = max(reached, time) }
-  Progress { ..self, count: @count + events.size, reached }
+  if promise is some(time) { earliest = max(earliest, time) }
+  Progress { ..self, count: @count + events.size, earliest }
 }
 
 // A chunk that has been accepted, and each stream's frontier behind it. Its samples are still as
@@ -136,7 +135,7 @@ pub type Checker { touches: Progress = Progress { stream: :touches }, samples: P
 
 pub fn Checker.new(allowance: Allowance = 0) -> Checker {
   // A stream may begin at any time.
-  claim result.touches.reached == Int.min_value() and result.samples.reached == Int.min_value()
+  claim result.touches.earliest == Int.min_value() and result.samples.earliest == Int.min_value()
   claim result.touches.count == 0 and result.samples.count == 0
   claim result.samples.allowance == allowance
 
@@ -150,9 +149,9 @@ pub inline fn Checker.check(edit self, take chunk: Chunk) -> CheckedChunk fails 
   claim if succeeds {
     result.touches == old chunk.touches
       and result.samples == old chunk.samples
-      and result.nearly_follows(old @touches.reached, old @samples.reached, @samples.allowance)
-      and result.touches_until == @touches.reached
-      and result.samples_until == @samples.reached
+      and result.nearly_follows(old @touches.earliest, old @samples.earliest, @samples.allowance)
+      and result.touches_until == @touches.earliest
+      and result.samples_until == @samples.earliest
   }
 
   // Later chunks are held to just what this one has said of each stream, and the earlier ones did.
@@ -168,7 +167,7 @@ pub inline fn Checker.check(edit self, take chunk: Chunk) -> CheckedChunk fails 
   CheckedChunk {
     touches: take chunk.touches,
     samples: take chunk.samples,
-    touches_until: touches.reached,
-    samples_until: samples.reached,
+    touches_until: touches.earliest,
+    samples_until: samples.earliest,
   }
 }

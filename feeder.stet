@@ -1,7 +1,7 @@
 // Cuts the two streams into batches, and sends those into the ends of the chain.
 
 import ./batches {
-  Block, Form, Part, SampleBatch, TouchBatch, block_of, cut_samples, is_stream, samples_in,
+  Backing, Form, Part, SampleBatch, TouchBatch, backing_of, cut_samples, is_stream, samples_in,
 }
 import ./links { Link, Message, Outbox }
 import ./pairs { in_order, is_between, start_of }
@@ -115,7 +115,7 @@ pub fn Feeder.add(edit self, take piece: Piece) {
 
   @queue_touches(piece.touches, piece.touches_until)
   if not piece.samples.is_empty() or piece.samples_until > @samples_given {
-    @queue_samples(block_of(take piece.samples, @limits), piece.samples_until)
+    @queue_samples(backing_of(take piece.samples, @limits), piece.samples_until)
   }
 }
 
@@ -190,16 +190,16 @@ inline fn Feeder.queue_touches(edit self, touches: [Event], until: Frontier) {
   @touches_given = until
 }
 
-fn Feeder.queue_samples(edit self, take block: Block, until: Frontier) {
-  spec events = (old block).events()
+fn Feeder.queue_samples(edit self, take backing: Backing, until: Frontier) {
+  spec events = (old backing).events()
 
   claim if (old self).is_sound()
-      and (old block).is_valid(@recording)
+      and (old backing).is_valid(@recording)
       and is_between(old @samples_given, events, until) {
     @is_sound() and @all_samples() == (old self).all_samples() + events
   }
 
-  batches = cut_samples(block, until, @sizes.sample_batch, @recording)
+  batches = cut_samples(backing, until, @sizes.sample_batch, @recording)
   spec (earlier, added) = (@all_batches(), batches)
   for index, batch in take batches {
     invariant @samples.items() == (old @samples).items() + added[..index]

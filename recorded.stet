@@ -39,8 +39,8 @@ pub fn join_recording<Item: Copy + Owned>(
     run_chain(
       plan,
       recording: samples,
-      input_threads: shelf.reader_count(samples.size, cores.count()),
-      input: () => shelf.read_parts(bells, touches, samples, plan.limits),
+      input_threads: shelf.input_thread_count(samples.size, cores.count()),
+      input: () => shelf.sketch_parts(bells, touches, samples, plan.limits),
       refill: (edit feeder) => {
         for part in take shelf.receive(bells) { feeder.add_part(part, touches) }
       },

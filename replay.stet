@@ -2,7 +2,8 @@
 //
 // A feed's sorter has to hold every sample for as long as the latest could be late. But a recording
 // is all there, so each chunk can fetch the samples of the next span of time from wherever they
-// are. A stray sample then only costs another look at its own block.
+// are. A stray, which is a sample that's far from its place in time order, then only costs another
+// look at its own section.
 
 import random
 import ./chunks { Chunk }
@@ -10,9 +11,9 @@ import ./pairs { in_order }
 import ./rules { Event, Frontier, start_of_time }
 
 // The number of neighboring samples that are read or passed over together.
-const block_size = 256
+const section_size = 256
 
-// Each span looks at every block's time, so a long recording gets longer spans and not more.
+// Each span looks at every section's time, so a long recording gets longer spans and not more.
 const shortest_span = 4096
 const most_spans = 1024
 
@@ -20,14 +21,14 @@ const probes_per_span = 16
 
 pub type Replay {
   ends: Deque<Int>,  // The last time of each span that's to come, but for the final one.
-  earliest: List<Int>,  // No block has a sample that's still to come before its time here.
-  reached: Frontier = start_of_time,  // It has played just the samples before this time.
+  earliest: List<Int>,  // No section has a sample that's still to come before its time here.
+  played_until: Frontier = start_of_time,  // Just the samples before this have been played.
   touches_played: Size = 0,
 }
 
 spec fn Replay.is_of(self, samples: [Event]) -> Bool {
-  @earliest.size == samples.size.ceil_div(block_size) and every k, sample in samples {
-    sample.time < @reached or sample.time >= @earliest[k / block_size]
+  @earliest.size == samples.size.ceil_div(section_size) and every k, sample in samples {
+    sample.time < @played_until or sample.time >= @earliest[k / section_size]
   }
 }
 
@@ -37,11 +38,11 @@ spec fn during(samples: [Event], since: Int, until: Int) -> [Event] {
 
 pub fn Replay.new(samples: [Event], span_size: Size = shortest_span) -> Replay {
   require span_size > 0
-  claim result.is_of(samples) and result.reached == start_of_time
+  claim result.is_of(samples) and result.played_until == start_of_time
 
   Replay {
     ends: Deque.of(span_ends(samples, min(samples.size / span_size, most_spans))),
-    earliest: List.filled(samples.size.ceil_div(block_size), Int.min_value()),
+    earliest: List.filled(samples.size.ceil_div(section_size), Int.min_value()),
   }
 }
 
@@ -65,7 +66,8 @@ fn span_ends(samples: [Event], spans: Size) -> List<Int> {
 // Returns the events of the next span of time. The touches have to be in order.
 pub fn Replay.next_chunk(edit self, touches: [Event], samples: [Event]) -> Chunk? {
   // The spans meet end to end, and go on until every time has been played.
-  claim @reached >= old @reached and (result is none) == (old @reached > Int.max_value())
+  claim @played_until >= old @played_until
+    and (result is none) == (old @played_until > Int.max_value())
   claim if (old self).is_of(samples) { @is_of(samples) }
 
   // Each has all of its samples once, in time order, with ties as they were given.
@@ -73,12 +75,12 @@ pub fn Replay.next_chunk(edit self, touches: [Event], samples: [Event]) -> Chunk
     in_order(chunk.samples)
       and keeps_ties(
         chunk.samples,
-        during(samples, old @reached, @reached),
+        during(samples, old @played_until, @played_until),
         (a, b) => a.time < b.time,
       )
   }
 
-  if @reached > Int.max_value() { return none }
+  if @played_until > Int.max_value() { return none }
 
   last = @ends.pop_front() else Int.max_value()
   var chunk = Chunk { samples: @fetch(samples, last) }
@@ -94,43 +96,43 @@ pub fn Replay.next_chunk(edit self, touches: [Event], samples: [Event]) -> Chunk
 
 // Returns the samples that are still to come and no later than `last`, as they were given.
 fn Replay.fetch(edit self, samples: [Event], last: Int) -> List<Event> {
-  require @reached <= Int.max_value()
-  claim @reached == max(old @reached, last + 1)
+  require @played_until <= Int.max_value()
+  claim @played_until == max(old @played_until, last + 1)
   claim if (old self).is_of(samples) {
-    @is_of(samples) and result == during(samples, old @reached, last + 1)
+    @is_of(samples) and result == during(samples, old @played_until, last + 1)
   }
 
-  first = Int(@reached)
+  first = Int(@played_until)
   var found = List<Event>()
   for number in 0..@earliest.size {
-    spec done = min(number * block_size, samples.size)
+    spec done = min(number * section_size, samples.size)
 
     invariant if (old self).is_of(samples) {
       found == during(samples[..done], first, last + 1) and every k in 0..done {
         samples[k].time <= last
           or samples[k].time < first
-          or samples[k].time >= @earliest[k / block_size]
+          or samples[k].time >= @earliest[k / section_size]
       }
     }
 
-    start = number * block_size
+    start = number * section_size
     if @earliest[number] <= last {
-      block = samples[start..min(start + block_size, samples.size)]
-      @earliest[number] = fetch_from(block, first, last, edit found)
+      section = samples[start..min(start + section_size, samples.size)]
+      @earliest[number] = fetch_from(section, first, last, edit found)
     }
   }
 
-  @reached = max(@reached, i128(last) + 1)
+  @played_until = max(@played_until, i128(last) + 1)
   found
 }
 
-// Appends a block's samples from `first` to `last`, and returns the earliest time of those after.
-inline fn fetch_from(block: [Event], first: Int, last: Int, edit found: List<Event>) -> Int {
-  claim found == old found + during(block, first, last + 1)
-  claim every sample in block { sample.time <= last or sample.time >= result }
+// Appends a section's samples from `first` to `last`, and returns the earliest time of those after.
+inline fn fetch_from(section: [Event], first: Int, last: Int, edit found: List<Event>) -> Int {
+  claim found == old found + during(section, first, last + 1)
+  claim every sample in section { sample.time <= last or sample.time >= result }
 
   var earliest = Int.max_value()
-  for sample in block {
+  for sample in section {
     if sample.time > last {
       earliest = min(earliest, sample.time)
     } else if sample.time >= first {

@@ -15,7 +15,7 @@ fn check(touches: [Event], samples: [Event], span_size: Size) {
 test "a replay has every event once and in order, with ties as they were given" (seed: u32) {
   var rng = random.new(seed)
   var game =
-    model.crowded_game(edit rng, 4 * block_size).lagging(model.some_allowance(edit rng), edit rng)
+    model.crowded_game(edit rng, 4 * section_size).lagging(model.some_allowance(edit rng), edit rng)
   share = [0.0, 0.002, 0.05, 1.0][rng.below(4)]
   for edit sample in game.samples {
     if rng.chance(share) { sample.time = rng.between(-100, 2000) }
@@ -28,7 +28,7 @@ test "a replay has every event once and in order at both ends of time" (seed: u3
   var rng = random.new(seed)
   times = [Int.min_value(), Int.min_value() + 1, 0, Int.max_value() - 1, Int.max_value()]
   samples =
-    List.filled_by(block_size + 9, id => Event { time: times[rng.below(5)], id, x: 0, y: 0 })
+    List.filled_by(section_size + 9, id => Event { time: times[rng.below(5)], id, x: 0, y: 0 })
   check(
     times.map(time => Event { time, id: 0, x: 0, y: 0 }),
     samples,

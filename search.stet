@@ -15,8 +15,8 @@ import ./picks { Sought }
 import ./rules { Event, Limits }
 import ./sketch { Sketch }
 
-// The number of candidates that one mask covers.
-const block = 64
+// A block is the candidates that one mask covers.
+const block_size = 64
 
 // The number of samples that a pass reads between two looks at the time.
 const stride = 16
@@ -346,7 +346,7 @@ simd fn test_candidates(
   }
 
   candidates = found.candidates[first..]
-  padded = candidates.size.round_up(block)
+  padded = candidates.size.round_up(block_size)
   if spell.area.is_small() {
     edit offsets = scratch.offsets
     offsets.grow_to(2 * padded, 0)
@@ -361,9 +361,9 @@ simd fn test_candidates(
 
     // `follow`'s claim asks about blocks that it may not test, and assumes that those tests return.
     prove every touch in spell.touches {
-      every number in 0..picked.size.ceil_div(block) {
+      every number in 0..picked.size.ceil_div(block_size) {
         if surrounds(spell.area, touch, limits.distance) {
-          near_in_area(offsets, number * block, spell.area, touch, limits) returns _
+          near_in_area(offsets, number * block_size, spell.area, touch, limits) returns _
         }
       }
     }
@@ -380,8 +380,8 @@ simd fn test_candidates(
 
     // The same goes here.
     prove every touch in spell.touches {
-      every number in 0..picked.size.ceil_div(block) {
-        near_by_coordinates(scratch.xs, scratch.ys, number * block, touch, limits) returns _
+      every number in 0..picked.size.ceil_div(block_size) {
+        near_by_coordinates(scratch.xs, scratch.ys, number * block_size, touch, limits) returns _
       }
     }
 
@@ -399,7 +399,7 @@ inline fn near_in_area(
   touch: Event,
   limits: Limits,
 ) -> u64 {
-  claim every k in 0..block {
+  claim every k in 0..block_size {
     has_bit(result, k) == is_within(
       area.x.low + offsets[2 * (start + k)] - touch.x,
       area.y.low + offsets[2 * (start + k) + 1] - touch.y,
@@ -408,7 +408,7 @@ inline fn near_in_area(
   }
 
   near_by_offsets(
-    offsets[2 * start..2 * start + 2 * block],
+    offsets[2 * start..2 * start + 2 * block_size],
     area.offsets_of(touch),
     limits.distance,
   )
@@ -420,8 +420,8 @@ pub type Gap = i16 where it > i16.min_value()
 // Returns a bit for each position in a block, which is set if it's within `distance` of `center`.
 // It's laid out so that one instruction squares and adds 16 pairs of differences.
 inline fn near_by_offsets(offsets: [Offset], center: (Offset, Offset), distance: u32) -> u64 {
-  require offsets.size == 2 * block, distance <= 32_767
-  claim every k in 0..block {
+  require offsets.size == 2 * block_size, distance <= 32_767
+  claim every k in 0..block_size {
     has_bit(result, k)
       == is_within(offsets[2 * k] - center.0, offsets[2 * k + 1] - center.1, distance)
   }
@@ -452,15 +452,15 @@ inline fn near_by_coordinates(
   touch: Event,
   limits: Limits,
 ) -> u64 {
-  require start + block <= all_xs.size, start + block <= all_ys.size
+  require start + block_size <= all_xs.size, start + block_size <= all_ys.size
   claim never panics
   claim terminates
-  claim every k in 0..block {
+  claim every k in 0..block_size {
     has_bit(result, k)
       == is_within(all_xs[start + k] - touch.x, all_ys[start + k] - touch.y, limits.distance)
   }
 
-  (xs, ys) = (all_xs[start..start + block], all_ys[start..start + block])
+  (xs, ys) = (all_xs[start..start + block_size], all_ys[start..start + block_size])
 
   // The circle's test takes lanes of 64 bits, so the square's is several times cheaper. If that
   // leaves only a few, they're quicker to test singly.
@@ -470,14 +470,14 @@ inline fn near_by_coordinates(
     return masks.bitmask_x64(k => limits.is_near(touch, xs[k], ys[k]))
   }
 
-  prove every k in 0..block {
+  prove every k in 0..block_size {
     if is_within(xs[k] - touch.x, ys[k] - touch.y, limits.distance) { square.has(xs[k], ys[k]) }
   } by {
     pairs.is_within_square(xs[k] - touch.x, ys[k] - touch.y, limits.distance)
   }
 
   while inside != 0 {
-    invariant every k in 0..block {
+    invariant every k in 0..block_size {
       if is_within(xs[k] - touch.x, ys[k] - touch.y, limits.distance) {
         has_bit(near, k) or has_bit(inside, k)
       } else {
@@ -509,8 +509,8 @@ inline fn follow(
     and in_order(touches)
     and in_order(candidates)
     and every touch in touches {
-      every number in 0..candidates.size.ceil_div(block) {
-        tells_distance(near(touch, number * block), touch, candidates, number, limits)
+      every number in 0..candidates.size.ceil_div(block_size) {
+        tells_distance(near(touch, number * block_size), touch, candidates, number, limits)
       }
     }
 
@@ -521,15 +521,16 @@ inline fn follow(
 
   count: Size = found.candidates.size - base
   bits.before.clear()
-  bits.before.grow_to(count.ceil_div(block), 0)
-  bits.after.grow_to(count.ceil_div(block), 0)
+  bits.before.grow_to(count.ceil_div(block_size), 0)
+  bits.after.grow_to(count.ceil_div(block_size), 0)
 
   // Both lists are in time order, so the candidates within a touch's time limit only slide forward.
   var first: Size = 0, end: Size = 0, at = found.start_over()
   for index, touch in touches {
     spec last = touches.get(index - 1)
 
-    invariant found.candidates == old found.candidates and bits.before.size == count.ceil_div(block)
+    invariant found.candidates == old found.candidates
+      and bits.before.size == count.ceil_div(block_size)
     invariant first <= count and end <= count
     invariant if is_sound {
       found.lists == old found.lists + lists_for(touches[..index], candidates, limits)
@@ -543,7 +544,7 @@ inline fn follow(
     }
 
     (earliest, latest) = (earliest_match(touch, limits), latest_match(touch, limits))
-    oldest_block = first / block
+    oldest_block = first / block_size
     spec (last_first, last_end) = (first, end)
     while first < count and found.candidates[base + first].time < earliest {
       invariant last_first <= first <= count
@@ -564,7 +565,7 @@ inline fn follow(
     }
 
     prove if is_sound { is_window(first, end, touch, candidates, limits) }
-    end_block = end.ceil_div(block)
+    end_block = end.ceil_div(block_size)
     edit after = bits.after[..end_block]
     mark_window(edit after, oldest_block, first, end, start => near(touch, start))
     prove every number in oldest_block..end_block {
@@ -603,26 +604,26 @@ inline fn mark_window(
   end: Size,
   near: fn(Size) -> u64,
 ) {
-  claim if first <= end and after.size == end.ceil_div(block) {
+  claim if first <= end and after.size == end.ceil_div(block_size) {
     every number in oldest_block..after.size {
-      every k in 0..block {
+      every k in 0..block_size {
         has_bit(after[number], k)
-          == (first <= number * block + k < end and has_bit(near(number * block), k))
+          == (first <= number * block_size + k < end and has_bit(near(number * block_size), k))
       }
     }
   }
 
-  first_block = first / block
+  first_block = first / block_size
   for number in oldest_block..first_block { after[number] = 0 }
 
   for number in first_block..after.size {
-    invariant every done in first_block..number { after[done] == near(done * block) }
+    invariant every done in first_block..number { after[done] == near(done * block_size) }
 
-    after[number] = near(number * block)
+    after[number] = near(number * block_size)
   }
 
-  if first % block > 0 { after[first_block] &= ~low_bits(first % block) }
-  if end % block > 0 { after[after.size - 1] &= low_bits(end % block) }
+  if first % block_size > 0 { after[first_block] &= ~low_bits(first % block_size) }
+  if end % block_size > 0 { after[after.size - 1] &= low_bits(end % block_size) }
 }
 
 // Records how the blocks from `oldest_block` on differ between two touches. The last touch's
@@ -638,7 +639,7 @@ inline fn record_changes(
 ) {
   spec candidates = (old found.candidates)[min(base, old found.candidates.size)..]
   spec is_sound = base <= old found.candidates.size
-    and oldest_block <= before.size <= candidates.size.ceil_div(block)
+    and oldest_block <= before.size <= candidates.size.ceil_div(block_size)
     and after.size == before.size
     and (old found).has_made([], first_place)
     and (old found).last_list()[first_place..]
@@ -672,17 +673,17 @@ inline fn record_changes(
     proof if is_sound {
       one_block(was, step.last, candidates, oldest_block, number, before.size, step.limits)
       one_block(now, step.touch, candidates, oldest_block, number, before.size, step.limits)
-      prove found.candidates[base + number * block..] == candidates[number * block..]
+      prove found.candidates[base + number * block_size..] == candidates[number * block_size..]
       prove found.last_list()[at..]
-        == marked(candidates[number * block..], was)
+        == marked(candidates[number * block_size..], was)
           + paired_if_any(step.last, blocks(candidates, number + 1, before.size), step.limits)
       prove found.last_list()[at..at + was.count_ones()]
-        == marked(candidates[number * block..], was)
+        == marked(candidates[number * block_size..], was)
       findings.keeps(found, found.made(at), at, at + was.count_ones())
     }
 
     if was != now {
-      found.change_block(at, base + number * block, was, now)
+      found.change_block(at, base + number * block_size, was, now)
       before[number] = now
     }
 

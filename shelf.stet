@@ -17,31 +17,31 @@ pub const part_size = 32_768
 // The feeder is woken for this many parts, or for the last.
 const parts_per_wake = 3
 
-// The readers stop this many parts ahead of the feeder, which leaves their cores to the chain.
+// The input threads stop this many parts ahead of the feeder, and leave their cores to the chain.
 const most_parts = 12
 
 // There's at least one part, to carry the end of the streams.
 fn part_count(samples: Size) -> Size { max(samples.ceil_div(part_size), 1) }
 
 // One core is left for the chain.
-pub fn reader_count(samples: Size, cores: Size) -> Size {
+pub fn input_thread_count(samples: Size, cores: Size) -> Size {
   min(min(part_count(samples), most_parts), max(cores - 1, 1))
 }
 
-// Only the readers and the feeder take its lock, once or twice for each part.
+// Only the input threads and the feeder take its lock, once or twice for each part.
 pub locked port Shelf = Parts { begin, put, take_ready }
 
 pub type Parts {
   count: Size,
   taken: Size = 0,
-  begun: Deque<Part?> = Deque(),  // The parts after those, or none for one that's being read.
-  ready: Size = 0,                // How many at the front of `begun` have been read.
+  begun: Deque<Part?> = Deque(),  // The parts after those, with none for an unfinished one.
+  ready: Size = 0,                // How many at the front of `begun` have been sketched.
   is_awaited: Bool = false,
 }
 
 pub fn Parts.new(samples: Size) -> Parts { Parts { count: part_count(samples) } }
 
-type Job = read_part(Size) | stop
+type Job = sketch_part(Size) | stop
 
 // Returns none if the caller has to wait for room.
 fn Parts.begin(edit self) -> Job? {
@@ -50,7 +50,7 @@ fn Parts.begin(edit self) -> Job? {
   if @begun.size == most_parts { return none }
 
   @begun.push_back(none)
-  :read_part(number)
+  :sketch_part(number)
 }
 
 // Returns whether the feeder has to be woken.
@@ -76,25 +76,25 @@ fn Parts.take_ready(edit self) -> List<Part>? {
   parts
 }
 
-// Reads parts until there are none left.
-pub fn read_parts(bells: Bells, touches: [Event], samples: [Event], limits: Limits)
+// Checks and sketches parts until there are none left.
+pub fn sketch_parts(bells: Bells, touches: [Event], samples: [Event], limits: Limits)
     fails OutOfOrder | tasks.CancelReason {
   // The parts meet end to end, and each has the sketch of its own samples.
-  claim before Shelf.put(number, span) {
-    span.start == number * part_size
-      and span.end == min(span.start + part_size, samples.size)
-      and span.is_of(samples)
+  claim before Shelf.put(number, part) {
+    part.start == number * part_size
+      and part.end == min(part.start + part_size, samples.size)
+      and part.is_of(samples)
   }
 
   // It's in order as far as the sample that gives it its frontier.
-  claim before Shelf.put(_, span) {
-    in_order(samples[span.start..min(span.end + 1, samples.size)])
+  claim before Shelf.put(_, part) {
+    in_order(samples[part.start..min(part.end + 1, samples.size)])
   }
 
   loop {
     fail_if_canceled()
     :ok(job) = bells.input.wait_for_item(() => Shelf.begin()) else fail cancel_reason()
-    :read_part(number) = job else return
+    :sketch_part(number) = job else return
 
     start = number * part_size
     end = min(start + part_size, samples.size)
@@ -107,7 +107,7 @@ pub fn read_parts(bells: Bells, touches: [Event], samples: [Event], limits: Limi
   }
 }
 
-// Returns the next parts, once they've been read.
+// Returns the next parts, once they've been sketched.
 pub fn receive(bells: Bells) -> List<Part> fails tasks.CancelReason {
   :ok(parts) = take bells.feeder.wait_for_item(() => Shelf.take_ready()) else fail cancel_reason()
   bells.input.wake_all()

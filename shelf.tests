@@ -5,9 +5,9 @@ fn Parts.finish(edit self, number: Size) {
 
 fn Parts.ready_numbers(edit self) -> List<Size> { (@take_ready() else []).map(part => part.start) }
 
-test "parts reach the feeder in order, whichever is read first" {
+test "parts reach the feeder in order, whichever is sketched first" {
   var parts = Parts.new(samples: 4 * part_size + 1)
-  for number in 0..5 { expect parts.begin() == :read_part(number) }
+  for number in 0..5 { expect parts.begin() == :sketch_part(number) }
   expect parts.begin() == :stop
 
   for number in [4, 2, 1] { parts.finish(number) }
@@ -18,7 +18,7 @@ test "parts reach the feeder in order, whichever is read first" {
   expect parts.ready_numbers() == [3, 4]
 }
 
-test "readers wait while the feeder is far behind" {
+test "input threads wait while the feeder is far behind" {
   var parts = Parts.new(samples: 100 * part_size)
   for number in 0..most_parts {
     _ = parts.begin()
@@ -27,17 +27,17 @@ test "readers wait while the feeder is far behind" {
 
   expect parts.begin() is none
   expect parts.ready_numbers().size == most_parts
-  expect parts.begin() == :read_part(most_parts)
+  expect parts.begin() == :sketch_part(most_parts)
 }
 
-test "readers that have had to wait go on once the feeder has taken some parts" {
+test "input threads that have had to wait go on once the feeder has taken some parts" {
   count = most_parts + 2
   samples = List.filled(count * part_size, Event { time: 0, id: 0, x: 0, y: 0 })
   (bells, limits) = (Bells.new(), Limits { time: 0, distance: 0 })
   with Shelf = Parts.new(samples.size) {
     (_, _, starts) = tasks.all(
-      () => read_parts(bells, [], samples, limits),
-      () => read_parts(bells, [], samples, limits),
+      () => sketch_parts(bells, [], samples, limits),
+      () => sketch_parts(bells, [], samples, limits),
       () => {
         _ = tasks.sleep(1m)
         var taken = List<Size>()

@@ -2,7 +2,7 @@
 //
 // A spell's candidates are sorted into a track for each player. A touch then measures its distance
 // from a whole stretch of a track in vector lanes, and gets his entry without listing his pairs.
-// The strays, whose players have too few candidates for that, are searched for pairs as usual.
+// A player with too few candidates for that is untracked, and they're searched for pairs as usual.
 
 part proofs/tracks
 
@@ -119,15 +119,15 @@ fn add_candidates(spell: Spell, candidates: [Event], limits: Limits, edit nearby
   prove if is_sound { have_tracks(tracked, old nearby, candidates, limits) }
 
   if tracks.any((_, track) => track.size < shortest_track) {
-    strays = candidates.filter(sample => tracks[sample.id].size < shortest_track)
+    untracked = candidates.filter(sample => tracks[sample.id].size < shortest_track)
     proof filter_same(
       candidates,
       sample => tracks[sample.id].size < shortest_track,
       sample => not is_tracked(candidates, sample.id),
     )
-    prove strays == strays_in(candidates)
+    prove untracked == untracked_in(candidates)
     proof keeps_order(candidates, 0)
-    add_singly(spell.touches, strays, limits, edit nearby)
+    add_singly(spell.touches, untracked, limits, edit nearby)
     proof if is_sound {
       adds_the_rest(old nearby, tracked, nearby, candidates, limits)
     }

@@ -24,7 +24,7 @@ fn repeated(events: [Event], copies: Size) -> List<Event> {
   events.flat_map(event => List.filled(copies, event))
 }
 
-test "tracks and strays that are full of ties give the plain reports" (seed: u32) {
+test "tracked and untracked players with many ties give the plain reports" (seed: u32) {
   var rng = random.new(seed), game = model.crowded_game(edit rng, 300).among_players(edit rng)
   game.touches.retain(_ => rng.chance(0.2))
   check(game, edit rng)

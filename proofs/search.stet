@@ -14,7 +14,7 @@ spec fn paired_if_any(touch: Event?, samples: [Event], limits: Limits) -> [Event
 // The candidates in the blocks `from..to`.
 spec fn blocks(candidates: [Event], from: Int, to: Int) -> [Event] {
   if not (0 <= from <= to) { return [] }
-  candidates[min(from * block, candidates.size)..min(to * block, candidates.size)]
+  candidates[min(from * block_size, candidates.size)..min(to * block_size, candidates.size)]
 }
 
 // Whether a mask says which of a block's candidates are near a touch. The padding's bits are free.
@@ -25,9 +25,9 @@ spec fn tells_distance(
   number: Int,
   limits: Limits,
 ) -> Bool {
-  every k in 0..block {
-    if 0 <= number * block + k < candidates.size {
-      has_bit(mask, k) == is_close(touch, candidates[number * block + k], limits)
+  every k in 0..block_size {
+    if 0 <= number * block_size + k < candidates.size {
+      has_bit(mask, k) == is_close(touch, candidates[number * block_size + k], limits)
     }
   }
 }
@@ -40,10 +40,10 @@ spec fn tells_pairs(
   number: Int,
   limits: Limits,
 ) -> Bool {
-  every k in 0..block {
+  every k in 0..block_size {
     has_bit(mask, k)
-      == (0 <= number * block + k < candidates.size
-        and pairs_with(touch, candidates[number * block + k], limits))
+      == (0 <= number * block_size + k < candidates.size
+        and pairs_with(touch, candidates[number * block_size + k], limits))
   }
 }
 
@@ -73,12 +73,12 @@ proof fn is_outside(
   to: Int,
 ) {
   require is_window(first, end, touch, candidates, limits)
-  require 0 <= from * block <= first, end <= to * block
+  require 0 <= from * block_size <= first, end <= to * block_size
   claim paired_if_any(touch, blocks(candidates, from, to), limits)
     == paired_if_any(touch, candidates, limits)
 
   if touch is some(center) {
-    (start, stop) = (min(from * block, candidates.size), min(to * block, candidates.size))
+    (start, stop) = (min(from * block_size, candidates.size), min(to * block_size, candidates.size))
     filter_none(candidates[..start], sample => is_pair(center, sample, limits))
   }
 }
@@ -92,10 +92,10 @@ proof fn one_block(
   to: Int,
   limits: Limits,
 ) {
-  require 0 <= from <= number < to, number * block < candidates.size
+  require 0 <= from <= number < to, number * block_size < candidates.size
   require tells_pairs(mask, touch, candidates, number, limits)
 
-  spec rest = candidates[number * block..]
+  spec rest = candidates[number * block_size..]
 
   claim fits(mask, rest.size)
   claim paired_if_any(touch, blocks(candidates, from, number + 1), limits)

@@ -9,7 +9,7 @@ spec fn is_tracked(candidates: [Event], id: Int) -> Bool {
   own(candidates, id).size >= shortest_track
 }
 
-spec fn strays_in(candidates: [Event]) -> [Event] {
+spec fn untracked_in(candidates: [Event]) -> [Event] {
   candidates.filter(sample => not is_tracked(candidates, sample.id))
 }
 
@@ -54,7 +54,7 @@ spec fn with_track(
   )
 }
 
-// Whether each touch has taken in all the tracks, and no stray.
+// Whether each touch has taken in all the tracks, and nothing else.
 spec fn have_tracks(
   after: [Nearby],
   before: [Nearby],
@@ -101,7 +101,7 @@ spec fn offset_square(offsets: [Offset], at: Int, center: (Offset, Offset)) -> I
 
 proof fn keeps_order(candidates: [Event], id: Int) {
   claim if in_order(candidates) {
-    in_order(own(candidates, id)) and in_order(strays_in(candidates))
+    in_order(own(candidates, id)) and in_order(untracked_in(candidates))
   }
 }
 
@@ -110,14 +110,14 @@ proof fn are_in_reach(touch: Event, samples: [Event], limits: Limits) {
   claim every sample in paired(touch, samples, limits) { square(touch, sample) <= u64.max_value() }
 }
 
-// The strays have all the candidates of the players who have no track.
-proof fn own_strays(candidates: [Event], count: Int, id: Int) {
+// The untracked candidates are all those of the players who have no track.
+proof fn own_untracked(candidates: [Event], count: Int, id: Int) {
   require 0 <= count <= candidates.size
   decreases count
   claim own(candidates[..count].filter(sample => not is_tracked(candidates, sample.id)), id)
     == if is_tracked(candidates, id) { [] } else { own(candidates[..count], id) }
 
-  if count > 0 { own_strays(candidates, count - 1, id) }
+  if count > 0 { own_untracked(candidates, count - 1, id) }
 }
 
 proof fn adds_the_rest(
@@ -127,11 +127,11 @@ proof fn adds_the_rest(
   candidates: [Event],
   limits: Limits,
 ) {
-  spec strays = strays_in(candidates)
+  spec untracked = untracked_in(candidates)
 
   require have_tracks(tracked, before, candidates, limits)
-  require have_added(after, tracked, strays, limits)
-    or strays.is_empty() and identical(after, tracked)
+  require have_added(after, tracked, untracked, limits)
+    or untracked.is_empty() and identical(after, tracked)
 
   claim have_added(after, before, candidates, limits)
 
@@ -144,12 +144,12 @@ proof fn adds_the_rest(
       )
     }
   } by {
-    own_strays(candidates, candidates.size, id)
-    summaries.pairs_own(before[k].touch, strays, id, limits)
+    own_untracked(candidates, candidates.size, id)
+    summaries.pairs_own(before[k].touch, untracked, id, limits)
     prove after[k].summary(id) == summaries.merged(
       before[k].touch,
       tracked[k].summary(id),
-      summary_for(id, before[k].touch, paired(before[k].touch, strays, limits)),
+      summary_for(id, before[k].touch, paired(before[k].touch, untracked, limits)),
     )
   }
 }
