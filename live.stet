@@ -9,7 +9,7 @@ import ./chunks { Checker, Chunk, OutOfOrder, last_chunk }
 import ./feeder { Feeder }
 import ./intake { Intake, Sender, Tray }
 import ./rules { Allowance }
-import ./slots { Kept, Slot }
+import ./slots { Fault, Slot }
 import ./sorter { Sorter }
 import ./threads { Plan, run_chain }
 
@@ -44,7 +44,7 @@ fn drain_before_failing<Total: Copy + Owned, E: Copy>(
   initial: Total,
   add: concurrent fn(edit Total, TouchBatch) fails E,
 ) -> Total fails E | tasks.CancelReason {
-  with Kept = Slot<E>.new() {
+  with Fault = Slot<E>.new() {
     total = run_chain(
       plan,
       recording: [],
@@ -52,7 +52,7 @@ fn drain_before_failing<Total: Copy + Owned, E: Copy>(
       input: () => source() catch failure {
         // A cancel doesn't wait for the due touches, and outranks a failure that it has caused.
         fail_if_canceled()
-        Kept<E>.put(failure)
+        Fault<E>.keep(failure)
         intake.abandon(bells)
       },
       refill: (edit feeder) => refill(edit feeder, bells),
@@ -60,7 +60,7 @@ fn drain_before_failing<Total: Copy + Owned, E: Copy>(
       add,
     )
 
-    failure = take Kept<E>.take_out() else return total
+    failure = take Fault<E>.take_kept() else return total
 
     // The reporter may not have heard of a cancel that came during the reader's last call.
     fail_if_canceled()

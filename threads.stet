@@ -7,7 +7,7 @@ import ./feeder { Feeder }
 import ./mail { Address, Mail }
 import ./rules { Event, Limits }
 import ./sizes { Sizes }
-import ./slots { Kept, Slot }
+import ./slots { Outcome, Slot }
 import ./stations { run_feeder, run_reporter, run_worker }
 import ./worker { Worker }
 
@@ -37,7 +37,7 @@ pub fn run_chain<Total: Copy + Owned, E: Copy>(
 ) -> Total fails E | tasks.CancelReason {
   workers = plan.sizes.workers
   addresses = mail.addresses(workers)
-  with Mail = addresses.map(Address.new_mailbox), Kept = Slot<Total>.new() {
+  with Mail = addresses.map(Address.new_mailbox), Outcome = Slot<Total>.new() {
     cores.each(min(workers + 1 + input_threads, most_threads), thread => {
       if thread == 1 {
         // The feeder has little to do, so it shares a thread with the worker that it talks to most.
@@ -54,12 +54,12 @@ pub fn run_chain<Total: Copy + Owned, E: Copy>(
       } else if thread == workers + 1 {
         var total = copy initial
         run_reporter(addresses[thread], batch => add(edit total, batch))
-        Kept<Total>.put(total)
+        Outcome<Total>.put(total)
       } else {
         input()
       }
     })
 
-    Kept<Total>.take_out() else panic("the reporter leaves a total unless it fails")
+    Outcome<Total>.take_out() else panic("the reporter leaves a total unless it fails")
   }
 }
