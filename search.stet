@@ -14,6 +14,7 @@ import ./pairs { in_order, is_close, is_pair, is_within, lists_for, paired }
 import ./picks { Sought }
 import ./rules { Event, Limits }
 import ./sketch { Sketch }
+import ./vectors { in_every_lane, lanes, squares_between }
 
 // A block is the candidates that one mask covers.
 const block_size = 64
@@ -414,11 +415,7 @@ inline fn near_in_area(
   )
 }
 
-// The difference between two offsets.
-pub type Gap = i16 where it > i16.min_value()
-
 // Returns a bit for each position in a block, which is set if it's within `distance` of `center`.
-// It's laid out so that one instruction squares and adds 16 pairs of differences.
 inline fn near_by_offsets(offsets: [Offset], center: (Offset, Offset), distance: u32) -> u64 {
   require offsets.size == 2 * block_size, distance <= 32_767
   claim every k in 0..block_size {
@@ -426,19 +423,12 @@ inline fn near_by_offsets(offsets: [Offset], center: (Offset, Offset), distance:
       == is_within(offsets[2 * k] - center.0, offsets[2 * k + 1] - center.1, distance)
   }
 
-  var centers = [Offset(0); 32], near: u64 = 0
-  for k in 0..16 { (centers[2 * k], centers[2 * k + 1]) = center }
-
-  limit = i32(distance * distance)
-  for quarter in 0..4 {
-    var gaps = [Gap(0); 32], squares = [i32(0); 16]
-    for k in 0..32 { gaps[k] = offsets[32 * quarter + k] - centers[k] }
-    for k in 0..16 {
-      (across, along) = (i32(gaps[2 * k]), i32(gaps[2 * k + 1]))
-      squares[k] = across * across + along * along
-    }
-
-    near |= u64(masks.bitmask_x16(k => squares[k] <= limit)) << (16 * quarter)
+  (centers, limit) = (in_every_lane(center), i32(distance * distance))
+  var near: u64 = 0
+  for number in 0..block_size / lanes {
+    start = lanes * number
+    squares = squares_between(offsets[2 * start..2 * start + 2 * lanes], centers)
+    near |= u64(masks.bitmask_x16(k => squares[k] <= limit)) << start
   }
 
   near

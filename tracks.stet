@@ -14,8 +14,9 @@ import ./findings
 import ./pairs { in_order, is_close, is_pair, lists_for, paired }
 import ./players { Entry, Nearby, time_between }
 import ./rules { Event, Limits }
-import ./search { Gap, Pass, Spell, Stretch, earliest_match, latest_match, samples_of }
+import ./search { Pass, Spell, Stretch, earliest_match, latest_match, samples_of }
 import ./summaries { delay, is_closer, own, square, sum_of_squares, summary_for, summary_of }
+import ./vectors { in_every_lane, lanes, squares_between }
 
 // A player with fewer candidates than this would leave most lanes empty.
 const shortest_track = 32
@@ -25,9 +26,6 @@ const shortest_spell = 4
 
 // Each of a spell's touches looks at all of its tracks, even those that are long over.
 const longest_spell = 1024
-
-// The number of distances that one instruction measures in a small area.
-const lanes = 16
 
 // Whether some touches are in order, and each has its own item of `nearby`.
 pub spec fn are_for(nearby: [Nearby], touches: [Event]) -> Bool {
@@ -249,8 +247,7 @@ inline fn padded_offsets(track: [Event], area: Area) -> List<Offset> {
   offsets
 }
 
-// Puts the squared distances of a window's samples at the front of `squares`, a row at a time. It's
-// laid out so that one instruction squares and adds a row's differences.
+// Puts the squared distances of a window's samples at the front of `squares`, a row at a time.
 inline fn measure_offsets(
   offsets: [Offset],
   window: Window,
@@ -261,19 +258,10 @@ inline fn measure_offsets(
     squares[k] == offset_square(offsets, window.first + k, center)
   }
 
-  var centers = [Offset(0); 2 * lanes]
-  for k in 0..lanes { (centers[2 * k], centers[2 * k + 1]) = center }
-
+  centers = in_every_lane(center)
   for number in 0..window.size().ceil_div(lanes) {
     start = window.first + lanes * number
-    row = offsets[2 * start..2 * start + 2 * lanes]
-    var gaps = [Gap(0); 2 * lanes], sums = [i32(0); lanes]
-    for k in 0..2 * lanes { gaps[k] = row[k] - centers[k] }
-    for k in 0..lanes {
-      (across, along) = (i32(gaps[2 * k]), i32(gaps[2 * k + 1]))
-      sums[k] = across * across + along * along
-    }
-
+    sums = squares_between(offsets[2 * start..2 * start + 2 * lanes], centers)
     prove every k in 0..lanes { sums[k] == offset_square(offsets, start + k, center) }
     squares[lanes * number..lanes * number + lanes].copy_from(sums)
   }
