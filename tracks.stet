@@ -171,47 +171,37 @@ simd fn add_track(spell: Spell, track: [Event], limits: Limits, edit nearby: [Ne
     have_followed(nearby, old nearby, nearby.size, track, limits)
   }
 
-  var window = Window {}
   if spell.area.is_small() {
-    offsets = padded_offsets(track, spell.area)
-    limit = i32(limits.distance * limits.distance)
-    var squares = List<i32>.filled(track.size + lanes, 0)
-    for index, touch in spell.touches {
-      invariant if is_sound {
-        have_followed(nearby, old nearby, index, track, limits)
-          and window.is_behind(spell.touches.get(index), track, limits)
-      }
-
-      window.slide_to(touch, track, limits)
-      measure_offsets(offsets, window, spell.area.offsets_of(touch), edit squares)
-      prove if is_sound {
-        every k in 0..window.end - window.first {
-          squares[k] == square(touch, track[window.first + k])
-        }
-      }
-
-      add_window(track, window, squares, limit, edit nearby[index], proof_only(limits))
-    }
+    follow_track(spell.touches, track, Offsets.of(track, spell.area), limits, edit nearby)
   } else {
-    (xs, ys) = (track.map(sample => sample.x), track.map(sample => sample.y))
-    limit = u64(limits.distance) * u64(limits.distance)
-    var squares = List<u64>.filled(track.size, 0)
-    for index, touch in spell.touches {
-      invariant if is_sound {
-        have_followed(nearby, old nearby, index, track, limits)
-          and window.is_behind(spell.touches.get(index), track, limits)
-      }
+    follow_track(spell.touches, track, Coordinates.of(track), limits, edit nearby)
+  }
+}
 
-      window.slide_to(touch, track, limits)
-      measure_coordinates(xs, ys, window, touch, edit squares)
-      prove if is_sound {
-        every k in 0..window.end - window.first {
-          squares[k] == min(square(touch, track[window.first + k]), u64.max_value())
-        }
-      }
+inline fn follow_track(
+  touches: [Event],
+  track: [Event],
+  positions: any Positions,
+  limits: Limits,
+  edit nearby: [Nearby],
+) {
+  spec is_sound = are_for(old nearby, touches) and is_track(track) and positions.are_of(track)
 
-      add_window(track, window, squares, limit, edit nearby[index], proof_only(limits))
+  claim if is_sound {
+    have_followed(nearby, old nearby, nearby.size, track, limits)
+  }
+
+  limit = positions.squared(limits.distance)
+  var window = Window {}, squares = positions.room_for_squares(track.size)
+  for index, touch in touches {
+    invariant if is_sound {
+      have_followed(nearby, old nearby, index, track, limits)
+        and window.is_behind(touches.get(index), track, limits)
     }
+
+    window.slide_to(touch, track, limits)
+    positions.measure(window, touch, edit squares)
+    add_window(track, window, squares, limit, edit nearby[index], proof_only(limits))
   }
 }
 
@@ -232,59 +222,92 @@ inline fn Window.slide_to(edit self, touch: Event, track: [Event], limits: Limit
   while @end < track.size and track[@end].time <= latest_match(touch, limits) { @end += 1 }
 }
 
-// Returns each sample's x and then its y, with room for a whole row from any of them.
-inline fn padded_offsets(track: [Event], area: Area) -> List<Offset> {
-  claim result.size == 2 * (track.size + lanes)
-  claim every k, sample in track {
-    result[2 * k] == sample.x - area.x.low and result[2 * k + 1] == sample.y - area.y.low
-  }
+// A track's positions, laid out for measuring in vector lanes.
+trait Positions {
+  type Square: Ordered + Copy + Owned
 
-  var offsets = List<Offset>.filled(2 * (track.size + lanes), 0)
+  spec are_of(self, track: [Event]) -> Bool
+  squared(self, distance: u32) -> Self.Square
+  room_for_squares(self, count: Size) -> List<Self.Square>
+
+  // Puts the squared distances of a window's samples at the front of `squares`.
+  measure(self, window: Window, touch: Event, edit squares: [Self.Square])
+}
+
+// Each sample's x and then its y in a small area, with room for a whole row from any of them.
+data Offsets { area: Area, values: List<Offset> }
+
+inline fn Offsets.of(track: [Event], area: Area) -> Offsets {
+  claim result.are_of(track)
+
+  var values = List<Offset>.filled(2 * (track.size + lanes), 0)
   for at, sample in track {
-    (offsets[2 * at], offsets[2 * at + 1]) = area.offsets_of(sample)
+    (values[2 * at], values[2 * at + 1]) = area.offsets_of(sample)
   }
 
-  offsets
+  Offsets { area, values }
 }
 
-// Puts the squared distances of a window's samples at the front of `squares`, a row at a time.
-inline fn measure_offsets(
-  offsets: [Offset],
-  window: Window,
-  center: (Offset, Offset),
-  edit squares: [i32],
-) {
-  claim every k in 0..window.end - window.first {
-    squares[k] == offset_square(offsets, window.first + k, center)
+Offsets is Positions {
+  Square = i32
+
+  spec fn are_of(self, track: [Event]) -> Bool {
+    @values.size == 2 * (track.size + lanes) and every k, sample in track {
+      @values[2 * k] == sample.x - @area.x.low and @values[2 * k + 1] == sample.y - @area.y.low
+    }
   }
 
-  centers = in_every_lane(center)
-  for number in 0..window.size().ceil_div(lanes) {
-    start = window.first + lanes * number
-    sums = squares_between(offsets[2 * start..2 * start + 2 * lanes], centers)
-    prove every k in 0..lanes { sums[k] == offset_square(offsets, start + k, center) }
-    squares[lanes * number..lanes * number + lanes].copy_from(sums)
+  inline fn squared(self, distance: u32) -> i32 { i32(distance * distance) }
+
+  inline fn room_for_squares(self, count: Size) -> List<i32> { List.filled(count + lanes, 0) }
+
+  inline fn measure(self, window: Window, touch: Event, edit squares: [i32]) {
+    claim every k in 0..window.end - window.first {
+      squares[k] == @square_at(window.first + k, touch)
+    }
+
+    centers = in_every_lane(@area.offsets_of(touch))
+    for number in 0..window.size().ceil_div(lanes) {
+      start = window.first + lanes * number
+      sums = squares_between(@values[2 * start..2 * start + 2 * lanes], centers)
+      prove every k in 0..lanes { sums[k] == @square_at(start + k, touch) }
+      squares[lanes * number..lanes * number + lanes].copy_from(sums)
+    }
   }
 }
 
-// The same, for any coordinates.
-inline fn measure_coordinates(
-  all_xs: [i32],
-  all_ys: [i32],
-  window: Window,
-  touch: Event,
-  edit squares: [u64],
-) {
-  claim every k in 0..window.end - window.first {
-    squares[k] == min(
-      sum_of_squares(all_xs[window.first + k] - touch.x, all_ys[window.first + k] - touch.y),
-      u64.max_value(),
-    )
+// The positions as they were given, for an area of any size.
+data Coordinates { xs: List<i32>, ys: List<i32> }
+
+inline fn Coordinates.of(track: [Event]) -> Coordinates {
+  Coordinates { xs: track.map(sample => sample.x), ys: track.map(sample => sample.y) }
+}
+
+Coordinates is Positions {
+  Square = u64
+
+  spec fn are_of(self, track: [Event]) -> Bool {
+    @xs.size == track.size
+      and @ys.size == track.size
+      and every k, sample in track { @xs[k] == sample.x and @ys[k] == sample.y }
   }
 
-  (xs, ys) = (all_xs[window.first..window.end], all_ys[window.first..window.end])
-  edit front = squares[..xs.size]
-  for k in 0..xs.size { front[k] = rules.squared_distance(touch, xs[k], ys[k]) }
+  inline fn squared(self, distance: u32) -> u64 { u64(distance) * u64(distance) }
+
+  inline fn room_for_squares(self, count: Size) -> List<u64> { List.filled(count, 0) }
+
+  inline fn measure(self, window: Window, touch: Event, edit squares: [u64]) {
+    claim every k in 0..window.end - window.first {
+      squares[k] == min(
+        sum_of_squares(@xs[window.first + k] - touch.x, @ys[window.first + k] - touch.y),
+        u64.max_value(),
+      )
+    }
+
+    (xs, ys) = (@xs[window.first..window.end], @ys[window.first..window.end])
+    edit front = squares[..xs.size]
+    for k in 0..xs.size { front[k] = rules.squared_distance(touch, xs[k], ys[k]) }
+  }
 }
 
 // Adds the entry for a window's samples, if any of their `squares` is within the limit.

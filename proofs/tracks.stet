@@ -92,10 +92,10 @@ spec fn Window.fits(self, touch: Event, track: [Event], limits: Limits) -> Bool 
   }
 }
 
-spec fn offset_square(offsets: [Offset], at: Int, center: (Offset, Offset)) -> Int {
+spec fn Offsets.square_at(self, at: Int, touch: Event) -> Int {
   sum_of_squares(
-    (offsets.get(2 * at) else 0) - center.0,
-    (offsets.get(2 * at + 1) else 0) - center.1,
+    (@values.get(2 * at) else 0) - (touch.x - @area.x.low),
+    (@values.get(2 * at + 1) else 0) - (touch.y - @area.y.low),
   )
 }
 
