@@ -1,5 +1,6 @@
 // What a live feed's source passes to the feeder, once its chunks have been checked and sorted.
 
+import ./cache { events_per_line }
 import ./pairs { is_between }
 import ./rules { Event, Frontier, end_of_time }
 
@@ -28,6 +29,9 @@ pub fn last_piece() -> Piece {
 const small_size = 512
 const gathered_size = 4096
 
+// Gathering asks for memory this many samples past the end, which is a frame or two ahead.
+const prefetch_lead = 32
+
 pub inline fn Piece.is_small(self) -> Bool { @touches.size + @samples.size < small_size }
 
 pub inline fn Piece.can_gather(self, next: Piece) -> Bool {
@@ -50,7 +54,9 @@ pub inline fn Piece.gather(edit self, next: Piece) {
   (@touches_until, @samples_until) = (next.touches_until, next.samples_until)
 
   // A worker's core last had this memory, and an unlock waits until every write to it is done.
-  for ahead in 0..next.samples.size by 3 { @samples.prefetch(@samples.size + 32 + ahead) }
+  for ahead in 0..next.samples.size by events_per_line {
+    @samples.prefetch(@samples.size + prefetch_lead + ahead)
+  }
 }
 
 // Returns a small piece with all the memory that it could need to gather others.

@@ -8,6 +8,7 @@ part proofs/search
 
 import masks
 import ./areas { Area, Bounds, Offset, surrounds }
+import ./cache { events_per_line }
 import ./findings { Findings }
 import ./marks { fits, marked }
 import ./pairs { in_order, is_close, is_pair, is_within, lists_for, paired }
@@ -21,6 +22,9 @@ const block_size = 64
 
 // The number of samples that a pass reads between two looks at the time.
 const stride = 16
+
+// A pass asks for samples this many before it reads them.
+const prefetch_lead = 8 * stride
 
 // A pass over the samples costs about as much as testing all of them for this many touches.
 const touches_worth_a_pass = 64
@@ -297,7 +301,7 @@ fn pick(samples: [Event], earliest: Int, latest: Int, area: Area, edit candidate
     proof picks.pass_over(sought, candidates[base..], samples, start, samples.size)
     if row[0].time > latest { return }
 
-    for ahead in 0..stride by 3 { samples.prefetch(start + 8 * stride + ahead) }
+    for ahead in 0..stride by events_per_line { samples.prefetch(start + prefetch_lead + ahead) }
     for k in 0..stride {
       invariant if in_order(samples) { sought.is_met(candidates[base..], samples[..start + k]) }
 

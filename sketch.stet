@@ -5,6 +5,7 @@
 
 import masks
 import ./areas { Area, Interval }
+import ./cache { lines_of_eight }
 import ./pairs { in_order }
 import ./picks { Sought }
 import ./rules { Event }
@@ -111,12 +112,17 @@ spec fn has_reached(samples: [Event], count: Int, time: Int) -> Bool {
     and time == if count == 0 { Int.min_value() } else { samples[count - 1].time }
 }
 
-// Asks for eight samples of the next 2,048, for each eight that are read. It takes them from eight
-// pages in turn, since memory gives a core several streams faster than it gives it one.
+// Memory gives a core several runs of addresses faster than it gives it one. So each lap of
+// samples is prefetched as this many, which are far enough apart to be in different pages.
+const runs = 8
+const run_size = 256
+const lap = runs * run_size
+
+// Asks for eight samples of the next lap for each eight that are read, from each run in turn.
 inline fn fetch_ahead(samples: [Event], at: Size) {
-  turn = at % 2048 / 8
-  ahead = at - at % 2048 + 2048 + turn % 8 * 256 + turn / 8 * 8
-  for line in [0, 3, 5] { samples.prefetch(ahead + line) }
+  turn = at % lap / 8
+  ahead = at - at % lap + lap + turn % runs * run_size + turn / runs * 8
+  for line in lines_of_eight { samples.prefetch(ahead + line) }
 }
 
 // The cells from `low` to `low + width`, which may wrap around.
